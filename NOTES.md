@@ -1,0 +1,15 @@
+# Notes
+
+## Open questions about the spec
+- **Lightest at which defect rate?** Workload depends on the rate, and the spec lists several. We take the mean share of pieces checked over the listed rates. The engineer may weight it.
+- **Are removed pieces replaced?** We take it that they aren't, since shipped and removed pieces make up all production. Outgoing quality is then escaped defects over pieces shipped, which is a little worse than in the tables that assume replacement.
+- **Can a good piece be rejected by mistake?** The spec only speaks of overlooked flaws, so it can't.
+- **Does a plan meet the limit if it ships nothing?** That takes a defect rate of 100% and inspectors who overlook nothing. We say that it does, since no defect reaches the customer.
+
+## Rules that must always hold
+1. A plan is accepted only if it meets the outgoing limit at every listed defect rate, and rounding never decides that.
+2. Pieces shipped and pieces removed account for exactly all production.
+3. An overlooked defect counts as a pass for switching, and as a defect for the customer.
+4. The figures are the exact long-run ones for the levels that I described.
+5. No acceptable plan in my range is lighter than the one that I'm given, and I'm told that there's none only if there's none.
+6. A mistake in my file is refused, and never read as something else.
