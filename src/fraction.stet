@@ -1,0 +1,113 @@
+// Exact fractions of any size, which are never negative.
+import big { Nat }
+
+// Arithmetic leaves a fraction unreduced, since a common divisor costs far more to find than to
+// carry. So compare fractions with `is_at_most`, and not with `==`.
+pub data Fraction { top: Nat, bottom: Nat } where not bottom.is_zero()
+
+// A probability, or a share of a whole.
+pub type Chance = Fraction where it.top.compare(it.bottom) <= 0
+
+pub fn whole(n: Size) -> Nat { Nat.from_u64(u64(n)) }
+
+pub fn Fraction.new(top: Size, bottom: Size) -> Fraction {
+  require bottom > 0
+
+  Fraction { top: whole(top), bottom: whole(bottom) }
+}
+
+// Returns the chance that it doesn't happen.
+pub fn complement(chance: Chance) -> Chance {
+  claim result.top.value() + chance.top.value() == chance.bottom.value()
+  claim result.bottom == chance.bottom
+
+  top = chance.bottom.checked_sub(chance.top) else panic("a chance is at most 1")
+  Fraction { top, bottom: chance.bottom }
+}
+
+pub fn Fraction.is_zero(self) -> Bool { @top.is_zero() }
+
+pub fn Fraction.is_at_most(self, other: Fraction) -> Bool {
+  claim result == (@top.value() * other.bottom.value() <= other.top.value() * @bottom.value())
+
+  @top.mul(other.bottom).compare(other.top.mul(@bottom)) <= 0
+}
+
+pub fn Fraction.plus(self, other: Fraction) -> Fraction {
+  Fraction {
+    top: @top.mul(other.bottom).add(other.top.mul(@bottom)),
+    bottom: @bottom.mul(other.bottom),
+  }
+}
+
+pub fn Fraction.times(self, other: Fraction) -> Fraction {
+  Fraction { top: @top.mul(other.top), bottom: @bottom.mul(other.bottom) }
+}
+
+pub fn Fraction.reduced(self) -> Fraction {
+  common = @top.gcd(@bottom)
+  Fraction { top: divide_exactly(@top, common), bottom: divide_exactly(@bottom, common) }
+}
+
+// Divides a number by one of its own divisors.
+pub fn divide_exactly(multiple: Nat, divisor: Nat) -> Nat {
+  division = multiple.div_rem(divisor) else panic("a divisor isn't 0")
+  if not division.remainder.is_zero() { panic("a divisor leaves no remainder") }
+  division.quotient
+}
+
+pub fn total(numbers: [Nat]) -> Nat {
+  claim result.value() == numbers.sum(number => number.value())
+
+  var sum = Nat.zero()
+  for number in numbers { sum = sum.add(number) }
+  sum
+}
+
+// Writes it as a percentage with this many decimal places, as in "12.50%".
+pub fn Fraction.percent(self, places: Size, rounding: Round) -> Text {
+  scaled = @top.mul(whole(10).pow(places + 2)).to_integer()
+  units = scaled.div_rounded(@bottom.to_integer(), rounding) else panic("the bottom isn't 0")
+  digits = units.decimal().pad_start(places + 1, '0')
+  point = digits.size - places
+  if places == 0 { "{digits}%" } else { "{digits[..point]}.{digits[point..]}%" }
+}
+
+// Writes it in lowest terms, as in "1/8" or "0".
+pub fn Fraction.ratio(self) -> Text {
+  lowest = @reduced()
+  if lowest.bottom == whole(1) { "{lowest.top}" } else { "{lowest.top}/{lowest.bottom}" }
+}
+
+// Writes it with nothing lost: as a percentage if its digits end, and otherwise as a ratio.
+pub fn Fraction.exact_text(self) -> Text {
+  // If the digits end at all, they do so within one place for each factor of 2 or 5 below the line.
+  places = @bottom.bit_length()
+  rounded_down = @percent(places, :down)
+  if rounded_down == @percent(places, :up) {
+    rounded_down.without_trailing_zeros()
+  } else {
+    @ratio()
+  }
+}
+
+// Reads "0.5%", "5000ppm" or "1/200". A bare "0.5" is refused, since it could mean 0.5% or a half.
+pub fn parse_chance(text: Str) -> Chance? {
+  if text.strip_suffix("%") is some(number) { return parse_parts_per(number, 100) }
+  if text.strip_suffix("ppm") is some(number) { return parse_parts_per(number, 1_000_000) }
+
+  (top_digits, bottom_digits) = text.cut('/')
+  chance_of(try Nat.parse_decimal(top_digits), try Nat.parse_decimal(try bottom_digits))
+}
+
+fn parse_parts_per(number: Str, parts: Size) -> Chance? {
+  (before_point, after_point) = number.cut('.')
+  decimals = after_point else ""
+  top = try Nat.parse_decimal(before_point + decimals)
+  chance_of(top, whole(parts).mul(whole(10).pow(decimals.size)))
+}
+
+fn chance_of(top: Nat, bottom: Nat) -> Chance? {
+  if bottom.is_zero() { return none }
+  Chance.of(Fraction { top, bottom }.reduced())
+}
