@@ -33,6 +33,15 @@ pub fn Fraction.is_at_most(self, other: Fraction) -> Bool {
   @top.mul(other.bottom).compare(other.top.mul(@bottom)) <= 0
 }
 
+// If a/b <= c/d and c/d <= e/f, then a/b <= e/f.
+pub proof fn at_most_is_transitive(a: Int, b: Int, c: Int, d: Int, e: Int, f: Int) {
+  require b > 0, d > 0, f > 0, a * d <= c * b, c * f <= e * d
+  claim a * f <= e * b
+
+  mul_monotonic(a * d, c * b, f)
+  mul_monotonic(c * f, e * d, b)
+}
+
 pub fn Fraction.plus(self, other: Fraction) -> Fraction {
   Fraction {
     top: @top.mul(other.bottom).add(other.top.mul(@bottom)),

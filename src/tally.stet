@@ -1,6 +1,6 @@
 // Accounts for every piece, given the share of production that's checked.
 import big { Nat }
-import ./fraction { Chance, Fraction, complement }
+import ./fraction { Chance, Fraction, at_most_is_transitive, complement }
 
 // What becomes of a stretch of production, which is chosen long enough for every count to be whole.
 // Removed pieces aren't replaced.
@@ -74,4 +74,28 @@ pub fn Tally.meets(self, limit: Chance) -> Bool {
 
   outgoing = @outgoing() else return true
   outgoing.is_at_most(limit)
+}
+
+// No amount of checking meets a limit that the overlooked defects alone would break.
+pub proof fn oversight_is_never_forgiven(
+  checked: Chance,
+  rate: Chance,
+  overlook: Chance,
+  limit: Chance,
+) {
+  claim if Tally(checked, rate, overlook).meets(limit) {
+    rate.top.value() * overlook.top.value() * limit.bottom.value()
+      <= limit.top.value() * rate.bottom.value() * overlook.bottom.value()
+  }
+
+  tally = Tally(checked, rate, overlook)
+  produced = tally.produced.value()
+  escaped = tally.escaped.value()
+  made = rate.top.value() * overlook.top.value()
+  scale = rate.bottom.value() * overlook.bottom.value()
+  prove produced * made <= escaped * scale
+  if tally.meets(limit) {
+    prove escaped * limit.bottom.value() <= produced * limit.top.value()
+    at_most_is_transitive(made, scale, escaped, produced, limit.top.value(), limit.bottom.value())
+  }
 }

@@ -1,0 +1,82 @@
+// Judges one inspection plan against the listed defect rates.
+import big { Nat }
+import ./fraction { Chance, Fraction, total, whole }
+import ./switching { Ladder, checks_by_level }
+import ./tally { Tally, chance_of_finding, is_share, is_within }
+
+// The share of pieces that a level checks. A level that checked none would never be left.
+pub type Sampling = Chance where not it.top.is_zero()
+
+pub data Plan { ladder: Ladder, sampling: List<Sampling> } where sampling.size == ladder.size
+
+// A defect rate, and how much the workload at that rate counts in the mean. The weights of a list
+// of rates add up to 1.
+pub data Rate { defective: Chance, weight: Chance }
+
+pub data Conditions { rates: List<Rate>, overlook: Chance, limit: Chance }
+
+// The long run at one defect rate.
+pub data Outcome {
+  tally: Tally,
+  level_shares: List<Fraction>,  // the share of production that's made at each level
+}
+
+pub data Assessment {
+  outcomes: List<Outcome>,  // one for each listed rate
+  is_accepted: Bool,
+  workload: Fraction,  // the weighted mean of the share of pieces checked
+}
+
+pub fn assess(plan: Plan, conditions: Conditions) -> Assessment {
+  // No listed rate is left out, and each tally is for its own rate.
+  claim result.outcomes.size == conditions.rates.size
+  claim every at, rate in conditions.rates { is_for(result.outcomes[at].tally, rate) }
+
+  // A plan is accepted just if it meets the limit at every listed rate, whatever that rate's
+  // weight.
+  claim result.is_accepted
+    == every outcome in result.outcomes { is_within(outcome.tally, conditions.limit) }
+
+  var outcomes = List<Outcome>(), workload = Fraction(0, 1)
+  for at, rate in conditions.rates {
+    invariant outcomes.size == at
+    invariant every done in 0..at { is_for(outcomes[done].tally, conditions.rates[done]) }
+
+    outcome = outcome_at(plan, rate, conditions.overlook)
+    workload = workload.plus(outcome.tally.share(outcome.tally.checked).times(rate.weight))
+    outcomes.push(outcome)
+  }
+
+  is_accepted = outcomes.all(outcome => outcome.tally.meets(conditions.limit))
+  Assessment { outcomes, is_accepted, workload }
+}
+
+// Says whether the defects in a tally are those that this rate makes.
+pub spec fn is_for(tally: Tally, rate: Rate) -> Bool {
+  is_share(tally.removed.value() + tally.escaped.value(), tally.produced.value(), rate.defective)
+}
+
+fn outcome_at(plan: Plan, rate: Rate, overlook: Chance) -> Outcome {
+  claim is_for(result.tally, rate)
+
+  checks = checks_by_level(plan.ladder, chance_of_finding(rate.defective, overlook))
+  checked = share_checked(checks, plan.sampling)
+  one_check = checked.times(Fraction { top: whole(1), bottom: total(checks) })
+  level_shares =
+    List.filled_by(checks.size, at => one_check.times(pieces_made(checks[at], plan.sampling[at])))
+  Outcome { tally: Tally(checked, rate.defective, overlook), level_shares }
+}
+
+// Returns the share of production that's checked, given how the checks divide among the levels.
+pub fn share_checked(checks: [Nat], sampling: [Sampling]) -> Chance {
+  require checks.size == sampling.size
+
+  var pieces = Fraction(0, 1)
+  for at, count in checks { pieces = pieces.plus(pieces_made(count, sampling[at])) }
+  Fraction { top: total(checks).mul(pieces.bottom), bottom: pieces.top }
+}
+
+// Returns how many pieces are made while this many are checked.
+fn pieces_made(checks: Nat, sampling: Sampling) -> Fraction {
+  Fraction { top: checks.mul(sampling.bottom), bottom: sampling.top }
+}
