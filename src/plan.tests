@@ -1,4 +1,5 @@
 import ./fraction { complement }
+import ./model
 import ./switching { Clearance, Passes, Rule }
 
 fn relaxing(passes: Passes, to: Size) -> Rule {
@@ -83,4 +84,48 @@ test "the workload is a weighted mean" {
   ]
   conditions = Conditions { ..at_rate(Fraction(0, 1)), rates }
   expect assess(two_levels(5, 10), conditions).workload.exact_text() == "19%"
+}
+
+type Tenths = Int where 0 <= it <= 10
+type SomeTenths = Int where 1 <= it <= 10
+type FewPasses = Int where 1 <= it <= 3
+
+// `relax` and `tighten` choose among the levels that this one may move to.
+data DrawnLevel { check: SomeTenths, passes: FewPasses, relax: u8, tighten: u8 }
+type DrawnLevels = List<DrawnLevel> where 1 <= it.size <= 6
+
+fn as_ratio(fraction: Fraction) -> model.Ratio {
+  model.lowest_terms(fraction.top.to_integer(), fraction.bottom.to_integer())
+}
+
+test "every figure is exactly that of a piece-by-piece model" (
+  drawn: DrawnLevels,
+  rate: Tenths,
+  overlook: Tenths,
+) {
+  var levels = List<model.Level>(), rules = List<Rule>()
+  for at, level in drawn {
+    check = model.ratio(level.check, 10)
+    tighten = Int(level.tighten) % max(at, 1)
+    later_levels = drawn.size - 1 - at
+    if later_levels == 0 {
+      levels.push(model.Level { check, passes: 1, relax: none, tighten })
+      rules.push(Rule { clearance: none, fallback: tighten })
+    } else {
+      relax = at + 1 + Int(level.relax) % later_levels
+      levels.push(model.Level { check, passes: level.passes, relax, tighten })
+      rules.push(Rule { ..relaxing(level.passes, relax), fallback: tighten })
+    }
+  }
+
+  plan = Plan { ladder: rules, sampling: drawn.map(level => Sampling(Fraction(level.check, 10))) }
+  outcome = assess(plan, at_rate(Fraction(rate, 10), Fraction(overlook, 10))).outcomes[0]
+  tally = outcome.tally
+  expect model.long_run(levels, model.ratio(rate, 10), model.ratio(overlook, 10)) == model.LongRun {
+    checked: as_ratio(tally.share(tally.checked)),
+    removed: as_ratio(tally.share(tally.removed)),
+    shipped: as_ratio(tally.share(tally.shipped)),
+    escaped: as_ratio(tally.share(tally.escaped)),
+    at_level: outcome.level_shares.map(as_ratio),
+  }
 }
