@@ -1,0 +1,186 @@
+// Reads the engineer's file, whose format is in README.md.
+import big { Nat }
+import ./fraction { Chance, Fraction, parse_chance, total, whole }
+import ./plan { Conditions, Plan, Rate, Sampling }
+import ./switching { Clearance, Passes, Rule }
+
+pub data Study { conditions: Conditions, level_names: List<Text>, plan: Plan }
+
+pub data Mistake { line: Int?, message: Text }
+
+type Keyword = overlook | limit | rates | weights | level
+
+// A line that isn't blank, without its comment. `words` are those after the keyword.
+data Line { number: Int, keyword: Keyword, words: List<Str> }
+
+fn Line.mistake(self, message: Str) -> Mistake { Mistake { line: @number, message } }
+
+pub fn parse(text: Str) -> Study {
+  lines = split_lines(text)
+  conditions = Conditions {
+    rates: read_rates(required_line(lines, :rates), optional_line(lines, :weights)),
+    overlook: read_one_chance(required_line(lines, :overlook)),
+    limit: read_one_chance(required_line(lines, :limit)),
+  }
+
+  level_lines = lines.filter(line => line.keyword == :level)
+  level_names = read_level_names(level_lines)
+  Study { conditions, level_names, plan: read_plan(level_lines, level_names) }
+}
+
+fn split_lines(text: Str) -> List<Line> {
+  var lines = List<Line>()
+  for at, line in text.lines() {
+    words = line.cut('#').0.words().list()
+    first = words.first() else continue
+    keyword = Keyword.from_name(first) else fail Mistake {
+      line: at + 1,
+      message: "'{first}' isn't one of {Keyword.all.map(known => known.name).join(", ")}",
+    }
+
+    lines.push(Line { number: at + 1, keyword, words: copy words[1..] })
+  }
+
+  lines
+}
+
+fn optional_line(lines: [Line], keyword: Keyword) -> Line? {
+  found = lines.filter(line => line.keyword == keyword)
+  if found.get(1) is some(second) { fail second.mistake("'{keyword.name}' is given twice") }
+  found.first()
+}
+
+fn required_line(lines: [Line], keyword: Keyword) -> Line {
+  optional_line(lines, keyword) else fail missing(keyword)
+}
+
+fn missing(keyword: Keyword) -> Mistake {
+  Mistake { line: none, message: "there's no '{keyword.name}' line" }
+}
+
+fn read_chance(line: Line, word: Str) -> Chance {
+  parse_chance(word)
+    else fail line.mistake("'{word}' isn't a share from 0% to 100%, such as 0.5%, 5000ppm or 1/200")
+}
+
+fn read_one_chance(line: Line) -> Chance {
+  [word] = line.words else fail line.mistake("'{line.keyword.name}' takes one value, such as 0.5%")
+  read_chance(line, word)
+}
+
+fn read_rates(line: Line, weights_line: Line?) -> List<Rate> {
+  count = line.words.size
+  if count == 0 { fail line.mistake("'rates' needs at least one defect rate") }
+
+  chances = line.words.map(word => read_chance(line, word))
+  weights = if weights_line is some(given) {
+    read_weights(given, count)
+  } else {
+    List.filled(count, whole(1))
+  }
+
+  List.filled_by(count, at => Rate {
+    defective: chances[at],
+    weight: Fraction { top: weights[at], bottom: total(weights) },
+  })
+}
+
+fn read_weights(line: Line, count: Size) -> List<Nat> {
+  if line.words.size != count {
+    fail line.mistake("expected {count.with_noun("weight", "weights")}, one for each rate")
+  }
+
+  weights = line.words.map(
+    word => Nat.parse_decimal(word) else fail line.mistake("'{word}' isn't a whole number")
+  )
+  if total(weights).is_zero() { fail line.mistake("at least one weight has to be above 0") }
+  weights
+}
+
+fn read_level_names(level_lines: [Line]) -> List<Text> {
+  if level_lines.is_empty() { fail missing(:level) }
+
+  var names = List<Text>()
+  for line in level_lines {
+    name = line.words.first() else fail line.mistake("a level needs a name")
+    if names.has(name) { fail line.mistake("there's already a level named '{name}'") }
+    names.push(name)
+  }
+
+  names
+}
+
+fn find_level(line: Line, name: Str, names: [Text]) -> Size {
+  names.find(name) else fail line.mistake("there's no level named '{name}'")
+}
+
+type Setting = check | passes | relax | tighten
+
+fn read_plan(level_lines: [Line], names: [Text]) -> Plan {
+  var rules = List<Rule>(), sampling = List<Sampling>()
+  for at, line in level_lines {
+    settings = read_settings(line)
+    check =
+      read_sampling(line, settings.get(:check) else fail line.mistake("a level needs 'check'"))
+    if at == 0 and check.top != check.bottom {
+      fail line.mistake("the first level has to check all")
+    }
+
+    sampling.push(check)
+    rules.push(Rule {
+      clearance: read_clearance(line, settings, at, names),
+      fallback: read_fallback(line, settings, at, names),
+    })
+  }
+
+  Plan { ladder: rules, sampling }
+}
+
+// Reads the pairs of words that follow a level's name.
+fn read_settings(line: Line) -> Map<Setting, Text> {
+  var settings = Map<Setting, Text>()
+  for pair in line.words[1..].chunks(2) {
+    setting = Setting.from_name(pair[0])
+      else fail line.mistake("'{pair[0]}' isn't one of check, passes, relax, tighten")
+    if settings.has(setting) { fail line.mistake("'{setting.name}' is given twice") }
+    settings[setting] = pair.get(1) else fail line.mistake("'{setting.name}' needs a value")
+  }
+
+  settings
+}
+
+fn read_sampling(line: Line, word: Str) -> Sampling {
+  if word == "all" { return Fraction(1, 1) }
+  Sampling.of(read_chance(line, word)) else fail line.mistake("a level has to check some pieces")
+}
+
+fn read_count(line: Line, word: Str) -> Passes {
+  if word.parse_digits(10) is some(number) and Passes.of(number) is some(count) { return count }
+  fail line.mistake("'{word}' isn't a count of 1 or more")
+}
+
+fn read_clearance(line: Line, settings: Map<Setting, Text>, at: Size, names: [Text]) -> Clearance? {
+  if at == names.size - 1 {
+    if settings.has(:passes) or settings.has(:relax) {
+      fail line.mistake("the last level can't relax, so it takes no 'passes' or 'relax'")
+    }
+
+    return none
+  }
+
+  passes = read_count(
+    line,
+    settings.get(:passes) else fail line.mistake("every level but the last needs 'passes'"),
+  )
+  name = settings.get(:relax) else return Clearance { passes, to: at + 1 }
+  to = find_level(line, name, names)
+  if to <= at { fail line.mistake("'relax' has to name a later level") }
+  Clearance { passes, to }
+}
+
+fn read_fallback(line: Line, settings: Map<Setting, Text>, at: Size, names: [Text]) -> Size {
+  name = settings.get(:tighten) else return 0
+  fallback = find_level(line, name, names)
+  if fallback >= at { fail line.mistake("'tighten' has to name an earlier level") }
+  fallback
+}

@@ -1,0 +1,91 @@
+const valid = """
+  # Luer connectors
+  overlook 5%
+  limit 5000ppm  # agreed with the customer
+  rates 0.1% 1/50
+  weights 3 1
+  level screening check all passes 120 relax spot
+  level probation passes 40 check 20%
+  level spot check 1/10 tighten probation
+  """
+
+test "a file is read, with the next level and the first as the default moves" {
+  expect parse(valid) == Study {
+    conditions: Conditions {
+      rates: [
+        Rate { defective: Fraction(1, 1000), weight: Fraction(3, 4) },
+        Rate { defective: Fraction(1, 50), weight: Fraction(1, 4) },
+      ],
+      overlook: Fraction(1, 20),
+      limit: Fraction(1, 200),
+    },
+    level_names: ["screening", "probation", "spot"],
+    plan: Plan {
+      ladder: [
+        Rule { clearance: Clearance { passes: 120, to: 2 }, fallback: 0 },
+        Rule { clearance: Clearance { passes: 40, to: 2 }, fallback: 0 },
+        Rule { clearance: none, fallback: 1 },
+      ],
+      sampling: [Fraction(1, 1), Fraction(1, 5), Fraction(1, 10)],
+    },
+  }
+}
+
+test "rates count equally unless they're weighted" {
+  expect parse(valid.replace("weights 3 1", "")).conditions.rates
+    .all(rate => rate.weight == Fraction(1, 2))
+}
+
+test "a file from a Windows editor reads the same" {
+  expect parse("\u{feff}" + valid.replace("\n", "\r\n").replace(" ", "\t")) == parse(valid)
+}
+
+// Returns the complaint about the valid file once this much of it is replaced.
+fn complaint(before: Str, after: Str) -> Text {
+  _ = parse(valid.replace(before, after)) catch mistake {
+    return if mistake.line is some(line) { "{line}: {mistake.message}" } else { mistake.message }
+  }
+
+  "accepted"
+}
+
+test "mistakes in the conditions" {
+  expect complaint("overlook", "miss")
+    == "2: 'miss' isn't one of overlook, limit, rates, weights, level"
+  expect complaint("overlook 5%", "") == "there's no 'overlook' line"
+  expect complaint("overlook 5%", "overlook 5%\nlimit 1%") == "4: 'limit' is given twice"
+  expect complaint("5%", "5 %") == "2: 'overlook' takes one value, such as 0.5%"
+  expect complaint("0.1%", "0,1%").starts_with("4: '0,1%' isn't a share from 0% to 100%")
+  expect complaint("5000ppm", "0.5").starts_with("3: '0.5' isn't a share")
+  expect complaint("0.1% 1/50", "") == "4: 'rates' needs at least one defect rate"
+  expect complaint("3 1", "3") == "5: expected 2 weights, one for each rate"
+  expect complaint("3 1", "3 -1") == "5: '-1' isn't a whole number"
+  expect complaint("3 1", "0 0") == "5: at least one weight has to be above 0"
+}
+
+test "mistakes in the levels" {
+  expect complaint("level", "#") == "there's no 'level' line"
+  expect complaint("level spot", "level #") == "8: a level needs a name"
+  expect complaint("level spot", "level probation")
+    == "8: there's already a level named 'probation'"
+  expect complaint("check all", "check 1/2") == "6: the first level has to check all"
+  expect complaint("check 20%", "") == "7: a level needs 'check'"
+  expect complaint("check 20%", "check") == "7: 'check' needs a value"
+  expect complaint("check 20%", "check 0%") == "7: a level has to check some pieces"
+  expect complaint("check 20%", "passes 4") == "7: 'passes' is given twice"
+  expect complaint("passes 40", "pass 40") == "7: 'pass' isn't one of check, passes, relax, tighten"
+  expect complaint("passes 40", "") == "7: every level but the last needs 'passes'"
+  expect complaint("passes 40", "passes 0") == "7: '0' isn't a count of 1 or more"
+  expect complaint("tighten probation", "passes 9").starts_with("8: the last level can't relax")
+  expect complaint("relax spot", "relax sport") == "6: there's no level named 'sport'"
+  expect complaint("relax spot", "relax screening") == "6: 'relax' has to name a later level"
+  expect complaint("tighten probation", "tighten spot")
+    == "8: 'tighten' has to name an earlier level"
+}
+
+test "a damaged file is read or refused, and never panics" (position: u16, new_byte: u8?) {
+  var damaged = copy valid.bytes
+  at = Int(position) % damaged.size
+  if new_byte is some(byte) { damaged[at] = byte } else { damaged.truncate(at) }
+  _ = parse(damaged.utf8_lossy()) catch _ { return }
+}
