@@ -1,0 +1,8 @@
+# Tubing connectors: check every piece until 100 pass in a row, then one in ten.
+overlook 5%
+limit    1%
+rates    0.2% 0.5% 1% 2% 4%
+weights  60   25   10 4  1
+
+level screening  check all   passes 100
+level spot       check 1/10

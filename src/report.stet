@@ -1,0 +1,100 @@
+// Words the results for a person.
+import unicode { Align, format_table }
+import ./fraction { Fraction }
+import ./plan { Assessment, Conditions, Plan }
+import ./study { Study }
+
+pub data Style { places: Size }
+
+// Ties go to the even digit, so that shipped and removed still add up to 100% as they're printed.
+fn Style.nearest(self, share: Fraction) -> Text { share.percent(@places, :half_even) }
+
+// Defects that reach the customer never look fewer than they are.
+fn Style.upward(self, share: Fraction) -> Text { share.percent(@places, :up) }
+
+pub fn heading(conditions: Conditions) -> Text {
+  "Outgoing limit: {conditions.limit.exact_text()} of shipped pieces defective\n"
+    + "Overlooked: {conditions.overlook.exact_text()} of the defects that are checked\n"
+}
+
+pub fn plan_section(
+  title: Str,
+  study: Study,
+  plan: Plan,
+  assessment: Assessment,
+  style: Style,
+) -> Text {
+  [
+    "\n{title}\n{"=".repeat(title.size)}\n",
+    levels_table(plan, study.level_names),
+    production_table(study.conditions, assessment, style),
+    level_shares_table(study, assessment, style),
+    "Mean workload: {style.nearest(assessment.workload)} of pieces checked\n"
+      + verdict(study.conditions, assessment),
+  ].join("\n")
+}
+
+fn levels_table(plan: Plan, names: [Text]) -> Text {
+  var rows: List<List<Text>> = [["Level", "Checks", "Relaxes", "If a defect is found"]]
+  for at, rule in plan.ladder {
+    sampling = plan.sampling[at]
+    checks = if sampling.top == sampling.bottom { "all" } else { sampling.ratio() }
+    relaxes = match rule.clearance {
+      some(clearance) =>
+        "to {names[clearance.to]} after {clearance.passes.with_noun("pass", "passes")} in a row"
+      none => "never"
+    }
+
+    tightens = if rule.fallback == at { "starts again" } else { "goes to {names[rule.fallback]}" }
+    rows.push([names[at], checks, relaxes, tightens])
+  }
+
+  format_table(rows, [])
+}
+
+fn production_table(conditions: Conditions, assessment: Assessment, style: Style) -> Text {
+  var rows: List<List<Text>> = [
+    ["Defect rate", "Checked", "Removed", "Shipped", "Escaped", "Outgoing", "Limit"],
+  ]
+  for at, outcome in assessment.outcomes {
+    tally = outcome.tally
+    rows.push([
+      conditions.rates[at].defective.exact_text(),
+      style.nearest(tally.share(tally.checked)),
+      style.nearest(tally.share(tally.removed)),
+      style.nearest(tally.share(tally.shipped)),
+      style.upward(tally.share(tally.escaped)),
+      tally.outgoing().map(outgoing => style.upward(outgoing)) else "n/a",
+      if tally.meets(conditions.limit) { "met" } else { "OVER" },
+    ])
+  }
+
+  format_table(rows, List.filled(6, Align.right))
+}
+
+fn level_shares_table(study: Study, assessment: Assessment, style: Style) -> Text {
+  var rows: List<List<Text>> = [["Defect rate"]]
+  for name in study.level_names { rows[0].push("Made in {name}") }
+  for at, outcome in assessment.outcomes {
+    var row: List<Text> = [study.conditions.rates[at].defective.exact_text()]
+    for share in outcome.level_shares { row.push(style.nearest(share)) }
+    rows.push(row)
+  }
+
+  format_table(rows, List.filled(rows[0].size, Align.right))
+}
+
+fn verdict(conditions: Conditions, assessment: Assessment) -> Text {
+  if assessment.is_accepted {
+    return "ACCEPTED: it meets the limit at every listed defect rate.\n"
+  }
+
+  var failing = List<Text>()
+  for at, rate in conditions.rates {
+    if not assessment.outcomes[at].tally.meets(conditions.limit) {
+      failing.push(rate.defective.exact_text())
+    }
+  }
+
+  "REJECTED: it's over the limit when the defect rate is {failing.join(" or ")}.\n"
+}
