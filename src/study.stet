@@ -2,13 +2,19 @@
 import big { Nat }
 import ./fraction { Chance, Fraction, parse_chance, total, whole }
 import ./plan { Conditions, Plan, Rate, Sampling }
+import ./range { Range }
 import ./switching { Clearance, Passes, Rule }
 
-pub data Study { conditions: Conditions, level_names: List<Text>, plan: Plan }
+pub data Study {
+  conditions: Conditions,
+  level_names: List<Text>,
+  plan: Plan,
+  range: Range?,  // none if the file asks for no search
+}
 
 pub data Mistake { line: Int?, message: Text }
 
-type Keyword = overlook | limit | rates | weights | level
+type Keyword = overlook | limit | rates | weights | level | vary
 
 // A line that isn't blank, without its comment. `words` are those after the keyword.
 data Line { number: Int, keyword: Keyword, words: List<Str> }
@@ -25,7 +31,9 @@ pub fn parse(text: Str) -> Study {
 
   level_lines = lines.filter(line => line.keyword == :level)
   level_names = read_level_names(level_lines)
-  Study { conditions, level_names, plan: read_plan(level_lines, level_names) }
+  plan = read_plan(level_lines, level_names)
+  range = read_range(lines.filter(line => line.keyword == :vary), plan, level_names)
+  Study { conditions, level_names, plan, range }
 }
 
 fn split_lines(text: Str) -> List<Line> {
@@ -183,4 +191,81 @@ fn read_fallback(line: Line, settings: Map<Setting, Text>, at: Size, names: [Tex
   fallback = find_level(line, name, names)
   if fallback >= at { fail line.mistake("'tighten' has to name an earlier level") }
   fallback
+}
+
+// Reads the lines such as "vary passes 20..200 by 10 at screening probation".
+fn read_range(vary_lines: [Line], plan: Plan, names: [Text]) -> Range? {
+  if vary_lines.is_empty() { return none }
+
+  var range = Range(plan), varied = Set<(Setting, Size)>()
+  for line in vary_lines {
+    usage = line.mistake("expected 'vary passes VALUES at LEVELS' or 'vary check VALUES at LEVELS'")
+    at = line.words.find("at") else fail usage
+    if at < 2 or at == line.words.size - 1 { fail usage }
+
+    setting = Setting.from_name(line.words[0]) else fail usage
+    levels = line.words[at + 1..].map(name => find_level(line, name, names))
+    spans = read_spans(line, line.words[1..at])
+    match setting {
+      :passes => {
+        if levels.has(names.size - 1) { fail line.mistake("the last level has no passes to vary") }
+        range.vary_passes(levels, spans.flat_map(span => passes_in(line, span)))
+      }
+      :check => {
+        if levels.has(0) { fail line.mistake("the first level has to check all") }
+        range.vary_check(levels, spans.flat_map(span => checks_in(line, span)))
+      }
+      :relax | :tighten => fail usage
+    }
+
+    for level in levels {
+      if varied.has((setting, level)) {
+        fail line.mistake("'{setting.name}' is varied twice at '{names[level]}'")
+      }
+
+      varied.add((setting, level))
+    }
+  }
+
+  range
+}
+
+// One value, "FIRST..LAST", or "FIRST..LAST by STEP".
+data Span { first: Str, last: Str?, step: Passes }
+
+fn read_spans(line: Line, words: [Str]) -> List<Span> {
+  var spans = List<Span>(), at = 0
+  while at < words.size {
+    (first, last) = words[at].cut_text("..")
+    if last is not none and words.get(at + 1) == "by" {
+      step = read_count(line, words.get(at + 2) else fail line.mistake("'by' needs a value"))
+      spans.push(Span { first, last, step })
+      at += 3
+    } else {
+      spans.push(Span { first, last, step: 1 })
+      at += 1
+    }
+  }
+
+  spans
+}
+
+fn passes_in(line: Line, span: Span) -> List<Passes> {
+  counts(line, read_count(line, span.first), read_count(line, span.last else span.first), span.step)
+}
+
+fn checks_in(line: Line, span: Span) -> List<Sampling> {
+  last = span.last else return [read_sampling(line, span.first)]
+  (some(from), some(to)) = (span.first.strip_prefix("1/"), last.strip_prefix("1/"))
+    else fail line.mistake("a range of checks is written like 1/2..1/20")
+  counts(line, read_count(line, from), read_count(line, to), span.step)
+    .map(one_in => Sampling(Fraction(1, one_in)))
+}
+
+fn counts(line: Line, first: Passes, last: Passes, step: Passes) -> List<Passes> {
+  if last < first {
+    fail line.mistake("a range has to count upward, but {last} is below {first}")
+  }
+
+  List.filled_by((last - first) / step + 1, taken => Passes(first + taken * step))
 }

@@ -28,6 +28,7 @@ test "a file is read, with the next level and the first as the default moves" {
       ],
       sampling: [Fraction(1, 1), Fraction(1, 5), Fraction(1, 10)],
     },
+    range: none,
   }
 }
 
@@ -51,7 +52,7 @@ fn complaint(before: Str, after: Str) -> Text {
 
 test "mistakes in the conditions" {
   expect complaint("overlook", "miss")
-    == "2: 'miss' isn't one of overlook, limit, rates, weights, level"
+    == "2: 'miss' isn't one of overlook, limit, rates, weights, level, vary"
   expect complaint("overlook 5%", "") == "there's no 'overlook' line"
   expect complaint("overlook 5%", "overlook 5%\nlimit 1%") == "4: 'limit' is given twice"
   expect complaint("5%", "5 %") == "2: 'overlook' takes one value, such as 0.5%"
@@ -83,8 +84,61 @@ test "mistakes in the levels" {
     == "8: 'tighten' has to name an earlier level"
 }
 
+// Lists each plan in the range as its two counts of passes and its two spot checks.
+fn plans_after(vary_lines: Str) -> List<Text> {
+  range = parse("{valid}\n{vary_lines}").range else panic("there's a range")
+  range.plans().map(plan => {
+    passes = plan.ladder.filter_map(rule => rule.clearance.map(clearance => "{clearance.passes}"))
+    (passes + plan.sampling[1..].map(check => check.ratio())).join(" ")
+  })
+}
+
+test "a range has single values and spans, and leaves the rest of the plan alone" {
+  expect plans_after("vary passes 7 1..2 10..35 by 10 at screening")
+    == [7, 1, 2, 10, 20, 30].map(passes => "{passes} 40 1/5 1/10")
+  expect plans_after("vary check all 30% 1/2..1/6 by 2 at spot")
+    == ["1", "3/10", "1/2", "1/4", "1/6"].map(check => "120 40 1/5 {check}")
+}
+
+test "levels on one line vary together, and separate lines in every combination" {
+  expect plans_after("vary check 1/2 1/3 at probation spot\nvary passes 8 9 at screening probation")
+    == ["8 8 1/2 1/2", "8 8 1/3 1/3", "9 9 1/2 1/2", "9 9 1/3 1/3"]
+  expect plans_after("vary passes 1 2 at probation\nvary passes 8 9 at screening")
+    == ["8 1 1/5 1/10", "9 1 1/5 1/10", "8 2 1/5 1/10", "9 2 1/5 1/10"]
+}
+
+fn vary_complaint(rest: Str) -> Text { complaint("# Luer connectors", "vary {rest}") }
+
+test "a vary line of the wrong shape" {
+  rest = each(
+    "",
+    "passes 1..5",
+    "passes at screening",
+    "passes 5 at",
+    "relax spot at screening",
+    "x 1 at spot",
+  )
+  expect vary_complaint(rest).starts_with("1: expected 'vary passes VALUES at LEVELS'")
+}
+
+test "mistakes in the range" {
+  expect vary_complaint("passes 5 at spot") == "1: the last level has no passes to vary"
+  expect vary_complaint("check 1/2 at screening") == "1: the first level has to check all"
+  expect vary_complaint("passes 5 at nowhere") == "1: there's no level named 'nowhere'"
+  expect vary_complaint("passes 0..5 at screening") == "1: '0' isn't a count of 1 or more"
+  expect vary_complaint("passes 1..5 by 0 at screening") == "1: '0' isn't a count of 1 or more"
+  expect vary_complaint("passes 1..5 by at screening") == "1: 'by' needs a value"
+  expect vary_complaint("passes 5 by 2 at screening") == "1: 'by' isn't a count of 1 or more"
+  expect vary_complaint("passes 9..5 at screening")
+    == "1: a range has to count upward, but 5 is below 9"
+  expect vary_complaint("check 5%..10% at spot") == "1: a range of checks is written like 1/2..1/20"
+  expect vary_complaint("check 1/2 at spot\nvary check 1/3 at spot")
+    == "2: 'check' is varied twice at 'spot'"
+}
+
 test "a damaged file is read or refused, and never panics" (position: u16, new_byte: u8?) {
-  var damaged = copy valid.bytes
+  var damaged =
+    concat([valid, "\nvary passes 7 10..30 by 5 at screening\nvary check 1/2..1/4 at spot"])
   at = Int(position) % damaged.size
   if new_byte is some(byte) { damaged[at] = byte } else { damaged.truncate(at) }
   _ = parse(damaged.utf8_lossy()) catch _ { return }
