@@ -6,3 +6,6 @@ weights  60   25   10 4  1
 
 level screening  check all   passes 100
 level spot       check 1/10
+
+vary passes 10..500    at screening
+vary check  1/2..1/20  at spot

@@ -3,10 +3,12 @@ import io
 import system
 import ./plan { assess }
 import ./report { Style }
+import ./search
 import ./study { Study }
 
-// Works out the long-run workload and outgoing quality of the inspection plan in FILE.
-// It exits with 0 if the plan is accepted, and with 1 if it isn't.
+// Works out the long-run workload and outgoing quality of the inspection plan in FILE, and then
+// searches FILE's range of plans, if it has one, for the lightest that's acceptable.
+// It exits with 0 if it ends with an accepted plan, and with 1 if it doesn't.
 data Options {
   file: cli.FileOrDash,  // the study, or - for standard input
   places: u8 = 4,        // decimal places in each percentage
@@ -30,14 +32,20 @@ fn read_study(file: cli.FileOrDash) -> Study {
   }
 }
 
-// Prints the results, and returns whether the plan is accepted.
+// Prints the results, and returns whether they end with an accepted plan.
 fn run(given: Study, style: Style) -> Bool {
   assessment = assess(given.plan, given.conditions)
   io.write_stdout(report.heading(given.conditions))
   io.write_stdout(
     report.plan_section("The plan as described", given, given.plan, assessment, style)
   )
-  assessment.is_accepted
+  range = given.range else return assessment.is_accepted
+
+  // This comes first, so that someone who asked for far too many plans can see why it's slow.
+  io.write_stdout(report.search_heading(range.size()))
+  choice = search.lightest(range, given.conditions)
+  io.write_stdout(report.search_result(given, choice, style))
+  choice is not none
 }
 
 fn main() -> u8 {

@@ -79,3 +79,22 @@ test "bad input exits with 2, and prints no figures" with scenarios {
     expect run_command("").exit_code == 2
   })
 }
+
+test "a search follows the plan as described, and decides the exit code" with scenarios {
+  with_tool(() => {
+    found = run_command("-", input: small.replace("1/2", "1/9") + "\nvary check 1/1..1/9 at spot")
+    expect found.exit_code == 0
+    expect found.stdout.ends_with(
+      "REJECTED: it's over the limit when the defect rate is 50%.\n\nSearching 9 plans.\n\n"
+        + "The lightest acceptable plan in the range\n=========================================\n"
+        + (small_report.cut_text("=\n").1 else panic("the title is underlined"))
+    )
+
+    expect run_command("-", input: small + "\nvary check 1/3..1/9 at spot") == CommandResult {
+      exit_code: 1,
+      stdout: small_report
+        + "\nSearching 7 plans.\n"
+        + "NONE: no plan in the range meets the limit at every listed defect rate.\n",
+    }
+  })
+}

@@ -2,6 +2,7 @@
 import unicode { Align, format_table }
 import ./fraction { Fraction }
 import ./plan { Assessment, Conditions, Plan }
+import ./search { Choice }
 import ./study { Study }
 
 pub data Style { places: Size }
@@ -32,6 +33,22 @@ pub fn plan_section(
     "Mean workload: {style.nearest(assessment.workload)} of pieces checked\n"
       + verdict(study.conditions, assessment),
   ].join("\n")
+}
+
+pub fn search_heading(plan_count: Int) -> Text {
+  "\nSearching {plan_count.with_noun("plan", "plans")}.\n"
+}
+
+pub fn search_result(study: Study, found: Choice?, style: Style) -> Text {
+  choice =
+    found else return "NONE: no plan in the range meets the limit at every listed defect rate.\n"
+  plan_section(
+    "The lightest acceptable plan in the range",
+    study,
+    choice.plan,
+    choice.assessment,
+    style,
+  )
 }
 
 fn levels_table(plan: Plan, names: [Text]) -> Text {

@@ -208,7 +208,10 @@ fn read_range(vary_lines: [Line], plan: Plan, names: [Text]) -> Range? {
     spans = read_spans(line, line.words[1..at])
     match setting {
       :passes => {
-        if levels.has(names.size - 1) { fail line.mistake("the last level has no passes to vary") }
+        if levels.any(level => level == names.size - 1) {
+          fail line.mistake("the last level has no passes to vary")
+        }
+
         range.vary_passes(levels, spans.flat_map(span => passes_in(line, span)))
       }
       :check => {

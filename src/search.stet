@@ -1,0 +1,52 @@
+// Finds the lightest acceptable plan in a range.
+import ./fraction { Fraction }
+import ./plan { Assessment, Conditions, Plan, assess }
+import ./range { Range }
+
+pub data Choice { plan: Plan, assessment: Assessment }
+
+// Returns none if no plan in the range is acceptable. A tie goes to the plan that comes first.
+pub fn lightest(range: Range, conditions: Conditions) -> Choice? {
+  lightest_of(range.plans(), conditions)
+}
+
+spec fn is_no_more(a: Fraction, b: Fraction) -> Bool {
+  a.top.value() * b.bottom.value() <= b.top.value() * a.bottom.value()
+}
+
+// Says whether passing over this plan in favor of `best` loses nothing.
+spec fn is_no_better(other: Assessment, best: Choice?) -> Bool {
+  not other.is_accepted
+    or (best is some(choice) and is_no_more(choice.assessment.workload, other.workload))
+}
+
+fn lightest_of(plans: [Plan], conditions: Conditions) -> Choice? {
+  claim if result is some(choice) {
+    plans.has(choice.plan)
+      and choice.assessment.is_accepted
+      and choice.assessment == assess(choice.plan, conditions)
+  }
+
+  claim every plan in plans { is_no_better(assess(plan, conditions), result) }
+
+  var best: Choice? = none
+  for at, plan in plans {
+    invariant if best is some(choice) {
+      plans.has(choice.plan)
+        and choice.assessment.is_accepted
+        and choice.assessment == assess(choice.plan, conditions)
+    }
+
+    invariant every done in 0..at { is_no_better(assess(plans[done], conditions), best) }
+
+    assessment = assess(plan, conditions)
+    if not assessment.is_accepted { continue }
+    if best is some(choice) and choice.assessment.workload.is_at_most(assessment.workload) {
+      continue
+    }
+
+    best = Choice { plan, assessment }
+  }
+
+  best
+}
