@@ -2,12 +2,13 @@
 import ./fraction { Fraction }
 import ./plan { Assessment, Conditions, Plan, assess }
 import ./range { Range }
+import ./shortlist { shortlist }
 
 pub data Choice { plan: Plan, assessment: Assessment }
 
 // Returns none if no plan in the range is acceptable. A tie goes to the plan that comes first.
 pub fn lightest(range: Range, conditions: Conditions) -> Choice? {
-  lightest_of(range.plans(), conditions)
+  lightest_of(shortlist(range, conditions), conditions)
 }
 
 spec fn is_no_more(a: Fraction, b: Fraction) -> Bool {

@@ -33,3 +33,50 @@ test "no plan is acceptable if the overlooked defects alone break the limit" {
     "{two_levels}overlook 30%\nlimit 1%\nrates 4%\nvary passes 1 999 at full\nvary check all 1/2 at spot"
   ) is none
 }
+
+test "plans that differ by far less than an estimate's unit are still told apart" {
+  // At this rate the spot checks almost never start, so every plan checks within 1e-40 of all.
+  text = "{two_levels}overlook 0%\nlimit 1%\nrates 90%\nvary passes 52 50 51 at full\nvary check 1/2 1/4 1/3 at spot"
+  expect winner(text) == "50 1/4"
+}
+
+test "the lightest plan is kept when rounding gives it the higher estimate" {
+  // The limit rules out "32 1/4". Then "32 1/2" has the lowest estimate, but is a little heavier.
+  text = "{two_levels}overlook 0%\nlimit 1/400000000000000\nrates 66% 67% 90%\nvary passes 32 33 at full\nvary check 1/2 1/4 at spot"
+  expect winner(text) == "33 1/4"
+}
+
+type Percent = Int where 0 <= it <= 100
+type Choices = List<Small> where 1 <= it.size <= 3
+type Small = Int where 1 <= it <= 40
+type DrawnRates = List<(Percent, Small)> where 1 <= it.size <= 4
+
+fn spaced(choices: [Small], prefix: Str = "") -> Text {
+  choices.map(choice => "{prefix}{choice}").join(" ")
+}
+
+test "the search gives the same plan as assessing every one" (
+  rates: DrawnRates,
+  overlook: Percent,
+  limit: Percent,
+  passes: (Choices, Choices),
+  one_in: (Choices, Choices),
+  skips_middle: Bool,
+  steps_back: Bool,
+) {
+  given = study.parse("""
+    overlook {overlook}%
+    limit {limit}%
+    rates {rates.map(((rate, _)) => "{rate}%").join(" ")}
+    weights {spaced(rates.map(((_, weight)) => weight))}
+    level a check all passes 1 relax {if skips_middle { "c" } else { "b" }}
+    level b check all passes 1
+    level c check all tighten {if steps_back { "b" } else { "a" }}
+    vary passes {spaced(passes.0)} at a
+    vary passes {spaced(passes.1)} at b
+    vary check {spaced(one_in.0, "1/")} at b
+    vary check {spaced(one_in.1, "1/")} at c
+    """)
+  range = given.range else panic("the file has a range")
+  expect lightest(range, given.conditions) == lightest_of(range.plans(), given.conditions)
+}
