@@ -28,9 +28,13 @@ pub fn complement(chance: Chance) -> Chance {
 pub fn Fraction.is_zero(self) -> Bool { @top.is_zero() }
 
 pub fn Fraction.is_at_most(self, other: Fraction) -> Bool {
-  claim result == (@top.value() * other.bottom.value() <= other.top.value() * @bottom.value())
+  claim result == is_no_more(self, other)
 
   @top.mul(other.bottom).compare(other.top.mul(@bottom)) <= 0
+}
+
+pub spec fn is_no_more(a: Fraction, b: Fraction) -> Bool {
+  a.top.value() * b.bottom.value() <= b.top.value() * a.bottom.value()
 }
 
 // If a/b <= c/d and c/d <= e/f, then a/b <= e/f.
@@ -47,6 +51,34 @@ pub fn Fraction.plus(self, other: Fraction) -> Fraction {
     top: @top.mul(other.bottom).add(other.top.mul(@bottom)),
     bottom: @bottom.mul(other.bottom),
   }
+}
+
+// The sum of some fractions is `sum_top / sum_bottom`.
+pub spec fn sum_top(parts: [Fraction]) -> Int {
+  last = parts.last() else return 0
+  others = parts[..parts.size - 1]
+  sum_top(others) * last.bottom.value() + last.top.value() * sum_bottom(others)
+}
+
+pub spec fn sum_bottom(parts: [Fraction]) -> Int {
+  claim result > 0
+
+  last = parts.last() else return 1
+  sum_bottom(parts[..parts.size - 1]) * last.bottom.value()
+}
+
+pub fn sum_of(parts: [Fraction]) -> Fraction {
+  claim result.top.value() == sum_top(parts) and result.bottom.value() == sum_bottom(parts)
+
+  var sum = Fraction(0, 1)
+  for at, part in parts {
+    invariant sum.top.value() == sum_top(parts[..at])
+      and sum.bottom.value() == sum_bottom(parts[..at])
+
+    sum = sum.plus(part)
+  }
+
+  sum
 }
 
 pub fn Fraction.times(self, other: Fraction) -> Fraction {

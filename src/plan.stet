@@ -1,6 +1,6 @@
 // Judges one inspection plan against the listed defect rates.
 import big { Nat }
-import ./fraction { Chance, Fraction, total, whole }
+import ./fraction { Chance, Fraction, sum_bottom, sum_of, sum_top, total, whole }
 import ./switching { Ladder, checks_by_level }
 import ./tally { Tally, chance_of_finding, is_share, is_within }
 
@@ -19,6 +19,7 @@ pub data Conditions { rates: List<Rate>, overlook: Chance, limit: Chance }
 pub data Outcome {
   tally: Tally,
   level_shares: List<Fraction>,  // the share of production that's made at each level
+  weighted_workload: Fraction,   // this rate's part of the mean
 }
 
 pub data Assessment {
@@ -31,23 +32,32 @@ pub fn assess(plan: Plan, conditions: Conditions) -> Assessment {
   // No listed rate is left out, and each tally is for its own rate.
   claim result.outcomes.size == conditions.rates.size
   claim every at, rate in conditions.rates { is_for(result.outcomes[at].tally, rate) }
+  claim every at, rate in conditions.rates {
+    (outcome_at(plan, rate, conditions.overlook) returns _)
+      and result.outcomes[at] == outcome_at(plan, rate, conditions.overlook)
+  }
 
   // A plan is accepted just if it meets the limit at every listed rate, whatever that rate's
   // weight.
   claim result.is_accepted
     == every outcome in result.outcomes { is_within(outcome.tally, conditions.limit) }
+  claim result.workload.top.value() == sum_top(workload_parts(result))
+  claim result.workload.bottom.value() == sum_bottom(workload_parts(result))
 
-  var outcomes = List<Outcome>(), workload = Fraction(0, 1)
+  var outcomes = List<Outcome>()
   for at, rate in conditions.rates {
     invariant outcomes.size == at
     invariant every done in 0..at { is_for(outcomes[done].tally, conditions.rates[done]) }
+    invariant every done in 0..at {
+      (outcome_at(plan, conditions.rates[done], conditions.overlook) returns _)
+        and outcomes[done] == outcome_at(plan, conditions.rates[done], conditions.overlook)
+    }
 
-    outcome = outcome_at(plan, rate, conditions.overlook)
-    workload = workload.plus(outcome.tally.share(outcome.tally.checked).times(rate.weight))
-    outcomes.push(outcome)
+    outcomes.push(outcome_at(plan, rate, conditions.overlook))
   }
 
   is_accepted = outcomes.all(outcome => outcome.tally.meets(conditions.limit))
+  workload = sum_of(outcomes.map(outcome => outcome.weighted_workload))
   Assessment { outcomes, is_accepted, workload }
 }
 
@@ -56,15 +66,28 @@ pub spec fn is_for(tally: Tally, rate: Rate) -> Bool {
   is_share(tally.removed.value() + tally.escaped.value(), tally.produced.value(), rate.defective)
 }
 
-fn outcome_at(plan: Plan, rate: Rate, overlook: Chance) -> Outcome {
+pub spec fn workload_parts(assessment: Assessment) -> [Fraction] {
+  assessment.outcomes.map(outcome => outcome.weighted_workload)
+}
+
+pub fn outcome_at(plan: Plan, rate: Rate, overlook: Chance) -> Outcome {
   claim is_for(result.tally, rate)
 
-  checks = checks_by_level(plan.ladder, chance_of_finding(rate.defective, overlook))
+  checks = checks_at(plan.ladder, rate, overlook)
   checked = share_checked(checks, plan.sampling)
   one_check = checked.times(Fraction { top: whole(1), bottom: total(checks) })
   level_shares =
     List.filled_by(checks.size, at => one_check.times(pieces_made(checks[at], plan.sampling[at])))
-  Outcome { tally: Tally(checked, rate.defective, overlook), level_shares }
+  Outcome {
+    tally: Tally(checked, rate.defective, overlook),
+    level_shares,
+    weighted_workload: checked.times(rate.weight),
+  }
+}
+
+// Returns how the checks divide among the levels at this rate.
+pub fn checks_at(ladder: Ladder, rate: Rate, overlook: Chance) -> List<Nat> {
+  checks_by_level(ladder, chance_of_finding(rate.defective, overlook))
 }
 
 // Returns the share of production that's checked, given how the checks divide among the levels.

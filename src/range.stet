@@ -4,6 +4,9 @@ import ./switching { Clearance, Ladder, Passes }
 
 // Every pairing of one of these ladders with one of these samplings is a plan.
 pub type Range { pub readonly ladders: List<Ladder>, pub readonly samplings: List<List<Sampling>> }
+  claim every ladder in @ladders {
+    every sampling in @samplings { sampling.size == ladder.size }
+  }
 
 pub fn Range.new(plan: Plan) -> Range {
   Range { ladders: [plan.ladder], samplings: [plan.sampling] }

@@ -1,5 +1,5 @@
 // Finds the lightest acceptable plan in a range.
-import ./fraction { Fraction }
+import ./fraction { is_no_more }
 import ./plan { Assessment, Conditions, Plan, assess }
 import ./range { Range }
 import ./shortlist { shortlist }
@@ -9,10 +9,6 @@ pub data Choice { plan: Plan, assessment: Assessment }
 // Returns none if no plan in the range is acceptable. A tie goes to the plan that comes first.
 pub fn lightest(range: Range, conditions: Conditions) -> Choice? {
   lightest_of(shortlist(range, conditions), conditions)
-}
-
-spec fn is_no_more(a: Fraction, b: Fraction) -> Bool {
-  a.top.value() * b.bottom.value() <= b.top.value() * a.bottom.value()
 }
 
 // Says whether passing over this plan in favor of `best` loses nothing.

@@ -6,22 +6,18 @@
 // tested exactly.
 import big { Nat }
 import parallel
-import ./fraction { Fraction, whole }
-import ./plan { Conditions, Plan, Sampling, share_checked }
+import ./fraction { Fraction, is_no_more, sum_bottom, sum_top, whole }
+import ./plan { Conditions, Plan, Sampling, assess, checks_at, share_checked, workload_parts }
 import ./range { Range }
-import ./switching { checks_by_level }
-import ./tally { Tally, chance_of_finding }
+import ./switching { Ladder }
+import ./tally { Tally, is_within }
 
 const units_in_one = 1 << 56
 
 // Returns acceptable plans in the range's order, including every one that's lightest.
 pub fn shortlist(range: Range, conditions: Conditions) -> List<Plan> {
-  estimates = parallel.map(range.ladders, ladder => {
-    checks = conditions.rates.map(
-      rate => checks_by_level(ladder, chance_of_finding(rate.defective, conditions.overlook))
-    )
-    range.samplings.map(sampling => estimate(checks, sampling, conditions))
-  })
+  estimates =
+    parallel.map(range.ladders, ladder => estimate_each(ladder, range.samplings, conditions))
 
   var plans = List<Plan>()
   least = least_of(estimates) else return plans
@@ -37,23 +33,107 @@ pub fn shortlist(range: Range, conditions: Conditions) -> List<Plan> {
   plans
 }
 
-// Returns the workload in units, or none if the plan isn't acceptable. `checks` has the solved
-// ladder for each rate.
-fn estimate(checks: [List<Nat>], sampling: [Sampling], conditions: Conditions) -> Int? {
-  var units = 0
-  for at, rate in conditions.rates {
-    checked = share_checked(checks[at], sampling)
-    if not Tally(checked, rate.defective, conditions.overlook).meets(conditions.limit) {
-      return none
-    }
+// Says whether `top / bottom` is from `units` to `units + slack`.
+spec fn is_about(top: Int, bottom: Int, units: Int, slack: Int) -> Bool {
+  units * bottom <= top * units_in_one <= (units + slack) * bottom
+}
 
-    units += whole_units(checked.times(rate.weight))
+spec fn is_estimate(estimate: Int?, plan: Plan, conditions: Conditions) -> Bool {
+  if assess(plan, conditions) returns assessment {
+    workload = assessment.workload
+    match estimate {
+      some(units) => assessment.is_accepted
+        and is_about(workload.top.value(), workload.bottom.value(), units, conditions.rates.size)
+      none => not assessment.is_accepted
+    }
+  }
+}
+
+fn estimate_each(
+  ladder: Ladder,
+  samplings: [List<Sampling>],
+  conditions: Conditions,
+) -> List<Int?> {
+  require every sampling in samplings { sampling.size == ladder.size }
+  claim result.size == samplings.size
+  claim every at, sampling in samplings {
+    is_estimate(result[at], Plan { ladder, sampling }, conditions)
   }
 
+  solved = conditions.rates.map(rate => checks_at(ladder, rate, conditions.overlook))
+  var estimates = List<Int?>()
+  for at, sampling in samplings {
+    invariant estimates.size == at
+    invariant every done in 0..at {
+      is_estimate(estimates[done], Plan { ladder, sampling: samplings[done] }, conditions)
+    }
+
+    estimates.push(estimate(Plan { ladder: copy ladder, sampling }, solved, conditions))
+  }
+
+  estimates
+}
+
+// Returns the workload in units, or none if the plan isn't acceptable.
+fn estimate(plan: Plan, solved: [List<Nat>], conditions: Conditions) -> Int? {
+  proved require solved.size == conditions.rates.size
+  proved require every at, rate in conditions.rates {
+    solved[at] == checks_at(plan.ladder, rate, conditions.overlook)
+  }
+
+  claim is_estimate(result, plan, conditions)
+
+  var units = 0
+  spec var parts = List<Fraction>()
+  for at, rate in conditions.rates {
+    invariant parts.size == at and is_about(sum_top(parts), sum_bottom(parts), units, at)
+    invariant if assess(plan, conditions) returns assessment {
+      every done in 0..at {
+        parts[done] == assessment.outcomes[done].weighted_workload
+          and is_within(assessment.outcomes[done].tally, conditions.limit)
+      }
+    }
+
+    checked = share_checked(solved[at], plan.sampling)
+    tally = Tally(checked, rate.defective, conditions.overlook)
+    prove if assess(plan, conditions) returns assessment { tally == assessment.outcomes[at].tally }
+    if not tally.meets(conditions.limit) { return none }
+
+    part = checked.times(rate.weight)
+    part_units = whole_units(part)
+    prove if assess(plan, conditions) returns assessment {
+      part == assessment.outcomes[at].weighted_workload
+    }
+
+    proof estimates_add_up(parts, units, part, part_units)
+    spec parts = parts + [part]
+    units += part_units
+  }
+
+  prove if assess(plan, conditions) returns assessment { parts == workload_parts(assessment) }
   units
 }
 
+proof fn estimates_add_up(parts: [Fraction], units: Int, part: Fraction, more: Int) {
+  require is_about(sum_top(parts), sum_bottom(parts), units, parts.size)
+  require is_about(part.top.value(), part.bottom.value(), more, 1)
+  claim is_about(sum_top(parts + [part]), sum_bottom(parts + [part]), units + more, parts.size + 1)
+
+  top = sum_top(parts)
+  bottom = sum_bottom(parts)
+  part_top = part.top.value()
+  part_bottom = part.bottom.value()
+  prove sum_top(parts + [part]) == top * part_bottom + part_top * bottom
+  prove sum_bottom(parts + [part]) == bottom * part_bottom
+  mul_monotonic(units * bottom, top * units_in_one, part_bottom)
+  mul_monotonic(top * units_in_one, (units + parts.size) * bottom, part_bottom)
+  mul_monotonic(more * part_bottom, part_top * units_in_one, bottom)
+  mul_monotonic(part_top * units_in_one, (more + 1) * part_bottom, bottom)
+}
+
 fn whole_units(share: Fraction) -> Int {
+  claim is_about(share.top.value(), share.bottom.value(), result, 1)
+
   division =
     share.top.mul(whole(units_in_one)).div_rem(share.bottom) else panic("the bottom isn't 0")
   Int(division.quotient.to_u64() else panic("a share is at most 1"))
