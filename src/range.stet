@@ -12,6 +12,16 @@ pub fn Range.new(plan: Plan) -> Range {
   Range { ladders: [plan.ladder], samplings: [plan.sampling] }
 }
 
+pub spec fn Range.has(self, plan: Plan) -> Bool {
+  @ladders.has(plan.ladder) and @samplings.has(plan.sampling)
+}
+
+pub fn Range.plan(self, row: Size, column: Size) -> Plan {
+  require row < @ladders.size, column < @samplings.size
+
+  Plan { ladder: @ladders[row], sampling: @samplings[column] }
+}
+
 pub fn Range.size(self) -> Int { @ladders.size * @samplings.size }
 
 // Multiplies the range by these choices. The levels that are listed all take the same one.

@@ -8,6 +8,20 @@ pub data Choice { plan: Plan, assessment: Assessment }
 
 // Returns none if no plan in the range is acceptable. A tie goes to the plan that comes first.
 pub fn lightest(range: Range, conditions: Conditions) -> Choice? {
+  // The plan is from the range, and is acceptable by the figures that come with it.
+  claim if result is some(choice) {
+    range.has(choice.plan)
+      and choice.assessment.is_accepted
+      and choice.assessment == assess(choice.plan, conditions)
+  }
+
+  // No acceptable plan in the range is lighter, and the result is none only if there's none.
+  claim every plan: Plan {
+    if range.has(plan) {
+      if assess(plan, conditions) returns other { is_no_better(other, result) }
+    }
+  }
+
   lightest_of(shortlist(range, conditions), conditions)
 }
 
@@ -24,6 +38,7 @@ fn lightest_of(plans: [Plan], conditions: Conditions) -> Choice? {
       and choice.assessment == assess(choice.plan, conditions)
   }
 
+  claim every plan in plans { assess(plan, conditions) returns _ }
   claim every plan in plans { is_no_better(assess(plan, conditions), result) }
 
   var best: Choice? = none
@@ -34,6 +49,7 @@ fn lightest_of(plans: [Plan], conditions: Conditions) -> Choice? {
         and choice.assessment == assess(choice.plan, conditions)
     }
 
+    invariant every done in 0..at { assess(plans[done], conditions) returns _ }
     invariant every done in 0..at { is_no_better(assess(plans[done], conditions), best) }
 
     assessment = assess(plan, conditions)

@@ -6,7 +6,7 @@
 // tested exactly.
 import big { Nat }
 import parallel
-import ./fraction { Fraction, is_no_more, sum_bottom, sum_top, whole }
+import ./fraction { Fraction, at_most_is_transitive, is_no_more, sum_bottom, sum_top, whole }
 import ./plan { Conditions, Plan, Sampling, assess, checks_at, share_checked, workload_parts }
 import ./range { Range }
 import ./switching { Ladder }
@@ -16,15 +16,75 @@ const units_in_one = 1 << 56
 
 // Returns acceptable plans in the range's order, including every one that's lightest.
 pub fn shortlist(range: Range, conditions: Conditions) -> List<Plan> {
+  claim every plan in result { range.has(plan) }
+  claim every plan: Plan {
+    if range.has(plan) {
+      result.has(plan)
+        or is_rejected(plan, conditions)
+        or any rival in result { is_as_good(rival, plan, conditions) }
+    }
+  }
+
   estimates =
     parallel.map(range.ladders, ladder => estimate_each(ladder, range.samplings, conditions))
+  prove every row, ladder in range.ladders {
+    estimates[row].size == range.samplings.size and every column, sampling in range.samplings {
+      is_estimate(estimates[row][column], Plan { ladder, sampling }, conditions)
+    }
+  }
+
+  least = least_of(estimates) else return []
+
+  // An estimate is too low by less than one unit for each rate.
+  cutoff = least.units + conditions.rates.size
+  plans = plans_up_to(cutoff, estimates, range)
+  spec rival = range.plan(least.row, least.column)
+  prove plans.has(rival) and is_estimate(least.units, rival, conditions)
+  prove every row in 0..estimates.size, column in 0..range.samplings.size {
+    if estimates[row][column] is some(units) and units > cutoff {
+      is_as_good(rival, range.plan(row, column), conditions)
+    }
+  } by {
+    lower_estimate_wins(
+      rival,
+      least.units,
+      range.plan(row, column),
+      estimates[row][column],
+      conditions,
+    )
+  }
+
+  plans
+}
+
+pub spec fn is_rejected(plan: Plan, conditions: Conditions) -> Bool {
+  if assess(plan, conditions) returns assessment { not assessment.is_accepted }
+}
+
+// Says whether the rival is acceptable, and no heavier than the plan.
+pub spec fn is_as_good(rival: Plan, plan: Plan, conditions: Conditions) -> Bool {
+  if assess(rival, conditions) returns ours {
+    ours.is_accepted
+      and if assess(plan, conditions) returns theirs { is_no_more(ours.workload, theirs.workload) }
+  }
+}
+
+fn plans_up_to(cutoff: Int, estimates: [List<Int?>], range: Range) -> List<Plan> {
+  require estimates.size == range.ladders.size,
+    every row in estimates { row.size == range.samplings.size }
+  claim every plan in result { range.has(plan) }
+  claim every row, ladder in range.ladders {
+    every column, sampling in range.samplings {
+      if estimates[row][column] is some(units) and units <= cutoff {
+        result.has(Plan { ladder, sampling })
+      }
+    }
+  }
 
   var plans = List<Plan>()
-  least = least_of(estimates) else return plans
   for row, ladder in range.ladders {
     for column, sampling in range.samplings {
-      // An estimate is too low by less than one unit for each rate.
-      if estimates[row][column] is some(units) and units <= least + conditions.rates.size {
+      if estimates[row][column] is some(units) and units <= cutoff {
         plans.push(Plan { ladder, sampling })
       }
     }
@@ -114,6 +174,34 @@ fn estimate(plan: Plan, solved: [List<Nat>], conditions: Conditions) -> Int? {
   units
 }
 
+proof fn lower_estimate_wins(
+  rival: Plan,
+  low: Int,
+  plan: Plan,
+  estimate: Int?,
+  conditions: Conditions,
+) {
+  require is_estimate(low, rival, conditions), is_estimate(estimate, plan, conditions)
+  claim if estimate is some(high) and high > low + conditions.rates.size {
+    is_as_good(rival, plan, conditions)
+  }
+
+  if estimate is some(high) and high > low + conditions.rates.size {
+    if assess(rival, conditions) returns ours {
+      if assess(plan, conditions) returns theirs {
+        at_most_is_transitive(
+          ours.workload.top.value(),
+          ours.workload.bottom.value(),
+          high,
+          units_in_one,
+          theirs.workload.top.value(),
+          theirs.workload.bottom.value(),
+        )
+      }
+    }
+  }
+}
+
 proof fn estimates_add_up(parts: [Fraction], units: Int, part: Fraction, more: Int) {
   require is_about(sum_top(parts), sum_bottom(parts), units, parts.size)
   require is_about(part.top.value(), part.bottom.value(), more, 1)
@@ -139,11 +227,25 @@ fn whole_units(share: Fraction) -> Int {
   Int(division.quotient.to_u64() else panic("a share is at most 1"))
 }
 
-fn least_of(estimates: [List<Int?>]) -> Int? {
-  var least: Int? = none
-  for row in estimates {
-    for estimate in row {
-      if estimate is some(units) { least = min(least else units, units) }
+data Least { units: Int, row: Size, column: Size }
+
+fn least_of(estimates: [List<Int?>]) -> Least? {
+  claim match result {
+    some(least) => least.row < estimates.size
+      and least.column < estimates[least.row].size
+      and estimates[least.row][least.column] == least.units
+    none => every row in estimates {
+      every estimate in row { estimate is none }
+    }
+  }
+
+  var least: Least? = none
+  for row, estimates_in_row in estimates {
+    for column, estimate in estimates_in_row {
+      units = estimate else continue
+      if least is some(so_far) and so_far.units <= units { continue }
+
+      least = Least { units, row, column }
     }
   }
 
