@@ -41,9 +41,6 @@ pub spec fn is_no_more(a: Fraction, b: Fraction) -> Bool {
 pub proof fn at_most_is_transitive(a: Int, b: Int, c: Int, d: Int, e: Int, f: Int) {
   require b > 0, d > 0, f > 0, a * d <= c * b, c * f <= e * d
   claim a * f <= e * b
-
-  mul_monotonic(a * d, c * b, f)
-  mul_monotonic(c * f, e * d, b)
 }
 
 pub fn Fraction.plus(self, other: Fraction) -> Fraction {

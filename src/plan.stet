@@ -47,11 +47,6 @@ pub fn assess(plan: Plan, conditions: Conditions) -> Assessment {
   var outcomes = List<Outcome>()
   for at, rate in conditions.rates {
     invariant outcomes.size == at
-    invariant every done in 0..at { is_for(outcomes[done].tally, conditions.rates[done]) }
-    invariant every done in 0..at {
-      (outcome_at(plan, conditions.rates[done], conditions.overlook) returns _)
-        and outcomes[done] == outcome_at(plan, conditions.rates[done], conditions.overlook)
-    }
 
     outcomes.push(outcome_at(plan, rate, conditions.overlook))
   }

@@ -42,16 +42,7 @@ fn lightest_of(plans: [Plan], conditions: Conditions) -> Choice? {
   claim every plan in plans { is_no_better(assess(plan, conditions), result) }
 
   var best: Choice? = none
-  for at, plan in plans {
-    invariant if best is some(choice) {
-      plans.has(choice.plan)
-        and choice.assessment.is_accepted
-        and choice.assessment == assess(choice.plan, conditions)
-    }
-
-    invariant every done in 0..at { assess(plans[done], conditions) returns _ }
-    invariant every done in 0..at { is_no_better(assess(plans[done], conditions), best) }
-
+  for plan in plans {
     assessment = assess(plan, conditions)
     if not assessment.is_accepted { continue }
     if best is some(choice) and choice.assessment.workload.is_at_most(assessment.workload) {

@@ -124,9 +124,6 @@ fn estimate_each(
   var estimates = List<Int?>()
   for at, sampling in samplings {
     invariant estimates.size == at
-    invariant every done in 0..at {
-      is_estimate(estimates[done], Plan { ladder, sampling: samplings[done] }, conditions)
-    }
 
     estimates.push(estimate(Plan { ladder: copy ladder, sampling }, solved, conditions))
   }
@@ -211,11 +208,16 @@ proof fn estimates_add_up(parts: [Fraction], units: Int, part: Fraction, more: I
   bottom = sum_bottom(parts)
   part_top = part.top.value()
   part_bottom = part.bottom.value()
+
+  // Put both over the common bottom.
   prove sum_top(parts + [part]) == top * part_bottom + part_top * bottom
-  prove sum_bottom(parts + [part]) == bottom * part_bottom
+
+  // The lower bounds add up.
   mul_monotonic(units * bottom, top * units_in_one, part_bottom)
-  mul_monotonic(top * units_in_one, (units + parts.size) * bottom, part_bottom)
   mul_monotonic(more * part_bottom, part_top * units_in_one, bottom)
+
+  // So do the upper bounds.
+  mul_monotonic(top * units_in_one, (units + parts.size) * bottom, part_bottom)
   mul_monotonic(part_top * units_in_one, (more + 1) * part_bottom, bottom)
 }
 

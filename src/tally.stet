@@ -96,6 +96,8 @@ pub proof fn oversight_is_never_forgiven(
   prove produced * made <= escaped * scale
   if tally.meets(limit) {
     prove escaped * limit.bottom.value() <= produced * limit.top.value()
+
+    // The overlooked share is at most the escaped share, which is at most the limit.
     at_most_is_transitive(made, scale, escaped, produced, limit.top.value(), limit.bottom.value())
   }
 }
