@@ -12,6 +12,7 @@ import ./study { Study }
 data Options {
   file: cli.FileOrDash,  // the study, or - for standard input
   places: u8 = 4,        // decimal places in each percentage
+  exact: Bool,           // also print the figures as fractions, with nothing rounded
 }
 
 Options is cli.Cli { file as "FILE", places as "--places N" }
@@ -54,7 +55,7 @@ fn main() -> u8 {
     return io.report(bad_input, "spotcheck: {system.unquoted_line(e.message)}")
   }
 
-  is_accepted = run(given, Style { places: options.places }) catch e {
+  is_accepted = run(given, Style { places: options.places, shows_exact: options.exact }) catch e {
     return io.report(lost_output, "spotcheck: the output is incomplete: {e}")
   }
 

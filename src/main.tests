@@ -55,6 +55,28 @@ test "a plan that's over the limit by less than is printed is rejected" with sce
   })
 }
 
+test "--exact adds each figure as a fraction in lowest terms" with scenarios {
+  exact = """
+    Exactly, at a defect rate of 0%:
+      checked   1/2
+      removed   0
+      shipped   1
+      escaped   0
+      outgoing  0
+    Exactly, at a defect rate of 50%:
+      checked   5/8
+      removed   1/4
+      shipped   3/4
+      escaped   1/4
+      outgoing  1/3
+    Exact mean workload: 9/16
+    """
+  with_tool(() => {
+    expect run_command("- --exact", input: small)
+      == CommandResult { stdout: small_report.replace("Mean workload", "{exact}\n\nMean workload") }
+  })
+}
+
 test "there's no outgoing quality if nothing is shipped" with scenarios {
   with_tool(() => {
     result = run_command("- --places 0", input: small.replace("20%", "0%").replace("50%", "100%"))

@@ -5,7 +5,7 @@ import ./plan { Assessment, Conditions, Plan }
 import ./search { Choice }
 import ./study { Study }
 
-pub data Style { places: Size }
+pub data Style { places: Size, shows_exact: Bool = false }
 
 // Ties go to the even digit, so that shipped and removed still add up to 100% as they're printed.
 fn Style.nearest(self, share: Fraction) -> Text { share.percent(@places, :half_even) }
@@ -25,14 +25,17 @@ pub fn plan_section(
   assessment: Assessment,
   style: Style,
 ) -> Text {
-  [
+  var paragraphs: List<Text> = [
     "\n{title}\n{"=".repeat(title.size)}\n",
     levels_table(plan, study.level_names),
     production_table(study.conditions, assessment, style),
     level_shares_table(study, assessment, style),
-    "Mean workload: {style.nearest(assessment.workload)} of pieces checked\n"
-      + verdict(study.conditions, assessment),
-  ].join("\n")
+  ]
+  if style.shows_exact { paragraphs.push(exact_figures(study.conditions, assessment)) }
+
+  workload = "Mean workload: {style.nearest(assessment.workload)} of pieces checked\n"
+  paragraphs.push(workload + verdict(study.conditions, assessment))
+  paragraphs.join("\n")
 }
 
 pub fn search_heading(plan_count: Int) -> Text {
@@ -99,6 +102,25 @@ fn level_shares_table(study: Study, assessment: Assessment, style: Style) -> Tex
   }
 
   format_table(rows, List.filled(rows[0].size, Align.right))
+}
+
+// These run to thousands of digits, so each has a line of its own.
+fn exact_figures(conditions: Conditions, assessment: Assessment) -> Text {
+  var text = ""
+  for at, outcome in assessment.outcomes {
+    tally = outcome.tally
+    text.add("""
+      Exactly, at a defect rate of {conditions.rates[at].defective.exact_text()}:
+        checked   {tally.share(tally.checked).ratio()}
+        removed   {tally.share(tally.removed).ratio()}
+        shipped   {tally.share(tally.shipped).ratio()}
+        escaped   {tally.share(tally.escaped).ratio()}
+        outgoing  {tally.outgoing()?.ratio() else "n/a"}
+
+      """)
+  }
+
+  text + "Exact mean workload: {assessment.workload.ratio()}\n"
 }
 
 fn verdict(conditions: Conditions, assessment: Assessment) -> Text {
