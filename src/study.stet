@@ -164,6 +164,10 @@ fn read_sampling(line: Line, word: Str) -> Sampling {
 
 fn read_count(line: Line, word: Str) -> Passes {
   if word.parse_digits(10) is some(number) and Passes.of(number) is some(count) { return count }
+  if Nat.parse_decimal(word) is some(huge) and not huge.is_zero() {
+    fail line.mistake("{word} is too large")
+  }
+
   fail line.mistake("'{word}' isn't a count of 1 or more")
 }
 

@@ -77,6 +77,8 @@ test "mistakes in the levels" {
   expect complaint("passes 40", "pass 40") == "7: 'pass' isn't one of check, passes, relax, tighten"
   expect complaint("passes 40", "") == "7: every level but the last needs 'passes'"
   expect complaint("passes 40", "passes 0") == "7: '0' isn't a count of 1 or more"
+  expect complaint("passes 40", "passes 99999999999999999999")
+    == "7: 99999999999999999999 is too large"
   expect complaint("tighten probation", "passes 9").starts_with("8: the last level can't relax")
   expect complaint("relax spot", "relax sport") == "6: there's no level named 'sport'"
   expect complaint("relax spot", "relax screening") == "6: 'relax' has to name a later level"
