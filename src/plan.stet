@@ -2,7 +2,7 @@
 import big { Nat }
 import ./fraction { Chance, Fraction, sum_bottom, sum_of, sum_top, total, whole }
 import ./switching { Ladder, checks_by_level }
-import ./tally { Tally, chance_of_finding, is_share, is_within }
+import ./tally { Tally, chance_of_finding, is_for, is_within }
 
 // The share of pieces that a level checks. A level that checked none would never be left.
 pub type Sampling = Chance where not it.top.is_zero()
@@ -29,9 +29,12 @@ pub data Assessment {
 }
 
 pub fn assess(plan: Plan, conditions: Conditions) -> Assessment {
-  // No listed rate is left out, and each tally is for its own rate.
+  // No listed rate is left out, and each tally is for its own rate and the inspectors' oversight.
   claim result.outcomes.size == conditions.rates.size
-  claim every at, rate in conditions.rates { is_for(result.outcomes[at].tally, rate) }
+  claim every at, rate in conditions.rates {
+    is_for(result.outcomes[at].tally, rate.defective, conditions.overlook)
+  }
+
   claim every at, rate in conditions.rates {
     (outcome_at(plan, rate, conditions.overlook) returns _)
       and result.outcomes[at] == outcome_at(plan, rate, conditions.overlook)
@@ -56,17 +59,12 @@ pub fn assess(plan: Plan, conditions: Conditions) -> Assessment {
   Assessment { outcomes, is_accepted, workload }
 }
 
-// Says whether the defects in a tally are those that this rate makes.
-pub spec fn is_for(tally: Tally, rate: Rate) -> Bool {
-  is_share(tally.removed.value() + tally.escaped.value(), tally.produced.value(), rate.defective)
-}
-
 pub spec fn workload_parts(assessment: Assessment) -> [Fraction] {
   assessment.outcomes.map(outcome => outcome.weighted_workload)
 }
 
 pub fn outcome_at(plan: Plan, rate: Rate, overlook: Chance) -> Outcome {
-  claim is_for(result.tally, rate)
+  claim is_for(result.tally, rate.defective, overlook)
 
   checks = checks_at(plan.ladder, rate, overlook)
   checked = share_checked(checks, plan.sampling)

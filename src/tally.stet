@@ -18,8 +18,18 @@ pub type Tally {
   claim @escaped.value() <= @shipped.value()
 
 // Says whether `part / all` is exactly `share`.
-pub spec fn is_share(part: Int, all: Int, share: Fraction) -> Bool {
+spec fn is_share(part: Int, all: Int, share: Fraction) -> Bool {
   part * share.bottom.value() == all * share.top.value()
+}
+
+// Says whether the tally has the defects that this rate makes, each of them either removed or
+// counted against the customer, and removes just those that are checked and not overlooked.
+pub spec fn is_for(tally: Tally, rate: Chance, overlook: Chance) -> Bool {
+  removed = tally.removed.value()
+  noticed = overlook.bottom.value() - overlook.top.value()
+  is_share(removed + tally.escaped.value(), tally.produced.value(), rate)
+    and removed * rate.bottom.value() * overlook.bottom.value()
+      == tally.checked.value() * rate.top.value() * noticed
 }
 
 // Returns the chance that one check finds a defect. Anything else is a pass, overlooked or not.
@@ -33,12 +43,7 @@ pub fn chance_of_finding(rate: Chance, overlook: Chance) -> Chance {
 pub fn Tally.new(checked: Chance, rate: Chance, overlook: Chance) -> Tally {
   claim is_share(result.checked.value(), result.produced.value(), checked)
 
-  // Every defect that's made is either removed or counted against the customer.
-  claim is_share(result.removed.value() + result.escaped.value(), result.produced.value(), rate)
-
-  // Only defects that are checked and not overlooked are removed.
-  claim result.removed.value() * rate.bottom.value() * overlook.bottom.value()
-    == result.checked.value() * rate.top.value() * (overlook.bottom.value() - overlook.top.value())
+  claim is_for(result, rate, overlook)
 
   // However much is checked, the customer gets at least the overlooked share of all defects.
   claim result.escaped.value() * overlook.bottom.value()
