@@ -13,3 +13,12 @@
 4. The figures are the exact long-run ones for the levels that I described.
 5. No acceptable plan in my range is lighter than the one that I'm given, and I'm told that there's none only if there's none.
 6. A mistake in my file is refused, and never read as something else.
+
+## Other rules
+- A plan that's exactly at the limit meets it.
+- A rate with a weight of 0 adds nothing to the mean workload, but the limit still has to hold there. Weights are whole numbers.
+- Of equally light plans, the search takes the first. It goes through values in the order they're written, with passes changing more slowly than checks, and earlier `vary` lines more slowly than later ones.
+- The plan as described is only a candidate in the search if the range includes it.
+- A level that nothing leads to is allowed, and shows 0% of production.
+- Shipped and Removed add up to 100% as they're printed, too.
+- There's no cap on the size of a range or on a count of passes. One that's too large for the machine stops with an out-of-memory message and exit code 102.
