@@ -148,11 +148,15 @@ proof fn estimates_add_up(parts: [Fraction], units: Int, part: Fraction, more: I
   // Put both over the common bottom.
   prove sum_top(parts + [part]) == top * part_bottom + part_top * bottom
 
-  // The lower bounds add up.
+  // Scale the lower bound of the sum so far.
   mul_monotonic(units * bottom, top * units_in_one, part_bottom)
+
+  // And its upper bound.
+  mul_monotonic(top * units_in_one, (units + parts.size) * bottom, part_bottom)
+
+  // Scale the lower bound of the new part.
   mul_monotonic(more * part_bottom, part_top * units_in_one, bottom)
 
-  // So do the upper bounds.
-  mul_monotonic(top * units_in_one, (units + parts.size) * bottom, part_bottom)
+  // And its upper bound. Each pair then adds up to a bound on the whole.
   mul_monotonic(part_top * units_in_one, (more + 1) * part_bottom, bottom)
 }
