@@ -33,6 +33,44 @@ fn Ratio.div(self, other: Ratio) -> Ratio {
 // The last level has no `relax`, and 1 for `passes`.
 pub data Level { check: Ratio, passes: Int, relax: Int?, tighten: Int }
 
+type SomeTenths = Int where 1 <= it <= 10
+type FewPasses = Int where 1 <= it <= 3
+
+// `relax` and `tighten` choose among the levels that this one may move to.
+pub data DrawnLevel { check: SomeTenths, passes: FewPasses, relax: u8, tighten: u8 }
+pub type DrawnLevels = List<DrawnLevel> where 1 <= it.size <= 6
+
+pub fn levels_of(drawn: DrawnLevels) -> List<Level> {
+  List.filled_by(drawn.size, at => {
+    level = drawn[at]
+    check = ratio(level.check, 10)
+    tighten = Int(level.tighten) % max(at, 1)
+    later_levels = drawn.size - 1 - at
+    if later_levels == 0 { return Level { check, passes: 1, relax: none, tighten } }
+    Level { check, passes: level.passes, relax: at + 1 + Int(level.relax) % later_levels, tighten }
+  })
+}
+
+// Like `levels_of`, but the first level checks all, as it has to in a file.
+pub fn levels_for_file(drawn: DrawnLevels) -> List<Level> {
+  var levels = levels_of(drawn)
+  levels[0].check = ratio(1)
+  levels
+}
+
+// Writes the `level` lines of a file, for levels that are named L0, L1 and so on.
+pub fn level_lines(levels: [Level]) -> Text {
+  var text = ""
+  for at, level in levels {
+    text.add("level L{at} check {level.check.top}/{level.check.bottom}")
+    if level.relax is some(to) { text.add(" passes {level.passes} relax L{to}") }
+    if at > 0 { text.add(" tighten L{level.tighten}") }
+    text.add("\n")
+  }
+
+  text
+}
+
 // Each figure is a share of production.
 pub data LongRun {
   checked: Ratio,

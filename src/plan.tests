@@ -87,36 +87,21 @@ test "the workload is a weighted mean" {
 }
 
 type Tenths = Int where 0 <= it <= 10
-type SomeTenths = Int where 1 <= it <= 10
-type FewPasses = Int where 1 <= it <= 3
-
-// `relax` and `tighten` choose among the levels that this one may move to.
-data DrawnLevel { check: SomeTenths, passes: FewPasses, relax: u8, tighten: u8 }
-type DrawnLevels = List<DrawnLevel> where 1 <= it.size <= 6
 
 fn as_ratio(fraction: Fraction) -> model.Ratio {
   model.lowest_terms(fraction.top.to_integer(), fraction.bottom.to_integer())
 }
 
 test "every figure is exactly that of a piece-by-piece model" (
-  drawn: DrawnLevels,
+  drawn: model.DrawnLevels,
   rate: Tenths,
   overlook: Tenths,
 ) {
-  var levels = List<model.Level>(), rules = List<Rule>()
-  for at, level in drawn {
-    check = model.ratio(level.check, 10)
-    tighten = Int(level.tighten) % max(at, 1)
-    later_levels = drawn.size - 1 - at
-    if later_levels == 0 {
-      levels.push(model.Level { check, passes: 1, relax: none, tighten })
-      rules.push(Rule { clearance: none, fallback: tighten })
-    } else {
-      relax = at + 1 + Int(level.relax) % later_levels
-      levels.push(model.Level { check, passes: level.passes, relax, tighten })
-      rules.push(Rule { ..relaxing(level.passes, relax), fallback: tighten })
-    }
-  }
+  levels = model.levels_of(drawn)
+  rules = levels.map(level => Rule {
+    clearance: level.relax.map(to => Clearance { passes: level.passes, to }),
+    fallback: level.tighten,
+  })
 
   plan = Plan { ladder: rules, sampling: drawn.map(level => Sampling(Fraction(level.check, 10))) }
   outcome = assess(plan, at_rate(Fraction(rate, 10), Fraction(overlook, 10))).outcomes[0]
