@@ -1,5 +1,6 @@
 // These tests run the real main on a simulated machine.
 import server/scenarios { CommandResult, run_command, write_file }
+import ./model { Ratio, ratio }
 
 fn with_tool(scene: fn()) { scenarios.run(main, autostart: false, scene) }
 
@@ -55,6 +56,24 @@ test "a plan that's over the limit by less than is printed is rejected" with sce
   })
 }
 
+test "a rejection names every rate that's over the limit, and no other" with scenarios {
+  with_tool(() => {
+    result =
+      run_command("-", input: small.replace("0% 50%", "90% 0% 60% 50% 2/3\nweights 1 1 0 1 1"))
+    expect result.exit_code == 1
+    expect result.stdout.ends_with(
+      "REJECTED: it's over the limit when the defect rate is 90% or 60% or 2/3.\n"
+    )
+  })
+}
+
+test "defects that reach the customer are never rounded down to nothing" with scenarios {
+  with_tool(() => {
+    result = run_command("- --places 0", input: small.replace("0% 50%", "1ppm"))
+    expect result.stdout.contains("0.0001%      50%       0%     100%       1%        1%  met\n")
+  })
+}
+
 test "--exact adds each figure as a fraction in lowest terms" with scenarios {
   exact = """
     Exactly, at a defect rate of 0%:
@@ -79,9 +98,11 @@ test "--exact adds each figure as a fraction in lowest terms" with scenarios {
 
 test "there's no outgoing quality if nothing is shipped" with scenarios {
   with_tool(() => {
-    result = run_command("- --places 0", input: small.replace("20%", "0%").replace("50%", "100%"))
+    nothing_shipped = small.replace("20%", "0%").replace("50%", "100%")
+    result = run_command("- --places 0", input: nothing_shipped)
     expect result.exit_code == 0
     expect result.stdout.contains("100%     100%     100%       0%       0%       n/a  met\n")
+    expect run_command("- --exact", input: nothing_shipped).stdout.contains("  outgoing  n/a\n")
   })
 }
 
@@ -118,5 +139,85 @@ test "a search follows the plan as described, and decides the exit code" with sc
         + "\nSearching 7 plans.\n"
         + "NONE: no plan in the range meets the limit at every listed defect rate.\n",
     }
+  })
+}
+
+type Tenths = Int where 0 <= it <= 10
+type Places = Int where 0 <= it <= 5
+type Weight = Int where 1 <= it <= 9
+type DrawnRates = List<(Tenths, Weight)> where 1 <= it.size <= 3
+
+// Returns how far a printed percentage is above the true share, in units of its last place.
+fn excess(printed: Str, share: Ratio, places: Places) -> Ratio {
+  expect (printed.cut('.').1 else "%").size == places + 1
+  units = printed.replace(".", "").strip_suffix("%")?.to_int() else panic("a percentage")
+  ratio(units).sub(share.mul(ratio(10.pow(places + 2))))
+}
+
+fn is_nearest(printed: Str, share: Ratio, places: Places) -> Bool {
+  error = excess(printed, share, places)
+  not error.add(ratio(1, 2)).is_negative() and not ratio(1, 2).sub(error).is_negative()
+}
+
+fn is_rounded_up(printed: Str, share: Ratio, places: Places) -> Bool {
+  error = excess(printed, share, places)
+  not error.is_negative() and error.sub(ratio(1)).is_negative()
+}
+
+test "every printed figure and the verdict are those of the piece-by-piece model" (
+  drawn: model.DrawnLevels,
+  rates: DrawnRates,
+  overlook: Tenths,
+  limit: Tenths,
+  places: Places,
+) with scenarios {
+  levels = model.levels_for_file(drawn)
+  input = """
+    overlook {overlook}/10
+    limit {limit}/20
+    rates {rates.map(((rate, _)) => "{rate}/10").join(" ")}
+    weights {rates.map(((_, weight)) => "{weight}").join(" ")}
+    {model.level_lines(levels)}
+    """
+  with_tool(() => {
+    result = run_command("- --places {places}", input: input)
+    [_, _, _, production, made, ending] =
+      result.stdout.split_text("\n\n").list() else panic("a report has six paragraphs")
+    expect production.lines().size == rates.size + 1 and made.lines().size == rates.size + 1
+
+    var workload = ratio(0), failing = List<Text>()
+    for at, (rate, weight) in rates {
+      truth = model.long_run(levels, ratio(rate, 10), ratio(overlook, 10))
+      label = "{rate * 10}%"
+      is_over = truth.shipped.mul(ratio(limit, 20)).sub(truth.escaped).is_negative()
+      if is_over { failing.push(label) }
+      workload =
+        workload.add(truth.checked.mul(ratio(weight, rates.sum(((_, each_one)) => each_one))))
+
+      cells = production.lines()[at + 1].words().list()
+      expect cells[0] == label and cells[6..] == [if is_over { "OVER" } else { "met" }]
+      expect is_nearest(cells[1], truth.checked, places)
+      expect is_nearest(cells[2], truth.removed, places)
+      expect is_nearest(cells[3], truth.shipped, places)
+      expect is_rounded_up(cells[4], truth.escaped, places)
+      if truth.shipped == ratio(0) {
+        expect cells[5] == "n/a"
+      } else {
+        expect is_rounded_up(cells[5], truth.escaped.div(truth.shipped), places)
+      }
+
+      shares = made.lines()[at + 1].words().list()
+      expect shares[0] == label and shares.size == levels.size + 1
+      for level, share in truth.at_level { expect is_nearest(shares[level + 1], share, places) }
+    }
+
+    [mean, verdict] = ending.lines() else panic("a report ends with two lines")
+    expect is_nearest(mean.words().list()[2], workload, places)
+    expect (result.exit_code, verdict)
+      == if failing.is_empty() {
+        (0, "ACCEPTED: it meets the limit at every listed defect rate.")
+      } else {
+        (1, "REJECTED: it's over the limit when the defect rate is {failing.join(" or ")}.")
+      }
   })
 }

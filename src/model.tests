@@ -16,19 +16,21 @@ pub fn lowest_terms(top: Integer, bottom: Integer) -> Ratio {
   }
 }
 
-fn Ratio.add(self, other: Ratio) -> Ratio {
+pub fn Ratio.add(self, other: Ratio) -> Ratio {
   lowest_terms(@top.mul(other.bottom).add(other.top.mul(@bottom)), @bottom.mul(other.bottom))
 }
 
-fn Ratio.sub(self, other: Ratio) -> Ratio { @add(other.mul(ratio(-1))) }
+pub fn Ratio.sub(self, other: Ratio) -> Ratio { @add(other.mul(ratio(-1))) }
 
-fn Ratio.mul(self, other: Ratio) -> Ratio {
+pub fn Ratio.mul(self, other: Ratio) -> Ratio {
   lowest_terms(@top.mul(other.top), @bottom.mul(other.bottom))
 }
 
-fn Ratio.div(self, other: Ratio) -> Ratio {
+pub fn Ratio.div(self, other: Ratio) -> Ratio {
   lowest_terms(@top.mul(other.bottom), @bottom.mul(other.top))
 }
+
+pub fn Ratio.is_negative(self) -> Bool { @top.sign() < 0 }
 
 // The last level has no `relax`, and 1 for `passes`.
 pub data Level { check: Ratio, passes: Int, relax: Int?, tighten: Int }
