@@ -28,6 +28,30 @@ test "a tie goes to the plan that's listed first" {
     == "5 1/10"
 }
 
+test "in a tie, an earlier vary line changes more slowly than a later one" {
+  // Each level makes a third of the checks, so b and c can trade their checks at no cost. The limit
+  // rules out 1/3 at both.
+  text = """
+    overlook 0%
+    limit 1/3
+    rates 50%
+    level a check all passes 1
+    level b check all passes 1
+    level c check all tighten b
+
+    """
+  expect winner(text + "vary check 1/2 1/3 at b\nvary check 1/2 1/3 at c") == "1 1/3"
+  expect winner(text + "vary check 1/2 1/3 at c\nvary check 1/2 1/3 at b") == "1 1/2"
+}
+
+test "in a tie, passes change more slowly than checks, whichever line comes first" {
+  // "1 1/2" and "2 1/3" both check 2/3 of the pieces, and the limit rules out "1 1/3".
+  passes = "vary passes 1 2 at full\n"
+  checks = "vary check 1/3 1/2 at spot\n"
+  vary_lines = each(passes + checks, checks + passes)
+  expect winner("{two_levels}overlook 0%\nlimit 1/4\nrates 50%\n{vary_lines}") == "1 1/2"
+}
+
 test "no plan is acceptable if the overlooked defects alone break the limit" {
   expect winner(
     "{two_levels}overlook 30%\nlimit 1%\nrates 4%\nvary passes 1 999 at full\nvary check all 1/2 at spot"

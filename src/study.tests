@@ -109,6 +109,61 @@ test "levels on one line vary together, and separate lines in every combination"
     == ["8 1 1/5 1/10", "9 1 1/5 1/10", "8 2 1/5 1/10", "9 2 1/5 1/10"]
 }
 
+type Small = Int where 1 <= it <= 6
+
+// One value, or a span of them that goes on for `length` more.
+data DrawnSpan { first: Small, length: Small?, step: Small? }
+type DrawnSpans = List<DrawnSpan> where 1 <= it.size <= 2
+
+// Returns the words of a vary line for these spans, and the numbers that they stand for.
+fn written(spans: DrawnSpans, prefix: Str) -> (Text, List<Int>) {
+  var words = "", numbers = List<Int>()
+  for span in spans {
+    last = span.first + (span.length else 0)
+    words.add(" {prefix}{span.first}")
+    if span.length is not none {
+      words.add("..{prefix}{last}")
+      if span.step is some(step) { words.add(" by {step}") }
+    }
+
+    var number: Int = span.first
+    while number <= last {
+      numbers.push(number)
+      number += span.step else 1
+    }
+  }
+
+  (words, numbers)
+}
+
+test "the range is every combination of the values, in the order that settles ties" (
+  passes: (DrawnSpans, Small),
+  checks: (DrawnSpans, Small),
+) {
+  (pass_words, pass_counts) = written(passes.0, "")
+  (check_words, one_ins) = written(checks.0, "1/")
+  var expected = List<Text>()
+  for at_probation in pass_counts {
+    for at_screening in [Int(passes.1), 7] {
+      for at_spot in one_ins {
+        for on_probation in [Int(checks.1), 7] {
+          sampling = [on_probation, at_spot].map(one_in => Fraction(1, one_in).ratio())
+          expected.push("{at_screening} {at_probation} {sampling.join(" ")}")
+        }
+      }
+    }
+  }
+
+  vary_lines = """
+    vary check{check_words} at spot
+    vary passes{pass_words} at probation
+    vary check 1/{checks.1} 1/7 at probation
+    vary passes {passes.1} 7 at screening
+    """
+  expect plans_after(vary_lines) == expected
+  expect parse("{valid}\n{vary_lines}").range?.size() == expected.size
+}
+
 fn vary_complaint(rest: Str) -> Text { complaint("# Luer connectors", "vary {rest}") }
 
 test "a vary line of the wrong shape" {
