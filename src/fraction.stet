@@ -1,5 +1,5 @@
 // Exact fractions of any size, which are never negative.
-import big { Nat }
+import big { Nat, power }
 
 // Arithmetic leaves a fraction unreduced, since a common divisor costs far more to find than to
 // carry. So compare fractions with `is_at_most`, and not with `==`.
@@ -8,7 +8,16 @@ pub data Fraction { top: Nat, bottom: Nat } where not bottom.is_zero()
 // A probability, or a share of a whole.
 pub type Chance = Fraction where it.top.compare(it.bottom) <= 0
 
-pub fn whole(n: Size) -> Nat { Nat.from_u64(u64(n)) }
+pub fn whole(n: Size) -> Nat {
+  claim result.value() == n
+
+  Nat.from_u64(u64(n))
+}
+
+// Says whether `part / all` is exactly `share`.
+pub spec fn is_share(part: Int, all: Int, share: Fraction) -> Bool {
+  part * share.bottom.value() == all * share.top.value()
+}
 
 pub fn Fraction.new(top: Size, bottom: Size) -> Fraction {
   require bottom > 0
@@ -83,12 +92,16 @@ pub fn Fraction.times(self, other: Fraction) -> Fraction {
 }
 
 pub fn Fraction.reduced(self) -> Fraction {
+  claim is_share(@top.value(), @bottom.value(), result)
+
   common = @top.gcd(@bottom)
   Fraction { top: divide_exactly(@top, common), bottom: divide_exactly(@bottom, common) }
 }
 
 // Divides a number by one of its own divisors.
 pub fn divide_exactly(multiple: Nat, divisor: Nat) -> Nat {
+  claim result.value() * divisor.value() == multiple.value()
+
   division = multiple.div_rem(divisor) else panic("a divisor isn't 0")
   if not division.remainder.is_zero() { panic("a divisor leaves no remainder") }
   division.quotient
@@ -129,8 +142,35 @@ pub fn Fraction.exact_text(self) -> Text {
   }
 }
 
+// Says whether this is the chance that the text stands for.
+pub spec fn is_written(chance: Chance, text: Str) -> Bool {
+  if text.strip_suffix("%") is some(number) { return is_parts_per(chance, number, 100) }
+  if text.strip_suffix("ppm") is some(number) { return is_parts_per(chance, number, 1_000_000) }
+
+  (top, after_slash) = text.cut('/')
+  after_slash is some(bottom)
+    and is_number(top)
+    and is_number(bottom)
+    and value_of_digits(bottom, 10) > 0
+    and is_share(value_of_digits(top, 10), value_of_digits(bottom, 10), chance)
+}
+
+spec fn is_parts_per(chance: Chance, number: [u8], parts: Int) -> Bool {
+  (before_point, after_point) = number.cut('.')
+  decimals = after_point else []
+  digits = before_point + decimals
+  is_number(digits)
+    and is_share(value_of_digits(digits, 10), parts * power(10, decimals.size), chance)
+}
+
+spec fn is_number(digits: [u8]) -> Bool {
+  digits.size > 0 and every digit in digits { '0' <= digit <= '9' }
+}
+
 // Reads "0.5%", "5000ppm" or "1/200". A bare "0.5" is refused, since it could mean 0.5% or a half.
 pub fn parse_chance(text: Str) -> Chance? {
+  claim if result is some(chance) { is_written(chance, text) }
+
   if text.strip_suffix("%") is some(number) { return parse_parts_per(number, 100) }
   if text.strip_suffix("ppm") is some(number) { return parse_parts_per(number, 1_000_000) }
 
@@ -139,6 +179,8 @@ pub fn parse_chance(text: Str) -> Chance? {
 }
 
 fn parse_parts_per(number: Str, parts: Size) -> Chance? {
+  claim if result is some(chance) { is_parts_per(chance, number, parts) }
+
   (before_point, after_point) = number.cut('.')
   decimals = after_point else ""
   top = try Nat.parse_decimal(before_point + decimals)
@@ -146,6 +188,10 @@ fn parse_parts_per(number: Str, parts: Size) -> Chance? {
 }
 
 fn chance_of(top: Nat, bottom: Nat) -> Chance? {
+  claim if result is some(chance) {
+    bottom.value() > 0 and is_share(top.value(), bottom.value(), chance)
+  }
+
   if bottom.is_zero() { return none }
   Chance.of(Fraction { top, bottom }.reduced())
 }

@@ -1,6 +1,6 @@
 // Judges one inspection plan against the listed defect rates.
 import big { Nat }
-import ./fraction { Chance, Fraction, sum_bottom, sum_of, sum_top, total, whole }
+import ./fraction { Chance, Fraction, is_share, sum_bottom, sum_of, sum_top, total, whole }
 import ./switching { Ladder, checks_by_level }
 import ./tally { Tally, chance_of_finding, is_for, is_within }
 
@@ -44,12 +44,19 @@ pub fn assess(plan: Plan, conditions: Conditions) -> Assessment {
   // weight.
   claim result.is_accepted
     == every outcome in result.outcomes { is_within(outcome.tally, conditions.limit) }
+
+  // The workload is the sum of each rate's Checked figure times that rate's weight.
+  claim every at, rate in conditions.rates { is_weighted(result.outcomes[at], rate.weight) }
   claim result.workload.top.value() == sum_top(workload_parts(result))
   claim result.workload.bottom.value() == sum_bottom(workload_parts(result))
 
   var outcomes = List<Outcome>()
   for at, rate in conditions.rates {
     invariant outcomes.size == at
+    invariant every done in 0..at {
+      (outcome_at(plan, conditions.rates[done], conditions.overlook) returns _)
+        and outcomes[done] == outcome_at(plan, conditions.rates[done], conditions.overlook)
+    }
 
     outcomes.push(outcome_at(plan, rate, conditions.overlook))
   }
@@ -59,12 +66,22 @@ pub fn assess(plan: Plan, conditions: Conditions) -> Assessment {
   Assessment { outcomes, is_accepted, workload }
 }
 
+// Says whether the outcome's part of the mean is `weight * checked / produced`.
+pub spec fn is_weighted(outcome: Outcome, weight: Chance) -> Bool {
+  is_share(
+    weight.top.value() * outcome.tally.checked.value(),
+    weight.bottom.value() * outcome.tally.produced.value(),
+    outcome.weighted_workload,
+  )
+}
+
 pub spec fn workload_parts(assessment: Assessment) -> [Fraction] {
   assessment.outcomes.map(outcome => outcome.weighted_workload)
 }
 
 pub fn outcome_at(plan: Plan, rate: Rate, overlook: Chance) -> Outcome {
   claim is_for(result.tally, rate.defective, overlook)
+  claim is_weighted(result, rate.weight)
 
   checks = checks_at(plan.ladder, rate, overlook)
   checked = share_checked(checks, plan.sampling)

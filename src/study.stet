@@ -1,6 +1,6 @@
 // Reads the engineer's file, whose format is in README.md.
 import big { Nat }
-import ./fraction { Chance, Fraction, parse_chance, total, whole }
+import ./fraction { Chance, Fraction, is_share, is_written, parse_chance, total, whole }
 import ./plan { Conditions, Plan, Rate, Sampling }
 import ./range { Range }
 import ./switching { Clearance, Passes, Rule }
@@ -22,13 +22,12 @@ data Line { number: Int, keyword: Keyword, words: List<Str> }
 fn Line.mistake(self, message: Str) -> Mistake { Mistake { line: @number, message } }
 
 pub fn parse(text: Str) -> Study {
-  lines = split_lines(text)
-  conditions = Conditions {
-    rates: read_rates(required_line(lines, :rates), optional_line(lines, :weights)),
-    overlook: read_one_chance(required_line(lines, :overlook)),
-    limit: read_one_chance(required_line(lines, :limit)),
+  claim if succeeds {
+    split_lines(text) returns lines and are_given(result.conditions, lines)
   }
 
+  lines = split_lines(text)
+  conditions = read_conditions(lines)
   level_lines = lines.filter(line => line.keyword == :level)
   level_names = read_level_names(level_lines)
   plan = read_plan(level_lines, level_names)
@@ -52,7 +51,15 @@ fn split_lines(text: Str) -> List<Line> {
   lines
 }
 
+spec fn lines_of(lines: [Line], keyword: Keyword) -> [Line] {
+  lines.filter(line => line.keyword == keyword)
+}
+
 fn optional_line(lines: [Line], keyword: Keyword) -> Line? {
+  claim if succeeds {
+    lines_of(lines, keyword).size <= 1 and result == lines_of(lines, keyword).first()
+  }
+
   found = lines.filter(line => line.keyword == keyword)
   if found.get(1) is some(second) { fail second.mistake("'{keyword.name}' is given twice") }
   found.first()
@@ -66,17 +73,63 @@ fn missing(keyword: Keyword) -> Mistake {
   Mistake { line: none, message: "there's no '{keyword.name}' line" }
 }
 
+// Says whether these are the limit, the oversight, the rates and the weights on the file's lines.
+spec fn are_given(conditions: Conditions, lines: [Line]) -> Bool {
+  lines_of(lines, :limit) is [limit]
+    and is_only_value(conditions.limit, limit)
+    and lines_of(lines, :overlook) is [overlook]
+    and is_only_value(conditions.overlook, overlook)
+    and lines_of(lines, :weights).size <= 1
+    and lines_of(lines, :rates) is [rates]
+    and are_listed(conditions.rates, rates, lines_of(lines, :weights).first())
+}
+
+spec fn is_only_value(chance: Chance, line: Line) -> Bool {
+  line.words is [word] and is_written(chance, word)
+}
+
+fn read_conditions(lines: [Line]) -> Conditions {
+  claim if succeeds { are_given(result, lines) }
+
+  Conditions {
+    rates: read_rates(required_line(lines, :rates), optional_line(lines, :weights)),
+    overlook: read_one_chance(required_line(lines, :overlook)),
+    limit: read_one_chance(required_line(lines, :limit)),
+  }
+}
+
 fn read_chance(line: Line, word: Str) -> Chance {
+  claim if succeeds { is_written(result, word) }
+
   parse_chance(word)
     else fail line.mistake("'{word}' isn't a share from 0% to 100%, such as 0.5%, 5000ppm or 1/200")
 }
 
 fn read_one_chance(line: Line) -> Chance {
+  claim if succeeds { is_only_value(result, line) }
+
   [word] = line.words else fail line.mistake("'{line.keyword.name}' takes one value, such as 0.5%")
   read_chance(line, word)
 }
 
+spec fn listed_weights(line: Line, weights_line: Line?) -> [Int] {
+  match weights_line {
+    some(given) => given.words.map(word => value_of_digits(word, 10))
+    none => line.words.map(_ => 1)
+  }
+}
+
+// Says whether these are the rates on the line, each with its own share of the weights.
+spec fn are_listed(rates: [Rate], line: Line, weights_line: Line?) -> Bool {
+  weights = listed_weights(line, weights_line)
+  rates.size == line.words.size == weights.size and weights.sum() > 0 and every at, rate in rates {
+    is_written(rate.defective, line.words[at]) and is_share(weights[at], weights.sum(), rate.weight)
+  }
+}
+
 fn read_rates(line: Line, weights_line: Line?) -> List<Rate> {
+  claim if succeeds { are_listed(result, line, weights_line) }
+
   count = line.words.size
   if count == 0 { fail line.mistake("'rates' needs at least one defect rate") }
 
@@ -87,13 +140,32 @@ fn read_rates(line: Line, weights_line: Line?) -> List<Rate> {
     List.filled(count, whole(1))
   }
 
-  List.filled_by(count, at => Rate {
+  prove weights.map(weight => weight.value()) == listed_weights(line, weights_line)
+  weighted(chances, weights)
+}
+
+fn weighted(chances: [Chance], weights: [Nat]) -> List<Rate> {
+  require chances.size == weights.size
+  claim result.size == chances.size
+  claim every at, rate in result {
+    rate.defective == chances[at]
+      and rate.weight.top == weights[at]
+      and rate.weight.bottom.value() == weights.map(weight => weight.value()).sum()
+  }
+
+  sum = total(weights)
+  List.filled_by(chances.size, at => Rate {
     defective: chances[at],
-    weight: Fraction { top: weights[at], bottom: total(weights) },
+    weight: Fraction { top: weights[at], bottom: sum },
   })
 }
 
 fn read_weights(line: Line, count: Size) -> List<Nat> {
+  claim if succeeds {
+    result.size == count == line.words.size
+      and every at, weight in result { weight.value() == value_of_digits(line.words[at], 10) }
+  }
+
   if line.words.size != count {
     fail line.mistake("expected {count.with_noun("weight", "weights")}, one for each rate")
   }

@@ -1,6 +1,6 @@
 // Accounts for every piece, given the share of production that's checked.
 import big { Nat }
-import ./fraction { Chance, Fraction, at_most_is_transitive, complement }
+import ./fraction { Chance, Fraction, at_most_is_transitive, complement, is_share }
 
 // What becomes of a stretch of production, which is chosen long enough for every count to be whole.
 // Removed pieces aren't replaced.
@@ -16,11 +16,6 @@ pub type Tally {
   claim @shipped.value() + @removed.value() == @produced.value()
   claim @removed.value() <= @checked.value() <= @produced.value()
   claim @escaped.value() <= @shipped.value()
-
-// Says whether `part / all` is exactly `share`.
-spec fn is_share(part: Int, all: Int, share: Fraction) -> Bool {
-  part * share.bottom.value() == all * share.top.value()
-}
 
 // Says whether the tally has the defects that this rate makes, each of them either removed or
 // counted against the customer, and removes just those that are checked and not overlooked.
