@@ -1,6 +1,7 @@
 // The plans that a search tries.
+import ./combinations { Variation, are_separate, combinations, is_combination }
 import ./plan { Plan, Sampling }
-import ./switching { Clearance, Ladder, Passes }
+import ./switching { Clearance, Ladder, Passes, Rule }
 
 // Every pairing of one of these ladders with one of these samplings is a plan.
 pub type Range { pub readonly ladders: List<Ladder>, pub readonly samplings: List<List<Sampling>> }
@@ -8,8 +9,54 @@ pub type Range { pub readonly ladders: List<Ladder>, pub readonly samplings: Lis
     every sampling in @samplings { sampling.size == ladder.size }
   }
 
-pub fn Range.new(plan: Plan) -> Range {
-  Range { ladders: [plan.ladder], samplings: [plan.sampling] }
+// What the `vary` lines ask for.
+pub data Variations { passes: List<Variation<Passes>>, checks: List<Variation<Sampling>> }
+
+// Says whether the plan has the described plan's moves, and a combination of the values to try.
+pub spec fn is_variant(plan: Plan, described: Plan, variations: Variations) -> Bool {
+  has_same_moves(plan.ladder, described.ladder)
+    and is_combination(passes_of(plan.ladder), passes_of(described.ladder), variations.passes)
+    and is_combination(plan.sampling, described.sampling, variations.checks)
+}
+
+spec fn has_same_moves(ladder: [Rule], other: [Rule]) -> Bool {
+  ladder.size == other.size and every at, rule in ladder {
+    rule.fallback == other[at].fallback and rule.clearance?.to == other[at].clearance?.to
+  }
+}
+
+pub fn Range.new(described: Plan, variations: Variations) -> Range {
+  proved require are_separate(variations.passes, described.ladder.size - 1)
+  proved require are_separate(variations.checks, described.ladder.size)
+  claim every plan: Plan { result.has(plan) == is_variant(plan, described, variations) }
+
+  Range {
+    ladders: combinations(passes_of(described.ladder), variations.passes)
+      .map(passes => with_passes(described.ladder, passes)),
+    samplings: combinations(described.sampling, variations.checks),
+  }
+}
+
+// Returns the count of passes at every level but the last, which has none.
+fn passes_of(ladder: Ladder) -> List<Passes> {
+  claim result.size == ladder.size - 1
+  claim every at, passes in result { ladder[at].clearance?.passes == passes }
+
+  List.filled_by(
+    ladder.size - 1,
+    at => ladder[at].clearance?.passes else panic("only the last level never relaxes"),
+  )
+}
+
+fn with_passes(ladder: Ladder, passes: [Passes]) -> Ladder {
+  require passes.size == ladder.size - 1
+  claim has_same_moves(result, ladder)
+  claim every at, count in passes { result[at].clearance?.passes == count }
+
+  List.filled_by(ladder.size, at => Rule {
+    ..ladder[at],
+    clearance: ladder[at].clearance.map(clearance => Clearance { ..clearance, passes: passes[at] }),
+  })
 }
 
 pub spec fn Range.has(self, plan: Plan) -> Bool {
@@ -23,31 +70,6 @@ pub fn Range.plan(self, row: Size, column: Size) -> Plan {
 }
 
 pub fn Range.size(self) -> Int { @ladders.size * @samplings.size }
-
-// Multiplies the range by these choices. The levels that are listed all take the same one.
-pub fn Range.vary_passes(edit self, levels: [Size], choices: [Passes]) {
-  @ladders = @ladders.flat_map(ladder => choices.map(passes => with_passes(ladder, levels, passes)))
-}
-
-// Like `vary_passes`, for the share that the levels check.
-pub fn Range.vary_check(edit self, levels: [Size], choices: [Sampling]) {
-  @samplings =
-    @samplings.flat_map(sampling => choices.map(check => with_check(sampling, levels, check)))
-}
-
-fn with_passes(ladder: Ladder, levels: [Size], passes: Passes) -> Ladder {
-  var rules = ladder.map(rule => rule)
-  for at in levels {
-    clearance = rules[at].clearance else panic("the last level has no passes to vary")
-    rules[at].clearance = Clearance { ..clearance, passes }
-  }
-
-  rules
-}
-
-fn with_check(sampling: [Sampling], levels: [Size], check: Sampling) -> List<Sampling> {
-  List.filled_by(sampling.size, at => if levels.has(at) { check } else { sampling[at] })
-}
 
 pub fn Range.plans(self) -> List<Plan> {
   @ladders.flat_map(ladder => @samplings.map(sampling => Plan { ladder, sampling }))

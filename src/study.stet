@@ -1,8 +1,9 @@
 // Reads the engineer's file, whose format is in README.md.
 import big { Nat }
+import ./combinations { Variation, are_separate, is_varied }
 import ./fraction { Chance, Fraction, is_share, is_written, parse_chance, total, whole }
 import ./plan { Conditions, Plan, Rate, Sampling }
-import ./range { Range }
+import ./range { Range, Variations }
 import ./switching { Clearance, Passes, Rule }
 
 pub data Study {
@@ -271,42 +272,71 @@ fn read_fallback(line: Line, settings: Map<Setting, Text>, at: Size, names: [Tex
 
 // Reads the lines such as "vary passes 20..200 by 10 at screening probation".
 fn read_range(vary_lines: [Line], plan: Plan, names: [Text]) -> Range? {
+  require names.size == plan.ladder.size
+
   if vary_lines.is_empty() { return none }
+  Range(plan, read_variations(vary_lines.map(line => read_request(line, names)), names))
+}
 
-  var range = Range(plan), varied = Set<(Setting, Size)>()
-  for line in vary_lines {
-    usage = line.mistake("expected 'vary passes VALUES at LEVELS' or 'vary check VALUES at LEVELS'")
-    at = line.words.find("at") else fail usage
-    if at < 2 or at == line.words.size - 1 { fail usage }
+// What one `vary` line asks for.
+data Request { line: Line, setting: Setting, spans: List<Span>, levels: List<Size> }
 
-    setting = Setting.from_name(line.words[0]) else fail usage
-    levels = line.words[at + 1..].map(name => find_level(line, name, names))
-    spans = read_spans(line, line.words[1..at])
-    match setting {
-      :passes => {
-        if levels.any(level => level == names.size - 1) {
-          fail line.mistake("the last level has no passes to vary")
-        }
+fn read_request(line: Line, names: [Text]) -> Request {
+  usage = line.mistake("expected 'vary passes VALUES at LEVELS' or 'vary check VALUES at LEVELS'")
+  at = line.words.find("at") else fail usage
+  if at < 2 or at == line.words.size - 1 { fail usage }
 
-        range.vary_passes(levels, spans.flat_map(span => passes_in(line, span)))
-      }
-      :check => {
-        if levels.has(0) { fail line.mistake("the first level has to check all") }
-        range.vary_check(levels, spans.flat_map(span => checks_in(line, span)))
-      }
-      :relax | :tighten => fail usage
-    }
+  setting = Setting.from_name(line.words[0]) else fail usage
+  if setting is :relax | :tighten { fail usage }
 
-    for level in levels {
-      if varied.has((setting, level)) {
-        fail line.mistake("'{setting.name}' is varied twice at '{names[level]}'")
-      }
+  levels = line.words[at + 1..].map(name => find_level(line, name, names))
+  Request { line, setting, spans: read_spans(line, line.words[1..at]), levels }
+}
 
-      varied.add((setting, level))
-    }
+fn read_variations(requests: [Request], names: [Text]) -> Variations {
+  claim if succeeds {
+    are_separate(result.passes, names.size - 1) and are_separate(result.checks, names.size)
   }
 
-  range
+  var passes = List<Variation<Passes>>(), checks = List<Variation<Sampling>>()
+  for request in requests.filter(request => request.setting == :passes) {
+    invariant are_separate(passes, names.size - 1)
+
+    if request.levels.any(level => level >= names.size - 1) {
+      fail request.line.mistake("the last level has no passes to vary")
+    }
+
+    refuse_repeats(request, passes, names)
+    choices = request.spans.flat_map(span => passes_in(request.line, span))
+    passes.push(Variation { levels: request.levels, choices })
+  }
+
+  for request in requests.filter(request => request.setting == :check) {
+    invariant are_separate(checks, names.size)
+
+    if request.levels.has(0) {
+      fail request.line.mistake("the first level has to check all")
+    }
+
+    refuse_repeats(request, checks, names)
+    choices = request.spans.flat_map(span => checks_in(request.line, span))
+    checks.push(Variation { levels: request.levels, choices })
+  }
+
+  Variations { passes, checks }
+}
+
+fn refuse_repeats<T>(request: Request, earlier: [Variation<T>], names: [Text]) {
+  claim if succeeds {
+    every level in request.levels { level < names.size and not is_varied(level, earlier) }
+  }
+
+  for at, level in request.levels {
+    name = names[level]
+    if request.levels[..at].has(level) or earlier.any(variation => variation.levels.has(level)) {
+      fail request.line.mistake("'{request.setting.name}' is varied twice at '{name}'")
+    }
+  }
 }
 
 // One value, "FIRST..LAST", or "FIRST..LAST by STEP".
