@@ -1,9 +1,11 @@
 // Reads the engineer's file, whose format is in README.md.
+part vary
+
 import big { Nat }
 import ./combinations { Variation, are_separate, is_varied }
 import ./fraction { Chance, Fraction, is_share, is_written, parse_chance, total, whole }
 import ./plan { Conditions, Plan, Rate, Sampling }
-import ./range { Range, Variations }
+import ./range { Range, Variations, is_variant }
 import ./switching { Clearance, Passes, Rule }
 
 pub data Study {
@@ -25,6 +27,11 @@ fn Line.mistake(self, message: Str) -> Mistake { Mistake { line: @number, messag
 pub fn parse(text: Str) -> Study {
   claim if succeeds {
     split_lines(text) returns lines and are_given(result.conditions, lines)
+  }
+
+  claim if succeeds {
+    split_lines(text) returns lines
+      and is_asked_for(result.range, lines_of(lines, :vary), result.plan, result.level_names)
   }
 
   lines = split_lines(text)
@@ -192,6 +199,8 @@ fn read_level_names(level_lines: [Line]) -> List<Text> {
 }
 
 fn find_level(line: Line, name: Str, names: [Text]) -> Size {
+  claim if succeeds { result < names.size and names[result] == name }
+
   names.find(name) else fail line.mistake("there's no level named '{name}'")
 }
 
@@ -230,12 +239,20 @@ fn read_settings(line: Line) -> Map<Setting, Text> {
   settings
 }
 
+spec fn is_sampling(check: Sampling, word: Str) -> Bool {
+  if word == "all" { check.top == check.bottom } else { is_written(check, word) }
+}
+
 fn read_sampling(line: Line, word: Str) -> Sampling {
+  claim if succeeds { is_sampling(result, word) }
+
   if word == "all" { return Fraction(1, 1) }
   Sampling.of(read_chance(line, word)) else fail line.mistake("a level has to check some pieces")
 }
 
 fn read_count(line: Line, word: Str) -> Passes {
+  claim if succeeds { result == value_of_digits(word, 10) }
+
   if word.parse_digits(10) is some(number) and Passes.of(number) is some(count) { return count }
   if Nat.parse_decimal(word) is some(huge) and not huge.is_zero() {
     fail line.mistake("{word} is too large")
@@ -268,113 +285,4 @@ fn read_fallback(line: Line, settings: Map<Setting, Text>, at: Size, names: [Tex
   fallback = find_level(line, name, names)
   if fallback >= at { fail line.mistake("'tighten' has to name an earlier level") }
   fallback
-}
-
-// Reads the lines such as "vary passes 20..200 by 10 at screening probation".
-fn read_range(vary_lines: [Line], plan: Plan, names: [Text]) -> Range? {
-  require names.size == plan.ladder.size
-
-  if vary_lines.is_empty() { return none }
-  Range(plan, read_variations(vary_lines.map(line => read_request(line, names)), names))
-}
-
-// What one `vary` line asks for.
-data Request { line: Line, setting: Setting, spans: List<Span>, levels: List<Size> }
-
-fn read_request(line: Line, names: [Text]) -> Request {
-  usage = line.mistake("expected 'vary passes VALUES at LEVELS' or 'vary check VALUES at LEVELS'")
-  at = line.words.find("at") else fail usage
-  if at < 2 or at == line.words.size - 1 { fail usage }
-
-  setting = Setting.from_name(line.words[0]) else fail usage
-  if setting is :relax | :tighten { fail usage }
-
-  levels = line.words[at + 1..].map(name => find_level(line, name, names))
-  Request { line, setting, spans: read_spans(line, line.words[1..at]), levels }
-}
-
-fn read_variations(requests: [Request], names: [Text]) -> Variations {
-  claim if succeeds {
-    are_separate(result.passes, names.size - 1) and are_separate(result.checks, names.size)
-  }
-
-  var passes = List<Variation<Passes>>(), checks = List<Variation<Sampling>>()
-  for request in requests.filter(request => request.setting == :passes) {
-    invariant are_separate(passes, names.size - 1)
-
-    if request.levels.any(level => level >= names.size - 1) {
-      fail request.line.mistake("the last level has no passes to vary")
-    }
-
-    refuse_repeats(request, passes, names)
-    choices = request.spans.flat_map(span => passes_in(request.line, span))
-    passes.push(Variation { levels: request.levels, choices })
-  }
-
-  for request in requests.filter(request => request.setting == :check) {
-    invariant are_separate(checks, names.size)
-
-    if request.levels.has(0) {
-      fail request.line.mistake("the first level has to check all")
-    }
-
-    refuse_repeats(request, checks, names)
-    choices = request.spans.flat_map(span => checks_in(request.line, span))
-    checks.push(Variation { levels: request.levels, choices })
-  }
-
-  Variations { passes, checks }
-}
-
-fn refuse_repeats<T>(request: Request, earlier: [Variation<T>], names: [Text]) {
-  claim if succeeds {
-    every level in request.levels { level < names.size and not is_varied(level, earlier) }
-  }
-
-  for at, level in request.levels {
-    name = names[level]
-    if request.levels[..at].has(level) or earlier.any(variation => variation.levels.has(level)) {
-      fail request.line.mistake("'{request.setting.name}' is varied twice at '{name}'")
-    }
-  }
-}
-
-// One value, "FIRST..LAST", or "FIRST..LAST by STEP".
-data Span { first: Str, last: Str?, step: Passes }
-
-fn read_spans(line: Line, words: [Str]) -> List<Span> {
-  var spans = List<Span>(), at = 0
-  while at < words.size {
-    (first, last) = words[at].cut_text("..")
-    if last is not none and words.get(at + 1) == "by" {
-      step = read_count(line, words.get(at + 2) else fail line.mistake("'by' needs a value"))
-      spans.push(Span { first, last, step })
-      at += 3
-    } else {
-      spans.push(Span { first, last, step: 1 })
-      at += 1
-    }
-  }
-
-  spans
-}
-
-fn passes_in(line: Line, span: Span) -> List<Passes> {
-  counts(line, read_count(line, span.first), read_count(line, span.last else span.first), span.step)
-}
-
-fn checks_in(line: Line, span: Span) -> List<Sampling> {
-  last = span.last else return [read_sampling(line, span.first)]
-  (some(from), some(to)) = (span.first.strip_prefix("1/"), last.strip_prefix("1/"))
-    else fail line.mistake("a range of checks is written like 1/2..1/20")
-  counts(line, read_count(line, from), read_count(line, to), span.step)
-    .map(one_in => Sampling(Fraction(1, one_in)))
-}
-
-fn counts(line: Line, first: Passes, last: Passes, step: Passes) -> List<Passes> {
-  if last < first {
-    fail line.mistake("a range has to count upward, but {last} is below {first}")
-  }
-
-  List.filled_by((last - first) / step + 1, taken => Passes(first + taken * step))
 }

@@ -1,0 +1,300 @@
+// Reads the lines such as "vary passes 20..200 by 10 at screening probation".
+part of study
+
+// What one `vary` line asks for.
+data Request { line: Line, setting: Setting, spans: List<Span>, levels: List<Size> }
+
+// `values` is one value or "FIRST..LAST", which may be followed by "by STEP".
+data Span { values: Str, step: Str? }
+
+// Says whether the range has just the plans that these lines ask for.
+spec fn is_asked_for(range: Range?, vary_lines: [Line], described: Plan, names: [Text]) -> Bool {
+  searched = range else return vary_lines.size == 0
+  any requests: List<Request>, variations: Variations {
+    requests.size == vary_lines.size
+      and (every at, request in requests { is_request(request, vary_lines[at], names) })
+      and are_requested(variations, requests)
+      and every plan: Plan {
+        searched.has(plan) == is_variant(plan, described, variations)
+      }
+  }
+}
+
+// Says whether the request accounts for every word on the line.
+spec fn is_request(request: Request, line: Line, names: [Text]) -> Bool {
+  at = line.words.size - request.levels.size - 1
+  at >= 2
+    and request.setting is :passes | :check
+    and line.words[0] == request.setting.name
+    and line.words[1..at] == request.spans.flat_map(span => words_of(span))
+    and line.words[at] == "at"
+    and every place, level in request.levels {
+      level < names.size and names[level] == line.words[at + 1 + place]
+    }
+}
+
+spec fn words_of(span: Span) -> [Str] {
+  if span.step is some(step) { [span.values, "by", step] } else { [span.values] }
+}
+
+// Says whether each request has a variation, with its levels and just its values.
+spec fn are_requested(variations: Variations, requests: [Request]) -> Bool {
+  for_passes = requests.filter(request => request.setting == :passes)
+  for_checks = requests.filter(request => request.setting == :check)
+  variations.passes.size == for_passes.size
+    and variations.checks.size == for_checks.size
+    and (every at, variation in variations.passes { are_passes_of(variation, for_passes[at]) })
+    and every at, variation in variations.checks { are_checks_of(variation, for_checks[at]) }
+}
+
+spec fn are_passes_of(variation: Variation<Passes>, request: Request) -> Bool {
+  variation.levels == request.levels and every count: Passes {
+    variation.choices.has(count) == any span in request.spans { has_count(span, count) }
+  }
+}
+
+spec fn are_checks_of(variation: Variation<Sampling>, request: Request) -> Bool {
+  variation.levels == request.levels
+    and (every check in variation.choices {
+      any span in request.spans { has_check(span, check) }
+    })
+    and every span in request.spans { is_covered(span, variation.choices) }
+}
+
+spec fn has_count(span: Span, count: Int) -> Bool {
+  (first, last) = span.values.cut_text("..")
+  is_between(count, first, last else first, span.step)
+}
+
+spec fn has_check(span: Span, check: Sampling) -> Bool {
+  if span.values.cut_text("..").1 is none { return is_sampling(check, span.values) }
+  check.top.value() == 1 and has_one_in(span, check.bottom.value())
+}
+
+// Says whether every value of the span is among the checks.
+spec fn is_covered(span: Span, checks: [Sampling]) -> Bool {
+  if span.values.cut_text("..").1 is none {
+    return any check in checks { is_sampling(check, span.values) }
+  }
+
+  every one_in: Passes {
+    if has_one_in(span, one_in) {
+      any check in checks { check.top.value() == 1 and check.bottom.value() == one_in }
+    }
+  }
+}
+
+spec fn has_one_in(span: Span, one_in: Int) -> Bool {
+  (first, last) = span.values.cut_text("..")
+  first.strip_prefix("1/") is some(from)
+    and last?.strip_prefix("1/") is some(to)
+    and is_between(one_in, from, to, span.step)
+}
+
+spec fn is_between(count: Int, first: [u8], last: [u8], step: Str?) -> Bool {
+  low = value_of_digits(first, 10)
+  stride = if step is some(digits) { value_of_digits(digits, 10) } else { 1 }
+  low <= count <= value_of_digits(last, 10) and stride > 0 and (count - low) % stride == 0
+}
+
+fn read_range(vary_lines: [Line], plan: Plan, names: [Text]) -> Range? {
+  require names.size == plan.ladder.size
+  claim if succeeds { is_asked_for(result, vary_lines, plan, names) }
+
+  if vary_lines.is_empty() { return none }
+
+  requests = vary_lines.map(line => read_request(line, names))
+  Range(plan, read_variations(requests, names))
+}
+
+fn read_request(line: Line, names: [Text]) -> Request {
+  claim if succeeds { is_request(result, line, names) }
+
+  usage = line.mistake("expected 'vary passes VALUES at LEVELS' or 'vary check VALUES at LEVELS'")
+  at = line.words.find("at") else fail usage
+  if at < 2 or at == line.words.size - 1 { fail usage }
+
+  setting = Setting.from_name(line.words[0]) else fail usage
+  if setting is :relax | :tighten { fail usage }
+
+  levels = line.words[at + 1..].map(name => find_level(line, name, names))
+  Request { line, setting, spans: read_spans(line, line.words[1..at]), levels }
+}
+
+fn read_spans(line: Line, words: [Str]) -> List<Span> {
+  claim if succeeds { words == result.flat_map(span => words_of(span)) }
+
+  var spans = List<Span>(), at = 0
+  while at < words.size {
+    invariant 0 <= at <= words.size and words[..at] == spans.flat_map(span => words_of(span))
+
+    values = words[at]
+    if values.contains("..") and words.get(at + 1) == "by" {
+      step = words.get(at + 2) else fail line.mistake("'by' needs a value")
+      spans.push(Span { values, step })
+      at += 3
+    } else {
+      spans.push(Span { values, step: none })
+      at += 1
+    }
+  }
+
+  spans
+}
+
+fn read_variations(requests: [Request], names: [Text]) -> Variations {
+  claim if succeeds { are_requested(result, requests) }
+  claim if succeeds {
+    are_separate(result.passes, names.size - 1) and are_separate(result.checks, names.size)
+  }
+
+  Variations {
+    passes: read_passes(requests.filter(request => request.setting == :passes), names),
+    checks: read_checks(requests.filter(request => request.setting == :check), names),
+  }
+}
+
+fn read_passes(requests: [Request], names: [Text]) -> List<Variation<Passes>> {
+  claim if succeeds {
+    result.size == requests.size and are_separate(result, names.size - 1)
+  }
+
+  claim if succeeds {
+    every at, variation in result { are_passes_of(variation, requests[at]) }
+  }
+
+  var variations = List<Variation<Passes>>()
+  for at, request in requests {
+    invariant variations.size == at and are_separate(variations, names.size - 1)
+    invariant every done, variation in variations { are_passes_of(variation, requests[done]) }
+
+    if request.levels.any(level => level >= names.size - 1) {
+      fail request.line.mistake("the last level has no passes to vary")
+    }
+
+    refuse_repeats(request, variations, names)
+    variations.push(passes_for(request))
+  }
+
+  variations
+}
+
+fn read_checks(requests: [Request], names: [Text]) -> List<Variation<Sampling>> {
+  claim if succeeds {
+    result.size == requests.size and are_separate(result, names.size)
+  }
+
+  claim if succeeds {
+    every at, variation in result { are_checks_of(variation, requests[at]) }
+  }
+
+  var variations = List<Variation<Sampling>>()
+  for at, request in requests {
+    invariant variations.size == at and are_separate(variations, names.size)
+    invariant every done, variation in variations { are_checks_of(variation, requests[done]) }
+
+    if request.levels.has(0) {
+      fail request.line.mistake("the first level has to check all")
+    }
+
+    refuse_repeats(request, variations, names)
+    variations.push(checks_for(request))
+  }
+
+  variations
+}
+
+fn refuse_repeats<T>(request: Request, earlier: [Variation<T>], names: [Text]) {
+  claim if succeeds {
+    every level in request.levels { level < names.size and not is_varied(level, earlier) }
+  }
+
+  for at, level in request.levels {
+    name = names[level]
+    if request.levels[..at].has(level) or earlier.any(variation => variation.levels.has(level)) {
+      fail request.line.mistake("'{request.setting.name}' is varied twice at '{name}'")
+    }
+  }
+}
+
+fn passes_for(request: Request) -> Variation<Passes> {
+  claim if succeeds { are_passes_of(result, request) }
+
+  var choices = List<Passes>()
+  for at, span in request.spans {
+    invariant every count: Passes {
+      choices.has(count) == any done in request.spans[..at] { has_count(done, count) }
+    }
+
+    choices.append(passes_in(request.line, span))
+  }
+
+  Variation { levels: request.levels, choices }
+}
+
+fn checks_for(request: Request) -> Variation<Sampling> {
+  claim if succeeds { are_checks_of(result, request) }
+
+  var choices = List<Sampling>()
+  for at, span in request.spans {
+    invariant every check in choices {
+      any done in request.spans { has_check(done, check) }
+    }
+
+    invariant every done in request.spans[..at] { is_covered(done, choices) }
+
+    choices.append(checks_in(request.line, span))
+  }
+
+  Variation { levels: request.levels, choices }
+}
+
+fn passes_in(line: Line, span: Span) -> List<Passes> {
+  claim if succeeds {
+    every count: Passes { result.has(count) == has_count(span, count) }
+  }
+
+  (first, last) = span.values.cut_text("..")
+  read_counts(line, first, last else first, span.step)
+}
+
+fn checks_in(line: Line, span: Span) -> List<Sampling> {
+  claim if succeeds {
+    is_covered(span, result) and every check in result { has_check(span, check) }
+  }
+
+  (first, some(last)) = span.values.cut_text("..") else return [read_sampling(line, span.values)]
+  (some(from), some(to)) = (first.strip_prefix("1/"), last.strip_prefix("1/"))
+    else fail line.mistake("a range of checks is written like 1/2..1/20")
+  read_counts(line, from, to, span.step).map(one_in => Sampling(Fraction(1, one_in)))
+}
+
+fn read_counts(line: Line, from: Str, to: Str, step: Str?) -> List<Passes> {
+  claim if succeeds {
+    every count: Passes { result.has(count) == is_between(count, from, to, step) }
+  }
+
+  first = read_count(line, from)
+  last = read_count(line, to)
+  if last < first {
+    fail line.mistake("a range has to count upward, but {last} is below {first}")
+  }
+
+  counts(first, last, read_count(line, step else "1"))
+}
+
+fn counts(first: Passes, last: Passes, step: Passes) -> List<Passes> {
+  require first <= last
+  claim every count: Passes {
+    result.has(count) == (first <= count <= last and (count - first) % step == 0)
+  }
+
+  listed = List.filled_by((last - first) / step + 1, taken => Passes(first + taken * step))
+  prove every count in first..=last {
+    if (count - first) % step == 0 {
+      (count - first) / step < listed.size and listed[(count - first) / step] == count
+    }
+  }
+
+  listed
+}
