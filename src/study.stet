@@ -31,6 +31,12 @@ pub fn parse(text: Str) -> Study {
 
   claim if succeeds {
     split_lines(text) returns lines
+      and are_names(result.level_names, lines_of(lines, :level))
+      and is_described(result.plan, lines_of(lines, :level), result.level_names)
+  }
+
+  claim if succeeds {
+    split_lines(text) returns lines
       and is_asked_for(result.range, lines_of(lines, :vary), result.plan, result.level_names)
   }
 
@@ -185,11 +191,22 @@ fn read_weights(line: Line, count: Size) -> List<Nat> {
   weights
 }
 
+// Says whether each level is named by its line's first word, and no two have the same name.
+spec fn are_names(names: [Text], level_lines: [Line]) -> Bool {
+  names.size == level_lines.size and every at, line in level_lines {
+    line.words.size > 0 and line.words[0] == names[at] and not names[..at].has(names[at])
+  }
+}
+
 fn read_level_names(level_lines: [Line]) -> List<Text> {
+  claim if succeeds { are_names(result, level_lines) }
+
   if level_lines.is_empty() { fail missing(:level) }
 
   var names = List<Text>()
-  for line in level_lines {
+  for at, line in level_lines {
+    invariant are_names(names, level_lines[..at])
+
     name = line.words.first() else fail line.mistake("a level needs a name")
     if names.has(name) { fail line.mistake("there's already a level named '{name}'") }
     names.push(name)
@@ -206,37 +223,114 @@ fn find_level(line: Line, name: Str, names: [Text]) -> Size {
 
 type Setting = check | passes | relax | tighten
 
+spec fn is_described(plan: Plan, level_lines: [Line], names: [Text]) -> Bool {
+  plan.ladder.size == level_lines.size and every at, line in level_lines {
+    is_level(plan.ladder[at], plan.sampling[at], at, line, names)
+  }
+}
+
+// Says whether a level has all the settings on its line, and the defaults for those left out.
+spec fn is_level(rule: Rule, check: Sampling, at: Int, line: Line, names: [Text]) -> Bool {
+  (every pair in 0..line.words.size / 2 {
+    any setting: Setting { says(line, pair, setting) }
+  })
+    and is_given(line, :check)
+    and (rule.clearance is none or is_given(line, :passes))
+    and (rule.clearance is none or is_given(line, :relax) or rule.clearance?.to == at + 1)
+    and (is_given(line, :tighten) or rule.fallback == 0)
+    and every pair in 0..line.words.size / 2, setting: Setting {
+      if says(line, pair, setting) { obeys(rule, check, setting, line.words[2 * pair + 2], names) }
+    }
+}
+
+spec fn obeys(rule: Rule, check: Sampling, setting: Setting, word: Str, names: [Text]) -> Bool {
+  match setting {
+    :check => is_sampling(check, word)
+    :passes => rule.clearance is some(clearance) and clearance.passes == value_of_digits(word, 10)
+    :relax => rule.clearance is some(clearance)
+      and clearance.to < names.size
+      and names[clearance.to] == word
+    :tighten => rule.fallback < names.size and names[rule.fallback] == word
+  }
+}
+
+// Says whether this pair of words, of those after the level's name, gives the setting a value.
+spec fn says(line: Line, pair: Int, setting: Setting) -> Bool {
+  pair >= 0 and 2 * pair + 2 < line.words.size and line.words[2 * pair + 1] == setting.name
+}
+
+spec fn is_given(line: Line, setting: Setting) -> Bool {
+  any pair in 0..line.words.size / 2 { says(line, pair, setting) }
+}
+
 fn read_plan(level_lines: [Line], names: [Text]) -> Plan {
+  claim if succeeds { is_described(result, level_lines, names) }
+
   var rules = List<Rule>(), sampling = List<Sampling>()
   for at, line in level_lines {
-    settings = read_settings(line)
-    check =
-      read_sampling(line, settings.get(:check) else fail line.mistake("a level needs 'check'"))
-    if at == 0 and check.top != check.bottom {
-      fail line.mistake("the first level has to check all")
+    invariant rules.size == sampling.size == at
+    invariant every done in 0..at {
+      is_level(rules[done], sampling[done], done, level_lines[done], names)
     }
 
+    (rule, check) = read_level(line, at, names)
+    rules.push(rule)
     sampling.push(check)
-    rules.push(Rule {
-      clearance: read_clearance(line, settings, at, names),
-      fallback: read_fallback(line, settings, at, names),
-    })
   }
 
   Plan { ladder: rules, sampling }
 }
 
+fn read_level(line: Line, at: Size, names: [Text]) -> (Rule, Sampling) {
+  claim if succeeds { is_level(result.0, result.1, at, line, names) }
+
+  settings = read_settings(line)
+  check = read_sampling(line, settings.get(:check) else fail line.mistake("a level needs 'check'"))
+  if at == 0 and check.top != check.bottom { fail line.mistake("the first level has to check all") }
+
+  rule = Rule {
+    clearance: read_clearance(line, settings, at, names),
+    fallback: read_fallback(line, settings, at, names),
+  }
+
+  (rule, check)
+}
+
 // Reads the pairs of words that follow a level's name.
 fn read_settings(line: Line) -> Map<Setting, Text> {
+  claim if succeeds { are_settings(result, line, line.words.size / 2) }
+
   var settings = Map<Setting, Text>()
-  for pair in line.words[1..].chunks(2) {
-    setting = Setting.from_name(pair[0])
-      else fail line.mistake("'{pair[0]}' isn't one of check, passes, relax, tighten")
+  for pair in 0..line.words.size / 2 {
+    invariant are_settings(settings, line, pair)
+
+    word = line.words[2 * pair + 1]
+    setting = Setting.from_name(word)
+      else fail line.mistake("'{word}' isn't one of check, passes, relax, tighten")
     if settings.has(setting) { fail line.mistake("'{setting.name}' is given twice") }
-    settings[setting] = pair.get(1) else fail line.mistake("'{setting.name}' needs a value")
+    settings[setting] =
+      line.words.get(2 * pair + 2) else fail line.mistake("'{setting.name}' needs a value")
+    prove says(line, pair, setting)
   }
 
   settings
+}
+
+// Says whether the settings are just those of the line's first few pairs.
+spec fn are_settings(settings: Map<Setting, Text>, line: Line, pairs: Int) -> Bool {
+  (every pair in 0..pairs {
+    any setting: Setting { says(line, pair, setting) }
+  })
+    and (every setting: Setting {
+      if settings.has(setting) {
+        any pair in 0..pairs { says(line, pair, setting) }
+      }
+    })
+    and every pair in 0..pairs, setting: Setting {
+      if says(line, pair, setting) {
+        settings.get(setting) is some(word) and word == line.words[2 * pair + 2]
+      }
+    }
 }
 
 spec fn is_sampling(check: Sampling, word: Str) -> Bool {
