@@ -1,6 +1,7 @@
 // Judges one inspection plan against the listed defect rates.
 import big { Nat }
 import ./fraction { Chance, Fraction, is_share, sum_bottom, sum_of, sum_top, total, whole }
+import ./long_run { is_long_run, solution_is_long_run }
 import ./switching { Ladder, checks_by_level }
 import ./tally { Tally, chance_of_finding, is_for, is_within }
 
@@ -33,6 +34,11 @@ pub fn assess(plan: Plan, conditions: Conditions) -> Assessment {
   claim result.outcomes.size == conditions.rates.size
   claim every at, rate in conditions.rates {
     is_for(result.outcomes[at].tally, rate.defective, conditions.overlook)
+  }
+
+  // Each rate's Checked figure and shares by level are the line's long-run ones.
+  claim every at, rate in conditions.rates {
+    is_long_run(result.outcomes[at], plan, rate.defective, conditions.overlook)
   }
 
   claim every at, rate in conditions.rates {
@@ -82,17 +88,86 @@ pub spec fn workload_parts(assessment: Assessment) -> [Fraction] {
 pub fn outcome_at(plan: Plan, rate: Rate, overlook: Chance) -> Outcome {
   claim is_for(result.tally, rate.defective, overlook)
   claim is_weighted(result, rate.weight)
+  claim is_long_run(result, plan, rate.defective, overlook)
 
   checks = checks_at(plan.ladder, rate, overlook)
   checked = share_checked(checks, plan.sampling)
-  one_check = checked.times(Fraction { top: whole(1), bottom: total(checks) })
-  level_shares =
-    List.filled_by(checks.size, at => one_check.times(pieces_made(checks[at], plan.sampling[at])))
-  Outcome {
+  outcome = Outcome {
     tally: Tally(checked, rate.defective, overlook),
-    level_shares,
+    level_shares: level_shares(checks, plan.sampling, checked),
     weighted_workload: checked.times(rate.weight),
   }
+
+  proof solution_is_long_run(
+    outcome,
+    plan,
+    rate.defective,
+    overlook,
+    chance_of_finding(rate.defective, overlook),
+    checks,
+  )
+  outcome
+}
+
+// Says whether the outcome's shares are those of a stretch with this many checks at each level.
+pub spec fn follows_from(outcome: Outcome, checks: [Nat], sampling: [Sampling]) -> Bool {
+  outcome.tally.checked.value() * pieces_top(checks, sampling, checks.size)
+      == outcome.tally.produced.value()
+        * (checks.sum(count => count.value()) * pieces_bottom(sampling, checks.size))
+    and are_level_shares(outcome.level_shares, checks, sampling)
+}
+
+spec fn are_level_shares(shares: [Fraction], checks: [Nat], sampling: [Sampling]) -> Bool {
+  shares.size == checks.size == sampling.size
+    and every at, share in shares { is_level_share(share, at, checks, sampling) }
+}
+
+spec fn is_level_share(share: Fraction, at: Int, checks: [Nat], sampling: [Sampling]) -> Bool {
+  0 <= at < checks.size == sampling.size
+    and is_share(
+      checks[at].value() * sampling[at].bottom.value() * pieces_bottom(sampling, checks.size),
+      sampling[at].top.value() * pieces_top(checks, sampling, checks.size),
+      share,
+    )
+}
+
+// The first `count` levels make `pieces_top / pieces_bottom` pieces while they make these checks.
+pub spec fn pieces_top(checks: [Nat], sampling: [Sampling], count: Int) -> Int {
+  at = count - 1
+  if not (0 <= at < checks.size and at < sampling.size) { return 0 }
+  pieces_top(checks, sampling, at) * sampling[at].top.value()
+    + checks[at].value() * sampling[at].bottom.value() * pieces_bottom(sampling, at)
+}
+
+pub spec fn pieces_bottom(sampling: [Sampling], count: Int) -> Int {
+  claim result > 0
+
+  at = count - 1
+  if 0 <= at < sampling.size { pieces_bottom(sampling, at) * sampling[at].top.value() } else { 1 }
+}
+
+spec fn is_share_checked(share: Chance, checks: [Nat], sampling: [Sampling]) -> Bool {
+  share.top.value() == checks.sum(count => count.value()) * pieces_bottom(sampling, checks.size)
+    and share.bottom.value() == pieces_top(checks, sampling, checks.size)
+}
+
+fn level_shares(checks: [Nat], sampling: [Sampling], checked: Chance) -> List<Fraction> {
+  require checks.size == sampling.size
+  proved require is_share_checked(checked, checks, sampling)
+  claim are_level_shares(result, checks, sampling)
+
+  one_check = checked.times(Fraction { top: whole(1), bottom: total(checks) })
+  var shares = List<Fraction>()
+  for at, count in checks {
+    invariant shares.size == at
+    invariant every done, share in shares { is_level_share(share, done, checks, sampling) }
+
+    share = one_check.times(pieces_made(count, sampling[at]))
+    prove is_level_share(share, at, checks, sampling)
+    shares.push(share)
+  }
+
+  shares
 }
 
 // Returns how the checks divide among the levels at this rate.
@@ -103,9 +178,16 @@ pub fn checks_at(ladder: Ladder, rate: Rate, overlook: Chance) -> List<Nat> {
 // Returns the share of production that's checked, given how the checks divide among the levels.
 pub fn share_checked(checks: [Nat], sampling: [Sampling]) -> Chance {
   require checks.size == sampling.size
+  claim is_share_checked(result, checks, sampling)
 
   var pieces = Fraction(0, 1)
-  for at, count in checks { pieces = pieces.plus(pieces_made(count, sampling[at])) }
+  for at, count in checks {
+    invariant pieces.top.value() == pieces_top(checks, sampling, at)
+      and pieces.bottom.value() == pieces_bottom(sampling, at)
+
+    pieces = pieces.plus(pieces_made(count, sampling[at]))
+  }
+
   Fraction { top: total(checks).mul(pieces.bottom), bottom: pieces.top }
 }
 

@@ -1,0 +1,171 @@
+// Says what the long run is, one check at a time and in the spec's words, and proves that the
+// figures are those. Nothing here runs.
+part proofs/long_run
+
+import big { Nat, power }
+import ./flow {
+  Flow, Stays, entries, first_level_decides, flow_is_unique, flow_of, is_conserved, is_solved,
+  is_solved_by, keeps_odds, odds_are_positive, relax_odds, tighten_odds,
+}
+import ./fraction { Chance, is_share }
+import ./plan { Outcome, Plan, Sampling, follows_from, pieces_bottom, pieces_top }
+import ./switching { Ladder, Rule }
+
+// What a piece that's checked turns out to be.
+spec type Piece = good | overlooked | caught
+
+// Where inspection stands: its level, and how many checks there have passed in a row.
+spec data State { level: Int, run: Int }
+
+spec fn state_after(piece: Piece, state: State, rule: Rule) -> State {
+  match piece {
+    :caught => State { level: rule.fallback, run: 0 }
+    // An overlooked defect counts as a pass.
+    :good | :overlooked => match rule.clearance {
+      some(clearance) if state.run + 1 < clearance.passes => State { ..state, run: state.run + 1 }
+      some(clearance) => State { level: clearance.to, run: 0 }
+      none => state
+    }
+  }
+}
+
+// Chances are counted in this many parts.
+spec fn certainty(rate: Chance, overlook: Chance) -> Int {
+  rate.bottom.value() * overlook.bottom.value()
+}
+
+spec fn chance_of(piece: Piece, rate: Chance, overlook: Chance) -> Int {
+  match piece {
+    :good => (rate.bottom.value() - rate.top.value()) * overlook.bottom.value()
+    :overlooked => rate.top.value() * overlook.top.value()
+    :caught => rate.top.value() * (overlook.bottom.value() - overlook.top.value())
+  }
+}
+
+// Returns the chance that a check in one state leaves inspection in the other.
+spec fn chance_of_move(from: State, to: State, rule: Rule, rate: Chance, overlook: Chance) -> Int {
+  (if state_after(:good, from, rule) == to { chance_of(:good, rate, overlook) } else { 0 })
+    + (if state_after(:overlooked, from, rule) == to {
+      chance_of(:overlooked, rate, overlook)
+    } else {
+      0
+    })
+    + if state_after(:caught, from, rule) == to { chance_of(:caught, rate, overlook) } else { 0 }
+}
+
+// A stretch of production. `checks[level][run]` is how many pieces are checked in each state, and
+// `made[level]` is how many are made at each level, checked or not.
+pub spec data Stretch { checks: List<List<Int>>, made: List<Int> }
+
+spec fn all_checks(stretch: Stretch) -> Int { stretch.checks.sum(row => row.sum()) }
+
+// Returns how many of the checks at one level, with runs below `runs`, are expected to lead to
+// `to`.
+spec fn arrivals_from(
+  to: State,
+  level: Int,
+  rule: Rule,
+  row: [Int],
+  runs: Int,
+  rate: Chance,
+  overlook: Chance,
+) -> Int {
+  run = runs - 1
+  if not (0 <= run < row.size) { return 0 }
+  arrivals_from(to, level, rule, row, run, rate, overlook)
+    + row[run] * chance_of_move(State { level, run }, to, rule, rate, overlook)
+}
+
+// The same, for all the checks at the first `levels` levels.
+spec fn arrivals(
+  to: State,
+  ladder: [Rule],
+  checks: [List<Int>],
+  levels: Int,
+  rate: Chance,
+  overlook: Chance,
+) -> Int {
+  level = levels - 1
+  if not (0 <= level < ladder.size and level < checks.size) { return 0 }
+  arrivals(to, ladder, checks, level, rate, overlook)
+    + arrivals_from(to, level, ladder[level], checks[level], checks[level].size, rate, overlook)
+}
+
+spec fn has_every_state(ladder: [Rule], checks: [List<Int>]) -> Bool {
+  checks.size == ladder.size
+    and every level, row in checks { row.size == (ladder[level].clearance?.passes else 1) }
+}
+
+// Says whether as many checks lead to each state as are made in it. A piece that isn't checked
+// leaves the state alone, so it would add the same to both sides.
+spec fn is_settled(ladder: [Rule], checks: [List<Int>], rate: Chance, overlook: Chance) -> Bool {
+  has_every_state(ladder, checks) and every level in 0..checks.size, run in 0..checks[level].size {
+    checks[level][run] * certainty(rate, overlook)
+      == arrivals(State { level, run }, ladder, checks, ladder.size, rate, overlook)
+  }
+}
+
+// Says whether the stretch is one that the line would go on repeating, with each level checking its
+// own share of what's made there.
+pub spec fn is_steady(stretch: Stretch, plan: Plan, rate: Chance, overlook: Chance) -> Bool {
+  is_settled(plan.ladder, stretch.checks, rate, overlook)
+    and stretch.made.size == plan.ladder.size
+    and stretch.made.sum() > 0
+    and (every row in stretch.checks, count in row { count >= 0 })
+    and every level, made in stretch.made {
+      is_share(stretch.checks[level].sum(), made, plan.sampling[level])
+    }
+}
+
+// Says whether the Checked figure, and the share that's made at each level, are the stretch's.
+spec fn has_figures_of(outcome: Outcome, stretch: Stretch) -> Bool {
+  outcome.tally.checked.value() * stretch.made.sum()
+      == outcome.tally.produced.value() * all_checks(stretch)
+    and outcome.level_shares.size == stretch.made.size
+    and every level, made in stretch.made {
+      is_share(made, stretch.made.sum(), outcome.level_shares[level])
+    }
+}
+
+// Says whether the outcome has the figures of every steady stretch.
+pub spec fn is_long_run(outcome: Outcome, plan: Plan, rate: Chance, overlook: Chance) -> Bool {
+  opaque
+  every stretch: Stretch {
+    if is_steady(stretch, plan, rate, overlook) { has_figures_of(outcome, stretch) }
+  }
+}
+
+// The solver doesn't follow single checks. It takes only the chance that one finds a defect.
+pub spec fn is_chance_of_catching(found: Chance, rate: Chance, overlook: Chance) -> Bool {
+  found.top.value() == chance_of(:caught, rate, overlook)
+    and found.bottom.value() == certainty(rate, overlook)
+}
+
+pub proof fn solution_is_long_run(
+  outcome: Outcome,
+  plan: Plan,
+  rate: Chance,
+  overlook: Chance,
+  found: Chance,
+  solved: [Nat],
+) {
+  require is_chance_of_catching(found, rate, overlook), is_solved(plan.ladder, found, solved)
+  require follows_from(outcome, solved, plan.sampling)
+  claim is_long_run(outcome, plan, rate, overlook)
+
+  prove every stretch: Stretch {
+    if is_steady(stretch, plan, rate, overlook) { has_figures_of(outcome, stretch) }
+  } by {
+    settled_checks_flow(plan.ladder, stretch.checks, rate, overlook, found)
+    checks_match_solution(plan.ladder, stretch.checks, found, solved)
+    base = sure_level(plan.ladder, found)
+    proportion_gives_figures(
+      outcome,
+      stretch,
+      solved,
+      plan.sampling,
+      solved[base].value(),
+      stretch.checks[base].sum(),
+    )
+  }
+}
