@@ -164,3 +164,17 @@ pub spec fn is_solved_by(ladder: [Rule], found: Chance, checks: [Nat], stays: St
       count.value() == stays.counts[at] * tighten_odds(ladder[at], found)
     }
 }
+
+pub spec fn is_multiple(scaled: Flow, factor: Int, flow: Flow, size: Int) -> Bool {
+  has_size(scaled, size) and has_size(flow, size) and every at in 0..size {
+    scaled.tightened[at] == factor * flow.tightened[at]
+      and scaled.relaxed[at] == factor * flow.relaxed[at]
+  }
+}
+
+pub proof fn multiple_is_conserved(ladder: Ladder, scaled: Flow, factor: Int, flow: Flow) {
+  require is_multiple(scaled, factor, flow, ladder.size), is_conserved(ladder, flow)
+  claim is_conserved(ladder, scaled)
+
+  difference_is_conserved(ladder, scaled, factor, flow, 0, flow)
+}

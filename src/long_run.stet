@@ -1,11 +1,11 @@
 // Says what the long run is, one check at a time and in the spec's words, and proves that the
 // figures are those. Nothing here runs.
-part proofs/long_run
+part proofs/long_run, proofs/steady_stretch
 
-import big { Nat, power }
+import big { Nat, power, power_is_nonnegative }
 import ./flow {
   Flow, Stays, entries, first_level_decides, flow_is_unique, flow_of, is_conserved, is_solved,
-  is_solved_by, keeps_odds, odds_are_positive, relax_odds, tighten_odds,
+  is_solved_by, keeps_odds, multiple_is_conserved, odds_are_positive, relax_odds, tighten_odds,
 }
 import ./fraction { Chance, is_share }
 import ./plan { Outcome, Plan, Sampling, follows_from, pieces_bottom, pieces_top }
@@ -127,10 +127,10 @@ spec fn has_figures_of(outcome: Outcome, stretch: Stretch) -> Bool {
     }
 }
 
-// Says whether the outcome has the figures of every steady stretch.
+// Says whether there's a steady stretch, and the outcome has the figures of every one.
 pub spec fn is_long_run(outcome: Outcome, plan: Plan, rate: Chance, overlook: Chance) -> Bool {
   opaque
-  every stretch: Stretch {
+  (any stretch: Stretch { is_steady(stretch, plan, rate, overlook) }) and every stretch: Stretch {
     if is_steady(stretch, plan, rate, overlook) { has_figures_of(outcome, stretch) }
   }
 }
@@ -153,6 +153,7 @@ pub proof fn solution_is_long_run(
   require follows_from(outcome, solved, plan.sampling)
   claim is_long_run(outcome, plan, rate, overlook)
 
+  stretch_exists(plan, rate, overlook, found, solved)
   prove every stretch: Stretch {
     if is_steady(stretch, plan, rate, overlook) { has_figures_of(outcome, stretch) }
   } by {
