@@ -47,3 +47,23 @@ test "the check of the balance refuses a wrong answer" {
   expect not is_balanced(moves, [whole(2), whole(1)])
   expect not is_balanced(moves, [whole(0), whole(0)])
 }
+
+type SomePasses = Int where 1 <= it <= 40
+type Percent = Int where 0 <= it <= 100
+
+// A wrong answer can't pass the solver's checks, but only a test shows that it has an answer at
+// all.
+test "the solver answers for ladders that are too large for the model" (
+  drawn: [(SomePasses, u8, u8); 14],
+  found: Percent,
+) {
+  size = each(8, 14)
+  ladder: Ladder = List.filled_by(size, at => {
+    (passes, relax, tighten) = drawn[at]
+    fallback = Int(tighten) % max(at, 1)
+    if at == size - 1 { return last_level(fallback) }
+    relaxing(passes, at + 1 + Int(relax) % (size - 1 - at), fallback)
+  })
+
+  expect not total(checks_by_level(ladder, Fraction(found, 100))).is_zero()
+}
