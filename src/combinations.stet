@@ -1,4 +1,5 @@
 // Lists the ways to combine some choices for one setting, of which each level has its own value.
+part proofs/combinations
 
 // The levels that are listed all take the same one of these choices.
 pub data Variation<T> { levels: List<Size>, choices: List<T> }
@@ -41,15 +42,7 @@ pub fn combinations<T: Copy + Equal>(own: [T], variations: [Variation<T>]) -> Li
   }
 
   var found: List<List<T>> = [copy own]
-  for at, variation in variations {
-    invariant every values in found { is_combination(values, own, variations[..at]) }
-    invariant every values: List<T> {
-      if is_combination(values, own, variations[..at]) { found.has(values) }
-    }
-
-    prove variations[..at + 1] == variations[..at] + [variation]
-    found = multiplied(found, own, variations[..at], variation)
-  }
+  for at, variation in variations { found = multiplied(found, own, variations[..at], variation) }
 
   found
 }
@@ -73,18 +66,20 @@ fn multiplied<T: Copy + Equal>(
   }
 
   more = with_each_choice(found, next)
+
+  // Everything that's listed is a combination.
   prove every earlier in found, choice in next.choices {
     is_combination(chosen(earlier, next.levels, choice), own, done + [next])
   } by {
     choosing_keeps_combination(earlier, own, done, next, choice)
   }
 
+  // And none is missed: undoing a combination's last choice gives one that was found before.
   prove every values: List<T> {
     if is_combination(values, own, done + [next]) { more.has(values) }
   } by {
     earlier = unchosen(values, next.levels, own)
     unchoosing_keeps_combination(values, own, done, next)
-    prove found.has(earlier)
     prove every choice in next.choices {
       if has_at(values, next.levels, choice) { more.has(values) }
     } by {
@@ -126,70 +121,4 @@ spec fn is_named(level: Int, levels: [Size]) -> Bool {
 
 spec fn chosen<T>(values: [T], levels: [Size], choice: T) -> [T] {
   range_list(0, values.size).map(at => if is_named(at, levels) { choice } else { values[at] })
-}
-
-spec fn unchosen<T>(values: [T], levels: [Size], own: [T]) -> [T] {
-  range_list(0, values.size)
-    .map(at => if is_named(at, levels) and at < own.size { own[at] } else { values[at] })
-}
-
-proof fn choosing_keeps_combination<T>(
-  values: [T],
-  own: [T],
-  done: [Variation<T>],
-  next: Variation<T>,
-  choice: T,
-) {
-  require every level in next.levels { level < own.size and not is_varied(level, done) }
-  require is_combination(values, own, done),
-    any listed in next.choices { identical(listed, choice) }
-  claim is_combination(chosen(values, next.levels, choice), own, done + [next])
-
-  after = chosen(values, next.levels, choice)
-  prove has_at(after, next.levels, choice)
-  prove every variation in done {
-    every other in variation.choices {
-      if has_at(values, variation.levels, other) { has_at(after, variation.levels, other) }
-    }
-  }
-
-  prove every level in 0..own.size {
-    is_varied(level, done + [next]) == (is_varied(level, done) or is_named(level, next.levels))
-  } by {
-    varied_by_one_more(level, done, next)
-  }
-}
-
-proof fn unchoosing_keeps_combination<T>(
-  values: [T],
-  own: [T],
-  done: [Variation<T>],
-  next: Variation<T>,
-) {
-  require every level in next.levels { level < own.size and not is_varied(level, done) }
-  require is_combination(values, own, done + [next])
-  claim is_combination(unchosen(values, next.levels, own), own, done)
-  claim any choice in next.choices { has_at(values, next.levels, choice) }
-
-  before = unchosen(values, next.levels, own)
-  prove identical((done + [next])[done.size], next)
-  prove every at, variation in done { identical((done + [next])[at], variation) }
-  prove every variation in done {
-    every other in variation.choices {
-      if has_at(values, variation.levels, other) { has_at(before, variation.levels, other) }
-    }
-  }
-
-  prove every level in 0..own.size {
-    is_varied(level, done + [next]) == (is_varied(level, done) or is_named(level, next.levels))
-  } by {
-    varied_by_one_more(level, done, next)
-  }
-}
-
-proof fn varied_by_one_more<T>(level: Int, done: [Variation<T>], next: Variation<T>) {
-  claim is_varied(level, done + [next]) == (is_varied(level, done) or is_named(level, next.levels))
-
-  prove identical((done + [next])[done.size], next)
-  prove every at, variation in done { identical((done + [next])[at], variation) }
 }

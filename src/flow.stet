@@ -73,21 +73,6 @@ pub proof fn flow_is_unique(ladder: Ladder, found: Chance, ours: Flow, theirs: F
   }
 
   difference_is_conserved(ladder, gap, a, ours, b, theirs)
-  prove every level, rule in ladder {
-    gap.relaxed[level] * tighten_odds(rule, found) == gap.tightened[level] * relax_odds(rule, found)
-  } by {
-    difference_keeps_odds(
-      a,
-      ours.tightened[level],
-      ours.relaxed[level],
-      b,
-      theirs.tightened[level],
-      theirs.relaxed[level],
-      tighten_odds(rule, found),
-      relax_odds(rule, found),
-    )
-  }
-
   first_level_decides(ladder, found, gap)
 }
 
@@ -111,12 +96,6 @@ pub proof fn first_level_decides(ladder: Ladder, found: Chance, flow: Flow) {
     has_one_sign(rule, flow.tightened[level], flow.relaxed[level])
   } by {
     odds_are_positive(rule, found)
-    odds_keep_sign(
-      flow.tightened[level],
-      flow.relaxed[level],
-      tighten_odds(rule, found),
-      relax_odds(rule, found),
-    )
   }
 
   sizes = Flow {

@@ -2,7 +2,7 @@
 // figures are those. Nothing here runs.
 part proofs/long_run, proofs/steady_stretch
 
-import big { Nat, power, power_is_nonnegative }
+import big { Nat, power }
 import ./flow {
   Flow, Stays, entries, first_level_decides, flow_is_unique, flow_of, is_conserved, is_solved,
   is_solved_by, keeps_odds, multiple_is_conserved, odds_are_positive, relax_odds, tighten_odds,
@@ -141,6 +141,8 @@ pub spec fn is_chance_of_catching(found: Chance, rate: Chance, overlook: Chance)
     and found.bottom.value() == certainty(rate, overlook)
 }
 
+// A steady stretch causes a conserved flow between the levels. There's only one of those, up to
+// scale, so the stretch's checks are in proportion to the solver's.
 pub proof fn solution_is_long_run(
   outcome: Outcome,
   plan: Plan,

@@ -41,6 +41,7 @@ pub fn assess(plan: Plan, conditions: Conditions) -> Assessment {
     is_long_run(result.outcomes[at], plan, rate.defective, conditions.overlook)
   }
 
+  // The search's estimates rely on this.
   claim every at, rate in conditions.rates {
     (outcome_at(plan, rate, conditions.overlook) returns _)
       and result.outcomes[at] == outcome_at(plan, rate, conditions.overlook)

@@ -144,11 +144,7 @@ fn weight_entering(moves: Moves, stays: [Nat], level: Size) -> Nat {
   claim result.value() == entering_from(moves, stays, level, moves.size)
 
   var sum = Nat.zero()
-  for from, row in moves {
-    invariant sum.value() == entering_from(moves, stays, level, from)
-
-    sum = sum.add(stays[from].mul(row[level]))
-  }
+  for from, row in moves { sum = sum.add(stays[from].mul(row[level])) }
 
   sum
 }

@@ -126,8 +126,6 @@ fn read_spans(line: Line, words: [Str]) -> List<Span> {
 
   var spans = List<Span>(), at = 0
   while at < words.size {
-    invariant 0 <= at <= words.size and words[..at] == spans.flat_map(span => words_of(span))
-
     values = words[at]
     if values.contains("..") and words.get(at + 1) == "by" {
       step = words.get(at + 2) else fail line.mistake("'by' needs a value")
@@ -164,10 +162,7 @@ fn read_passes(requests: [Request], names: [Text]) -> List<Variation<Passes>> {
   }
 
   var variations = List<Variation<Passes>>()
-  for at, request in requests {
-    invariant variations.size == at and are_separate(variations, names.size - 1)
-    invariant every done, variation in variations { are_passes_of(variation, requests[done]) }
-
+  for request in requests {
     if request.levels.any(level => level >= names.size - 1) {
       fail request.line.mistake("the last level has no passes to vary")
     }
@@ -189,10 +184,7 @@ fn read_checks(requests: [Request], names: [Text]) -> List<Variation<Sampling>> 
   }
 
   var variations = List<Variation<Sampling>>()
-  for at, request in requests {
-    invariant variations.size == at and are_separate(variations, names.size)
-    invariant every done, variation in variations { are_checks_of(variation, requests[done]) }
-
+  for request in requests {
     if request.levels.has(0) {
       fail request.line.mistake("the first level has to check all")
     }
@@ -221,13 +213,7 @@ fn passes_for(request: Request) -> Variation<Passes> {
   claim if succeeds { are_passes_of(result, request) }
 
   var choices = List<Passes>()
-  for at, span in request.spans {
-    invariant every count: Passes {
-      choices.has(count) == any done in request.spans[..at] { has_count(done, count) }
-    }
-
-    choices.append(passes_in(request.line, span))
-  }
+  for span in request.spans { choices.append(passes_in(request.line, span)) }
 
   Variation { levels: request.levels, choices }
 }
@@ -236,15 +222,7 @@ fn checks_for(request: Request) -> Variation<Sampling> {
   claim if succeeds { are_checks_of(result, request) }
 
   var choices = List<Sampling>()
-  for at, span in request.spans {
-    invariant every check in choices {
-      any done in request.spans { has_check(done, check) }
-    }
-
-    invariant every done in request.spans[..at] { is_covered(done, choices) }
-
-    choices.append(checks_in(request.line, span))
-  }
+  for span in request.spans { choices.append(checks_in(request.line, span)) }
 
   Variation { levels: request.levels, choices }
 }

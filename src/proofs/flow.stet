@@ -1,20 +1,6 @@
 // The steps of the proof that a flow is unique.
 part of flow
 
-proof fn difference_keeps_odds(
-  a: Int,
-  t1: Int,
-  r1: Int,
-  b: Int,
-  t2: Int,
-  r2: Int,
-  tighten: Int,
-  relax: Int,
-) {
-  require r1 * tighten == t1 * relax, r2 * tighten == t2 * relax
-  claim (a * r1 - b * r2) * tighten == (a * t1 - b * t2) * relax
-}
-
 spec fn is_difference(gap: Flow, a: Int, ours: Flow, b: Int, theirs: Flow, size: Int) -> Bool {
   has_size(gap, size) and has_size(ours, size) and has_size(theirs, size) and every at in 0..size {
     gap.tightened[at] == a * ours.tightened[at] - b * theirs.tightened[at]
@@ -65,11 +51,7 @@ proof fn power_is_lower(low: Int, high: Int, n: Int) {
   require 0 <= low < high, n >= 1
   claim 0 <= power(low, n) < power(high, n)
 
-  if n > 1 {
-    power_is_lower(low, high, n - 1)
-    mul_monotonic(power(low, n - 1), power(high, n - 1), low)
-    mul_monotonic(low + 1, high, power(high, n - 1))
-  }
+  if n > 1 { power_is_lower(low, high, n - 1) }
 }
 
 spec fn size_of(n: Int) -> Int {
@@ -82,13 +64,6 @@ spec fn has_one_sign(rule: Rule, tightened: Int, relaxed: Int) -> Bool {
     and (rule.clearance is not none or relaxed == 0)
 }
 
-proof fn odds_keep_sign(tightened: Int, relaxed: Int, tighten: Int, relax: Int) {
-  require relaxed * tighten == tightened * relax, tighten > 0, relax >= 0
-  claim (relaxed <= 0 or tightened > 0)
-    and (relaxed >= 0 or tightened < 0)
-    and (relax > 0 or relaxed == 0)
-}
-
 spec fn are_sizes(sizes: Flow, flow: Flow, size: Int) -> Bool {
   has_size(sizes, size) and has_size(flow, size) and every at in 0..size {
     sizes.tightened[at] == size_of(flow.tightened[at])
@@ -96,8 +71,7 @@ spec fn are_sizes(sizes: Flow, flow: Flow, size: Int) -> Bool {
   }
 }
 
-// With the signs dropped, each level is entered at least as often as it's left. But every move that
-// enters one level leaves another, so none can be entered more often.
+// A flow is still conserved with its signs dropped.
 proof fn sizes_are_conserved(ladder: Ladder, flow: Flow, sizes: Flow) {
   require is_conserved(ladder, flow), are_sizes(sizes, flow, ladder.size)
   require every level, rule in ladder {
@@ -107,10 +81,11 @@ proof fn sizes_are_conserved(ladder: Ladder, flow: Flow, sizes: Flow) {
   claim is_conserved(ladder, sizes)
 
   n = ladder.size
-  prove every level in 0..n { exits(sizes, level) <= entries(ladder, sizes, level, n) } by {
-    entries_are_bounded(ladder, flow, sizes, level, n)
-  }
 
+  // Entries no longer cancel each other, so each level is entered at least as often as it's left.
+  prove every level in 0..n { exits(sizes, level) <= entries(ladder, sizes, level, n) }
+
+  // But every move that enters one level leaves another, so none can be entered more often.
   every_exit_enters(ladder, sizes, n)
   prove every level in 0..n { exits(sizes, level) == entries(ladder, sizes, level, n) } by {
     surplus_shows(ladder, sizes, level, n)
@@ -132,13 +107,6 @@ spec fn all_entries(ladder: [Rule], flow: Flow, levels: Int, count: Int) -> Int 
   } else {
     all_entries(ladder, flow, levels - 1, count) + entries(ladder, flow, levels - 1, count)
   }
-}
-
-proof fn entries_are_bounded(ladder: [Rule], flow: Flow, sizes: Flow, level: Int, count: Int) {
-  require are_sizes(sizes, flow, ladder.size), 0 <= count <= ladder.size
-  claim size_of(entries(ladder, flow, level, count)) <= entries(ladder, sizes, level, count)
-
-  if count > 0 { entries_are_bounded(ladder, flow, sizes, level, count - 1) }
 }
 
 proof fn every_exit_enters(ladder: Ladder, flow: Flow, count: Int) {

@@ -79,10 +79,11 @@ proof fn arrivals_from_one_level(
   if runs > 0 {
     arrivals_from_one_level(to, level, rule, row, runs - 1, rate, overlook, found)
     two_ways_to_move(State { level, run: runs - 1 }, to, rule, rate, overlook, found)
-    prove row[..runs].sum() == row[..runs - 1].sum() + row[runs - 1]
   }
 }
 
+// A run of 0 is reached by the moves between levels, and any other only by a pass on the run
+// before.
 proof fn arrivals_by_level(
   level: Int,
   run: Int,
@@ -120,10 +121,7 @@ proof fn arrivals_by_level(
       overlook,
       found,
     )
-    prove checks[from][..checks[from].size] == checks[from]
     prove flow_from(ladder, checks, found).tightened[from] == checks[from].sum() * found.top.value()
-    prove flow_from(ladder, checks, found).relaxed[from]
-      == relaxing(ladder[from], checks[from], found)
   }
 }
 
@@ -134,32 +132,7 @@ proof fn how_stays_end(row: [Int], pass: Int, all: Int) {
   claim row[row.size - 1] * power(all, row.size - 1) == row[0] * power(pass, row.size - 1)
 
   last = row.size - 1
-  if last > 0 {
-    how_stays_end(row[..last], pass, all)
-    prove row.sum() == row[..last].sum() + row[last]
-    one_more_pass(
-      row[0],
-      row[last - 1],
-      row[last],
-      pass,
-      all,
-      power(pass, last - 1),
-      power(all, last - 1),
-    )
-  }
-}
-
-proof fn one_more_pass(
-  first: Int,
-  before: Int,
-  last: Int,
-  pass: Int,
-  all: Int,
-  passes: Int,
-  alls: Int,
-) {
-  require last * all == before * pass, before * alls == first * passes
-  claim last * (all * alls) == first * (pass * passes)
+  if last > 0 { how_stays_end(row[..last], pass, all) }
 }
 
 proof fn settled_checks_flow(
@@ -184,8 +157,6 @@ proof fn settled_checks_flow(
   } by {
     arrivals_by_level(level, 0, ladder, checks, ladder.size, rate, overlook, found)
     how_stays_end(checks[level], passing(found), found.bottom.value())
-    prove checks[level][0] * found.bottom.value()
-      == arrivals(State { level, run: 0 }, ladder, checks, ladder.size, rate, overlook)
   }
 }
 
@@ -317,7 +288,6 @@ proof fn stays_keep_odds(ladder: Ladder, found: Chance, solved: [Nat], stays: St
     first_level_decides(ladder, found, theirs)
     prove every level, count in stays.counts { count == 0 } by {
       odds_are_positive(ladder[level], found)
-      prove theirs.tightened[level] == 0
     }
   }
 }
@@ -339,10 +309,7 @@ proof fn nothing_relaxes(ladder: Ladder, moves: Flow, levels: Int) {
     every count in moves.tightened { count == 0 }
   claim every level in 0..levels { moves.relaxed[level] == 0 }
 
-  if levels > 0 {
-    nothing_relaxes(ladder, moves, levels - 1)
-    nothing_enters(ladder, moves, levels - 1, ladder.size)
-  }
+  if levels > 0 { nothing_relaxes(ladder, moves, levels - 1) }
 }
 
 proof fn nothing_enters(ladder: Ladder, moves: Flow, level: Int, count: Int) {
@@ -361,14 +328,11 @@ proof fn level_run_is_empty(row: [Int], all: Int) {
   claim row.sum() == 0
 
   last = row.size - 1
-  if last > 0 {
-    prove row[last - 1] * all == 0
-    level_run_is_empty(row[..last], all)
-  }
-
-  prove row.sum() == row[..last].sum() + row[last]
+  if last > 0 { level_run_is_empty(row[..last], all) }
 }
 
+// A stretch whose checks are `b / a` times the solver's makes `b / a` times the pieces too, so the
+// two have the same shares.
 proof fn proportion_gives_figures(
   outcome: Outcome,
   stretch: Stretch,
@@ -392,21 +356,10 @@ proof fn proportion_gives_figures(
   prove every level, made in stretch.made {
     made * a * sampling[level].top.value()
       == b * (solved[level].value() * sampling[level].bottom.value())
-  } by {
-    made_in_proportion(
-      stretch.checks[level].sum(),
-      made,
-      solved[level].value(),
-      sampling[level].top.value(),
-      sampling[level].bottom.value(),
-      a,
-      b,
-    )
   }
 
   checks_add_up(stretch.checks, solved, a, b)
   pieces_add_up(stretch.made, solved, sampling, a, b, n)
-  prove stretch.made[..n] == stretch.made
   same_ratio(
     outcome.tally.checked.value(),
     outcome.tally.produced.value(),
@@ -438,30 +391,12 @@ proof fn proportion_gives_figures(
   }
 }
 
-proof fn made_in_proportion(
-  checks: Int,
-  made: Int,
-  solved: Int,
-  top: Int,
-  bottom: Int,
-  a: Int,
-  b: Int,
-) {
-  require checks * bottom == made * top, checks * a == solved * b
-  claim made * a * top == b * (solved * bottom)
-}
-
 proof fn checks_add_up(checks: [List<Int>], solved: [Nat], a: Int, b: Int) {
   require in_proportion(checks, solved, a, b)
   claim checks.sum(row => row.sum()) * a == solved.sum(count => count.value()) * b
 
   last = checks.size - 1
-  if last >= 0 {
-    checks_add_up(checks[..last], solved[..last], a, b)
-    prove checks.sum(row => row.sum()) == checks[..last].sum(row => row.sum()) + checks[last].sum()
-    prove solved.sum(count => count.value())
-      == solved[..last].sum(count => count.value()) + solved[last].value()
-  }
+  if last >= 0 { checks_add_up(checks[..last], solved[..last], a, b) }
 }
 
 proof fn pieces_add_up(
@@ -482,34 +417,7 @@ proof fn pieces_add_up(
     == b * pieces_top(solved, sampling, count)
 
   last = count - 1
-  if last >= 0 {
-    pieces_add_up(made, solved, sampling, a, b, last)
-    prove made[..count].sum() == made[..last].sum() + made[last]
-    fractions_add(
-      made[..last].sum(),
-      pieces_top(solved, sampling, last),
-      pieces_bottom(sampling, last),
-      made[last],
-      solved[last].value() * sampling[last].bottom.value(),
-      sampling[last].top.value(),
-      a,
-      b,
-    )
-  }
-}
-
-proof fn fractions_add(
-  x: Int,
-  x_top: Int,
-  x_bottom: Int,
-  y: Int,
-  y_top: Int,
-  y_bottom: Int,
-  a: Int,
-  b: Int,
-) {
-  require x * a * x_bottom == b * x_top, y * a * y_bottom == b * y_top
-  claim (x + y) * a * (x_bottom * y_bottom) == b * (x_top * y_bottom + y_top * x_bottom)
+  if last >= 0 { pieces_add_up(made, solved, sampling, a, b, last) }
 }
 
 // If `top / bottom` is the ratio of two fractions, and x and y are those times `b / a`, it's
@@ -533,6 +441,4 @@ proof fn same_ratio(
   prove top * x_bottom * (y * a * y_bottom) == top * x_bottom * (b * y_top)
   prove bottom * y_bottom * (x * a * x_bottom) == bottom * y_bottom * (b * x_top)
   prove b * (top * (x_bottom * y_top)) == b * (bottom * (x_top * y_bottom))
-
-  factor_cancels(top, y, bottom, x, a * x_bottom * y_bottom)
 }

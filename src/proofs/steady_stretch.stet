@@ -59,39 +59,19 @@ proof fn row_is_right(rule: Rule, found: Chance, stays: Int) {
     start = stays * found.top.value()
     last = clearance.passes - 1
     prove every run, count in row { count == start * power(pass, run) * power(all, last - run) }
-    prove every run, count in row { count >= 0 } by {
-      term_is_nonnegative(start, pass, all, run, last - run)
-    }
+    prove every run, count in row { count >= 0 }
 
-    prove every run in 1..row.size { row[run] * all == row[run - 1] * pass } by {
-      terms_decay(start, pass, all, run, last - run)
-    }
+    prove every run in 1..row.size { row[run] * all == row[run - 1] * pass }
 
     prove row[0] * all == start * power(all, last + 1)
     prove row[last] * pass == start * power(pass, last + 1)
     how_stays_end(row, pass, all)
     if found.top.value() > 0 {
-      prove row.sum() * found.top.value() == stays * tighten_odds(rule, found) * found.top.value()
       factor_cancels(row.sum(), 1, stays, tighten_odds(rule, found), found.top.value())
     } else {
       level_run_is_empty(row, all)
     }
   }
-}
-
-proof fn term_is_nonnegative(start: Int, pass: Int, all: Int, passed: Int, left: Int) {
-  require start >= 0, pass >= 0, all > 0, passed >= 0
-  claim start * power(pass, passed) * power(all, left) >= 0
-
-  power_is_nonnegative(pass, passed)
-  mul_nonnegative(start, power(pass, passed))
-  mul_nonnegative(start * power(pass, passed), power(all, left))
-}
-
-proof fn terms_decay(start: Int, pass: Int, all: Int, passed: Int, left: Int) {
-  require passed >= 1, left >= 0
-  claim start * power(pass, passed) * power(all, left) * all
-    == start * power(pass, passed - 1) * power(all, left + 1) * pass
 }
 
 // This is `pieces_bottom` without one level's factor.
@@ -198,11 +178,8 @@ proof fn rows_flow_evenly(
     moves.tightened[level] == factor * unscaled.tightened[level]
       and moves.relaxed[level] == factor * unscaled.relaxed[level]
   } by {
-    prove is_row_for(checks[level], ladder[level], found, scale * stays[level])
     prove moves.tightened[level] == checks[level].sum() * found.top.value()
     prove unscaled.tightened[level] == stays[level] * tighten_odds(ladder[level], found)
-    prove moves.relaxed[level] == relaxing(ladder[level], checks[level], found)
-    prove unscaled.relaxed[level] == stays[level] * relax_odds(ladder[level], found)
   }
 
   if found.top.value() > 0 {

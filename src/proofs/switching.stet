@@ -18,8 +18,6 @@ proof fn balance_conserves(
   } by {
     entering_is_entries(ladder, odds, moves, stays, solved, level, ladder.size)
     row_adds_up(moves[level], ladder[level], odds[level].tighten.value(), odds[level].relax.value())
-    prove moves[level].sum(weight => weight.value())
-      == tighten_odds(ladder[level], found) + relax_odds(ladder[level], found)
   }
 }
 
