@@ -74,6 +74,13 @@ test "defects that reach the customer are never rounded down to nothing" with sc
   })
 }
 
+test "the figures are still exact at the most places that can be asked for" with scenarios {
+  with_tool(() => {
+    result = run_command("- --places 255", input: small)
+    expect result.stdout.contains("  25.{"0".repeat(255)}%  33.{"3".repeat(254)}4%  met\n")
+  })
+}
+
 test "--exact adds each figure as a fraction in lowest terms" with scenarios {
   exact = """
     Exactly, at a defect rate of 0%:

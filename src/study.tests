@@ -41,6 +41,12 @@ test "a file from a Windows editor reads the same" {
   expect parse("\u{feff}" + valid.replace("\n", "\r\n").replace(" ", "\t")) == parse(valid)
 }
 
+test "a comment runs from the first # on its line, and blank lines are counted but not read" {
+  comment = each("# lot #4", "#2% # 3%", " ## vary check 1/2 at spot")
+  expect parse(valid.replace("1/50\n", "1/50{comment}\n \n\n")) == parse(valid)
+  expect complaint("weights 3 1", "{comment}\n\nweights 3").starts_with("7: ")
+}
+
 // Returns the complaint about the valid file once this much of it is replaced.
 fn complaint(before: Str, after: Str) -> Text {
   _ = parse(valid.replace(before, after)) catch mistake {
@@ -191,6 +197,9 @@ test "mistakes in the range" {
   expect vary_complaint("check 5%..10% at spot") == "1: a range of checks is written like 1/2..1/20"
   expect vary_complaint("check 1/2 at spot\nvary check 1/3 at spot")
     == "2: 'check' is varied twice at 'spot'"
+  expect vary_complaint("check 1/2 at spot spot") == "1: 'check' is varied twice at 'spot'"
+  expect vary_complaint("passes 5 at probation\nvary passes 6 at screening probation")
+    == "2: 'passes' is varied twice at 'probation'"
 }
 
 test "a damaged file is read or refused, and never panics" (position: u16, new_byte: u8?) {
