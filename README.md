@@ -57,15 +57,26 @@ Time and memory grow with the number of plans and the counts of passes. On four 
 
 ## How far you can rely on it
 
-**Proved,** for whatever share of pieces a plan is found to check:
+**Proved,** for every plan and every defect rate:
 - Pieces shipped and pieces removed are exactly all production.
 - Just the defects that are checked and not overlooked are removed. Every other defect counts against the customer.
 - A plan is accepted if, and only if, its exact outgoing quality is within the limit at every listed rate. So no plan is accepted if the overlooked defects alone would break the limit.
-- The search returns an accepted plan from the range, and no accepted plan in the range has a lower workload. It returns none only if the range has none.
+- The mean workload is the sum of each rate's exact Checked figure, times that rate's share of the weights.
+- The search returns an accepted plan from the range, and no accepted plan in the range has a lower mean workload. It returns none only if the range has none.
 
-**Checked on every run:** the long-run solution enters each level exactly as often as it leaves it.
+**Proved,** of every file that's accepted, once it has been split into lines and words:
+- The limit, the chance of overlooking, the rates and the weights are the ones written.
+- Each level has the settings on its line, and the defaults above for those left out.
+- The range has every combination of the values on the `vary` lines, and no other plan. Whatever isn't varied stays as it was described.
+
+**Proved, with a check on every run:** the share checked, and the share made at each level, are the long-run ones, with an overlooked defect counting as a pass. src/long_run.stet says how one check changes the level and the count of passes. Under those rules the line has a steady state, and every steady state has just these shares.
+
+The check is that the solver's answer enters each level exactly as often as it leaves it. It's proved that only the right answer can pass, and the program stops if one doesn't. That the steady state is also the average of a very long run is the standard result for Markov chains, and isn't proved here.
+
+The proofs stop at the exact figures, before they're printed. They're about runs that finish, and they rely on what Stet's libraries claim, such as that their big integers multiply correctly.
 
 **Only tested:**
-- The share that a plan checks, including that an overlooked defect counts as a pass. It's compared exactly with a separate piece-by-piece model on generated plans of up to six levels, and with the published formulas for CSP-1 and CSP-2.
-- The weighting of the mean workload, and how ties are settled.
-- Reading the file, listing the plans that its `vary` lines describe, and rounding and printing the results.
+- That the solver always has an answer, on generated plans of up to 14 levels. Its answers are also compared exactly with a separate piece-by-piece model, for up to six levels, and with the published formulas for CSP-1 and CSP-2.
+- Everything that's printed, and the exit code. On generated plans, the table of levels is read back and compared with the file, and each rounded figure and the verdict are compared with the model. The search's output and `--exact` are tested on examples, one of them with 100,000 plans.
+- How ties are settled.
+- Splitting the file into lines and words, that a valid file is accepted, and which mistakes are refused and in what words.
