@@ -130,6 +130,24 @@ test "bad input exits with 2, and prints no figures" with scenarios {
   })
 }
 
+test "a level isn't lost in the comment above it when only a carriage return parts them"
+    with scenarios {
+  // An editor shows three levels. They break the limit, but would meet it without the middle one.
+  input = """
+    overlook 0%
+    limit 1%
+    rates 2%
+    level full check all passes 100  # start here
+    level skim check 1/50 passes 100
+    level spot check 1/2
+    """
+  with_tool(() => {
+    expect run_command("-", input: input).exit_code == 1
+    expect run_command("-", input: input.replace("here\n", "here\r"))
+      == refusal("-:4: this line has an unusual line break (U+000D) in it; retype it with Enter")
+  })
+}
+
 test "a search follows the plan as described, and decides the exit code" with scenarios {
   with_tool(() => {
     found = run_command("-", input: small.replace("1/2", "1/9") + "\nvary check 1/1..1/9 at spot")
