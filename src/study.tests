@@ -47,6 +47,47 @@ test "a comment runs from the first # on its line, and blank lines are counted b
   expect complaint("weights 3 1", "{comment}\n\nweights 3").starts_with("7: ")
 }
 
+// Unicode's line breaks, any of which an editor may show as the end of a line.
+table Ending          | text: Str  | is_usual: Bool {
+  line_feed           | "\n"       | true
+  windows             | "\r\n"     | true
+  windows_twice_over  | "\r\r\n"   | true
+  carriage_return     | "\r"       | false
+  vertical_tab        | "\u{b}"    | false
+  form_feed           | "\u{c}"    | false
+  next_line           | "\u{85}"   | false
+  line_separator      | "\u{2028}" | false
+  paragraph_separator | "\u{2029}" | false
+}
+
+type Comment = absent | plain | spanish
+
+test "however its lines end, a file is read as it's shown or refused" (
+  comments: [Comment; 10],
+  is_unix: [Bool; 10],
+) {
+  shown = "{valid}\nvary passes 7 9 at screening\nvary check 1/2 at spot"
+  (odd_line, odd_ending) = (each(0..10), each(Ending.all))
+  var text = ""
+  for at, line in shown.lines() {
+    comment = match comments[at] {
+      :absent => ""
+      :plain => "\t# checked"
+      :spanish => " # ¿revisión\u{a0}diaria… sí?"
+    }
+
+    ending = if at == odd_line { odd_ending } else if is_unix[at] { :line_feed } else { :windows }
+    text.add(line + comment + ending.text)
+  }
+
+  study = parse(text) catch mistake {
+    expect not odd_ending.is_usual and mistake.line == odd_line + 1
+    return
+  }
+
+  expect study == parse(shown)
+}
+
 // Returns the complaint about the valid file once this much of it is replaced.
 fn complaint(before: Str, after: Str) -> Text {
   _ = parse(valid.replace(before, after)) catch mistake {
