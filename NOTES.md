@@ -19,6 +19,7 @@
 - A rate with a weight of 0 adds nothing to the mean workload, but the limit still has to hold there. Weights are whole numbers.
 - Of equally light plans, the search takes the first. It goes through values in the order they're written, with passes changing more slowly than checks, and earlier `vary` lines more slowly than later ones.
 - The plan as described is only a candidate in the search if the range includes it.
+- Lines end with LF or CR LF. Any other line break within a line, such as a lone CR or U+2028, is refused, even in a comment.
 - A level that nothing leads to is allowed, and shows 0% of production.
 - Shipped and Removed add up to 100% as they're printed, too.
 - There's no cap on the size of a range or on a count of passes. One that's too large for the machine stops with an out-of-memory message and exit code 102.

@@ -54,6 +54,14 @@ pub fn parse(text: Str) -> Study {
 fn split_lines(text: Str) -> List<Line> {
   var lines = List<Line>()
   for at, line in text.lines() {
+    if line.trim().chars.first_where(is_unusual_line_break) is some(found) {
+      code = "U+{Int(found).hex(4).upper_ascii()}"
+      fail Mistake {
+        line: at + 1,
+        message: "this line has an unusual line break ({code}) in it; retype it with Enter",
+      }
+    }
+
     words = line.cut('#').0.words().list()
     first = words.first() else continue
     keyword = Keyword.from_name(first) else fail Mistake {
@@ -65,6 +73,12 @@ fn split_lines(text: Str) -> List<Line> {
   }
 
   lines
+}
+
+// Some editors start a new line at these and some don't, so there's no telling where a comment that
+// has one was meant to end.
+fn is_unusual_line_break(character: Char) -> Bool {
+  character is '\r' | '\u{b}' | '\u{c}' | '\u{85}' | '\u{2028}' | '\u{2029}'
 }
 
 spec fn lines_of(lines: [Line], keyword: Keyword) -> [Line] {
