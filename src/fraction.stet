@@ -73,18 +73,27 @@ pub spec fn sum_bottom(parts: [Fraction]) -> Int {
   sum_bottom(parts[..parts.size - 1]) * last.bottom.value()
 }
 
+// Adds by halves. A sum is as long as all its parts together, so adding them one at a time would
+// take time in proportion to the square of their number.
 pub fn sum_of(parts: [Fraction]) -> Fraction {
   claim result.top.value() == sum_top(parts) and result.bottom.value() == sum_bottom(parts)
 
-  var sum = Fraction(0, 1)
-  for at, part in parts {
-    invariant sum.top.value() == sum_top(parts[..at])
-      and sum.bottom.value() == sum_bottom(parts[..at])
+  if parts.size == 0 { return Fraction(0, 1) }
+  if parts.size == 1 { return parts[0] }
 
-    sum = sum.plus(part)
-  }
+  middle = parts.size / 2
+  proof halves_add_up(parts, middle)
+  sum_of(parts[..middle]).plus(sum_of(parts[middle..]))
+}
 
-  sum
+proof fn halves_add_up(parts: [Fraction], middle: Size) {
+  require middle <= parts.size
+  claim sum_bottom(parts) == sum_bottom(parts[..middle]) * sum_bottom(parts[middle..])
+  claim sum_top(parts)
+    == sum_top(parts[..middle]) * sum_bottom(parts[middle..])
+      + sum_top(parts[middle..]) * sum_bottom(parts[..middle])
+
+  if middle < parts.size { halves_add_up(parts[..parts.size - 1], middle) }
 }
 
 pub fn Fraction.times(self, other: Fraction) -> Fraction {
