@@ -172,6 +172,16 @@ type Places = Int where 0 <= it <= 5
 type Weight = Int where 1 <= it <= 9
 type DrawnRates = List<(Tenths, Weight)> where 1 <= it.size <= 3
 
+fn conditions_lines(rates: DrawnRates, overlook: Tenths, limit: Tenths) -> Text {
+  """
+    overlook {overlook}/10
+    limit {limit}/20
+    rates {rates.map(((rate, _)) => "{rate}/10").join(" ")}
+    weights {rates.map(((_, weight)) => "{weight}").join(" ")}
+
+    """
+}
+
 // Returns how far a printed percentage is above the true share, in units of its last place.
 fn excess(printed: Str, share: Ratio, places: Places) -> Ratio {
   expect (printed.cut('.').1 else "%").size == places + 1
@@ -197,13 +207,7 @@ test "every printed figure and the verdict are those of the piece-by-piece model
   places: Places,
 ) with scenarios {
   levels = model.levels_for_file(drawn)
-  input = """
-    overlook {overlook}/10
-    limit {limit}/20
-    rates {rates.map(((rate, _)) => "{rate}/10").join(" ")}
-    weights {rates.map(((_, weight)) => "{weight}").join(" ")}
-    {model.level_lines(levels)}
-    """
+  input = conditions_lines(rates, overlook, limit) + model.level_lines(levels)
   with_tool(() => {
     result = run_command("- --places {places}", input: input)
     [_, _, _, production, made, ending] =
@@ -244,5 +248,117 @@ test "every printed figure and the verdict are those of the piece-by-piece model
       } else {
         (1, "REJECTED: it's over the limit when the defect rate is {failing.join(" or ")}.")
       }
+  })
+}
+
+type Few = Int where 1 <= it <= 4
+type TwoOrThreeLevels = List<model.DrawnLevel> where 2 <= it.size <= 3
+
+// Writes a share as --exact does.
+fn as_fraction(share: Ratio) -> Text {
+  if share.bottom == ratio(1).bottom { "{share.top}" } else { "{share.top}/{share.bottom}" }
+}
+
+// Returns the model's mean workload, or none if the plan is over the limit.
+fn workload_if_acceptable(
+  levels: [model.Level],
+  rates: DrawnRates,
+  overlook: Ratio,
+  limit: Ratio,
+) -> Ratio? {
+  var sum = ratio(0)
+  for (rate, weight) in rates {
+    truth = model.long_run(levels, ratio(rate, 10), overlook)
+    if truth.shipped.mul(limit).sub(truth.escaped).is_negative() { return none }
+    sum = sum.add(truth.checked.mul(ratio(weight)))
+  }
+
+  sum.div(ratio(rates.sum(((_, weight)) => weight)))
+}
+
+test "--exact prints the model's figures, each under its own rate" (
+  drawn: TwoOrThreeLevels,
+  rates: DrawnRates,
+  overlook: Tenths,
+) with scenarios {
+  levels = model.levels_for_file(drawn)
+  var expected = ""
+  for (rate, _) in rates {
+    truth = model.long_run(levels, ratio(rate, 10), ratio(overlook, 10))
+    outgoing = if truth.shipped == ratio(0) {
+      "n/a"
+    } else {
+      as_fraction(truth.escaped.div(truth.shipped))
+    }
+
+    expected.add("""
+      Exactly, at a defect rate of {rate * 10}%:
+        checked   {as_fraction(truth.checked)}
+        removed   {as_fraction(truth.removed)}
+        shipped   {as_fraction(truth.shipped)}
+        escaped   {as_fraction(truth.escaped)}
+        outgoing  {outgoing}
+
+      """)
+  }
+
+  input = conditions_lines(rates, overlook, limit: 1) + model.level_lines(levels)
+  with_tool(() => {
+    expect run_command("- --exact", input: input).stdout.contains("\n\n{expected}Exact mean")
+  })
+}
+
+test "a search prints the model's lightest plan, just as it would if that were described" (
+  drawn: TwoOrThreeLevels,
+  rates: DrawnRates,
+  overlook: Tenths,
+  limit: Tenths,
+  places: Places,
+  passes: [Few; 2],
+  one_ins: [Few; 2],
+) with scenarios {
+  levels = model.levels_for_file(drawn)
+  last = levels.size - 1
+  var best: (List<model.Level>, Ratio)? = none
+  for count in passes {
+    for one_in in one_ins {
+      var tried = levels
+      tried[0].passes = count
+      tried[last].check = ratio(1, one_in)
+      workload =
+        workload_if_acceptable(tried, rates, ratio(overlook, 10), ratio(limit, 20)) else continue
+      if best is some((_, least)) and not workload.sub(least).is_negative() { continue }
+      best = (tried, workload)
+    }
+  }
+
+  conditions = conditions_lines(rates, overlook, limit)
+  described = conditions + model.level_lines(levels)
+  vary_lines = """
+    vary passes {passes[0]} {passes[1]} at L0
+    vary check 1/{one_ins[0]} 1/{one_ins[1]} at L{last}
+    """
+  command = "- --exact --places {places}"
+  with_tool(() => {
+    before = run_command(command, input: described).stdout + "\nSearching 4 plans.\n"
+    result = run_command(command, input: described + vary_lines)
+    (winner, workload) = best else {
+      expect result == CommandResult {
+        exit_code: 1,
+        stdout: before
+          + "NONE: no plan in the range meets the limit at every listed defect rate.\n",
+      }
+
+      return
+    }
+
+    alone = run_command(command, input: conditions + model.level_lines(winner)).stdout
+    expect result == CommandResult {
+      stdout: before
+        + "\nThe lightest acceptable plan in the range\n{"=".repeat(41)}\n"
+        + (alone.cut_text("=\n").1 else panic("the title is underlined")),
+    }
+
+    expect alone.contains("\nExact mean workload: {as_fraction(workload)}\n")
   })
 }
