@@ -51,7 +51,7 @@ The search then finds that 161 passes in a row and one check in 20 meets the lim
 
 Outgoing is the share of shipped pieces that are defective, and the other figures are shares of all production. Escaped and Outgoing are rounded up, and the rest to the nearest. The verdict uses the exact values.
 
-The figures assume that defects occur independently, at a steady rate. **Only the listed rates are tested.** Outgoing quality is usually worst at a middling rate, as it is at 2% here, so list rates closely around that peak.
+The figures assume that defects occur independently, at a steady rate. **Only the listed rates are tested.** Outgoing quality is usually worst at a middling rate, so list rates closely around that peak. The plan that's found here meets the limit at 1% and at 2%, but ships 1.03% at a rate of 1.7%, which isn't listed.
 
 Time and memory grow with the number of plans and the counts of passes. On four cores, with two levels and eight rates, 100,000 plans of up to 2,000 passes take under a second, and a million plans of up to 5,000 take about 15 seconds.
 
