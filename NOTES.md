@@ -5,6 +5,10 @@
 - **Are removed pieces replaced?** We take it that they aren't, since shipped and removed pieces make up all production. Outgoing quality is then escaped defects over pieces shipped, which is a little worse than in the tables that assume replacement.
 - **Can a good piece be rejected by mistake?** The spec only speaks of overlooked flaws, so it can't.
 - **Does a plan meet the limit if it ships nothing?** That takes a defect rate of 100% and inspectors who overlook nothing. We say that it does, since no defect reaches the customer.
+- **Should the limit hold between the listed rates?** The spec asks only for the listed ones, so that's all we test. But the search takes the lightest plan, which tends to be over the limit between them, as it is in both examples. The alternative is to find each plan's worst rate, and to warn or reject.
+- **Is `5.000ppm` five, or five thousand?** We read a point as a decimal point, so it's five, and a plan may be accepted for rates 1,000 times too low. Likewise `vary passes 1 200` is two values. If the plant groups thousands like that, the alternative is to refuse a ppm figure with just three decimals.
+- **How large may a "bounded range" be?** We take the bounds from the file, and cap neither the range nor a count of passes. One that's far too large runs until it's stopped or has used all the machine's memory, and may print nothing. The alternative is to refuse one above a size that the owner chooses.
+- **Should the plan as described compete in the search?** It does only if the range includes it. So the search may give a heavier plan than an accepted one that was described, or end with NONE and exit code 1. The alternative is to always count it as a candidate.
 
 ## Rules that must always hold
 1. A plan is accepted only if it meets the outgoing limit at every listed defect rate, and rounding never decides that.
@@ -18,8 +22,8 @@
 - A plan that's exactly at the limit meets it.
 - A rate with a weight of 0 adds nothing to the mean workload, but the limit still has to hold there. Weights are whole numbers.
 - Of equally light plans, the search takes the first. It goes through values in the order they're written, with passes changing more slowly than checks, and earlier `vary` lines more slowly than later ones.
-- The plan as described is only a candidate in the search if the range includes it.
+- A value that's listed twice on a `vary` line counts twice in the number of plans searched.
 - Lines end with LF or CR LF. Any other line break within a line, such as a lone CR or U+2028, is refused, even in a comment.
 - A level that nothing leads to is allowed, and shows 0% of production.
 - Shipped and Removed add up to 100% as they're printed, too.
-- There's no cap on the size of a range or on a count of passes. One that's too large for the machine stops with an out-of-memory message and exit code 102.
+- If the system refuses it memory, the program stops with an out-of-memory message and exit code 102.

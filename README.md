@@ -53,7 +53,10 @@ Outgoing is the share of shipped pieces that are defective, and the other figure
 
 The figures assume that defects occur independently, at a steady rate. **Only the listed rates are tested.** Outgoing quality is usually worst at a middling rate, so list rates closely around that peak. The plan that's found here meets the limit at 1% and at 2%, but ships 1.03% at a rate of 1.7%, which isn't listed.
 
-Time and memory grow with the number of plans and the counts of passes. On four cores, with two levels and eight rates, 100,000 plans of up to 2,000 passes take under a second, and a million plans of up to 5,000 take about 15 seconds.
+Time and memory grow with the number of plans, the number of rates and the counts of passes. On four cores, with two levels and eight rates, 100,000 plans of up to 2,000 passes take under a second, and a million plans of up to 5,000 take about 15 seconds. One plan at 1,000 rates takes under two seconds. Three things cost far more:
+- Plans that tie for lightest, to about 16 decimal places, take about a millisecond each. That happens if every acceptable plan checks practically everything, or if you vary a level that nothing leads to.
+- `--exact` takes time in proportion to the square of its fractions' length. That's 12 seconds for 100 rates and 2,000 passes.
+- The whole range is held in memory before anything is printed, and there's no cap on it. Three `vary passes` lines of 240 values each take over 2.5 GB.
 
 ## How far you can rely on it
 
@@ -77,6 +80,7 @@ The proofs stop at the exact figures, before they're printed. They're about runs
 
 **Only tested:**
 - That the solver always has an answer, on generated plans of up to 14 levels. Its answers are also compared exactly with a separate piece-by-piece model, for up to six levels, and with the published formulas for CSP-1 and CSP-2.
-- Everything that's printed, and the exit code. On generated plans, the table of levels is read back and compared with the file, and each rounded figure and the verdict are compared with the model. The search's output and `--exact` are tested on examples, one of them with 100,000 plans.
+- Everything that's printed, and the exit code. On generated plans, the table of levels is read back and compared with the file, and each rounded figure and the verdict are compared with the model. So are the fractions of `--exact`, and the plan that a search of four plans prints. Larger searches are tested on examples, one of them with 100,000 plans.
 - How ties are settled.
-- Splitting the file into lines and words, that a valid file is accepted, and which mistakes are refused and in what words.
+- That the time is about in proportion to the passes, the checks to try and the rates.
+- Splitting the file into lines and words, with each of Unicode's line breaks. Also that a valid file is accepted, and which mistakes are refused and in what words.
