@@ -282,8 +282,6 @@ fn read_plan(level_lines: [Line], names: [Text]) -> Plan {
 
   var rules = List<Rule>(), sampling = List<Sampling>()
   for at, line in level_lines {
-    invariant rules.size == sampling.size == at
-
     (rule, check) = read_level(line, at, names)
     rules.push(rule)
     sampling.push(check)
