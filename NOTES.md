@@ -1,14 +1,8 @@
 # Notes
 
 ## Open questions about the spec
-- **Lightest at which defect rate?** Workload depends on the rate, and the spec lists several. We take the mean share of pieces checked over the listed rates. The engineer may weight it.
-- **Are removed pieces replaced?** We take it that they aren't, since shipped and removed pieces make up all production. Outgoing quality is then escaped defects over pieces shipped, which is a little worse than in the tables that assume replacement.
-- **Can a good piece be rejected by mistake?** The spec only speaks of overlooked flaws, so it can't.
-- **Does a plan meet the limit if it ships nothing?** That takes a defect rate of 100% and inspectors who overlook nothing. We say that it does, since no defect reaches the customer.
-- **Should the limit hold between the listed rates?** The spec asks only for the listed ones, so that's all we test. But the search takes the lightest plan, which tends to be over the limit between them, as it is in both examples. The alternative is to find each plan's worst rate, and to warn or reject.
-- **Is `5.000ppm` five, or five thousand?** We read a point as a decimal point, so it's five, and a plan may be accepted for rates 1,000 times too low. Likewise `vary passes 1 200` is two values. If the plant groups thousands like that, the alternative is to refuse a ppm figure with just three decimals.
+- **Is `5.000ppm` five, or five thousand?** We read a point as a decimal point, so it's five, and a plan may be accepted for rates 1,000 times too low. If the plant groups thousands like that, the alternative is to refuse a ppm figure with just three decimals.
 - **How large may a "bounded range" be?** We take the bounds from the file, and cap neither the range nor a count of passes. One that's far too large runs until it's stopped or has used all the machine's memory, and may print nothing. The alternative is to refuse one above a size that the owner chooses.
-- **Should the plan as described compete in the search?** It does only if the range includes it. So the search may give a heavier plan than an accepted one that was described, or end with NONE and exit code 1. The alternative is to always count it as a candidate.
 
 ## Rules that must always hold
 1. A plan is accepted only if it meets the outgoing limit at every listed defect rate, and rounding never decides that.
@@ -19,6 +13,12 @@
 6. A mistake in my file is refused, and never read as something else.
 
 ## Other rules
+- The lightest plan has the lowest weighted mean workload over the listed rates.
+- Removed pieces aren't replaced, and a good piece is never rejected. So outgoing quality is escaped defects over pieces shipped.
+- A plan that ships nothing meets the limit.
+- `rates` tests the limit at the listed rates alone. README.md warns about the rates between them.
+- `vary passes 1 200` is two values.
+- The plan as described competes in the search only if the range includes it. So the search may give a heavier plan than an accepted one that was described, or end with NONE.
 - A plan that's exactly at the limit meets it.
 - A rate with a weight of 0 adds nothing to the mean workload, but the limit still has to hold there. Weights are whole numbers.
 - Of equally light plans, the search takes the first. It goes through values in the order they're written, with passes changing more slowly than checks, and earlier `vary` lines more slowly than later ones.
