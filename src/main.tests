@@ -148,6 +148,28 @@ test "a level isn't lost in the comment above it when only a carriage return par
   })
 }
 
+test "a plan isn't accepted for rates of 5 and 20 ppm when 5.000ppm may have meant 5000"
+    with scenarios {
+  input = """
+    overlook 5%
+    limit 1%
+    rates 5.000ppm 20.000ppm
+    level full check all passes 100
+    level spot check 1/10
+    """
+  with_tool(() => {
+    expect run_command("-", input: input.replace(".", "")).exit_code == 1
+    expect run_command("-", input: input) == refusal(
+      "-:3: '5.000ppm' reads two ways; write 5000ppm if the point groups thousands, or 5ppm if it's a decimal point"
+    )
+
+    in_limit = input.replace("1%", "102.500ppm").replace("5.000ppm 20.000ppm", "0.5%")
+    expect run_command("-", input: in_limit) == refusal(
+      "-:2: '102.500ppm' reads two ways; write 102500ppm if the point groups thousands, or 102.5ppm if it's a decimal point"
+    )
+  })
+}
+
 test "a search follows the plan as described, and decides the exit code" with scenarios {
   with_tool(() => {
     found = run_command("-", input: small.replace("1/2", "1/9") + "\nvary check 1/1..1/9 at spot")
