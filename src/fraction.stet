@@ -151,10 +151,12 @@ pub fn Fraction.exact_text(self) -> Text {
   }
 }
 
-// Says whether this is the chance that the text stands for.
+// Says whether the text stands for this chance, and can't be taken for another.
 pub spec fn is_written(chance: Chance, text: Str) -> Bool {
   if text.strip_suffix("%") is some(number) { return is_parts_per(chance, number, 100) }
-  if text.strip_suffix("ppm") is some(number) { return is_parts_per(chance, number, 1_000_000) }
+  if text.strip_suffix("ppm") is some(number) {
+    return is_parts_per(chance, number, 1_000_000) and not is_grouped(number)
+  }
 
   (top, after_slash) = text.cut('/')
   after_slash is some(bottom)
@@ -170,6 +172,14 @@ spec fn is_parts_per(chance: Chance, number: [u8], parts: Int) -> Bool {
   digits = before_point + decimals
   is_number(digits)
     and is_share(value_of_digits(digits, 10), parts * power(10, decimals.size), chance)
+}
+
+// Says whether this is how some whole number of 1,000 or more looks with points between its
+// thousands.
+spec fn is_grouped(number: [u8]) -> Bool {
+  number.size > 4 and '1' <= number[0] <= '9' and every at, byte in number {
+    if (number.size - at) % 4 == 0 { byte == '.' } else { '0' <= byte <= '9' }
+  }
 }
 
 spec fn is_number(digits: [u8]) -> Bool {

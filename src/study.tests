@@ -111,6 +111,45 @@ test "mistakes in the conditions" {
   expect complaint("3 1", "0 0") == "5: at least one weight has to be above 0"
 }
 
+// Each place where a share may be written, as a change to the valid file.
+table Place    | before: Str         | after: Str                          | line: Int {
+  overlook     | "5%"                | "SHARE"                             | 2
+  limit        | "5000ppm"           | "SHARE"                             | 3
+  first_rate   | "0.1%"              | "SHARE"                             | 4
+  last_rate    | "1/50"              | "SHARE"                             | 4
+  check        | "20%"               | "SHARE"                             | 7
+  varied_check | "# Luer connectors" | "vary check 1/2..1/4 SHARE at spot" | 1
+}
+
+fn Place.complaint(self, share: Str) -> Text { complaint(@before, @after.replace("SHARE", share)) }
+
+type Grouped = Int where 1000 <= it <= 999_999
+
+test "thousands that are grouped with a point are refused anywhere, with both ways to write them" (
+  number: Grouped,
+) {
+  place = each(Place.all)
+  figure = "{number.with_commas().replace(",", ".")}ppm"
+  message = place.complaint(figure)
+  expect message.starts_with("{place.line}: '{figure}' ")
+
+  // Each way that it suggests is accepted, and has its own meaning.
+  suggested = message.words().filter(word => word.ends_with("ppm"))
+  expect suggested.map(word => parse_chance(word))
+    == [1_000_000, 1_000_000_000].map(bottom => Chance.of(Fraction(number, bottom).reduced()))
+  expect suggested.all(word => place.complaint(word) == "accepted")
+}
+
+test "a share with any other digits around its point is read as a decimal" {
+  before = each("", "0", "5", "05", "50", "005", "500", "0500", "1234")
+  after = each("", "5", "50", "500", "005", "5000", "000005")
+  (unit, parts) = each(("ppm", 1_000_000), ("%", 100))
+  digits = (before + after).to_int() else return
+  share = Fraction(digits, parts * 10.pow(after.size)).reduced()
+  is_grouped = unit == "ppm" and ["5", "50", "500"].has(before) and after.size == 3
+  expect parse_chance("{before}.{after}{unit}") == if is_grouped { none } else { Chance.of(share) }
+}
+
 test "mistakes in the levels" {
   expect complaint("level", "#") == "there's no 'level' line"
   expect complaint("level spot", "level #") == "8: a level needs a name"
