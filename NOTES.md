@@ -1,7 +1,6 @@
 # Notes
 
 ## Open questions about the spec
-- **Is `5.000ppm` five, or five thousand?** We read a point as a decimal point, so it's five, and a plan may be accepted for rates 1,000 times too low. If the plant groups thousands like that, the alternative is to refuse a ppm figure with just three decimals.
 - **How large may a "bounded range" be?** We take the bounds from the file, and cap neither the range nor a count of passes. One that's far too large runs until it's stopped or has used all the machine's memory, and may print nothing. The alternative is to refuse one above a size that the owner chooses.
 
 ## Rules that must always hold
@@ -11,6 +10,7 @@
 4. The figures are the exact long-run ones for the levels that I described.
 5. No acceptable plan in my range is lighter than the one that I'm given, and I'm told that there's none only if there's none.
 6. A mistake in my file is refused, and never read as something else.
+7. A figure that could be thousands grouped with a point is never read as a decimal.
 
 ## Other rules
 - The lightest plan has the lowest weighted mean workload over the listed rates.

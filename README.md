@@ -23,6 +23,8 @@ When can inspectors stop checking every piece? `spotcheck` takes an inspection p
 
 Write a share as `0.5%`, `5000ppm` or `1/200`. A bare number is refused, and so is a decimal comma.
 
+A figure such as `5.000ppm` is refused too, since its point may group thousands. That's any ppm figure with one to three digits, the first of them not 0, then a point and exactly three digits. Write `5000ppm` or `5ppm`. For a decimal that needs three places, add a 0, as in `1.2340ppm`.
+
 List the **levels** from the tightest, which checks all, to the most relaxed. Each has a one-word name, and then:
 
 | Setting | Meaning |
@@ -69,6 +71,7 @@ Time and memory grow with the number of plans, the number of rates and the count
 
 **Proved,** of every file that's accepted, once it has been split into lines and words:
 - The limit, the chance of overlooking, the rates and the weights are the ones written.
+- No share is read from a ppm figure whose point could be grouping thousands.
 - Each level has the settings on its line, and the defaults above for those left out.
 - The range has every combination of the values on the `vary` lines, and no other plan. Whatever isn't varied stays as it was described.
 

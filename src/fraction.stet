@@ -187,14 +187,28 @@ spec fn is_number(digits: [u8]) -> Bool {
 }
 
 // Reads "0.5%", "5000ppm" or "1/200". A bare "0.5" is refused, since it could mean 0.5% or a half.
+// So is "5.000ppm", which could mean 5 or 5000.
 pub fn parse_chance(text: Str) -> Chance? {
   claim if result is some(chance) { is_written(chance, text) }
 
   if text.strip_suffix("%") is some(number) { return parse_parts_per(number, 100) }
-  if text.strip_suffix("ppm") is some(number) { return parse_parts_per(number, 1_000_000) }
+  if text.strip_suffix("ppm") is some(number) {
+    return if reads_two_ways(number) { none } else { parse_parts_per(number, 1_000_000) }
+  }
 
   (top_digits, bottom_digits) = text.cut('/')
   chance_of(try Nat.parse_decimal(top_digits), try Nat.parse_decimal(try bottom_digits))
+}
+
+// Says whether the number's point may be a decimal point, or may group thousands.
+pub fn reads_two_ways(number: Str) -> Bool {
+  claim result == (is_grouped(number) and number.size <= "999.999".size)
+
+  (before_point, some(after_point)) = number.cut('.') else return false
+  1 <= before_point.size <= 3
+    and before_point[0] != '0'
+    and after_point.size == 3
+    and (before_point + after_point).bytes.all(byte => byte.is_digit())
 }
 
 fn parse_parts_per(number: Str, parts: Size) -> Chance? {

@@ -3,7 +3,9 @@ part vary
 
 import big { Nat }
 import ./combinations { Variation, are_separate, is_varied }
-import ./fraction { Chance, Fraction, is_share, is_written, parse_chance, total, whole }
+import ./fraction {
+  Chance, Fraction, is_share, is_written, parse_chance, reads_two_ways, total, whole,
+}
 import ./plan { Conditions, Plan, Rate, Sampling }
 import ./range { Range, Variations, is_variant }
 import ./switching { Clearance, Passes, Rule }
@@ -131,8 +133,18 @@ fn read_conditions(lines: [Line]) -> Conditions {
 fn read_chance(line: Line, word: Str) -> Chance {
   claim if succeeds { is_written(result, word) }
 
-  parse_chance(word)
-    else fail line.mistake("'{word}' isn't a share from 0% to 100%, such as 0.5%, 5000ppm or 1/200")
+  parse_chance(word) else fail line.mistake(why_not_a_share(word))
+}
+
+fn why_not_a_share(word: Str) -> Text {
+  if word.strip_suffix("ppm") is some(number) and reads_two_ways(number) {
+    // The decimal needs fewer than three places, or more.
+    decimal = if number.ends_with("0") { number.without_trailing_zeros() } else { "{number}0" }
+    return "'{word}' reads two ways; write {number.replace(".", "")}ppm if the point groups "
+      + "thousands, or {decimal}ppm if it's a decimal point"
+  }
+
+  "'{word}' isn't a share from 0% to 100%, such as 0.5%, 5000ppm or 1/200"
 }
 
 fn read_one_chance(line: Line) -> Chance {

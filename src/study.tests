@@ -105,6 +105,8 @@ test "mistakes in the conditions" {
   expect complaint("5%", "5 %") == "2: 'overlook' takes one value, such as 0.5%"
   expect complaint("0.1%", "0,1%").starts_with("4: '0,1%' isn't a share from 0% to 100%")
   expect complaint("5000ppm", "0.5").starts_with("3: '0.5' isn't a share")
+  expect complaint("5000ppm", "5.OOOppm").starts_with("3: '5.OOOppm' isn't a share")
+  expect complaint("5000ppm", "1.000.000ppm").starts_with("3: '1.000.000ppm' isn't a share")
   expect complaint("0.1% 1/50", "") == "4: 'rates' needs at least one defect rate"
   expect complaint("3 1", "3") == "5: expected 2 weights, one for each rate"
   expect complaint("3 1", "3 -1") == "5: '-1' isn't a whole number"
