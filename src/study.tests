@@ -284,6 +284,23 @@ test "mistakes in the range" {
     == "2: 'passes' is varied twice at 'probation'"
 }
 
+const too_many_plans =
+  "the range has more than 10,000,000 plans; try fewer values, with a step as in '10..500 by 10'"
+
+fn too_many_passes(line: Int, count: Int) -> Text {
+  "{line}: {count} passes is more than the limit of 1,000,000"
+}
+
+test "a range of more than 10,000,000 plans is refused" {
+  expect vary_complaint("passes 1..3163 at screening\nvary check 1/1..1/3163 at spot")
+    == too_many_plans
+}
+
+test "a count of more than 1,000,000 passes is refused" {
+  expect complaint("passes 40", "passes 10000000") == too_many_passes(7, 10_000_000)
+  expect vary_complaint("passes 100 1000001 at screening") == too_many_passes(1, 1_000_001)
+}
+
 test "a damaged file is read or refused, and never panics" (position: u16, new_byte: u8?) {
   var damaged =
     concat([valid, "\nvary passes 7 10..30 by 5 at screening\nvary check 1/2..1/4 at spot"])
