@@ -3,11 +3,14 @@ import ./combinations { Variation, are_separate, combinations, is_combination }
 import ./plan { Plan, Sampling }
 import ./switching { Clearance, Ladder, Passes, Rule }
 
+pub const max_plans = 10_000_000
+
 // Every pairing of one of these ladders with one of these samplings is a plan.
 pub type Range { pub readonly ladders: List<Ladder>, pub readonly samplings: List<List<Sampling>> }
   claim every ladder in @ladders {
     every sampling in @samplings { sampling.size == ladder.size }
   }
+  claim @size() <= max_plans
 
 // What the `vary` lines ask for.
 pub data Variations { passes: List<Variation<Passes>>, checks: List<Variation<Sampling>> }

@@ -364,10 +364,12 @@ fn read_sampling(line: Line, word: Str) -> Sampling {
   Sampling.of(read_chance(line, word)) else fail line.mistake("a level has to check some pieces")
 }
 
-fn read_count(line: Line, word: Str) -> Passes {
+type Count = Size where it >= 1
+
+fn read_count(line: Line, word: Str) -> Count {
   claim if succeeds { result == value_of_digits(word, 10) }
 
-  if word.parse_digits(10) is some(number) and Passes.of(number) is some(count) { return count }
+  if word.parse_digits(10) is some(number) and Count.of(number) is some(count) { return count }
   if Nat.parse_decimal(word) is some(huge) and not huge.is_zero() {
     fail line.mistake("{word} is too large")
   }

@@ -301,6 +301,53 @@ test "a count of more than 1,000,000 passes is refused" {
   expect vary_complaint("passes 100 1000001 at screening") == too_many_passes(1, 1_000_001)
 }
 
+// Writes this many values as one span, then a value that's repeated, and then a span that stops
+// short.
+fn values(count: Int, step: Small, prefix: Str) -> Text {
+  "{prefix}1..{prefix}{count - 3} {prefix}1 {prefix}5..{prefix}{4 + 2 * step} by {step}"
+}
+
+type Dozens = Int where 30 <= it <= 60
+
+test "a range is refused just if it has too many plans, however its lines make them up" (
+  counts: [Dozens; 2],
+  steps: [Small; 3],
+  shares_a_line: Bool,
+) {
+  others = counts[0] * counts[1] * if shares_a_line { 1 } else { 2 }
+  is_over = each(false, true)
+  last = 10_000_000 / others + Int(is_over)
+  vary_lines = """
+    vary passes {values(counts[0], steps[0], "")} at screening
+    vary check {values(last, steps[1], "1/")} at spot {if shares_a_line { "probation" } else { "" }}
+    vary passes {values(counts[1], steps[2], "")} at probation
+    {if shares_a_line { "" } else { "vary check all 30% at probation" }}
+    """
+  if is_over {
+    expect complaint("# Luer connectors", vary_lines) == too_many_plans
+  } else {
+    expect parse("{valid}\n{vary_lines}").range?.size() == others * last
+  }
+}
+
+test "passes are refused just if a count that would be tried is too high" (drawn: DrawnSpans) {
+  var words = "", highest = List<Int>()
+  for span in drawn {
+    first = 999_995 + span.first
+    last = first + (span.length else 0)
+    step = span.step else 1
+    words.add(if span.length is none { " {first}" } else { " {first}..{last} by {step}" })
+
+    var count = first
+    while count + step <= last { count += step }
+    highest.push(count)
+  }
+
+  expect vary_complaint("passes{words} at probation")
+    == (highest.first_where(count => count > 1_000_000).map(count => too_many_passes(1, count))
+      else "accepted")
+}
+
 test "a damaged file is read or refused, and never panics" (position: u16, new_byte: u8?) {
   var damaged =
     concat([valid, "\nvary passes 7 10..30 by 5 at screening\nvary check 1/2..1/4 at spot"])

@@ -9,7 +9,10 @@ import ./flow {
 }
 import ./fraction { Chance, complement, divide_exactly, total, whole }
 
-pub type Passes = Size where it >= 1
+// The exact figures grow longer with every pass.
+pub const max_passes = 1_000_000
+
+pub type Passes = Size where 1 <= it <= max_passes
 
 // After this many passes in a row, inspection relaxes to the level at position `to`.
 pub data Clearance { passes: Passes, to: Size }

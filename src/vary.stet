@@ -48,9 +48,13 @@ spec fn are_requested(variations: Variations, requests: [Request]) -> Bool {
 }
 
 spec fn are_passes_of(variation: Variation<Passes>, request: Request) -> Bool {
-  variation.levels == request.levels and every count: Passes {
-    variation.choices.has(count) == any span in request.spans { has_count(span, count) }
+  variation.levels == request.levels and every count: Count {
+    is_among(count, variation.choices) == any span in request.spans { has_count(span, count) }
   }
+}
+
+spec fn is_among(count: Int, choices: [Passes]) -> Bool {
+  any choice in choices { choice == count }
 }
 
 spec fn are_checks_of(variation: Variation<Sampling>, request: Request) -> Bool {
@@ -77,7 +81,7 @@ spec fn is_covered(span: Span, checks: [Sampling]) -> Bool {
     return any check in checks { is_sampling(check, span.values) }
   }
 
-  every one_in: Passes {
+  every one_in: Count {
     if has_one_in(span, one_in) {
       any check in checks { check.top.value() == 1 and check.bottom.value() == one_in }
     }
@@ -229,11 +233,11 @@ fn checks_for(request: Request) -> Variation<Sampling> {
 
 fn passes_in(line: Line, span: Span) -> List<Passes> {
   claim if succeeds {
-    every count: Passes { result.has(count) == has_count(span, count) }
+    every count: Count { is_among(count, result) == has_count(span, count) }
   }
 
   (first, last) = span.values.cut_text("..")
-  read_counts(line, first, last else first, span.step)
+  read_counts(line, first, last else first, span.step).map(count => Passes(count))
 }
 
 fn checks_in(line: Line, span: Span) -> List<Sampling> {
@@ -247,9 +251,9 @@ fn checks_in(line: Line, span: Span) -> List<Sampling> {
   read_counts(line, from, to, span.step).map(one_in => Sampling(Fraction(1, one_in)))
 }
 
-fn read_counts(line: Line, from: Str, to: Str, step: Str?) -> List<Passes> {
+fn read_counts(line: Line, from: Str, to: Str, step: Str?) -> List<Count> {
   claim if succeeds {
-    every count: Passes { result.has(count) == is_between(count, from, to, step) }
+    every count: Count { result.has(count) == is_between(count, from, to, step) }
   }
 
   first = read_count(line, from)
@@ -261,13 +265,13 @@ fn read_counts(line: Line, from: Str, to: Str, step: Str?) -> List<Passes> {
   counts(first, last, read_count(line, step else "1"))
 }
 
-fn counts(first: Passes, last: Passes, step: Passes) -> List<Passes> {
+fn counts(first: Count, last: Count, step: Count) -> List<Count> {
   require first <= last
-  claim every count: Passes {
+  claim every count: Count {
     result.has(count) == (first <= count <= last and (count - first) % step == 0)
   }
 
-  listed = List.filled_by((last - first) / step + 1, taken => Passes(first + taken * step))
+  listed = List.filled_by((last - first) / step + 1, taken => Count(first + taken * step))
   prove every count in first..=last {
     if (count - first) % step == 0 {
       (count - first) / step < listed.size and listed[(count - first) / step] == count
