@@ -8,7 +8,7 @@ import ./fraction {
 }
 import ./plan { Conditions, Plan, Rate, Sampling }
 import ./range { Range, Variations, is_variant }
-import ./switching { Clearance, Passes, Rule }
+import ./switching { Clearance, Passes, Rule, max_passes }
 
 pub data Study {
   conditions: Conditions,
@@ -377,6 +377,14 @@ fn read_count(line: Line, word: Str) -> Count {
   fail line.mistake("'{word}' isn't a count of 1 or more")
 }
 
+fn refuse_too_many_passes(line: Line, count: Count) {
+  claim fails == (count > 1_000_000)
+
+  if count > max_passes {
+    fail line.mistake("{count} passes is more than the limit of {max_passes.with_commas()}")
+  }
+}
+
 fn read_clearance(line: Line, settings: Map<Setting, Text>, at: Size, names: [Text]) -> Clearance? {
   if at == names.size - 1 {
     if settings.has(:passes) or settings.has(:relax) {
@@ -390,6 +398,8 @@ fn read_clearance(line: Line, settings: Map<Setting, Text>, at: Size, names: [Te
     line,
     settings.get(:passes) else fail line.mistake("every level but the last needs 'passes'"),
   )
+  refuse_too_many_passes(line, passes)
+
   name = settings.get(:relax) else return Clearance { passes, to: at + 1 }
   to = find_level(line, name, names)
   if to <= at { fail line.mistake("'relax' has to name a later level") }

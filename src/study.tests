@@ -348,6 +348,20 @@ test "passes are refused just if a count that would be tried is too high" (drawn
       else "accepted")
 }
 
+test "the limit on passes leaves alone a count at the limit, and numbers that aren't tried as passes" {
+  expect complaint("passes 40", "passes 1000000") == "accepted"
+  expect complaint("passes 40", "passes 1000001") == too_many_passes(7, 1_000_001)
+  expect plans_after("vary passes 7..99999999999 by 99999999999 at screening") == ["7 40 1/5 1/10"]
+  expect plans_after("vary check 1/2000000..1/4000000 by 2000000 at spot")
+    == ["120 40 1/5 1/2000000", "120 40 1/5 1/4000000"]
+}
+
+test "too many passes are refused on a level that's varied, and before a span is listed" {
+  expect complaint("passes 40 check 20%", "passes 1000001 check 20%\nvary passes 5 at probation")
+    == too_many_passes(7, 1_000_001)
+  expect vary_complaint("passes 1..99999999999 at screening") == too_many_passes(1, 99_999_999_999)
+}
+
 test "a damaged file is read or refused, and never panics" (position: u16, new_byte: u8?) {
   var damaged =
     concat([valid, "\nvary passes 7 10..30 by 5 at screening\nvary check 1/2..1/4 at spot"])

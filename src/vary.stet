@@ -7,6 +7,9 @@ data Request { line: Line, setting: Setting, spans: List<Span>, levels: List<Siz
 // `values` is one value or "FIRST..LAST", which may be followed by "by STEP".
 data Span { values: Str, step: Str? }
 
+// The counts that a span stands for, which may be far too many to list.
+data Counts { first: Count, last: Count, step: Count } where first <= last
+
 // Says whether the range has just the plans that these lines ask for.
 spec fn is_asked_for(range: Range?, vary_lines: [Line], described: Plan, names: [Text]) -> Bool {
   searched = range else return vary_lines.size == 0
@@ -237,7 +240,9 @@ fn passes_in(line: Line, span: Span) -> List<Passes> {
   }
 
   (first, last) = span.values.cut_text("..")
-  read_counts(line, first, last else first, span.step).map(count => Passes(count))
+  counts = read_counts(line, first, last else first, span.step)
+  refuse_too_many_passes(line, counts.highest())
+  counts.list().map(count => Passes(count))
 }
 
 fn checks_in(line: Line, span: Span) -> List<Sampling> {
@@ -248,10 +253,10 @@ fn checks_in(line: Line, span: Span) -> List<Sampling> {
   (first, some(last)) = span.values.cut_text("..") else return [read_sampling(line, span.values)]
   (some(from), some(to)) = (first.strip_prefix("1/"), last.strip_prefix("1/"))
     else fail line.mistake("a range of checks is written like 1/2..1/20")
-  read_counts(line, from, to, span.step).map(one_in => Sampling(Fraction(1, one_in)))
+  read_counts(line, from, to, span.step).list().map(one_in => Sampling(Fraction(1, one_in)))
 }
 
-fn read_counts(line: Line, from: Str, to: Str, step: Str?) -> List<Count> {
+fn read_counts(line: Line, from: Str, to: Str, step: Str?) -> Counts {
   claim if succeeds {
     every count: Count { result.has(count) == is_between(count, from, to, step) }
   }
@@ -262,19 +267,31 @@ fn read_counts(line: Line, from: Str, to: Str, step: Str?) -> List<Count> {
     fail line.mistake("a range has to count upward, but {last} is below {first}")
   }
 
-  counts(first, last, read_count(line, step else "1"))
+  Counts { first, last, step: read_count(line, step else "1") }
 }
 
-fn counts(first: Count, last: Count, step: Count) -> List<Count> {
-  require first <= last
-  claim every count: Count {
-    result.has(count) == (first <= count <= last and (count - first) % step == 0)
+spec fn Counts.has(self, count: Int) -> Bool {
+  @first <= count <= @last and (count - @first) % @step == 0
+}
+
+fn Counts.size(self) -> Count { (@last - @first) / @step + 1 }
+
+// This is below `last` if the steps don't land on that.
+fn Counts.highest(self) -> Count {
+  claim @has(result) and every count: Count {
+    if @has(count) { count <= result }
   }
 
-  listed = List.filled_by((last - first) / step + 1, taken => Count(first + taken * step))
-  prove every count in first..=last {
-    if (count - first) % step == 0 {
-      (count - first) / step < listed.size and listed[(count - first) / step] == count
+  @first + (@size() - 1) * @step
+}
+
+fn Counts.list(self) -> List<Count> {
+  claim every count: Count { result.has(count) == @has(count) }
+
+  listed = List.filled_by(@size(), taken => Count(@first + taken * @step))
+  prove every count in @first..=@last {
+    if (count - @first) % @step == 0 {
+      (count - @first) / @step < listed.size and listed[(count - @first) / @step] == count
     }
   }
 
