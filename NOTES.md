@@ -1,7 +1,7 @@
 # Notes
 
 ## Open questions about the spec
-- **How large may a "bounded range" be?** We take the bounds from the file, and cap neither the range nor a count of passes. One that's far too large runs until it's stopped or has used all the machine's memory, and may print nothing. The alternative is to refuse one above a size that the owner chooses.
+None.
 
 ## Rules that must always hold
 1. A plan is accepted only if it meets the outgoing limit at every listed defect rate, and rounding never decides that.
@@ -11,6 +11,7 @@
 5. No acceptable plan in my range is lighter than the one that I'm given, and I'm told that there's none only if there's none.
 6. A mistake in my file is refused, and never read as something else.
 7. A figure that could be thousands grouped with a point is never read as a decimal.
+8. A study is refused for its size if, and only if, its range has more than 10,000,000 plans or a count of passes is above 1,000,000. That refusal comes at once, and in little memory.
 
 ## Other rules
 - The lightest plan has the lowest weighted mean workload over the listed rates.
@@ -22,7 +23,8 @@
 - A plan that's exactly at the limit meets it.
 - A rate with a weight of 0 adds nothing to the mean workload, but the limit still has to hold there. Weights are whole numbers.
 - Of equally light plans, the search takes the first. It goes through values in the order they're written, with passes changing more slowly than checks, and earlier `vary` lines more slowly than later ones.
-- A value that's listed twice on a `vary` line counts twice in the number of plans searched.
+- A value that's listed twice on a `vary` line counts twice in the number of plans searched, and so toward the limit.
+- A file that has too many plans and another mistake is refused for the other mistake.
 - Lines end with LF or CR LF. Any other line break within a line, such as a lone CR or U+2028, is refused, even in a comment.
 - A level that nothing leads to is allowed, and shows 0% of production.
 - Shipped and Removed add up to 100% as they're printed, too.

@@ -38,6 +38,10 @@ Every move, and every defect that's found, starts the count of passes again. Thi
 
 A **`vary`** line gives the values to try for `passes` or `check`, in place of the level's own. It takes single values and ranges, as in `vary passes 25 50 100..1000 by 50 at screening`. Levels that are named on one line take the same value, and separate lines are tried in every combination.
 
+There are two **limits,** and a study that's over either is refused:
+- A range may have up to 10,000,000 plans, as the "Searching" line counts them. A step with `by` makes it smaller.
+- A count of passes may be up to 1,000,000, on a level or among the values that a `vary` line would try.
+
 ## The results
 
 For the file above, the plan as described is rejected:
@@ -58,7 +62,7 @@ The figures assume that defects occur independently, at a steady rate. **Only th
 Time and memory grow with the number of plans, the number of rates and the counts of passes. On four cores, with two levels and eight rates, 100,000 plans of up to 2,000 passes take under a second, and a million plans of up to 5,000 take about 15 seconds. One plan at 1,000 rates takes under two seconds. Three things cost far more:
 - Plans that tie for lightest, to about 16 decimal places, take about a millisecond each. That happens if every acceptable plan checks practically everything, or if you vary a level that nothing leads to.
 - `--exact` takes time in proportion to the square of its fractions' length. That's 12 seconds for 100 rates and 2,000 passes.
-- The whole range is held in memory before anything is printed, and there's no cap on it. Three `vary passes` lines of 240 values each take over 2.5 GB.
+- The whole range is held in memory before anything is printed. Three `vary passes` lines of 240 values each take over 2.5 GB.
 
 ## How far you can rely on it
 

@@ -33,6 +33,15 @@ spec fn has_at<T>(values: [T], levels: [Size], choice: T) -> Bool {
   every level in levels { level < values.size and identical(values[level], choice) }
 }
 
+pub spec fn product(factors: [Int]) -> Int {
+  last = factors.last() else return 1
+  product(factors[..factors.size - 1]) * last
+}
+
+pub spec fn choice_counts<T>(variations: [Variation<T>]) -> [Int] {
+  variations.map(variation => variation.choices.size)
+}
+
 // An earlier variation changes more slowly than a later one.
 pub fn combinations<T: Copy + Equal>(own: [T], variations: [Variation<T>]) -> List<List<T>> {
   proved require are_separate(variations, own.size)
@@ -41,8 +50,14 @@ pub fn combinations<T: Copy + Equal>(own: [T], variations: [Variation<T>]) -> Li
     if is_combination(values, own, variations) { result.has(values) }
   }
 
+  claim result.size == product(choice_counts(variations))
+
   var found: List<List<T>> = [copy own]
-  for at, variation in variations { found = multiplied(found, own, variations[..at], variation) }
+  for at, variation in variations {
+    invariant found.size == product(choice_counts(variations)[..at])
+
+    found = multiplied(found, own, variations[..at], variation)
+  }
 
   found
 }
@@ -64,6 +79,8 @@ fn multiplied<T: Copy + Equal>(
   claim every values: List<T> {
     if is_combination(values, own, done + [next]) { result.has(values) }
   }
+
+  claim result.size == found.size * next.choices.size
 
   more = with_each_choice(found, next)
 
@@ -101,8 +118,12 @@ fn with_each_choice<T: Copy + Equal>(found: [List<T>], variation: Variation<T>) 
     result.has(chosen(earlier, variation.levels, choice))
   }
 
+  claim result.size == found.size * variation.choices.size
+
   var more = List<List<T>>()
-  for earlier in found {
+  for at, earlier in found {
+    invariant more.size == at * variation.choices.size
+
     for choice in variation.choices { more.push(with_choice(earlier, variation.levels, choice)) }
   }
 

@@ -1,5 +1,7 @@
 // The plans that a search tries.
-import ./combinations { Variation, are_separate, combinations, is_combination }
+import ./combinations {
+  Variation, are_separate, choice_counts, combinations, is_combination, product,
+}
 import ./plan { Plan, Sampling }
 import ./switching { Clearance, Ladder, Passes, Rule }
 
@@ -22,6 +24,10 @@ pub spec fn is_variant(plan: Plan, described: Plan, variations: Variations) -> B
     and is_combination(plan.sampling, described.sampling, variations.checks)
 }
 
+pub spec fn plan_count(variations: Variations) -> Int {
+  product(choice_counts(variations.passes)) * product(choice_counts(variations.checks))
+}
+
 spec fn has_same_moves(ladder: [Rule], other: [Rule]) -> Bool {
   ladder.size == other.size and every at, rule in ladder {
     rule.fallback == other[at].fallback and rule.clearance?.to == other[at].clearance?.to
@@ -31,6 +37,8 @@ spec fn has_same_moves(ladder: [Rule], other: [Rule]) -> Bool {
 pub fn Range.new(described: Plan, variations: Variations) -> Range {
   proved require are_separate(variations.passes, described.ladder.size - 1)
   proved require are_separate(variations.checks, described.ladder.size)
+  proved require plan_count(variations) <= max_plans
+  claim result.size() == plan_count(variations)
   claim every plan: Plan { result.has(plan) == is_variant(plan, described, variations) }
 
   Range {

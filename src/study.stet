@@ -2,12 +2,14 @@
 part vary
 
 import big { Nat }
-import ./combinations { Variation, are_separate, is_varied }
+import ./combinations {
+  Variation, are_separate, choice_counts, product, product_never_falls, product_splits,
+}
 import ./fraction {
   Chance, Fraction, is_share, is_written, parse_chance, reads_two_ways, total, whole,
 }
 import ./plan { Conditions, Plan, Rate, Sampling }
-import ./range { Range, Variations, is_variant }
+import ./range { Range, Variations, is_variant, max_plans, plan_count }
 import ./switching { Clearance, Passes, Rule, max_passes }
 
 pub data Study {

@@ -296,6 +296,12 @@ test "a range of more than 10,000,000 plans is refused" {
     == too_many_plans
 }
 
+test "another mistake is reported before the size of the range" {
+  huge = "check 1/1..1/99999999999 at spot\nvary "
+  expect vary_complaint(huge + "check 1/2 at spot") == "2: 'check' is varied twice at 'spot'"
+  expect vary_complaint(huge + "check 0% at probation") == "2: a level has to check some pieces"
+}
+
 test "a count of more than 1,000,000 passes is refused" {
   expect complaint("passes 40", "passes 10000000") == too_many_passes(7, 10_000_000)
   expect vary_complaint("passes 100 1000001 at screening") == too_many_passes(1, 1_000_001)

@@ -153,113 +153,212 @@ fn read_variations(requests: [Request], names: [Text]) -> Variations {
     are_separate(result.passes, names.size - 1) and are_separate(result.checks, names.size)
   }
 
-  Variations {
-    passes: read_passes(requests.filter(request => request.setting == :passes), names),
-    checks: read_checks(requests.filter(request => request.setting == :check), names),
+  claim if succeeds { plan_count(result) <= max_plans }
+
+  for_passes = requests.filter(request => request.setting == :passes)
+  for_checks = requests.filter(request => request.setting == :check)
+
+  // No value is listed until the range is known to be small enough.
+  value_counts = count_values(for_passes, names) + count_values(for_checks, names)
+  refuse_too_many_plans(value_counts)
+
+  variations = Variations {
+    passes: for_passes.map(request => passes_for(request)),
+    checks: for_checks.map(request => checks_for(request)),
   }
+
+  // So the number that was tested is the number of plans that are searched.
+  prove exact(value_counts) == choice_counts(variations.passes) + choice_counts(variations.checks)
+  prove plan_count(variations) == product(exact(value_counts)) by {
+    product_splits(choice_counts(variations.passes), choice_counts(variations.checks))
+  }
+
+  variations
 }
 
-fn read_passes(requests: [Request], names: [Text]) -> List<Variation<Passes>> {
+// How many values a line has. An Int might not hold it.
+type ValueCount = i128 where it >= 1
+
+spec fn exact(counts: [ValueCount]) -> [Int] { counts.map(count => count) }
+
+// Refuses any mistake in the lines that vary one setting, and returns how many values each has.
+fn count_values(requests: [Request], names: [Text]) -> List<ValueCount> {
   claim if succeeds {
-    result.size == requests.size and are_separate(result, names.size - 1)
+    result.size == requests.size
+      and every at, request in requests { result[at] == size_of(request) }
   }
 
   claim if succeeds {
-    every at, variation in result { are_passes_of(variation, requests[at]) }
+    every at, request in requests {
+      every level in request.levels {
+        level < names.size - Int(request.setting == :passes)
+          and not is_in_any(level, requests[..at])
+      }
+    }
   }
 
-  var variations = List<Variation<Passes>>()
-  for request in requests {
-    if request.levels.any(level => level >= names.size - 1) {
+  var counts = List<ValueCount>()
+  for at, request in requests {
+    if request.setting == :passes and request.levels.any(level => level >= names.size - 1) {
       fail request.line.mistake("the last level has no passes to vary")
     }
 
-    refuse_repeats(request, variations, names)
-    variations.push(passes_for(request))
-  }
-
-  variations
-}
-
-fn read_checks(requests: [Request], names: [Text]) -> List<Variation<Sampling>> {
-  claim if succeeds {
-    result.size == requests.size and are_separate(result, names.size)
-  }
-
-  claim if succeeds {
-    every at, variation in result { are_checks_of(variation, requests[at]) }
-  }
-
-  var variations = List<Variation<Sampling>>()
-  for request in requests {
-    if request.levels.has(0) {
+    if request.setting == :check and request.levels.has(0) {
       fail request.line.mistake("the first level has to check all")
     }
 
-    refuse_repeats(request, variations, names)
-    variations.push(checks_for(request))
+    refuse_repeats(request, requests[..at], names)
+    counts.push(value_count(request))
   }
 
-  variations
+  counts
 }
 
-fn refuse_repeats<T>(request: Request, earlier: [Variation<T>], names: [Text]) {
+spec fn is_in_any(level: Size, requests: [Request]) -> Bool {
+  any request in requests { request.levels.has(level) }
+}
+
+fn refuse_repeats(request: Request, earlier: [Request], names: [Text]) {
   claim if succeeds {
-    every level in request.levels { level < names.size and not is_varied(level, earlier) }
+    every level in request.levels { level < names.size and not is_in_any(level, earlier) }
   }
 
   for at, level in request.levels {
     name = names[level]
-    if request.levels[..at].has(level) or earlier.any(variation => variation.levels.has(level)) {
+    if request.levels[..at].has(level) or earlier.any(other => other.levels.has(level)) {
       fail request.line.mistake("'{request.setting.name}' is varied twice at '{name}'")
     }
   }
 }
 
+spec fn size_of(request: Request) -> Int {
+  request.spans.sum(span => span_size(span, request.setting))
+}
+
+spec fn span_size(span: Span, setting: Setting) -> Int {
+  (first, some(last)) = span.values.cut_text("..") else return 1
+  if setting == :passes { return size_between(first, last, span.step) }
+  size_between(first.strip_prefix("1/") else "", last.strip_prefix("1/") else "", span.step)
+}
+
+spec fn size_between(first: [u8], last: [u8], step: Str?) -> Int {
+  stride = if step is some(digits) { value_of_digits(digits, 10) } else { 1 }
+  if stride > 0 {
+    (value_of_digits(last, 10) - value_of_digits(first, 10)) / stride + 1
+  } else {
+    0
+  }
+}
+
+fn value_count(request: Request) -> ValueCount {
+  claim if succeeds { result == size_of(request) }
+
+  var count: i128 = 0
+  for span in request.spans {
+    count += if request.setting == :passes {
+      passes_in(request.line, span).size()
+    } else {
+      checks_in(request.line, span).size()
+    }
+  }
+
+  count
+}
+
+fn refuse_too_many_plans(value_counts: [ValueCount]) {
+  claim fails == (product(exact(value_counts)) > 10_000_000)
+
+  var plans: i128 = 1
+  for at, count in value_counts {
+    invariant plans == product(exact(value_counts)[..at]) and 1 <= plans <= max_plans
+
+    if count > max_plans / plans {
+      proof product_never_falls(exact(value_counts), at + 1)
+      fail Mistake {
+        line: none,
+        message: "the range has more than {max_plans.with_commas()} plans; "
+          + "try fewer values, with a step as in '10..500 by 10'",
+      }
+    }
+
+    plans *= count
+  }
+}
+
 fn passes_for(request: Request) -> Variation<Passes> {
   claim if succeeds { are_passes_of(result, request) }
+  claim if succeeds and request.setting == :passes { result.choices.size == size_of(request) }
 
   var choices = List<Passes>()
-  for span in request.spans { choices.append(passes_in(request.line, span)) }
+  for span in request.spans {
+    choices.append(passes_in(request.line, span).list().map(count => Passes(count)))
+  }
 
   Variation { levels: request.levels, choices }
 }
 
 fn checks_for(request: Request) -> Variation<Sampling> {
   claim if succeeds { are_checks_of(result, request) }
+  claim if succeeds and request.setting == :check { result.choices.size == size_of(request) }
 
   var choices = List<Sampling>()
-  for span in request.spans { choices.append(checks_in(request.line, span)) }
+  for span in request.spans { choices.append(checks_in(request.line, span).list()) }
 
   Variation { levels: request.levels, choices }
 }
 
-fn passes_in(line: Line, span: Span) -> List<Passes> {
+fn passes_in(line: Line, span: Span) -> Counts {
   claim if succeeds {
-    every count: Count { is_among(count, result) == has_count(span, count) }
+    every count: Count { result.has(count) == has_count(span, count) }
   }
+
+  claim if succeeds { result.size() == span_size(span, :passes) }
 
   (first, last) = span.values.cut_text("..")
   counts = read_counts(line, first, last else first, span.step)
   refuse_too_many_passes(line, counts.highest())
-  counts.list().map(count => Passes(count))
+  counts
 }
 
-fn checks_in(line: Line, span: Span) -> List<Sampling> {
+// One share, or one piece in each of some counts.
+type Checks = share(Sampling) | one_in(Counts)
+
+fn checks_in(line: Line, span: Span) -> Checks {
   claim if succeeds {
-    is_covered(span, result) and every check in result { has_check(span, check) }
+    if result.list() returns checks {
+      is_covered(span, checks) and every check in checks { has_check(span, check) }
+    }
   }
 
-  (first, some(last)) = span.values.cut_text("..") else return [read_sampling(line, span.values)]
+  claim if succeeds { result.size() == span_size(span, :check) }
+
+  (first, some(last)) =
+    span.values.cut_text("..") else return :share(read_sampling(line, span.values))
   (some(from), some(to)) = (first.strip_prefix("1/"), last.strip_prefix("1/"))
     else fail line.mistake("a range of checks is written like 1/2..1/20")
-  read_counts(line, from, to, span.step).list().map(one_in => Sampling(Fraction(1, one_in)))
+  :one_in(read_counts(line, from, to, span.step))
+}
+
+fn Checks.size(self) -> Count {
+  match self {
+    :share(_) => 1
+    :one_in(counts) => counts.size()
+  }
+}
+
+fn Checks.list(self) -> List<Sampling> {
+  match self {
+    :share(check) => [check]
+    :one_in(counts) => counts.list().map(one_in => Sampling(Fraction(1, one_in)))
+  }
 }
 
 fn read_counts(line: Line, from: Str, to: Str, step: Str?) -> Counts {
   claim if succeeds {
     every count: Count { result.has(count) == is_between(count, from, to, step) }
   }
+
+  claim if succeeds { result.size() == size_between(from, to, step) }
 
   first = read_count(line, from)
   last = read_count(line, to)
@@ -287,6 +386,7 @@ fn Counts.highest(self) -> Count {
 
 fn Counts.list(self) -> List<Count> {
   claim every count: Count { result.has(count) == @has(count) }
+  claim result.size == @size()
 
   listed = List.filled_by(@size(), taken => Count(@first + taken * @step))
   prove every count in @first..=@last {

@@ -44,3 +44,18 @@ proof fn unchoosing_keeps_combination<T>(
     }
   }
 }
+
+pub proof fn product_splits(front: [Int], back: [Int]) {
+  claim product(front + back) == product(front) * product(back)
+
+  if back.size > 0 { product_splits(front, back[..back.size - 1]) }
+}
+
+pub proof fn product_never_falls(factors: [Int], count: Int) {
+  require 0 <= count <= factors.size, every factor in factors { factor >= 1 }
+  claim 1 <= product(factors[..count]) <= product(factors)
+
+  if factors.size > 0 {
+    product_never_falls(factors[..factors.size - 1], min(count, factors.size - 1))
+  }
+}
