@@ -66,14 +66,16 @@ fn split_lines(text: Str) -> List<Line> {
       }
     }
 
-    words = line.cut('#').0.words().list()
-    first = words.first() else continue
+    var words = line.cut('#').0.words().list()
+    if words.is_empty() { continue }
+
+    first = words.remove(0)
     keyword = Keyword.from_name(first) else fail Mistake {
       line: at + 1,
       message: "'{first}' isn't one of {Keyword.all.map(known => known.name).join(", ")}",
     }
 
-    lines.push(Line { number: at + 1, keyword, words: copy words[1..] })
+    lines.push(Line { number: at + 1, keyword, words })
   }
 
   lines

@@ -2,7 +2,7 @@
 part of study
 
 // What one `vary` line asks for.
-data Request { line: Line, setting: Setting, spans: List<Span>, levels: List<Size> }
+data Request { line: read Line, setting: Setting, spans: List<Span>, levels: List<Size> }
 
 // `values` is one value or "FIRST..LAST", which may be followed by "by STEP".
 data Span { values: Str, step: Str? }
@@ -147,16 +147,15 @@ fn read_spans(line: Line, words: [Str]) -> List<Span> {
   spans
 }
 
-fn read_variations(requests: [Request], names: [Text]) -> Variations {
-  claim if succeeds { are_requested(result, requests) }
+fn read_variations(take requests: List<Request>, names: [Text]) -> Variations {
+  claim if succeeds { are_requested(result, old requests) }
   claim if succeeds {
     are_separate(result.passes, names.size - 1) and are_separate(result.checks, names.size)
   }
 
   claim if succeeds { plan_count(result) <= max_plans }
 
-  for_passes = requests.filter(request => request.setting == :passes)
-  for_checks = requests.filter(request => request.setting == :check)
+  (for_passes, for_checks) = by_setting(requests)
 
   // No value is listed until the range is known to be small enough.
   value_counts = count_values(for_passes, names) + count_values(for_checks, names)
@@ -174,6 +173,23 @@ fn read_variations(requests: [Request], names: [Text]) -> Variations {
   }
 
   variations
+}
+
+// This moves the requests, since `filter` would copy all their spans.
+fn by_setting(take requests: List<Request>) -> (List<Request>, List<Request>) {
+  claim result.0 == (old requests).filter(request => request.setting == :passes)
+  claim result.1 == (old requests).filter(request => request.setting == :check)
+
+  var for_passes = List<Request>(), for_checks = List<Request>()
+  for request in take requests {
+    if request.setting == :passes {
+      for_passes.push(request)
+    } else if request.setting == :check {
+      for_checks.push(request)
+    }
+  }
+
+  (for_passes, for_checks)
 }
 
 // How many values a line has. An Int might not hold it.

@@ -35,6 +35,7 @@ expect_refusal(vary_each(3, "10..500"), TOO_MANY_PLANS)
 expect_refusal(TWO_LEVELS + "vary check 1/1..1/99999999999 at spot", TOO_MANY_PLANS)
 expect_refusal(TWO_LEVELS + "vary check 1/1..1/10000001 at spot", TOO_MANY_PLANS)
 expect_refusal(TWO_LEVELS + f"vary passes {'1..1000000 ' * 100_000}at full", TOO_MANY_PLANS)
+expect_refusal(TWO_LEVELS + f"vary passes {'7 ' * 10_000_001}at full", TOO_MANY_PLANS)
 
 # In 64 bits, this product and this sum would both wrap around to 0.
 expect_refusal(vary_each(64, "1 2"), TOO_MANY_PLANS)
