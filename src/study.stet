@@ -52,7 +52,7 @@ pub fn parse(text: Str) -> Study {
   level_names = read_level_names(level_lines)
   plan = read_plan(level_lines, level_names)
   range = read_range(lines.filter(line => line.keyword == :vary), plan, level_names)
-  Study { conditions, level_names, plan, range }
+  Study { conditions, level_names: level_names.keys(), plan, range }
 }
 
 fn split_lines(text: Str) -> List<Line> {
@@ -230,25 +230,25 @@ spec fn are_names(names: [Text], level_lines: [Line]) -> Bool {
   }
 }
 
-fn read_level_names(level_lines: [Line]) -> List<Text> {
-  claim if succeeds { are_names(result, level_lines) }
+// The set keeps the levels' order, and finds a name at once however many there are.
+fn read_level_names(level_lines: [Line]) -> Set<Text> {
+  claim if succeeds { are_names(result.keys(), level_lines) }
 
   if level_lines.is_empty() { fail missing(:level) }
 
-  var names = List<Text>()
+  var names = Set<Text>()
   for line in level_lines {
     name = line.words.first() else fail line.mistake("a level needs a name")
-    if names.has(name) { fail line.mistake("there's already a level named '{name}'") }
-    names.push(name)
+    if not names.add(name) { fail line.mistake("there's already a level named '{name}'") }
   }
 
   names
 }
 
-fn find_level(line: Line, name: Str, names: [Text]) -> Size {
-  claim if succeeds { result < names.size and names[result] == name }
+fn find_level(line: Line, name: Str, names: Set<Text>) -> Size {
+  claim if succeeds { result < names.size and names.keys()[result] == name }
 
-  names.find(name) else fail line.mistake("there's no level named '{name}'")
+  names.position(name) else fail line.mistake("there's no level named '{name}'")
 }
 
 type Setting = check | passes | relax | tighten
@@ -293,8 +293,8 @@ spec fn is_given(line: Line, setting: Setting) -> Bool {
   any pair in 0..line.words.size / 2 { says(line, pair, setting) }
 }
 
-fn read_plan(level_lines: [Line], names: [Text]) -> Plan {
-  claim if succeeds { is_described(result, level_lines, names) }
+fn read_plan(level_lines: [Line], names: Set<Text>) -> Plan {
+  claim if succeeds { is_described(result, level_lines, names.keys()) }
 
   var rules = List<Rule>(), sampling = List<Sampling>()
   for at, line in level_lines {
@@ -306,8 +306,8 @@ fn read_plan(level_lines: [Line], names: [Text]) -> Plan {
   Plan { ladder: rules, sampling }
 }
 
-fn read_level(line: Line, at: Size, names: [Text]) -> (Rule, Sampling) {
-  claim if succeeds { is_level(result.0, result.1, at, line, names) }
+fn read_level(line: Line, at: Size, names: Set<Text>) -> (Rule, Sampling) {
+  claim if succeeds { is_level(result.0, result.1, at, line, names.keys()) }
 
   settings = read_settings(line)
   check = read_sampling(line, settings.get(:check) else fail line.mistake("a level needs 'check'"))
@@ -389,7 +389,12 @@ fn refuse_too_many_passes(line: Line, count: Count) {
   }
 }
 
-fn read_clearance(line: Line, settings: Map<Setting, Text>, at: Size, names: [Text]) -> Clearance? {
+fn read_clearance(
+  line: Line,
+  settings: Map<Setting, Text>,
+  at: Size,
+  names: Set<Text>,
+) -> Clearance? {
   if at == names.size - 1 {
     if settings.has(:passes) or settings.has(:relax) {
       fail line.mistake("the last level can't relax, so it takes no 'passes' or 'relax'")
@@ -410,7 +415,7 @@ fn read_clearance(line: Line, settings: Map<Setting, Text>, at: Size, names: [Te
   Clearance { passes, to }
 }
 
-fn read_fallback(line: Line, settings: Map<Setting, Text>, at: Size, names: [Text]) -> Size {
+fn read_fallback(line: Line, settings: Map<Setting, Text>, at: Size, names: Set<Text>) -> Size {
   name = settings.get(:tighten) else return 0
   fallback = find_level(line, name, names)
   if fallback >= at { fail line.mistake("'tighten' has to name an earlier level") }

@@ -104,9 +104,9 @@ spec fn is_between(count: Int, first: [u8], last: [u8], step: Str?) -> Bool {
   low <= count <= value_of_digits(last, 10) and stride > 0 and (count - low) % stride == 0
 }
 
-fn read_range(vary_lines: [Line], plan: Plan, names: [Text]) -> Range? {
+fn read_range(vary_lines: [Line], plan: Plan, names: Set<Text>) -> Range? {
   require names.size == plan.ladder.size
-  claim if succeeds { is_asked_for(result, vary_lines, plan, names) }
+  claim if succeeds { is_asked_for(result, vary_lines, plan, names.keys()) }
 
   if vary_lines.is_empty() { return none }
 
@@ -114,8 +114,8 @@ fn read_range(vary_lines: [Line], plan: Plan, names: [Text]) -> Range? {
   Range(plan, read_variations(requests, names))
 }
 
-fn read_request(line: Line, names: [Text]) -> Request {
-  claim if succeeds { is_request(result, line, names) }
+fn read_request(line: Line, names: Set<Text>) -> Request {
+  claim if succeeds { is_request(result, line, names.keys()) }
 
   usage = line.mistake("expected 'vary passes VALUES at LEVELS' or 'vary check VALUES at LEVELS'")
   at = line.words.find("at") else fail usage
@@ -147,7 +147,7 @@ fn read_spans(line: Line, words: [Str]) -> List<Span> {
   spans
 }
 
-fn read_variations(take requests: List<Request>, names: [Text]) -> Variations {
+fn read_variations(take requests: List<Request>, names: Set<Text>) -> Variations {
   claim if succeeds { are_requested(result, old requests) }
   claim if succeeds {
     are_separate(result.passes, names.size - 1) and are_separate(result.checks, names.size)
@@ -198,7 +198,7 @@ type ValueCount = i128 where it >= 1
 spec fn exact(counts: [ValueCount]) -> [Int] { counts.map(count => count) }
 
 // Refuses any mistake in the lines that vary one setting, and returns how many values each has.
-fn count_values(requests: [Request], names: [Text]) -> List<ValueCount> {
+fn count_values(requests: [Request], names: Set<Text>) -> List<ValueCount> {
   claim if succeeds {
     result.size == requests.size
       and every at, request in requests { result[at] == size_of(request) }
@@ -213,8 +213,10 @@ fn count_values(requests: [Request], names: [Text]) -> List<ValueCount> {
     }
   }
 
-  var counts = List<ValueCount>()
+  var counts = List<ValueCount>(), varied = Set<Size>()
   for at, request in requests {
+    invariant every level: Size { varied.has(level) == is_in_any(level, requests[..at]) }
+
     if request.setting == :passes and request.levels.any(level => level >= names.size - 1) {
       fail request.line.mistake("the last level has no passes to vary")
     }
@@ -223,7 +225,7 @@ fn count_values(requests: [Request], names: [Text]) -> List<ValueCount> {
       fail request.line.mistake("the first level has to check all")
     }
 
-    refuse_repeats(request, requests[..at], names)
+    mark_as_varied(request, edit varied, names)
     counts.push(value_count(request))
   }
 
@@ -234,14 +236,20 @@ spec fn is_in_any(level: Size, requests: [Request]) -> Bool {
   any request in requests { request.levels.has(level) }
 }
 
-fn refuse_repeats(request: Request, earlier: [Request], names: [Text]) {
+fn mark_as_varied(request: Request, edit varied: Set<Size>, names: Set<Text>) {
   claim if succeeds {
-    every level in request.levels { level < names.size and not is_in_any(level, earlier) }
+    every level in request.levels { level < names.size and not (old varied).has(level) }
   }
 
-  for at, level in request.levels {
-    name = names[level]
-    if request.levels[..at].has(level) or earlier.any(other => other.levels.has(level)) {
+  claim if succeeds {
+    every level: Size {
+      varied.has(level) == ((old varied).has(level) or request.levels.has(level))
+    }
+  }
+
+  for level in request.levels {
+    name = names.key_at(level)
+    if not varied.add(level) {
       fail request.line.mistake("'{request.setting.name}' is varied twice at '{name}'")
     }
   }

@@ -37,6 +37,11 @@ expect_refusal(TWO_LEVELS + "vary check 1/1..1/10000001 at spot", TOO_MANY_PLANS
 expect_refusal(TWO_LEVELS + f"vary passes {'1..1000000 ' * 100_000}at full", TOO_MANY_PLANS)
 expect_refusal(TWO_LEVELS + f"vary passes {'7 ' * 10_000_001}at full", TOO_MANY_PLANS)
 
+# Each takes under a second, but minutes if every line or name is compared with all the earlier ones.
+every_level = " ".join(f"L{at}" for at in range(300_000))
+expect_refusal(vary_each(300_000, "1 2"), TOO_MANY_PLANS)
+expect_refusal(ladder(300_000) + f"vary passes {'1..1000000 ' * 11}at {every_level}", TOO_MANY_PLANS)
+
 # In 64 bits, this product and this sum would both wrap around to 0.
 expect_refusal(vary_each(64, "1 2"), TOO_MANY_PLANS)
 expect_refusal(TWO_LEVELS + f"vary check {f'1/1..1/{2**55} ' * 512}at spot", TOO_MANY_PLANS)
