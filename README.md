@@ -59,10 +59,13 @@ Outgoing is the share of shipped pieces that are defective, and the other figure
 
 The figures assume that defects occur independently, at a steady rate. **Only the listed rates are tested.** Outgoing quality is usually worst at a middling rate, so list rates closely around that peak. The plan that's found here meets the limit at 1% and at 2%, but ships 1.03% at a rate of 1.7%, which isn't listed.
 
-Time and memory grow with the number of plans, the number of rates and the counts of passes. On four cores, with two levels and eight rates, 100,000 plans of up to 2,000 passes take under a second, and a million plans of up to 5,000 take about 15 seconds. One plan at 1,000 rates takes under two seconds. Three things cost far more:
+Time and memory grow with the number of plans, the number of rates and the counts of passes. On four cores, with two levels and eight rates, 100,000 plans of up to 2,000 passes take under a second, and a million plans of up to 5,000 take about 15 seconds. One plan at 1,000 rates takes under two seconds. Some studies that are within the limits cost far more:
 - Plans that tie for lightest, to about 16 decimal places, take about a millisecond each. That happens if every acceptable plan checks practically everything, or if you vary a level that nothing leads to.
 - `--exact` takes time in proportion to the square of its fractions' length. That's 12 seconds for 100 rates and 2,000 passes.
-- The whole range is held in memory before anything is printed. Three `vary passes` lines of 240 values each take over 2.5 GB.
+- The whole range is held in memory before anything is printed. With five rates, 10,000,000 plans take 25 seconds and 2.9 GB from one `vary check` line, and three minutes and 1.9 GB from three `vary passes` lines of up to 250 passes. More levels take more.
+- One plan of 1,000,000 passes takes a second and 200 MB at five rates. A search pays about that for each such count that it tries, so a long `vary passes` line of high counts can take days.
+
+A study that's over a limit is refused before any of its plans are listed, so that costs no more than reading the file. Even a 20 MB file with ten million values written out takes about a second, though it needs 500 MB.
 
 ## How far you can rely on it
 
@@ -78,6 +81,7 @@ Time and memory grow with the number of plans, the number of rates and the count
 - No share is read from a ppm figure whose point could be grouping thousands.
 - Each level has the settings on its line, and the defaults above for those left out.
 - The range has every combination of the values on the `vary` lines, and no other plan. Whatever isn't varied stays as it was described.
+- No count of passes is above 1,000,000, and the range has at most 10,000,000 plans. The number that's tested against that limit is exactly the number of plans in the range.
 
 **Proved, with a check on every run:** the share checked, and the share made at each level, are the long-run ones, with an overlooked defect counting as a pass. src/long_run.stet says how one check changes the level and the count of passes. Under those rules the line has a steady state, and every steady state has just these shares.
 
@@ -90,4 +94,5 @@ The proofs stop at the exact figures, before they're printed. They're about runs
 - Everything that's printed, and the exit code. On generated plans, the table of levels is read back and compared with the file, and each rounded figure and the verdict are compared with the model. So are the fractions of `--exact`, and the plan that a search of four plans prints. Larger searches are tested on examples, one of them with 100,000 plans.
 - How ties are settled.
 - That the time is about in proportion to the passes, the checks to try and the rates.
+- That a study within both limits is never refused for its size, and that one over them is refused quickly. The memory that it takes was measured by hand.
 - Splitting the file into lines and words, with each of Unicode's line breaks. Also that a valid file is accepted, and which mistakes are refused and in what words.
