@@ -41,11 +41,13 @@ pub fn Range.new(described: Plan, variations: Variations) -> Range {
   claim result.size() == plan_count(variations)
   claim every plan: Plan { result.has(plan) == is_variant(plan, described, variations) }
 
-  Range {
-    ladders: combinations(passes_of(described.ladder), variations.passes)
-      .map(passes => with_passes(described.ladder, passes)),
-    samplings: combinations(described.sampling, variations.checks),
+  pass_counts = combinations(passes_of(described.ladder), variations.passes)
+  ladders = pass_counts.map(passes => with_passes(described.ladder, passes))
+  prove every at, ladder in ladders {
+    has_same_moves(ladder, described.ladder) and passes_of(ladder) == pass_counts[at]
   }
+
+  Range { ladders, samplings: combinations(described.sampling, variations.checks) }
 }
 
 // Returns the count of passes at every level but the last, which has none.
