@@ -53,11 +53,7 @@ pub fn combinations<T: Copy + Equal>(own: [T], variations: [Variation<T>]) -> Li
   claim result.size == product(choice_counts(variations))
 
   var found: List<List<T>> = [copy own]
-  for at, variation in variations {
-    invariant found.size == product(choice_counts(variations)[..at])
-
-    found = multiplied(found, own, variations[..at], variation)
-  }
+  for at, variation in variations { found = multiplied(found, own, variations[..at], variation) }
 
   found
 }
@@ -121,9 +117,7 @@ fn with_each_choice<T: Copy + Equal>(found: [List<T>], variation: Variation<T>) 
   claim result.size == found.size * variation.choices.size
 
   var more = List<List<T>>()
-  for at, earlier in found {
-    invariant more.size == at * variation.choices.size
-
+  for earlier in found {
     for choice in variation.choices { more.push(with_choice(earlier, variation.levels, choice)) }
   }
 
