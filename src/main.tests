@@ -170,6 +170,29 @@ test "a plan isn't accepted for rates of 5 and 20 ppm when 5.000ppm may have mea
   })
 }
 
+test "figures that only look like grouped thousands are read as decimals" with scenarios {
+  input = """
+    overlook 2.500%
+    limit 1%
+    rates 0.500ppm 5.5ppm 5.0000ppm 1234.567ppm 20000ppm
+    level full check all passes 100
+    level spot check 1/10
+    """
+  production = """
+    Defect rate   Checked  Removed    Shipped  Escaped  Outgoing  Limit
+       0.00005%  10.0004%  0.0000%  100.0000%  0.0001%   0.0001%  met
+       0.00055%  10.0048%  0.0001%   99.9999%  0.0005%   0.0005%  met
+        0.0005%  10.0044%  0.0000%  100.0000%  0.0005%   0.0005%  met
+     0.1234567%  11.1374%  0.0134%   99.9866%  0.1101%   0.1101%  met
+             2%  44.3255%  0.8643%   99.1357%  1.1357%   1.1456%  OVER
+    """
+  with_tool(() => {
+    result = run_command("-", input: input)
+    expect result.exit_code == 1
+    expect result.stdout.contains("\nOverlooked: 2.5% ") and result.stdout.contains(production)
+  })
+}
+
 test "a search follows the plan as described, and decides the exit code" with scenarios {
   with_tool(() => {
     found = run_command("-", input: small.replace("1/2", "1/9") + "\nvary check 1/1..1/9 at spot")
