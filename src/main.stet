@@ -42,7 +42,7 @@ fn run(given: Study, style: Style) -> Bool {
   )
   range = given.range else return assessment.is_accepted
 
-  // This comes first, so that someone who asked for far too many plans can see why it's slow.
+  // This comes first, so that someone who asked for millions of plans can see why it's slow.
   io.write_stdout(report.search_heading(range.size()))
   choice = search.lightest(range, given.conditions)
   io.write_stdout(report.search_result(given, choice, style))

@@ -142,7 +142,7 @@ fn read_chance(line: Line, word: Str) -> Chance {
 
 fn why_not_a_share(word: Str) -> Text {
   if word.strip_suffix("ppm") is some(number) and reads_two_ways(number) {
-    // The decimal needs fewer than three places, or more.
+    // The suggestion can't have three places, or it would be refused too.
     decimal = if number.ends_with("0") { number.without_trailing_zeros() } else { "{number}0" }
     return "'{word}' reads two ways; write {number.replace(".", "")}ppm if the point groups "
       + "thousands, or {decimal}ppm if it's a decimal point"

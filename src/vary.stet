@@ -337,6 +337,11 @@ fn passes_in(line: Line, span: Span) -> Counts {
   }
 
   claim if succeeds { result.size() == span_size(span, :passes) }
+  claim if succeeds {
+    every count: Count {
+      if has_count(span, count) { count <= 1_000_000 }
+    }
+  }
 
   (first, last) = span.values.cut_text("..")
   counts = read_counts(line, first, last else first, span.step)
