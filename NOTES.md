@@ -4,7 +4,7 @@
 None.
 
 ## Rules that must always hold
-1. A plan is accepted only if it meets the outgoing limit at every listed defect rate, and rounding never decides that.
+1. A plan is accepted if, and only if, it meets the outgoing limit at every listed defect rate and every covered rate, and rounding never decides that. The covered rates are both ends of the `cover` line's span, every whole number of ppm between them, and every listed rate between them.
 2. Pieces shipped and pieces removed account for exactly all production.
 3. An overlooked defect counts as a pass for switching, and as a defect for the customer.
 4. The figures are the exact long-run ones for the levels that I described.
@@ -12,12 +12,16 @@ None.
 6. A mistake in my file is refused, and never read as something else.
 7. A figure that could be thousands grouped with a point is never read as a decimal.
 8. A study is refused for its size if, and only if, its range has more than 10,000,000 plans or a count of passes is above 1,000,000. That refusal comes at once, and in little memory.
+9. No covered rate is worse than the worst that I'm shown.
+10. A file with no `cover` line has no covered rates, and pays nothing for them in time.
 
 ## Other rules
 - The lightest plan has the lowest weighted mean workload over the listed rates.
 - Removed pieces aren't replaced, and a good piece is never rejected. So outgoing quality is escaped defects over pieces shipped.
 - A plan that ships nothing meets the limit.
-- `rates` tests the limit at the listed rates alone. README.md warns about the rates between them.
+- `cover 0%...5%` is refused, though `.5%` is a share elsewhere. It may mean up to 5% or up to 0.5%, so rule 6 applies.
+- A span whose ends are equal is still written "from 2% to 2%" in the Worst outgoing, ACCEPTED and NONE lines.
+- A covered rate that meets the limit ends a failing stretch, even if it's a listed rate between two whole ppm.
 - `vary passes 1 200` is two values.
 - The plan as described competes in the search only if the range includes it. So the search may give a heavier plan than an accepted one that was described, or end with NONE.
 - A plan that's exactly at the limit meets it.
