@@ -1,0 +1,133 @@
+// Bounds a plan's outgoing quality over a whole interval of defect rates at once.
+//
+// A plan may check less as the rate rises, so the figures at an interval's ends aren't bounds. But
+// the rate only affects switching through each level's chance of relaxing, which falls as the rate
+// rises. So each level is allowed any chance between those at the two ends, whatever the others
+// have, and the choice that checks least or most is found by policy iteration (Howard, 1960).
+import big { Integer }
+import ./fraction { Chance, Fraction, complement }
+import ./interval { Interval }
+import ./plan { Plan }
+import ./rounding { Side, power_bound }
+import ./tally { Tally, chance_of_finding }
+
+// Returns a bound on the share of shipped pieces that are defective, at any rate in the interval.
+pub fn outgoing_bound(plan: Plan, rates: Interval, overlook: Chance, side: Side) -> Fraction {
+  // Outgoing quality is worse with more defects, and with more pieces made for each that's checked.
+  rate = if side == :low { rates.first } else { rates.last }
+  Tally(checked_bound(plan, rates, overlook, side.opposite()), rate, overlook).outgoing_or_zero()
+}
+
+// Returns a bound on the share of production that's checked, at any rate in the interval.
+fn checked_bound(plan: Plan, rates: Interval, overlook: Chance, side: Side) -> Chance {
+  loosest = if side == :low { Fraction(0, 1) } else { Fraction(1, 1) }
+  rarest = chance_of_finding(rates.first, overlook)
+  least = relaxing_bounds(plan, chance_of_finding(rates.last, overlook), :low)
+  most = relaxing_bounds(plan, rarest, :high)
+
+  // The solver needs every level to tighten sometimes.
+  if rarest.is_zero() or most.any(chance => Fraction(1, 1).is_at_most(chance)) { return loosest }
+
+  var chosen = if side == :low { copy most } else { copy least }
+  loop {
+    values = solve(plan, chosen)
+    var is_settled = true
+    for level in 0..plan.ladder.size {
+      if not values.allow(plan, level, least[level], side) {
+        chosen[level] = least[level]
+        is_settled = false
+      } else if not values.allow(plan, level, most[level], side) {
+        chosen[level] = most[level]
+        is_settled = false
+      }
+    }
+
+    if is_settled { return values.checked }
+  }
+}
+
+// Bounds each level's chance that a stay there ends by relaxing.
+fn relaxing_bounds(plan: Plan, found: Chance, side: Side) -> List<Fraction> {
+  passing = complement(found)
+  plan.ladder.map(rule => match rule.clearance {
+    some(clearance) => power_bound(passing, clearance.passes, side)
+    none => Fraction(0, 1)
+  })
+}
+
+// The share that's checked under one choice of chances. A level's surplus is in proportion to how
+// many more pieces are made, for the same checks, by starting there and not at the first level.
+data Values { checked: Chance, surplus: List<Integer> }
+
+// The coefficients of one level's equation in the unknowns of `Values`:
+//
+//     pieces * checked.top == tighten * (checked.bottom + surplus[level] - surplus[fallback])
+//       + relax * (surplus[level] - surplus[to])
+data Equation { pieces: Integer, tighten: Integer, relax: Integer, fallback: Size, to: Size }
+
+fn Equation.new(plan: Plan, level: Size, relaxing: Fraction) -> Equation {
+  (rule, check) = (plan.ladder[level], plan.sampling[level])
+  relax = relaxing.top.to_integer()
+  tighten = relaxing.bottom.to_integer().sub(relax)
+  Equation {
+    pieces: tighten.mul(check.bottom.to_integer()),
+    tighten: tighten.mul(check.top.to_integer()),
+    relax: relax.mul(check.top.to_integer()),
+    fallback: rule.fallback,
+    to: rule.clearance?.to else level,
+  }
+}
+
+// Says whether `checked` is still a bound if this level has this chance of relaxing.
+fn Values.allow(self, plan: Plan, level: Size, relaxing: Fraction, side: Side) -> Bool {
+  terms = Equation(plan, level, relaxing)
+  tightening = @checked.bottom.to_integer().add(@surplus[level]).sub(@surplus[terms.fallback])
+  allowed =
+    terms.tighten.mul(tightening).add(terms.relax.mul(@surplus[level].sub(@surplus[terms.to])))
+  order = terms.pieces.mul(@checked.top.to_integer()).compare(allowed)
+  if side == :low { order <= 0 } else { order >= 0 }
+}
+
+// Solves every level's equation, by Gauss-Jordan elimination with Bareiss's exact divisions.
+// Defects lead from every level to the first, so going from the last level down meets no pivot
+// of 0.
+fn solve(plan: Plan, relaxing: [Fraction]) -> Values {
+  size = plan.ladder.size
+  zero = Integer.from_int(0)
+
+  // A row has its right-hand side, and then a column for each level's surplus. The first level's is
+  // 0, so that column is used for the pieces that are made for each check.
+  var rows = List<List<Integer>>()
+  for level, chance in relaxing {
+    terms = Equation(plan, level, chance)
+    var row = List.filled(size, zero)
+    row[level] = terms.tighten.add(terms.relax)
+    row[terms.fallback] = row[terms.fallback].sub(terms.tighten)
+    row[terms.to] = row[terms.to].sub(terms.relax)
+    row[0] = terms.tighten
+    rows.push([terms.pieces] + row)
+  }
+
+  var divisor = Integer.from_int(1)
+  for level in reverse 0..size {
+    pivots = copy rows[level]
+    pivot = pivots[level + 1]
+    for other in 0..size {
+      if other == level { continue }
+
+      factor = copy rows[other][level + 1]
+      for column in 0..=level {
+        scaled = rows[other][column].mul(pivot).sub(pivots[column].mul(factor))
+        rows[other][column] =
+          scaled.div_rem_truncated(divisor)?.quotient else panic("no pivot is 0")
+      }
+    }
+
+    divisor = pivot
+  }
+
+  Values {
+    checked: Fraction { top: divisor.magnitude, bottom: rows[0][0].magnitude },
+    surplus: List.filled_by(size, level => if level == 0 { zero } else { rows[level][0] }),
+  }
+}
