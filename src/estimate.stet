@@ -40,7 +40,7 @@ pub fn estimate_each(
     is_estimate(result[at], Plan { ladder, sampling }, conditions)
   }
 
-  solved = conditions.rates.map(rate => checks_at(ladder, rate, conditions.overlook))
+  solved = conditions.rates.map(rate => checks_at(ladder, rate.defective, conditions.overlook))
   var estimates = List<Int?>()
   for at, sampling in samplings {
     invariant estimates.size == at
@@ -55,7 +55,7 @@ pub fn estimate_each(
 fn estimate(plan: Plan, solved: [List<Nat>], conditions: Conditions) -> Int? {
   proved require solved.size == conditions.rates.size
   proved require every at, rate in conditions.rates {
-    solved[at] == checks_at(plan.ladder, rate, conditions.overlook)
+    solved[at] == checks_at(plan.ladder, rate.defective, conditions.overlook)
   }
 
   claim is_estimate(result, plan, conditions)

@@ -16,6 +16,8 @@ pub data Rate { defective: Chance, weight: Chance }
 
 pub data Conditions { rates: List<Rate>, overlook: Chance, limit: Chance }
 
+pub fn Conditions.listed_rates(self) -> List<Chance> { @rates.map(rate => rate.defective) }
+
 // The long run at one defect rate.
 pub data Outcome {
   tally: Tally,
@@ -91,7 +93,7 @@ pub fn outcome_at(plan: Plan, rate: Rate, overlook: Chance) -> Outcome {
   claim is_weighted(result, rate.weight)
   claim is_long_run(result, plan, rate.defective, overlook)
 
-  checks = checks_at(plan.ladder, rate, overlook)
+  checks = checks_at(plan.ladder, rate.defective, overlook)
   checked = share_checked(checks, plan.sampling)
   outcome = Outcome {
     tally: Tally(checked, rate.defective, overlook),
@@ -172,8 +174,8 @@ fn level_shares(checks: [Nat], sampling: [Sampling], checked: Chance) -> List<Fr
 }
 
 // Returns how the checks divide among the levels at this rate.
-pub fn checks_at(ladder: Ladder, rate: Rate, overlook: Chance) -> List<Nat> {
-  checks_by_level(ladder, chance_of_finding(rate.defective, overlook))
+pub fn checks_at(ladder: Ladder, rate: Chance, overlook: Chance) -> List<Nat> {
+  checks_by_level(ladder, chance_of_finding(rate, overlook))
 }
 
 // Returns the share of production that's checked, given how the checks divide among the levels.

@@ -1,0 +1,54 @@
+// Judges one plan at every rate that a span covers. There may be a million of those, so the span is
+// halved until each part is settled by its bounds. A single rate that isn't is worked out exactly.
+import ./bounds { outgoing_bound }
+import ./fraction { Chance, Fraction }
+import ./interval { Interval }
+import ./plan { Conditions, Plan, checks_at, share_checked }
+import ./tally { Tally }
+
+// The outgoing quality at one defect rate.
+pub data Point { rate: Chance, outgoing: Fraction }
+
+// Of two rates that are exactly as bad, the lower counts as worse.
+fn Point.is_worse_than(self, other: Point) -> Bool {
+  not @outgoing.is_at_most(other.outgoing)
+    or (other.outgoing.is_at_most(@outgoing) and not other.rate.is_at_most(@rate))
+}
+
+fn point_at(plan: Plan, rate: Chance, overlook: Chance) -> Point {
+  checked = share_checked(checks_at(plan.ladder, rate, overlook), plan.sampling)
+  Point { rate, outgoing: Tally(checked, rate, overlook).outgoing_or_zero() }
+}
+
+// Part of a span, in which no point is worse than `bound`.
+data Part { rates: Interval, bound: Point }
+
+fn Part.new(plan: Plan, rates: Interval, overlook: Chance) -> Part {
+  outgoing = outgoing_bound(plan, rates, overlook, :high)
+  Part { rates, bound: Point { rate: rates.first, outgoing } }
+}
+
+fn has_worse_bound(part: Part, other: Part) -> Bool { part.bound.is_worse_than(other.bound) }
+
+// Returns the covered rate with the highest outgoing figure.
+pub fn worst_point(plan: Plan, span: Interval, conditions: Conditions) -> Point {
+  listed = conditions.listed_rates()
+  var worst = point_at(plan, span.first, conditions.overlook)
+
+  // Taking the worst bound first means that hardly any rate but the worst is worked out exactly.
+  var parts = Heap<Part>()
+  parts.push(Part(plan, span, conditions.overlook), has_worse_bound)
+  while parts.pop(has_worse_bound) is some(part) {
+    if not part.bound.is_worse_than(worst) { continue }
+
+    if part.rates.halves(listed) is some((lower, upper)) {
+      parts.push(Part(plan, lower, conditions.overlook), has_worse_bound)
+      parts.push(Part(plan, upper, conditions.overlook), has_worse_bound)
+    } else {
+      point = point_at(plan, part.rates.first, conditions.overlook)
+      if point.is_worse_than(worst) { worst = point }
+    }
+  }
+
+  worst
+}
