@@ -52,3 +52,26 @@ pub fn worst_point(plan: Plan, span: Interval, conditions: Conditions) -> Point 
 
   worst
 }
+
+// Returns each unbroken stretch of covered rates at which the plan is over the limit, lowest first.
+pub fn failing_stretches(plan: Plan, span: Interval, conditions: Conditions) -> List<Interval> {
+  (overlook, limit) = (conditions.overlook, conditions.limit)
+  if outgoing_bound(plan, span, overlook, :high).is_at_most(limit) { return [] }
+  if not outgoing_bound(plan, span, overlook, :low).is_at_most(limit) { return [span] }
+
+  (lower, upper) = span.halves(conditions.listed_rates()) else {
+    return if point_at(plan, span.first, overlook).outgoing.is_at_most(limit) { [] } else { [span] }
+  }
+
+  below = failing_stretches(plan, lower, conditions)
+  above = failing_stretches(plan, upper, conditions)
+  if below.last() is some(ending)
+      and above.first() is some(starting)
+      and ending.has(lower.last)
+      and starting.has(upper.first) {
+    joined = Interval { first: ending.first, last: starting.last }
+    return below[..below.size - 1] + [joined] + above[1..]
+  }
+
+  below + above
+}

@@ -46,6 +46,31 @@ test "a rate at which nothing ships counts as 0%" {
   expect worst_of(given, "100%", "100%") == "0.0000% at 100%"
 }
 
+fn written(stretches: [Interval]) -> List<Text> {
+  stretches.map(stretch => "{stretch.first.exact_text()}..{stretch.last.exact_text()}")
+}
+
+fn failing(given: Study, first: Str, last: Str) -> List<Text> {
+  written(failing_stretches(given.plan, span_of(first, last), given.conditions))
+}
+
+test "a plan may fail around a peak, and again at high rates" {
+  given = described("5%", two_levels(100, "1/10"))
+  expect failing(given, "0%", "100%") == ["1.3826%..3.4312%", "16.8067%..100%"]
+  expect failing(given, "1/70", "1/45") == ["1/70..1/45"]
+  expect failing(given, "4%", "10%") == []
+}
+
+test "a rate that's exactly at the limit meets it" {
+  given = described("0%", two_levels(2, "1/2"), limit: "1/6", rates: "2/3")
+  expect failing(given, "0%", "100%") == ["50.0001%..66.6666%"]
+}
+
+test "a limit of 0% is broken wherever a defect can escape, however rarely" {
+  given = described("0%", two_levels(2000, "1/2"), limit: "0%")
+  expect failing(given, "0%", "100%") == ["0.0001%..99.9999%"]
+}
+
 // A rate in half ppm, from where the span starts.
 type Halves = Int where 0 <= it <= 60
 type Tenths = Int where 0 <= it <= 10
@@ -63,11 +88,12 @@ fn every_point(given: Study, first: Int, last: Int, listed: [Int]) -> List<Point
   points
 }
 
-test "the worst is the one that's found by trying every covered rate" (
+test "the worst and the failing stretches are those that are found by trying every covered rate" (
   drawn: FewLevels,
   overlook: Tenths,
   ends: (Halves, Halves),
   offsets: [Halves; 3],
+  at_limit: Halves,
 ) {
   start = each(0, 1_171_540, 2_000_000 - 60)
   (first, last) = (start + min(ends.0, ends.1), start + max(ends.0, ends.1))
@@ -82,7 +108,19 @@ test "the worst is the one that's found by trying every covered rate" (
   expected = points.first_where(
     point => points.all(other => other.outgoing.is_at_most(point.outgoing))
   ) else panic("some point is highest")
-  worst = worst_point(given.plan, span_of("{first}/2000000", "{last}/2000000"), given.conditions)
+  span = span_of("{first}/2000000", "{last}/2000000")
+  worst = worst_point(given.plan, span, given.conditions)
   expect worst.rate.ratio() == expected.rate.ratio()
   expect worst.outgoing.ratio() == expected.outgoing.ratio()
+
+  // One of the points is exactly at the limit.
+  limit = Chance(points[at_limit % points.size].outgoing)
+  var stretches = List<Interval>()
+  for run in points.chunks_by(point => point.outgoing.is_at_most(limit)) {
+    if run[0].outgoing.is_at_most(limit) { continue }
+    stretches.push(Interval { first: run[0].rate, last: run[run.size - 1].rate })
+  }
+
+  expect written(failing_stretches(given.plan, span, Conditions { ..given.conditions, limit }))
+    == written(stretches)
 }
