@@ -22,9 +22,9 @@ pub spec fn is_estimate(estimate: Int?, plan: Plan, conditions: Conditions) -> B
   if assess(plan, conditions) returns assessment {
     workload = assessment.workload
     match estimate {
-      some(units) => assessment.is_accepted
+      some(units) => assessment.meets_listed_rates
         and is_about(workload.top.value(), workload.bottom.value(), units, conditions.rates.size)
-      none => not assessment.is_accepted
+      none => not assessment.meets_listed_rates
     }
   }
 }
@@ -102,7 +102,7 @@ fn whole_units(share: Fraction) -> Int {
 // Says whether the rival is acceptable, and no heavier than the plan.
 pub spec fn is_as_good(rival: Plan, plan: Plan, conditions: Conditions) -> Bool {
   if assess(rival, conditions) returns ours {
-    ours.is_accepted
+    ours.meets_listed_rates
       and if assess(plan, conditions) returns theirs { is_no_more(ours.workload, theirs.workload) }
   }
 }

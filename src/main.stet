@@ -1,10 +1,10 @@
 import cli
 import io
 import system
-import ./plan { assess }
 import ./report { Style }
 import ./search
 import ./study { Study }
+import ./verdict { judge }
 
 // Works out the long-run workload and outgoing quality of the inspection plan in FILE, and then
 // searches FILE's range of plans, if it has one, for the lightest that's acceptable.
@@ -35,12 +35,10 @@ fn read_study(file: cli.FileOrDash) -> Study {
 
 // Prints the results, and returns whether they end with an accepted plan.
 fn run(given: Study, style: Style) -> Bool {
-  assessment = assess(given.plan, given.conditions)
+  verdict = judge(given.plan, given.conditions)
   io.write_stdout(report.heading(given.conditions))
-  io.write_stdout(
-    report.plan_section("The plan as described", given, given.plan, assessment, style)
-  )
-  range = given.range else return assessment.is_accepted
+  io.write_stdout(report.plan_section("The plan as described", given, given.plan, verdict, style))
+  range = given.range else return verdict.is_accepted
 
   // This comes first, so that someone who asked for millions of plans can see why it's slow.
   io.write_stdout(report.search_heading(range.size()))

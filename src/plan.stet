@@ -1,6 +1,7 @@
-// Judges one inspection plan against the listed defect rates.
+// Works out one inspection plan's figures at the listed defect rates.
 import big { Nat }
 import ./fraction { Chance, Fraction, is_share, sum_bottom, sum_of, sum_top, total, whole }
+import ./interval { Interval }
 import ./long_run { is_long_run, solution_is_long_run }
 import ./switching { Ladder, checks_by_level }
 import ./tally { Tally, chance_of_finding, is_for, is_within }
@@ -14,7 +15,12 @@ pub data Plan { ladder: Ladder, sampling: List<Sampling> } where sampling.size =
 // of rates add up to 1.
 pub data Rate { defective: Chance, weight: Chance }
 
-pub data Conditions { rates: List<Rate>, overlook: Chance, limit: Chance }
+pub data Conditions {
+  rates: List<Rate>,
+  overlook: Chance,
+  limit: Chance,
+  cover: Interval? = none,  // the limit also has to hold at the rates that this covers
+}
 
 pub fn Conditions.listed_rates(self) -> List<Chance> { @rates.map(rate => rate.defective) }
 
@@ -27,7 +33,7 @@ pub data Outcome {
 
 pub data Assessment {
   outcomes: List<Outcome>,  // one for each listed rate
-  is_accepted: Bool,
+  meets_listed_rates: Bool,
   workload: Fraction,  // the weighted mean of the share of pieces checked
 }
 
@@ -49,9 +55,8 @@ pub fn assess(plan: Plan, conditions: Conditions) -> Assessment {
       and result.outcomes[at] == outcome_at(plan, rate, conditions.overlook)
   }
 
-  // A plan is accepted just if it meets the limit at every listed rate, whatever that rate's
-  // weight.
-  claim result.is_accepted
+  // The limit has to be met at every listed rate, whatever that rate's weight.
+  claim result.meets_listed_rates
     == every outcome in result.outcomes { is_within(outcome.tally, conditions.limit) }
 
   // The workload is the sum of each rate's Checked figure times that rate's weight.
@@ -70,9 +75,9 @@ pub fn assess(plan: Plan, conditions: Conditions) -> Assessment {
     outcomes.push(outcome_at(plan, rate, conditions.overlook))
   }
 
-  is_accepted = outcomes.all(outcome => outcome.tally.meets(conditions.limit))
+  meets_listed_rates = outcomes.all(outcome => outcome.tally.meets(conditions.limit))
   workload = sum_of(outcomes.map(outcome => outcome.weighted_workload))
-  Assessment { outcomes, is_accepted, workload }
+  Assessment { outcomes, meets_listed_rates, workload }
 }
 
 // Says whether the outcome's part of the mean is `weight * checked / produced`.

@@ -60,7 +60,7 @@ test "an overlooked defect is a pass for switching, and a defect for the custome
   half_blind = assess(two_levels(50, 10), at_rate(Fraction(2, 100), overlook: Fraction(1, 2)))
   perfect = assess(two_levels(50, 10), at_rate(Fraction(1, 100)))
   expect half_blind.workload.ratio() == perfect.workload.ratio()
-  expect perfect.is_accepted and not half_blind.is_accepted
+  expect perfect.meets_listed_rates and not half_blind.meets_listed_rates
 }
 
 test "a rate in the middle of the list refuses a plan, even with no weight" {
@@ -69,11 +69,15 @@ test "a rate in the middle of the list refuses a plan, even with no weight" {
   middle = Rate { defective: Fraction(3, 100), weight: Fraction(0, 1) }
   high = Rate { defective: Fraction(20, 100), weight: Fraction(1, 2) }
   conditions = at_rate(low.defective)
-  expect assess(two_levels(80, 10), Conditions { ..conditions, rates: [low, high] }).is_accepted
+  expect assess(two_levels(80, 10), Conditions {
+    ..conditions,
+    rates: [low, high],
+  }).meets_listed_rates
+
   expect not assess(two_levels(80, 10), Conditions {
     ..conditions,
     rates: [low, middle, high],
-  }).is_accepted
+  }).meets_listed_rates
 }
 
 test "the workload is a weighted mean" {

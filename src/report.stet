@@ -4,6 +4,7 @@ import ./fraction { Fraction }
 import ./plan { Assessment, Conditions, Plan }
 import ./search { Choice }
 import ./study { Study }
+import ./verdict { Verdict }
 
 pub data Style { places: Size, shows_exact: Bool = false }
 
@@ -18,13 +19,8 @@ pub fn heading(conditions: Conditions) -> Text {
     + "Overlooked: {conditions.overlook.exact_text()} of the defects that are checked\n"
 }
 
-pub fn plan_section(
-  title: Str,
-  study: Study,
-  plan: Plan,
-  assessment: Assessment,
-  style: Style,
-) -> Text {
+pub fn plan_section(title: Str, study: Study, plan: Plan, verdict: Verdict, style: Style) -> Text {
+  assessment = verdict.assessment
   var paragraphs: List<Text> = [
     "\n{title}\n{"=".repeat(title.size)}\n",
     levels_table(plan, study.level_names),
@@ -34,7 +30,7 @@ pub fn plan_section(
   if style.shows_exact { paragraphs.push(exact_figures(study.conditions, assessment)) }
 
   workload = "Mean workload: {style.nearest(assessment.workload)} of pieces checked\n"
-  paragraphs.push(workload + verdict(study.conditions, assessment))
+  paragraphs.push(workload + verdict_line(study.conditions, verdict))
   paragraphs.join("\n")
 }
 
@@ -49,7 +45,7 @@ pub fn search_result(study: Study, found: Choice?, style: Style) -> Text {
     "The lightest acceptable plan in the range",
     study,
     choice.plan,
-    choice.assessment,
+    choice.verdict,
     style,
   )
 }
@@ -123,14 +119,14 @@ fn exact_figures(conditions: Conditions, assessment: Assessment) -> Text {
   text + "Exact mean workload: {assessment.workload.ratio()}\n"
 }
 
-fn verdict(conditions: Conditions, assessment: Assessment) -> Text {
-  if assessment.is_accepted {
+fn verdict_line(conditions: Conditions, verdict: Verdict) -> Text {
+  if verdict.is_accepted {
     return "ACCEPTED: it meets the limit at every listed defect rate.\n"
   }
 
   var failing = List<Text>()
   for at, rate in conditions.rates {
-    if not assessment.outcomes[at].tally.meets(conditions.limit) {
+    if not verdict.assessment.outcomes[at].tally.meets(conditions.limit) {
       failing.push(rate.defective.exact_text())
     }
   }

@@ -1,3 +1,5 @@
+import ./fraction { Fraction }
+import ./interval { Interval }
 import ./study
 
 // Returns the lightest plan's first count of passes and last spot check.
@@ -103,4 +105,46 @@ test "the search gives the same plan as assessing every one" (
     """)
   range = given.range else panic("the file has a range")
   expect lightest(range, given.conditions) == lightest_of(range.plans(), given.conditions)
+}
+
+test "with a span to cover, the search gives the same plan as judging every one" (
+  rate: Percent,
+  overlook: Small,
+  limit: Small,
+  ends: (Percent, Percent),
+  passes: Choices,
+  one_in: (Choices, Choices),
+  steps_back: Bool,
+) {
+  given = study.parse("""
+    overlook {overlook - 1}%
+    limit {limit}%
+    rates {rate}/1000
+    level a check all passes 1
+    level b check all passes 3
+    level c check all tighten {if steps_back { "b" } else { "a" }}
+    vary passes {spaced(passes)} at a
+    vary check {spaced(one_in.0, "1/")} at b
+    vary check {spaced(one_in.1, "1/")} at c
+    """)
+  range = given.range else panic("the file has a range")
+  span = Interval {
+    first: Fraction(min(ends.0, ends.1), 400),
+    last: Fraction(max(ends.0, ends.1), 400),
+  }
+
+  conditions = Conditions { ..given.conditions, cover: span }
+
+  var expected: Choice? = none
+  for plan in range.plans() {
+    verdict = judge(plan, conditions)
+    if not verdict.is_accepted { continue }
+    if expected?.verdict.assessment.workload.is_at_most(verdict.assessment.workload) == true {
+      continue
+    }
+
+    expected = Choice { plan, verdict }
+  }
+
+  expect lightest(range, conditions) == expected
 }

@@ -1,10 +1,14 @@
 // Narrows a range to the few plans that may be the lightest acceptable one.
 import parallel
+import ./cover { worst_point }
 import ./estimate { estimate_each, is_as_good, is_estimate, lower_estimate_wins }
-import ./plan { Conditions, Plan, assess }
+import ./fraction { Chance }
+import ./plan { Conditions, Plan, Sampling, assess, checks_at, share_checked }
 import ./range { Range }
+import ./switching { Ladder }
+import ./tally { Tally }
 
-// Returns acceptable plans in the range's order, including every one that's lightest.
+// Returns plans in the range's order, including every acceptable one that's lightest.
 pub fn shortlist(range: Range, conditions: Conditions) -> List<Plan> {
   claim every plan in result { range.has(plan) }
   claim every plan: Plan {
@@ -15,7 +19,7 @@ pub fn shortlist(range: Range, conditions: Conditions) -> List<Plan> {
     }
   }
 
-  estimates =
+  var estimates =
     parallel.map(range.ladders, ladder => estimate_each(ladder, range.samplings, conditions))
   prove every row, ladder in range.ladders {
     estimates[row].size == range.samplings.size and every column, sampling in range.samplings {
@@ -23,7 +27,7 @@ pub fn shortlist(range: Range, conditions: Conditions) -> List<Plan> {
     }
   }
 
-  least = least_of(estimates) else return []
+  least = least_acceptable(edit estimates, range, conditions) else return []
 
   // An estimate is too low by at most one unit for each rate.
   cutoff = least.units + conditions.rates.size
@@ -48,7 +52,7 @@ pub fn shortlist(range: Range, conditions: Conditions) -> List<Plan> {
 }
 
 pub spec fn is_rejected(plan: Plan, conditions: Conditions) -> Bool {
-  if assess(plan, conditions) returns assessment { not assessment.is_accepted }
+  if assess(plan, conditions) returns assessment { not assessment.meets_listed_rates }
 }
 
 fn plans_up_to(cutoff: Int, estimates: [List<Int?>], range: Range) -> List<Plan> {
@@ -76,6 +80,49 @@ fn plans_up_to(cutoff: Int, estimates: [List<Int?>], range: Range) -> List<Plan>
 }
 
 data Least { units: Int, row: Size, column: Size }
+
+// Returns the least estimate of a plan that meets the limit at every covered rate too.
+//
+// Finding each plan's worst rate would be slow. But the rate at which the lightest plan fails also
+// rules out most of the plans like it, so this takes few rounds.
+fn least_acceptable(
+  edit estimates: List<List<Int?>>,
+  range: Range,
+  conditions: Conditions,
+) -> Least? {
+  loop {
+    least = try least_of(estimates)
+    span = conditions.cover else return least
+    worst = worst_point(range.plan(least.row, least.column), span, conditions)
+    if worst.outgoing.is_at_most(conditions.limit) { return least }
+
+    estimates = parallel.filled_by(estimates.size, row => {
+      rule_out(estimates[row], range.ladders[row], range.samplings, worst.rate, conditions)
+    })
+  }
+}
+
+// Drops the estimates of this ladder's plans that are over the limit at `rate`.
+fn rule_out(
+  estimates: [Int?],
+  ladder: Ladder,
+  samplings: [List<Sampling>],
+  rate: Chance,
+  conditions: Conditions,
+) -> List<Int?> {
+  var kept = copy estimates
+  if kept.all(estimate => estimate is none) { return kept }
+
+  checks = checks_at(ladder, rate, conditions.overlook)
+  for at, sampling in samplings {
+    if kept[at] is none { continue }
+
+    tally = Tally(share_checked(checks, sampling), rate, conditions.overlook)
+    if not tally.meets(conditions.limit) { kept[at] = none }
+  }
+
+  kept
+}
 
 fn least_of(estimates: [List<Int?>]) -> Least? {
   claim match result {
