@@ -11,10 +11,12 @@ pub fn Interval.has(self, rate: Chance) -> Bool {
   @first.is_at_most(rate) and rate.is_at_most(@last)
 }
 
+pub fn Interval.is_one_rate(self) -> Bool { @last.is_at_most(@first) }
+
 // Divides the covered rates between two intervals, whose own ends are covered rates. Returns none
 // if there's only one rate.
 pub fn Interval.halves(self, listed: [Chance]) -> (Interval, Interval)? {
-  if @last.is_at_most(@first) { return none }
+  if @is_one_rate() { return none }
 
   middle = @first.plus(@last).times(Fraction(1, 2))
   ppm = whole_ppm(middle)

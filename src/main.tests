@@ -407,3 +407,87 @@ test "a search prints the model's lightest plan, just as it would if that were d
     expect alone.contains("\nExact mean workload: {as_fraction(workload)}\n")
   })
 }
+
+test "a span to cover decides the verdict and the search" with scenarios {
+  input = """
+    overlook 5%
+    limit 1%
+    rates 0.2% 0.5% 1% 2% 4%
+    weights 60 25 10 4 1
+    cover 0%..5%
+    level screening check all passes 100
+    level spot check 1/10
+    vary passes 10..500 at screening
+    vary check 1/2..1/20 at spot
+    """
+  stdout = """
+    Outgoing limit: 1% of shipped pieces defective
+    Overlooked: 5% of the defects that are checked
+
+    The plan as described
+    =====================
+
+    Level      Checks  Relaxes                            If a defect is found
+    screening  all     to spot after 100 passes in a row  starts again
+    spot       1/10    never                              goes to screening
+
+    Defect rate   Checked  Removed   Shipped  Escaped  Outgoing  Limit
+           0.2%  11.8465%  0.0225%  99.9775%  0.1775%   0.1776%  met
+           0.5%  15.1730%  0.0721%  99.9279%  0.4280%   0.4283%  met
+             1%  22.3969%  0.2128%  99.7872%  0.7873%   0.7890%  met
+             2%  43.0713%  0.8184%  99.1816%  1.1817%   1.1914%  OVER
+             4%  84.2488%  3.2015%  96.7985%  0.7986%   0.8250%  met
+
+    Defect rate  Made in screening  Made in spot
+           0.2%            2.0517%      97.9483%
+           0.5%            5.7478%      94.2522%
+             1%           13.7744%      86.2256%
+             2%           36.7459%      63.2541%
+             4%           82.4987%      17.5013%
+
+    Mean workload: 15.7062% of pieces checked
+    Worst outgoing from 0% to 5%: 1.2144% at a defect rate of 2.3085%
+    REJECTED: it's over the limit when the defect rate is from 1.3826% to 3.4312%.
+
+    Searching 9,329 plans.
+
+    The lightest acceptable plan in the range
+    =========================================
+
+    Level      Checks  Relaxes                            If a defect is found
+    screening  all     to spot after 166 passes in a row  starts again
+    spot       1/20    never                              goes to screening
+
+    Defect rate   Checked  Removed   Shipped  Escaped  Outgoing  Limit
+           0.2%   6.7312%  0.0128%  99.9872%  0.1873%   0.1873%  met
+           0.5%  10.3952%  0.0494%  99.9506%  0.4507%   0.4509%  met
+             1%  20.4256%  0.1940%  99.8060%  0.8060%   0.8076%  met
+             2%  55.9691%  1.0634%  98.9366%  0.9366%   0.9467%  met
+             4%  97.0302%  3.6871%  96.3129%  0.3129%   0.3249%  met
+
+    Defect rate  Made in screening  Made in spot
+           0.2%            1.8223%      98.1777%
+           0.5%            5.6792%      94.3208%
+             1%           16.2375%      83.7625%
+             2%           53.6517%      46.3483%
+             4%           96.8739%       3.1261%
+
+    Mean workload: 11.8891% of pieces checked
+    Worst outgoing from 0% to 5%: 0.9979% at a defect rate of 1.6489%
+    ACCEPTED: it meets the limit at every listed defect rate, and from 0% to 5%.
+
+    """
+  with_tool(() => {
+    expect run_command("-", input: input) == CommandResult { stdout }
+  })
+}
+
+test "a mistake in the cover line is bad input, and the message gives the line" with scenarios {
+  with_tool(() => {
+    expect run_command("-", input: "{small}\ncover 5%..1%")
+      == refusal("-:6: '5%..1%' has to start with its lower end")
+    expect run_command("-", input: "{small}\ncover 0ppm..50.000ppm") == refusal(
+      "-:6: '50.000ppm' reads two ways; write 50000ppm if the point groups thousands, or 50ppm if it's a decimal point"
+    )
+  })
+}

@@ -1,6 +1,8 @@
 // Words the results for a person.
 import unicode { Align, format_table }
+import ./cover { failing_stretches }
 import ./fraction { Fraction }
+import ./interval { Interval }
 import ./plan { Assessment, Conditions, Plan }
 import ./search { Choice }
 import ./study { Study }
@@ -27,10 +29,14 @@ pub fn plan_section(title: Str, study: Study, plan: Plan, verdict: Verdict, styl
     production_table(study.conditions, assessment, style),
     level_shares_table(study, assessment, style),
   ]
-  if style.shows_exact { paragraphs.push(exact_figures(study.conditions, assessment)) }
+  if style.shows_exact { paragraphs.push(exact_figures(study.conditions, verdict)) }
 
   workload = "Mean workload: {style.nearest(assessment.workload)} of pieces checked\n"
-  paragraphs.push(workload + verdict_line(study.conditions, verdict))
+  paragraphs.push(
+    workload
+      + worst_line(study.conditions, verdict, style)
+      + verdict_line(plan, study.conditions, verdict)
+  )
   paragraphs.join("\n")
 }
 
@@ -40,7 +46,7 @@ pub fn search_heading(plan_count: Int) -> Text {
 
 pub fn search_result(study: Study, found: Choice?, style: Style) -> Text {
   choice =
-    found else return "NONE: no plan in the range meets the limit at every listed defect rate.\n"
+    found else return "NONE: no plan in the range meets the limit {everywhere(study.conditions)}.\n"
   plan_section(
     "The lightest acceptable plan in the range",
     study,
@@ -101,9 +107,9 @@ fn level_shares_table(study: Study, assessment: Assessment, style: Style) -> Tex
 }
 
 // These run to thousands of digits, so each has a line of its own.
-fn exact_figures(conditions: Conditions, assessment: Assessment) -> Text {
+fn exact_figures(conditions: Conditions, verdict: Verdict) -> Text {
   var text = ""
-  for at, outcome in assessment.outcomes {
+  for at, outcome in verdict.assessment.outcomes {
     tally = outcome.tally
     text.add("""
       Exactly, at a defect rate of {conditions.rates[at].defective.exact_text()}:
@@ -116,18 +122,45 @@ fn exact_figures(conditions: Conditions, assessment: Assessment) -> Text {
       """)
   }
 
-  text + "Exact mean workload: {assessment.workload.ratio()}\n"
+  text.add("Exact mean workload: {verdict.assessment.workload.ratio()}\n")
+  if verdict.worst is some(worst) { text.add("Exact worst outgoing: {worst.outgoing.ratio()}\n") }
+  text
 }
 
-fn verdict_line(conditions: Conditions, verdict: Verdict) -> Text {
+fn from_to(rates: Interval) -> Text {
+  "from {rates.first.exact_text()} to {rates.last.exact_text()}"
+}
+
+fn worst_line(conditions: Conditions, verdict: Verdict, style: Style) -> Text {
+  (some(span), some(worst)) = (conditions.cover, verdict.worst) else return ""
+  "Worst outgoing {from_to(span)}: {style.upward(worst.outgoing)} "
+    + "at a defect rate of {worst.rate.exact_text()}\n"
+}
+
+// Says where an acceptable plan meets the limit.
+fn everywhere(conditions: Conditions) -> Text {
+  span = conditions.cover else return "at every listed defect rate"
+  "at every listed defect rate, and {from_to(span)}"
+}
+
+fn verdict_line(plan: Plan, conditions: Conditions, verdict: Verdict) -> Text {
   if verdict.is_accepted {
-    return "ACCEPTED: it meets the limit at every listed defect rate.\n"
+    return "ACCEPTED: it meets the limit {everywhere(conditions)}.\n"
   }
 
   var failing = List<Text>()
   for at, rate in conditions.rates {
+    if conditions.cover is some(span) and span.has(rate.defective) { continue }
     if not verdict.assessment.outcomes[at].tally.meets(conditions.limit) {
       failing.push(rate.defective.exact_text())
+    }
+  }
+
+  if conditions.cover is some(span) {
+    for stretch in failing_stretches(plan, span, conditions) {
+      failing.push(
+        if stretch.is_one_rate() { stretch.first.exact_text() } else { from_to(stretch) }
+      )
     }
   }
 

@@ -8,6 +8,7 @@ import ./combinations {
 import ./fraction {
   Chance, Fraction, is_share, is_written, parse_chance, reads_two_ways, total, whole,
 }
+import ./interval { Interval }
 import ./plan { Conditions, Plan, Rate, Sampling }
 import ./range { Range, Variations, is_variant, max_plans, plan_count }
 import ./switching { Clearance, Passes, Rule, max_passes }
@@ -21,7 +22,7 @@ pub data Study {
 
 pub data Mistake { line: Int?, message: Text }
 
-type Keyword = overlook | limit | rates | weights | level | vary
+type Keyword = overlook | limit | rates | weights | level | vary | cover
 
 // A line that isn't blank, without its comment. `words` are those after the keyword.
 data Line { number: Int, keyword: Keyword, words: List<Str> }
@@ -109,7 +110,8 @@ fn missing(keyword: Keyword) -> Mistake {
   Mistake { line: none, message: "there's no '{keyword.name}' line" }
 }
 
-// Says whether these are the limit, the oversight, the rates and the weights on the file's lines.
+// Says whether these are the limit, the oversight, the rates, the weights and the span on the
+// file's lines.
 spec fn are_given(conditions: Conditions, lines: [Line]) -> Bool {
   lines_of(lines, :limit) is [limit]
     and is_only_value(conditions.limit, limit)
@@ -118,6 +120,10 @@ spec fn are_given(conditions: Conditions, lines: [Line]) -> Bool {
     and lines_of(lines, :weights).size <= 1
     and lines_of(lines, :rates) is [rates]
     and are_listed(conditions.rates, rates, lines_of(lines, :weights).first())
+    and match conditions.cover {
+      some(span) => lines_of(lines, :cover) is [line] and is_span(span, line)
+      none => lines_of(lines, :cover).is_empty()
+    }
 }
 
 spec fn is_only_value(chance: Chance, line: Line) -> Bool {
@@ -131,7 +137,33 @@ fn read_conditions(lines: [Line]) -> Conditions {
     rates: read_rates(required_line(lines, :rates), optional_line(lines, :weights)),
     overlook: read_one_chance(required_line(lines, :overlook)),
     limit: read_one_chance(required_line(lines, :limit)),
+    cover: optional_line(lines, :cover).map(line => read_cover(line)),
   }
+}
+
+spec fn is_span(span: Interval, line: Line) -> Bool {
+  line.words is [word]
+    and word.cut_text("..") is (first, some(last))
+    and is_written(span.first, first)
+    and is_written(span.last, last)
+}
+
+fn read_cover(line: Line) -> Interval {
+  claim if succeeds { is_span(result, line) }
+
+  usage = line.mistake("'cover' takes one span with no spaces in it, such as 0%..5%")
+  [word] = line.words else fail usage
+  (from, some(to)) = word.cut_text("..") else fail usage
+
+  // A third point could belong to the span, as in 0%...5% for "up to 5%", or to the share .5%.
+  if from.is_empty() or to.is_empty() or to.starts_with(".") { fail usage }
+
+  (first, last) = (read_chance(line, from), read_chance(line, to))
+  if not first.is_at_most(last) {
+    fail line.mistake("'{word}' has to start with its lower end")
+  }
+
+  Interval { first, last }
 }
 
 fn read_chance(line: Line, word: Str) -> Chance {

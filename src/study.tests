@@ -99,7 +99,7 @@ fn complaint(before: Str, after: Str) -> Text {
 
 test "mistakes in the conditions" {
   expect complaint("overlook", "miss")
-    == "2: 'miss' isn't one of overlook, limit, rates, weights, level, vary"
+    == "2: 'miss' isn't one of overlook, limit, rates, weights, level, vary, cover"
   expect complaint("overlook 5%", "") == "there's no 'overlook' line"
   expect complaint("overlook 5%", "overlook 5%\nlimit 1%") == "4: 'limit' is given twice"
   expect complaint("5%", "5 %") == "2: 'overlook' takes one value, such as 0.5%"
@@ -113,14 +113,39 @@ test "mistakes in the conditions" {
   expect complaint("3 1", "0 0") == "5: at least one weight has to be above 0"
 }
 
+test "a span to cover has two shares, which may be equal" {
+  expect parse("{valid}\ncover .5%..1/10").conditions.cover
+    == Interval { first: Fraction(1, 200), last: Fraction(1, 10) }
+  expect parse("cover 1%..10000ppm\n{valid}").conditions.cover
+    == Interval { first: Fraction(1, 100), last: Fraction(1, 100) }
+}
+
+fn cover_complaint(words: Str) -> Text { complaint("weights 3 1", "cover {words}") }
+
+test "a cover line of any other form is refused" {
+  words =
+    each("", "5%", "0% 5%", "0% .. 5%", "..5%", "0%..", "0%..5% by 2", "0%..1% 2%..5%", "0%...5%")
+  expect cover_complaint(words) == "5: 'cover' takes one span with no spaces in it, such as 0%..5%"
+}
+
+test "mistakes in a span to cover" {
+  expect cover_complaint("0%..5%\ncover 0%..5%") == "6: 'cover' is given twice"
+  expect cover_complaint("5%..1%") == "5: '5%..1%' has to start with its lower end"
+  expect cover_complaint("0..5%").starts_with("5: '0' isn't a share")
+  expect cover_complaint("0%..101%").starts_with("5: '101%' isn't a share")
+  expect cover_complaint("0%..1%..5%").starts_with("5: '1%..5%' isn't a share")
+}
+
 // Each place where a share may be written, as a change to the valid file.
-table Place    | before: Str         | after: Str                          | line: Int {
-  overlook     | "5%"                | "SHARE"                             | 2
-  limit        | "5000ppm"           | "SHARE"                             | 3
-  first_rate   | "0.1%"              | "SHARE"                             | 4
-  last_rate    | "1/50"              | "SHARE"                             | 4
-  check        | "20%"               | "SHARE"                             | 7
-  varied_check | "# Luer connectors" | "vary check 1/2..1/4 SHARE at spot" | 1
+table Place     | before: Str         | after: Str                          | line: Int {
+  overlook      | "5%"                | "SHARE"                             | 2
+  limit         | "5000ppm"           | "SHARE"                             | 3
+  first_rate    | "0.1%"              | "SHARE"                             | 4
+  last_rate     | "1/50"              | "SHARE"                             | 4
+  check         | "20%"               | "SHARE"                             | 7
+  varied_check  | "# Luer connectors" | "vary check 1/2..1/4 SHARE at spot" | 1
+  first_covered | "# Luer connectors" | "cover SHARE..100%"                 | 1
+  last_covered  | "# Luer connectors" | "cover 0%..SHARE"                   | 1
 }
 
 fn Place.complaint(self, share: Str) -> Text { complaint(@before, @after.replace("SHARE", share)) }
