@@ -491,3 +491,209 @@ test "a mistake in the cover line is bad input, and the message gives the line" 
     )
   })
 }
+
+test "a plan with two peaks fails around each, and the search clears both" with scenarios {
+  input = """
+    overlook 2%
+    limit 0.44%
+    rates 0.1% 0.3% 1% 5%
+    cover 0ppm..1/10
+    level full check all passes 60
+    level half check 1/2 passes 600
+    level spot check 1/100
+    vary passes 50..90 by 5 at full
+    vary passes 500..700 by 25 at half
+    """
+  stdout = """
+    Outgoing limit: 0.44% of shipped pieces defective
+    Overlooked: 2% of the defects that are checked
+
+    The plan as described
+    =====================
+
+    Level  Checks  Relaxes                            If a defect is found
+    full   all     to half after 60 passes in a row   starts again
+    half   1/2     to spot after 600 passes in a row  goes to full
+    spot   1/100   never                              goes to full
+
+    Defect rate     Checked    Removed     Shipped    Escaped   Outgoing  Limit
+           0.1%   1.877897%  0.001840%  99.998160%  0.098160%  0.098162%  met
+           0.3%   6.299116%  0.018519%  99.981481%  0.281481%  0.281533%  met
+             1%  58.782726%  0.576071%  99.423929%  0.423930%  0.426386%  met
+             5%  95.322370%  4.670796%  95.329204%  0.329204%  0.345334%  met
+
+    Defect rate  Made in full  Made in half  Made in spot
+           0.1%     0.107288%     1.574862%    98.317851%
+           0.3%     1.020048%     8.753608%    90.226344%
+             1%    26.227176%    64.934331%     8.838493%
+             5%    90.644740%     9.355260%     0.000000%
+
+    Mean workload: 40.570527% of pieces checked
+    Worst outgoing from 0% to 10%: 0.512823% at a defect rate of 2.3402%
+    REJECTED: it's over the limit when the defect rate is from 0.5896% to 0.798% or from 1.248% to 3.7649%.
+
+    Searching 81 plans.
+
+    The lightest acceptable plan in the range
+    =========================================
+
+    Level  Checks  Relaxes                            If a defect is found
+    full   all     to half after 70 passes in a row   starts again
+    half   1/2     to spot after 600 passes in a row  goes to full
+    spot   1/100   never                              goes to full
+
+    Defect rate     Checked    Removed     Shipped    Escaped   Outgoing  Limit
+           0.1%   1.896049%  0.001858%  99.998142%  0.098142%  0.098144%  met
+           0.3%   6.475152%  0.019037%  99.980963%  0.280964%  0.281017%  met
+             1%  61.146488%  0.599236%  99.400764%  0.400765%  0.403181%  met
+             5%  97.116440%  4.758706%  95.241294%  0.241295%  0.253351%  met
+
+    Defect rate  Made in full  Made in half  Made in spot
+           0.1%     0.125767%     1.574570%    98.299662%
+           0.3%     1.206003%     8.737162%    90.056835%
+             1%    30.457960%    61.210424%     8.331616%
+             5%    94.232881%     5.767119%     0.000000%
+
+    Mean workload: 41.658532% of pieces checked
+    Worst outgoing from 0% to 10%: 0.439311% at a defect rate of 1.9978%
+    ACCEPTED: it meets the limit at every listed defect rate, and from 0% to 10%.
+
+    """
+  with_tool(() => {
+    expect run_command("- --places 6", input: input) == CommandResult { stdout }
+  })
+}
+
+test "a listed rate between two whole ppm may be the worst, and a stretch by itself"
+    with scenarios {
+  input = """
+    overlook 0%
+    limit 60660190551/353553500000
+    rates 10% 58.57864%
+    cover 1/3..2/3
+    level full check all passes 2
+    level spot check 1/2
+    """
+  stdout = """
+    Outgoing limit: 60660190551/353553500000 of shipped pieces defective
+    Overlooked: 0% of the defects that are checked
+
+    The plan as described
+    =====================
+
+    Level  Checks  Relaxes                          If a defect is found
+    full   all     to spot after 2 passes in a row  starts again
+    spot   1/2     never                            goes to full
+
+    Defect rate   Checked   Removed   Shipped  Escaped  Outgoing  Limit
+            10%  55.2486%   5.5249%  94.4751%  4.4752%   4.7369%  met
+      58.57864%  85.3553%  50.0000%  50.0000%  8.5787%  17.1573%  OVER
+
+    Defect rate  Made in full  Made in spot
+            10%      10.4972%      89.5028%
+      58.57864%      70.7107%      29.2893%
+
+    Exactly, at a defect rate of 10%:
+      checked   100/181
+      removed   10/181
+      shipped   171/181
+      escaped   81/1810
+      outgoing  9/190
+    Exactly, at a defect rate of 58.57864%:
+      checked   1562500000000/1830582666289
+      removed   915291250000/1830582666289
+      shipped   915291416289/1830582666289
+      escaped   196298974984793337/2288228332861250000
+      outgoing  379126083711/2209708750000
+    Exact mean workload: 232935383314450/331335462598309
+    Exact worst outgoing: 379126083711/2209708750000
+
+    Mean workload: 70.3020% of pieces checked
+    Worst outgoing from 1/3 to 2/3: 17.1573% at a defect rate of 58.57864%
+    REJECTED: it's over the limit when the defect rate is 58.57864%.
+
+    """
+  with_tool(() => {
+    expect run_command("- --exact", input: input) == CommandResult { exit_code: 1, stdout }
+  })
+}
+
+test "a rejection names the listed rates outside the span first" with scenarios {
+  input = """
+    overlook 5%
+    limit 1%
+    rates 30% 2% 0.5% 1.3%
+    cover 1/70..1/45
+    level full check all passes 100
+    level light check 1/20 passes 30
+    level steady check 1/5 tighten light
+    """
+  stdout = """
+    Outgoing limit: 1% of shipped pieces defective
+    Overlooked: 5% of the defects that are checked
+
+    The plan as described
+    =====================
+
+    Level   Checks  Relaxes                             If a defect is found
+    full    all     to light after 100 passes in a row  starts again
+    light   1/20    to steady after 30 passes in a row  goes to full
+    steady  1/5     never                               goes to light
+
+    Defect rate  Checked  Removed  Shipped  Escaped  Outgoing  Limit
+            30%  100.00%   28.50%   71.50%    1.51%     2.10%  OVER
+             2%   25.11%    0.48%   99.52%    1.53%     1.54%  OVER
+           0.5%   15.28%    0.07%   99.93%    0.43%     0.43%  met
+           1.3%   16.93%    0.21%   99.79%    1.10%     1.10%  OVER
+
+    Defect rate  Made in full  Made in light  Made in steady
+            30%       100.00%          0.00%           0.00%
+             2%        18.02%         62.04%          19.94%
+           0.5%         1.15%         37.61%          61.24%
+           1.3%         7.35%         59.65%          33.00%
+
+    Mean workload: 39.33% of pieces checked
+    Worst outgoing from 1/70 to 1/45: 1.63% at a defect rate of 1/45
+    REJECTED: it's over the limit when the defect rate is 30% or 1.3% or from 1/70 to 1/45.
+
+    """
+  with_tool(() => {
+    expect run_command("- --places 2", input: input) == CommandResult { exit_code: 1, stdout }
+  })
+}
+
+test "a plan that lets nothing escape is at its worst at the lowest rate" with scenarios {
+  input = """
+    overlook 0%
+    limit 0%
+    rates 1% 100%
+    cover 0%..100%
+    level full check all
+    """
+  stdout = """
+    Outgoing limit: 0% of shipped pieces defective
+    Overlooked: 0% of the defects that are checked
+
+    The plan as described
+    =====================
+
+    Level  Checks  Relaxes  If a defect is found
+    full   all     never    starts again
+
+    Defect rate    Checked    Removed   Shipped  Escaped  Outgoing  Limit
+             1%  100.0000%    1.0000%  99.0000%  0.0000%   0.0000%  met
+           100%  100.0000%  100.0000%   0.0000%  0.0000%       n/a  met
+
+    Defect rate  Made in full
+             1%     100.0000%
+           100%     100.0000%
+
+    Mean workload: 100.0000% of pieces checked
+    Worst outgoing from 0% to 100%: 0.0000% at a defect rate of 0%
+    ACCEPTED: it meets the limit at every listed defect rate, and from 0% to 100%.
+
+    """
+  with_tool(() => {
+    expect run_command("-", input: input) == CommandResult { stdout }
+  })
+}
