@@ -1,8 +1,8 @@
 // Judges one plan at every rate that a span covers. There may be a million of those, so the span is
 // halved until each part is settled by its bounds. A single rate that isn't is worked out exactly.
 import ./bounds { outgoing_bound }
-import ./fraction { Chance, Fraction }
-import ./interval { Interval }
+import ./fraction { Chance, Fraction, complement }
+import ./interval { Interval, from_ppm, whole_ppm }
 import ./plan { Conditions, Plan, checks_at, share_checked }
 import ./tally { Tally }
 
@@ -74,4 +74,15 @@ pub fn failing_stretches(plan: Plan, span: Interval, conditions: Conditions) -> 
   }
 
   below + above
+}
+
+// If even checking every piece is over the limit at the span's upper end, returns the highest whole
+// number of ppm at which it isn't.
+pub fn ceiling(span: Interval, conditions: Conditions) -> Fraction? {
+  (overlook, limit) = (conditions.overlook, conditions.limit)
+  if Tally(Fraction(1, 1), span.last, overlook).meets(limit) { return none }
+
+  // It ships `rate * overlook` defects in `1 - rate * (1 - overlook)` pieces.
+  slope = overlook.plus(limit.times(complement(overlook)))
+  from_ppm(whole_ppm(limit.times(Fraction { top: slope.bottom, bottom: slope.top })))
 }

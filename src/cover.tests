@@ -124,3 +124,15 @@ test "the worst and the failing stretches are those that are found by trying eve
   expect written(failing_stretches(given.plan, span, Conditions { ..given.conditions, limit }))
     == written(stretches)
 }
+
+test "checking every piece meets the limit at its ceiling, and not 1ppm above" (
+  overlook: Tenths,
+  limit: Halves,
+) {
+  given = described("{overlook}/10", "level full check all", limit: "{limit}/60")
+  found = ceiling(span_of("0%", "100%"), given.conditions)
+  expect (found is none) == (overlook == 0 or limit == 60)
+  if found is some(rate) {
+    expect failing(given, "0%", "100%")[0].starts_with("{rate.plus(chance("1ppm")).exact_text()}..")
+  }
+}

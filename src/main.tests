@@ -697,3 +697,57 @@ test "a plan that lets nothing escape is at its worst at the lowest rate" with s
     expect run_command("-", input: input) == CommandResult { stdout }
   })
 }
+
+test "it says when even checking every piece can't cover the span, and carries on" with scenarios {
+  input = """
+    overlook 5%
+    limit 1%
+    rates 0.5% 1%
+    cover 0%..100%
+    level full check all passes 100
+    level spot check 1/10
+    vary passes 100..300 by 100 at full
+    """
+  stdout = """
+    Outgoing limit: 1% of shipped pieces defective
+    Overlooked: 5% of the defects that are checked
+    Even checking every piece meets the limit only up to a defect rate of 16.8067%.
+
+    The plan as described
+    =====================
+
+    Level  Checks  Relaxes                            If a defect is found
+    full   all     to spot after 100 passes in a row  starts again
+    spot   1/10    never                              goes to full
+
+    Defect rate   Checked  Removed   Shipped  Escaped  Outgoing  Limit
+           0.5%  15.1730%  0.0721%  99.9279%  0.4280%   0.4283%  met
+             1%  22.3969%  0.2128%  99.7872%  0.7873%   0.7890%  met
+
+    Defect rate  Made in full  Made in spot
+           0.5%       5.7478%      94.2522%
+             1%      13.7744%      86.2256%
+
+    Mean workload: 18.7850% of pieces checked
+    Worst outgoing from 0% to 100%: 100.0000% at a defect rate of 100%
+    REJECTED: it's over the limit when the defect rate is from 1.3826% to 3.4312% or from 16.8067% to 100%.
+
+    Searching 3 plans.
+    NONE: no plan in the range meets the limit at every listed defect rate, and from 0% to 100%.
+
+    """
+  with_tool(() => {
+    expect run_command("-", input: input) == CommandResult { exit_code: 1, stdout }
+  })
+}
+
+test "checking every piece is judged at the span's upper end, which may be exactly at the limit"
+    with scenarios {
+  // With half the defects overlooked, checking every piece ships 1/3 at a rate of 50%.
+  half_blind = small.replace("20%", "50%")
+  warning = "Even checking every piece meets the limit only up to a defect rate of 50%.\n"
+  with_tool(() => {
+    expect run_command("-", input: "{half_blind}\ncover 0%..50.00001%").stdout.contains(warning)
+    expect not run_command("-", input: "{half_blind}\ncover 0%..50%").stdout.contains("Even")
+  })
+}

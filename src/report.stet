@@ -1,6 +1,6 @@
 // Words the results for a person.
 import unicode { Align, format_table }
-import ./cover { failing_stretches }
+import ./cover { ceiling, failing_stretches }
 import ./fraction { Fraction }
 import ./interval { Interval }
 import ./plan { Assessment, Conditions, Plan }
@@ -19,6 +19,13 @@ fn Style.upward(self, share: Fraction) -> Text { share.percent(@places, :up) }
 pub fn heading(conditions: Conditions) -> Text {
   "Outgoing limit: {conditions.limit.exact_text()} of shipped pieces defective\n"
     + "Overlooked: {conditions.overlook.exact_text()} of the defects that are checked\n"
+    + ceiling_line(conditions)
+}
+
+fn ceiling_line(conditions: Conditions) -> Text {
+  span = conditions.cover else return ""
+  rate = ceiling(span, conditions) else return ""
+  "Even checking every piece meets the limit only up to a defect rate of {rate.exact_text()}.\n"
 }
 
 pub fn plan_section(title: Str, study: Study, plan: Plan, verdict: Verdict, style: Style) -> Text {
