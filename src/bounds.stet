@@ -19,7 +19,7 @@ pub fn outgoing_bound(plan: Plan, rates: Interval, overlook: Chance, side: Side)
 }
 
 // Returns a bound on the share of production that's checked, at any rate in the interval.
-fn checked_bound(plan: Plan, rates: Interval, overlook: Chance, side: Side) -> Chance {
+pub fn checked_bound(plan: Plan, rates: Interval, overlook: Chance, side: Side) -> Chance {
   loosest = if side == :low { Fraction(0, 1) } else { Fraction(1, 1) }
   rarest = chance_of_finding(rates.first, overlook)
   least = relaxing_bounds(plan, chance_of_finding(rates.last, overlook), :low)

@@ -7,6 +7,8 @@ pub data Interval { first: Chance, last: Chance } where first.is_at_most(last)
 
 const million = 1_000_000
 
+pub fn Interval.only(rate: Chance) -> Interval { Interval { first: rate, last: rate } }
+
 pub fn Interval.has(self, rate: Chance) -> Bool {
   @first.is_at_most(rate) and rate.is_at_most(@last)
 }

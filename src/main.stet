@@ -1,6 +1,7 @@
 import cli
 import io
 import system
+import ./plan { assess }
 import ./report { Style }
 import ./search
 import ./study { Study }
@@ -35,7 +36,7 @@ fn read_study(file: cli.FileOrDash) -> Study {
 
 // Prints the results, and returns whether they end with an accepted plan.
 fn run(given: Study, style: Style) -> Bool {
-  verdict = judge(given.plan, given.conditions)
+  verdict = judge(given.plan, assess(given.plan, given.conditions), given.conditions)
   io.write_stdout(report.heading(given.conditions))
   io.write_stdout(report.plan_section("The plan as described", given, given.plan, verdict, style))
   range = given.range else return verdict.is_accepted

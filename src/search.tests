@@ -1,5 +1,3 @@
-import ./fraction { Fraction }
-import ./interval { Interval }
 import ./study
 
 // Returns the lightest plan's first count of passes and last spot check.
@@ -107,7 +105,23 @@ test "the search gives the same plan as assessing every one" (
   expect lightest(range, given.conditions) == lightest_of(range.plans(), given.conditions)
 }
 
+test "with a span to cover, plans that check practically everything are still told apart" {
+  // By Dodge's formula, these three plans peak at 1.2119%, 0.9311% and 0.5499%.
+  text = "{two_levels}overlook 0%\nrates 90%\ncover 0%..10%\nvary passes 52 50 51 at full\nvary check 1/2 1/4 1/3 at spot\n"
+  expect winner(text + "limit 1.22%") == "50 1/4"
+  expect winner(text + "limit 1.21%") == "50 1/3"
+  expect winner(text + "limit 0.55%") == "51 1/2"
+}
+
+test "with a span to cover, a tie goes to the first plan that's acceptable" {
+  rate = each("0%", "100%")
+  expect winner(
+    "{two_levels}overlook 0%\nlimit 1%\nrates {rate}\ncover 0%..10%\nvary passes 110 500 109 111 at full"
+  ) == "500 1/10"
+}
+
 test "with a span to cover, the search gives the same plan as judging every one" (
+  ties: Bool,
   rate: Percent,
   overlook: Small,
   limit: Small,
@@ -117,9 +131,10 @@ test "with a span to cover, the search gives the same plan as judging every one"
   steps_back: Bool,
 ) {
   given = study.parse("""
-    overlook {overlook - 1}%
+    overlook {if ties { 0 } else { overlook }}%
     limit {limit}%
-    rates {rate}/1000
+    rates {if ties { "99.99%" } else { "{rate}/1000" }}
+    cover {min(ends.0, ends.1)}/400..{max(ends.0, ends.1)}/400
     level a check all passes 1
     level b check all passes 3
     level c check all tighten {if steps_back { "b" } else { "a" }}
@@ -128,16 +143,10 @@ test "with a span to cover, the search gives the same plan as judging every one"
     vary check {spaced(one_in.1, "1/")} at c
     """)
   range = given.range else panic("the file has a range")
-  span = Interval {
-    first: Fraction(min(ends.0, ends.1), 400),
-    last: Fraction(max(ends.0, ends.1), 400),
-  }
-
-  conditions = Conditions { ..given.conditions, cover: span }
-
+  conditions = given.conditions
   var expected: Choice? = none
   for plan in range.plans() {
-    verdict = judge(plan, conditions)
+    verdict = judge(plan, assess(plan, conditions), conditions)
     if not verdict.is_accepted { continue }
     if expected?.verdict.assessment.workload.is_at_most(verdict.assessment.workload) == true {
       continue

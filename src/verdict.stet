@@ -1,6 +1,6 @@
 // Decides whether a plan is accepted, from the listed rates and the covered ones together.
 import ./cover { Point, worst_point }
-import ./plan { Assessment, Conditions, Plan, assess }
+import ./plan { Assessment, Conditions, Plan }
 
 pub data Verdict {
   assessment: Assessment,
@@ -8,8 +8,7 @@ pub data Verdict {
   is_accepted: Bool,
 }
 
-pub fn judge(plan: Plan, conditions: Conditions) -> Verdict {
-  assessment = assess(plan, conditions)
+pub fn judge(plan: Plan, take assessment: Assessment, conditions: Conditions) -> Verdict {
   worst = conditions.cover.map(span => worst_point(plan, span, conditions))
   is_accepted = assessment.meets_listed_rates
     and not (worst is some(point) and not point.outgoing.is_at_most(conditions.limit))
