@@ -46,10 +46,24 @@ pub spec fn is_no_more(a: Fraction, b: Fraction) -> Bool {
   a.top.value() * b.bottom.value() <= b.top.value() * a.bottom.value()
 }
 
+pub spec fn is_same(a: Fraction, b: Fraction) -> Bool { is_no_more(a, b) and is_no_more(b, a) }
+
 // If a/b <= c/d and c/d <= e/f, then a/b <= e/f.
 pub proof fn at_most_is_transitive(a: Int, b: Int, c: Int, d: Int, e: Int, f: Int) {
   require b > 0, d > 0, f > 0, a * d <= c * b, c * f <= e * d
   claim a * f <= e * b
+}
+
+// The three are in order if each is with the next, and they're all the same if the ends are.
+pub proof fn in_order(a: Fraction, b: Fraction, c: Fraction) {
+  claim if is_no_more(a, b) and is_no_more(b, c) {
+    is_no_more(a, c) and if is_no_more(c, a) { is_no_more(b, a) and is_no_more(c, b) }
+  }
+}
+
+pub proof fn products_in_order(a: Int, b: Int, c: Int, d: Int) {
+  require 0 <= a <= b, 0 <= c <= d
+  claim a * c <= b * d
 }
 
 pub fn Fraction.plus(self, other: Fraction) -> Fraction {
