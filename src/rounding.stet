@@ -1,5 +1,8 @@
 // Bounds on a high power of a fraction, which have far fewer digits than the power itself.
-import ./fraction { Fraction, whole }
+part proofs/rounding
+
+import big { power }
+import ./fraction { Fraction, products_in_order, whole }
 
 // Which side of the truth a bound is on.
 pub type Side = low | high
@@ -8,17 +11,28 @@ pub fn Side.opposite(self) -> Side {
   if self == :low { :high } else { :low }
 }
 
+// Says whether `bound` is on this side of `top / bottom`, or equal to it.
+pub spec fn is_bound(bound: Fraction, side: Side, top: Int, bottom: Int) -> Bool {
+  match side {
+    :low => bound.top.value() * bottom <= top * bound.bottom.value()
+    :high => top * bound.bottom.value() <= bound.top.value() * bottom
+  }
+}
+
 // A looser bound is still a bound, so this only affects speed.
 const kept_bits = 120
 
 // Drops the same number of low bits above and below the line. So however small a fraction is, its
 // bounds are close in proportion to it.
-pub fn shortened(share: Fraction, side: Side) -> Fraction {
+fn shortened(share: Fraction, side: Side) -> Fraction {
+  claim is_bound(result, side, share.top.value(), share.bottom.value())
+
   excess = min(share.top.bit_length(), share.bottom.bit_length()) - kept_bits
   if excess <= 0 { return share }
 
   top = share.top.shr(excess)
   bottom = share.bottom.shr(excess)
+  proof dropping_bits(share.top.value(), share.bottom.value(), power(2, excess))
   match side {
     :low => Fraction { top, bottom: bottom.add(whole(1)) }
     :high => Fraction { top: top.add(whole(1)), bottom }
@@ -26,9 +40,33 @@ pub fn shortened(share: Fraction, side: Side) -> Fraction {
 }
 
 pub fn power_bound(base: Fraction, exponent: Size, side: Side) -> Fraction {
+  claim is_bound(
+    result,
+    side,
+    power(base.top.value(), exponent),
+    power(base.bottom.value(), exponent),
+  )
+
   if exponent == 0 { return Fraction(1, 1) }
 
   root = power_bound(base, exponent / 2, side)
   square = root.times(root)
-  shortened(if exponent % 2 == 0 { square } else { square.times(base) }, side)
+  proof square_is_bound(square, root, base, exponent, side)
+  long = if exponent % 2 == 0 { square } else { square.times(base) }
+  short = shortened(long, side)
+  proof bound_of_bound(
+    short,
+    long,
+    side,
+    power(base.top.value(), exponent),
+    power(base.bottom.value(), exponent),
+  )
+  short
+}
+
+pub proof fn bound_of_bound(outer: Fraction, inner: Fraction, side: Side, top: Int, bottom: Int) {
+  require bottom > 0,
+    is_bound(inner, side, top, bottom),
+    is_bound(outer, side, inner.top.value(), inner.bottom.value())
+  claim is_bound(outer, side, top, bottom)
 }
