@@ -7,15 +7,16 @@
 import big { Integer }
 import ./fraction { Chance, Fraction, complement }
 import ./interval { Interval }
+import ./outgoing { outgoing_after }
 import ./plan { Plan }
 import ./rounding { Side, power_bound }
-import ./tally { Tally, chance_of_finding }
+import ./tally { chance_of_finding }
 
 // Returns a bound on the share of shipped pieces that are defective, at any rate in the interval.
 pub fn outgoing_bound(plan: Plan, rates: Interval, overlook: Chance, side: Side) -> Fraction {
   // Outgoing quality is worse with more defects, and with more pieces made for each that's checked.
   rate = if side == :low { rates.first } else { rates.last }
-  Tally(checked_bound(plan, rates, overlook, side.opposite()), rate, overlook).outgoing_or_zero()
+  outgoing_after(checked_bound(plan, rates, overlook, side.opposite()), rate, overlook)
 }
 
 // Returns a bound on the share of production that's checked, at any rate in the interval.

@@ -3,7 +3,8 @@
 import ./bounds { outgoing_bound }
 import ./fraction { Chance, Fraction, complement }
 import ./interval { Interval, from_ppm, whole_ppm }
-import ./plan { Conditions, Plan, checks_at, share_checked }
+import ./outgoing { outgoing_at }
+import ./plan { Conditions, Plan, checks_at }
 import ./tally { Tally }
 
 // The outgoing quality at one defect rate.
@@ -16,8 +17,8 @@ fn Point.is_worse_than(self, other: Point) -> Bool {
 }
 
 fn point_at(plan: Plan, rate: Chance, overlook: Chance) -> Point {
-  checked = share_checked(checks_at(plan.ladder, rate, overlook), plan.sampling)
-  Point { rate, outgoing: Tally(checked, rate, overlook).outgoing_or_zero() }
+  checks = checks_at(plan.ladder, rate, overlook)
+  Point { rate, outgoing: outgoing_at(plan, checks, rate, overlook) }
 }
 
 // Part of a span, in which no point is worse than `bound`.

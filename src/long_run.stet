@@ -7,8 +7,8 @@ import ./flow {
   Flow, Stays, entries, first_level_decides, flow_is_unique, flow_of, is_conserved, is_solved,
   is_solved_by, keeps_odds, multiple_is_conserved, odds_are_positive, relax_odds, tighten_odds,
 }
-import ./fraction { Chance, is_share }
-import ./plan { Outcome, Plan, Sampling, follows_from, pieces_bottom, pieces_top }
+import ./fraction { Chance, Fraction, is_same, is_share }
+import ./plan { Outcome, Plan, Sampling, follows_from, is_share_checked, pieces_bottom, pieces_top }
 import ./switching { Ladder, Rule }
 
 // What a piece that's checked turns out to be.
@@ -57,7 +57,7 @@ spec fn chance_of_move(from: State, to: State, rule: Rule, rate: Chance, overloo
 // `made[level]` is how many are made at each level, checked or not.
 pub spec data Stretch { checks: List<List<Int>>, made: List<Int> }
 
-spec fn all_checks(stretch: Stretch) -> Int { stretch.checks.sum(row => row.sum()) }
+pub spec fn all_checks(stretch: Stretch) -> Int { stretch.checks.sum(row => row.sum()) }
 
 // Returns how many of the checks at one level, with runs below `runs`, are expected to lead to
 // `to`.
@@ -135,6 +135,25 @@ pub spec fn is_long_run(outcome: Outcome, plan: Plan, rate: Chance, overlook: Ch
   }
 }
 
+// Says whether this is the share of production that's checked in a steady stretch.
+pub spec fn is_checked(checked: Chance, plan: Plan, rate: Chance, overlook: Chance) -> Bool {
+  opaque
+  any stretch: Stretch {
+    is_steady(stretch, plan, rate, overlook) and checks_share(stretch, checked)
+  }
+}
+
+pub spec fn checks_share(stretch: Stretch, checked: Fraction) -> Bool {
+  is_share(all_checks(stretch), stretch.made.sum(), checked)
+}
+
+// Says whether no other share is checked in any steady stretch, however the rate is written.
+pub spec fn is_only_checked(checked: Chance, plan: Plan, rate: Chance, overlook: Chance) -> Bool {
+  is_checked(checked, plan, rate, overlook) and every same: Chance, other: Chance {
+    if is_same(same, rate) and is_checked(other, plan, same, overlook) { is_same(other, checked) }
+  }
+}
+
 // The solver doesn't follow single checks. It takes only the chance that one finds a defect.
 pub spec fn is_chance_of_catching(found: Chance, rate: Chance, overlook: Chance) -> Bool {
   found.top.value() == chance_of(:caught, rate, overlook)
@@ -170,5 +189,48 @@ pub proof fn solution_is_long_run(
       solved[base].value(),
       stretch.checks[base].sum(),
     )
+  }
+}
+
+// The same, for a share that's checked without the rest of an outcome.
+pub proof fn solution_is_checked(
+  checked: Chance,
+  plan: Plan,
+  rate: Chance,
+  overlook: Chance,
+  found: Chance,
+  solved: [Nat],
+) {
+  require is_chance_of_catching(found, rate, overlook), is_solved(plan.ladder, found, solved)
+  require is_share_checked(checked, solved, plan.sampling)
+  claim is_only_checked(checked, plan, rate, overlook)
+
+  stretch_exists(plan, rate, overlook, found, solved)
+  prove every stretch: Stretch {
+    if is_steady(stretch, plan, rate, overlook) { checks_share(stretch, checked) }
+  } by {
+    settled_checks_flow(plan.ladder, stretch.checks, rate, overlook, found)
+    checks_match_solution(plan.ladder, stretch.checks, found, solved)
+    base = sure_level(plan.ladder, found)
+    proportion_gives_checked(
+      checked,
+      stretch,
+      solved,
+      plan.sampling,
+      solved[base].value(),
+      stretch.checks[base].sum(),
+    )
+  }
+
+  prove every same: Chance, other: Chance, stretch: Stretch {
+    if is_same(same, rate)
+        and is_steady(stretch, plan, same, overlook)
+        and checks_share(stretch, other) {
+      is_same(other, checked)
+    }
+  } by {
+    settled_at_same_rate(plan.ladder, stretch.checks, same, rate, overlook)
+    prove is_steady(stretch, plan, rate, overlook)
+    shares_are_same(all_checks(stretch), stretch.made.sum(), other, checked)
   }
 }

@@ -154,7 +154,7 @@ pub spec fn pieces_bottom(sampling: [Sampling], count: Int) -> Int {
   if 0 <= at < sampling.size { pieces_bottom(sampling, at) * sampling[at].top.value() } else { 1 }
 }
 
-spec fn is_share_checked(share: Chance, checks: [Nat], sampling: [Sampling]) -> Bool {
+pub spec fn is_share_checked(share: Chance, checks: [Nat], sampling: [Sampling]) -> Bool {
   share.top.value() == checks.sum(count => count.value()) * pieces_bottom(sampling, checks.size)
     and share.bottom.value() == pieces_top(checks, sampling, checks.size)
 }

@@ -65,9 +65,6 @@ pub fn Tally.outgoing(self) -> Fraction? {
   if @shipped.is_zero() { none } else { Fraction { top: @escaped, bottom: @shipped } }
 }
 
-// A rate at which nothing ships counts as 0% in the search for the worst.
-pub fn Tally.outgoing_or_zero(self) -> Fraction { @outgoing() else Fraction(0, 1) }
-
 pub spec fn is_within(tally: Tally, limit: Chance) -> Bool {
   tally.escaped.value() * limit.bottom.value() <= limit.top.value() * tally.shipped.value()
 }

@@ -442,3 +442,138 @@ proof fn same_ratio(
   prove bottom * y_bottom * (x * a * x_bottom) == bottom * y_bottom * (b * x_top)
   prove b * (top * (x_bottom * y_top)) == b * (bottom * (x_top * y_bottom))
 }
+
+proof fn proportion_gives_checked(
+  checked: Chance,
+  stretch: Stretch,
+  solved: [Nat],
+  sampling: [Sampling],
+  a: Int,
+  b: Int,
+) {
+  require is_share_checked(checked, solved, sampling), in_proportion(stretch.checks, solved, a, b)
+  require stretch.made.size == solved.size == sampling.size
+  require every level, made in stretch.made {
+    is_share(stretch.checks[level].sum(), made, sampling[level])
+  }
+
+  claim checks_share(stretch, checked)
+
+  n = solved.size
+  prove every level, made in stretch.made {
+    made * a * sampling[level].top.value()
+      == b * (solved[level].value() * sampling[level].bottom.value())
+  }
+
+  checks_add_up(stretch.checks, solved, a, b)
+  pieces_add_up(stretch.made, solved, sampling, a, b, n)
+  same_ratio(
+    checked.top.value(),
+    checked.bottom.value(),
+    all_checks(stretch),
+    stretch.made.sum(),
+    solved.sum(count => count.value()),
+    1,
+    pieces_top(solved, sampling, n),
+    pieces_bottom(sampling, n),
+    a,
+    b,
+  )
+}
+
+proof fn shares_are_same(part: Int, all: Int, a: Fraction, b: Fraction) {
+  require all > 0, is_share(part, all, a), is_share(part, all, b)
+  claim is_same(a, b)
+}
+
+// A rate such as 1/50 may also be written 20000/1000000, which scales every chance alike.
+proof fn settled_at_same_rate(
+  ladder: Ladder,
+  checks: [List<Int>],
+  rate: Chance,
+  same: Chance,
+  overlook: Chance,
+) {
+  require is_same(rate, same), is_settled(ladder, checks, rate, overlook)
+  claim is_settled(ladder, checks, same, overlook)
+
+  prove every level in 0..checks.size, run in 0..checks[level].size {
+    checks[level][run] * certainty(same, overlook)
+      == arrivals(State { level, run }, ladder, checks, ladder.size, same, overlook)
+  } by {
+    arrivals_scale(State { level, run }, ladder, checks, ladder.size, rate, same, overlook)
+    prove checks[level][run] * certainty(rate, overlook)
+      == arrivals(State { level, run }, ladder, checks, ladder.size, rate, overlook)
+    prove checks[level][run] * certainty(same, overlook) * rate.bottom.value()
+      == arrivals(State { level, run }, ladder, checks, ladder.size, same, overlook)
+        * rate.bottom.value()
+  }
+}
+
+proof fn arrivals_scale(
+  to: State,
+  ladder: [Rule],
+  checks: [List<Int>],
+  levels: Int,
+  rate: Chance,
+  same: Chance,
+  overlook: Chance,
+) {
+  require is_same(rate, same), 0 <= levels <= ladder.size == checks.size
+  claim arrivals(to, ladder, checks, levels, rate, overlook) * same.bottom.value()
+    == arrivals(to, ladder, checks, levels, same, overlook) * rate.bottom.value()
+
+  level = levels - 1
+  if level >= 0 {
+    arrivals_scale(to, ladder, checks, level, rate, same, overlook)
+    arrivals_from_scale(
+      to,
+      level,
+      ladder[level],
+      checks[level],
+      checks[level].size,
+      rate,
+      same,
+      overlook,
+    )
+  }
+}
+
+proof fn arrivals_from_scale(
+  to: State,
+  level: Int,
+  rule: Rule,
+  row: [Int],
+  runs: Int,
+  rate: Chance,
+  same: Chance,
+  overlook: Chance,
+) {
+  require is_same(rate, same), 0 <= runs <= row.size
+  claim arrivals_from(to, level, rule, row, runs, rate, overlook) * same.bottom.value()
+    == arrivals_from(to, level, rule, row, runs, same, overlook) * rate.bottom.value()
+
+  run = runs - 1
+  if run >= 0 {
+    arrivals_from_scale(to, level, rule, row, run, rate, same, overlook)
+    move_scales(State { level, run }, to, rule, rate, same, overlook)
+  }
+}
+
+proof fn move_scales(
+  from: State,
+  to: State,
+  rule: Rule,
+  rate: Chance,
+  same: Chance,
+  overlook: Chance,
+) {
+  require is_same(rate, same)
+  claim chance_of_move(from, to, rule, rate, overlook) * same.bottom.value()
+    == chance_of_move(from, to, rule, same, overlook) * rate.bottom.value()
+
+  prove every piece: Piece {
+    chance_of(piece, rate, overlook) * same.bottom.value()
+      == chance_of(piece, same, overlook) * rate.bottom.value()
+  }
+}
