@@ -4,26 +4,68 @@
 // the rate only affects switching through each level's chance of relaxing, which falls as the rate
 // rises. So each level is allowed any chance between those at the two ends, whatever the others
 // have, and the choice that checks least or most is found by policy iteration (Howard, 1960).
-import big { Integer }
-import ./fraction { Chance, Fraction, complement }
+part proofs/bounds
+
+import big { Integer, power }
+import ./flow { Flow, entries, has_size, is_conserved, odds_are_positive, relax_odds, tighten_odds }
+import ./fraction {
+  Chance, Fraction, at_most_is_transitive, complement, is_no_more, is_share, products_in_order,
+}
 import ./interval { Interval }
-import ./outgoing { outgoing_after }
-import ./plan { Plan }
-import ./rounding { Side, power_bound }
+import ./long_run {
+  Stretch, all_checks, checks_share, is_chance_of_catching, is_checked, is_flow_of, is_steady,
+  steady_stretch_flows,
+}
+import ./outgoing { is_left_by, is_outgoing, outgoing_after, outgoing_rises }
+import ./plan { Plan, Sampling }
+import ./rounding { Side, is_bound, power_bound }
+import ./switching { Ladder, Rule }
 import ./tally { chance_of_finding }
+
+pub spec fn is_beside(bound: Fraction, side: Side, share: Fraction) -> Bool {
+  if side == :low { is_no_more(bound, share) } else { is_no_more(share, bound) }
+}
 
 // Returns a bound on the share of shipped pieces that are defective, at any rate in the interval.
 pub fn outgoing_bound(plan: Plan, rates: Interval, overlook: Chance, side: Side) -> Fraction {
-  // Outgoing quality is worse with more defects, and with more pieces made for each that's checked.
-  rate = if side == :low { rates.first } else { rates.last }
-  outgoing_after(checked_bound(plan, rates, overlook, side.opposite()), rate, overlook)
+  claim every rate: Chance, share: Fraction {
+    if rates.contains(rate) and is_outgoing(share, plan, rate, overlook) {
+      is_beside(result, side, share)
+    }
+  }
+
+  end = if side == :low { rates.first } else { rates.last }
+  checked = checked_bound(plan, rates, overlook, side.opposite())
+  bound = outgoing_after(checked, end, overlook)
+  prove every rate: Chance, share: Fraction, true_checked: Chance {
+    if rates.contains(rate)
+        and is_checked(true_checked, plan, rate, overlook)
+        and is_left_by(share, true_checked, rate, overlook) {
+      is_beside(bound, side, share)
+    }
+  } by {
+    if side == :low {
+      outgoing_rises(bound, checked, end, share, true_checked, rate, overlook)
+    } else {
+      outgoing_rises(share, true_checked, rate, bound, checked, end, overlook)
+    }
+  }
+
+  bound
 }
 
 // Returns a bound on the share of production that's checked, at any rate in the interval.
 pub fn checked_bound(plan: Plan, rates: Interval, overlook: Chance, side: Side) -> Chance {
+  claim every rate: Chance, checked: Chance {
+    if rates.contains(rate) and is_checked(checked, plan, rate, overlook) {
+      is_beside(result, side, checked)
+    }
+  }
+
   loosest = if side == :low { Fraction(0, 1) } else { Fraction(1, 1) }
   rarest = chance_of_finding(rates.first, overlook)
-  least = relaxing_bounds(plan, chance_of_finding(rates.last, overlook), :low)
+  commonest = chance_of_finding(rates.last, overlook)
+  least = relaxing_bounds(plan, commonest, :low)
   most = relaxing_bounds(plan, rarest, :high)
 
   // The solver needs every level to tighten sometimes.
@@ -34,6 +76,8 @@ pub fn checked_bound(plan: Plan, rates: Interval, overlook: Chance, side: Side) 
     values = solve(plan, chosen)
     var is_settled = true
     for level in 0..plan.ladder.size {
+      invariant if is_settled { are_allowed(values, plan, least, most, side, level) }
+
       if not values.allow(plan, level, least[level], side) {
         chosen[level] = least[level]
         is_settled = false
@@ -43,12 +87,28 @@ pub fn checked_bound(plan: Plan, rates: Interval, overlook: Chance, side: Side) 
       }
     }
 
-    if is_settled { return values.checked }
+    if is_settled {
+      proof values_bound(values, plan, rates, overlook, rarest, commonest, least, most, side)
+      return values.checked
+    }
+  }
+}
+
+spec fn are_bounds(bounds: [Fraction], side: Side, ladder: [Rule], found: Chance) -> Bool {
+  bounds.size == ladder.size and every level, rule in ladder {
+    is_bound(
+      bounds[level],
+      side,
+      relax_odds(rule, found),
+      relax_odds(rule, found) + tighten_odds(rule, found),
+    )
   }
 }
 
 // Bounds each level's chance that a stay there ends by relaxing.
 fn relaxing_bounds(plan: Plan, found: Chance, side: Side) -> List<Fraction> {
+  claim are_bounds(result, side, plan.ladder, found)
+
   passing = complement(found)
   plan.ladder.map(rule => match rule.clearance {
     some(clearance) => power_bound(passing, clearance.passes, side)
@@ -81,11 +141,20 @@ fn Equation.new(plan: Plan, level: Size, relaxing: Fraction) -> Equation {
 
 // Says whether `checked` is still a bound if this level has this chance of relaxing.
 fn Values.allow(self, plan: Plan, level: Size, relaxing: Fraction, side: Side) -> Bool {
+  claim if result { is_allowed(self, plan, level, relaxing, side) }
+
   terms = Equation(plan, level, relaxing)
   tightening = @checked.bottom.to_integer().add(@surplus[level]).sub(@surplus[terms.fallback])
   allowed =
     terms.tighten.mul(tightening).add(terms.relax.mul(@surplus[level].sub(@surplus[terms.to])))
+  prove tightening.value()
+    == @checked.bottom.value() - tightening_gain(self, level, plan.ladder[level])
+  prove @surplus[level].value() - @surplus[terms.to].value()
+    == -relaxing_gain(self, level, plan.ladder[level])
   order = terms.pieces.mul(@checked.top.to_integer()).compare(allowed)
+  prove terms.pieces.value() * @checked.top.value() - allowed.value()
+    == (relaxing.bottom.value() - relaxing.top.value()) * per_tightening(self, plan, level, :low)
+      + relaxing.top.value() * per_relaxing(self, plan, level, :low)
   if side == :low { order <= 0 } else { order >= 0 }
 }
 
@@ -93,6 +162,8 @@ fn Values.allow(self, plan: Plan, level: Size, relaxing: Fraction, side: Side) -
 // Defects lead from every level to the first, so going from the last level down meets no pivot
 // of 0.
 fn solve(plan: Plan, relaxing: [Fraction]) -> Values {
+  claim result.surplus.size == plan.ladder.size
+
   size = plan.ladder.size
   zero = Integer.from_int(0)
 

@@ -135,11 +135,14 @@ pub spec fn is_long_run(outcome: Outcome, plan: Plan, rate: Chance, overlook: Ch
   }
 }
 
-// Says whether this is the share of production that's checked in a steady stretch.
+// Says whether this is the share of production that's checked in a steady stretch. Every rate has a
+// chance of catching, but a proof can't build one, so it's named here.
 pub spec fn is_checked(checked: Chance, plan: Plan, rate: Chance, overlook: Chance) -> Bool {
   opaque
-  any stretch: Stretch {
-    is_steady(stretch, plan, rate, overlook) and checks_share(stretch, checked)
+  any found: Chance, stretch: Stretch {
+    is_chance_of_catching(found, rate, overlook)
+      and is_steady(stretch, plan, rate, overlook)
+      and checks_share(stretch, checked)
   }
 }
 
@@ -192,7 +195,40 @@ pub proof fn solution_is_long_run(
   }
 }
 
-// The same, for a share that's checked without the rest of an outcome.
+// Says whether the flow is one that these checks could cause, where each defect that's found
+// tightens.
+pub spec fn is_flow_of(flow: Flow, stretch: Stretch, ladder: [Rule], found: Chance) -> Bool {
+  stretch.checks.size == ladder.size
+    and is_conserved(ladder, flow)
+    and keeps_odds(ladder, found, flow)
+    and every level, row in stretch.checks {
+      row.sum() >= 0 and flow.tightened[level] == row.sum() * found.top.value()
+    }
+}
+
+pub proof fn steady_stretch_flows(
+  stretch: Stretch,
+  plan: Plan,
+  rate: Chance,
+  overlook: Chance,
+  found: Chance,
+) {
+  require is_chance_of_catching(found, rate, overlook), is_steady(stretch, plan, rate, overlook)
+  claim any flow: Flow { is_flow_of(flow, stretch, plan.ladder, found) }
+
+  settled_checks_flow(plan.ladder, stretch.checks, rate, overlook, found)
+  flow = flow_from(plan.ladder, stretch.checks, found)
+  prove every level, rule in plan.ladder {
+    flow.relaxed[level] * tighten_odds(rule, found)
+      == flow.tightened[level] * relax_odds(rule, found)
+  } by {
+    decay_keeps_odds(rule, stretch.checks[level], found)
+  }
+
+  prove is_flow_of(flow, stretch, plan.ladder, found)
+}
+
+// The same as `solution_is_long_run`, for a share that's checked without the rest of an outcome.
 pub proof fn solution_is_checked(
   checked: Chance,
   plan: Plan,
