@@ -14,6 +14,7 @@ pub spec fn Interval.contains(self, rate: Fraction) -> Bool {
 }
 
 pub spec fn Interval.covers(self, rate: Chance, listed: [Chance]) -> Bool {
+  opaque
   @contains(rate) and (is_same(rate, @first) or is_same(rate, @last) or is_marked(rate, listed))
 }
 
@@ -39,9 +40,12 @@ pub fn Interval.is_one_rate(self) -> Bool { @last.is_at_most(@first) }
 pub fn Interval.halves(self, listed: [Chance]) -> (Interval, Interval)? {
   claim (result is none) == is_same(@first, @last)
   claim if result is some((lower, upper)) {
-    not is_no_more(upper.first, lower.last) and every rate: Chance {
-      @covers(rate, listed) == (lower.covers(rate, listed) or upper.covers(rate, listed))
-    }
+    lower.first == @first
+      and upper.last == @last
+      and not is_no_more(upper.first, lower.last)
+      and every rate: Chance {
+        @covers(rate, listed) == (lower.covers(rate, listed) or upper.covers(rate, listed))
+      }
   }
 
   if @is_one_rate() { return none }

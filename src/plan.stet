@@ -22,7 +22,15 @@ pub data Conditions {
   cover: Interval? = none,  // the limit also has to hold at the rates that this covers
 }
 
-pub fn Conditions.listed_rates(self) -> List<Chance> { @rates.map(rate => rate.defective) }
+pub fn Conditions.listed_rates(self) -> List<Chance> {
+  claim result == listed_in(self)
+
+  @rates.map(rate => rate.defective)
+}
+
+pub spec fn listed_in(conditions: Conditions) -> [Chance] {
+  conditions.rates.map(rate => rate.defective)
+}
 
 // The long run at one defect rate.
 pub data Outcome {
