@@ -110,6 +110,27 @@ proof fn halves_add_up(parts: [Fraction], middle: Size) {
   if middle < parts.size { halves_add_up(parts[..parts.size - 1], middle) }
 }
 
+pub proof fn sums_in_order(lows: [Fraction], highs: [Fraction]) {
+  require lows.size == highs.size, every at, low in lows { is_no_more(low, highs[at]) }
+  claim sum_top(lows) * sum_bottom(highs) <= sum_top(highs) * sum_bottom(lows)
+
+  last = lows.size - 1
+  if last >= 0 {
+    (low, high) = (lows[last], highs[last])
+    sums_in_order(lows[..last], highs[..last])
+    mul_monotonic(
+      sum_top(lows[..last]) * sum_bottom(highs[..last]),
+      sum_top(highs[..last]) * sum_bottom(lows[..last]),
+      low.bottom.value() * high.bottom.value(),
+    )
+    mul_monotonic(
+      low.top.value() * high.bottom.value(),
+      high.top.value() * low.bottom.value(),
+      sum_bottom(lows[..last]) * sum_bottom(highs[..last]),
+    )
+  }
+}
+
 pub fn Fraction.times(self, other: Fraction) -> Fraction {
   Fraction { top: @top.mul(other.top), bottom: @bottom.mul(other.bottom) }
 }

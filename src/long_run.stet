@@ -8,7 +8,9 @@ import ./flow {
   is_solved_by, keeps_odds, multiple_is_conserved, odds_are_positive, relax_odds, tighten_odds,
 }
 import ./fraction { Chance, Fraction, is_same, is_share }
-import ./plan { Outcome, Plan, Sampling, follows_from, is_share_checked, pieces_bottom, pieces_top }
+import ./plan {
+  Outcome, Plan, Sampling, checked_in, follows_from, is_share_checked, pieces_bottom, pieces_top,
+}
 import ./switching { Ladder, Rule }
 
 // What a piece that's checked turns out to be.
@@ -193,6 +195,17 @@ pub proof fn solution_is_long_run(
       stretch.checks[base].sum(),
     )
   }
+}
+
+pub proof fn long_run_is_checked(
+  outcome: Outcome,
+  plan: Plan,
+  rate: Chance,
+  overlook: Chance,
+  found: Chance,
+) {
+  require is_chance_of_catching(found, rate, overlook), is_long_run(outcome, plan, rate, overlook)
+  claim is_checked(checked_in(outcome), plan, rate, overlook)
 }
 
 // Says whether the flow is one that these checks could cause, where each defect that's found

@@ -67,6 +67,25 @@ pub fn outgoing_at(plan: Plan, checks: [Nat], rate: Chance, overlook: Chance) ->
   share
 }
 
+// Whatever the plan, the customer gets at least the overlooked share of the defects, and never a
+// higher share of defects than was made.
+pub proof fn outgoing_is_plausible(share: Fraction, plan: Plan, rate: Chance, overlook: Chance) {
+  require is_outgoing(share, plan, rate, overlook)
+  claim is_plausible(share, rate, overlook)
+
+  prove every checked: Chance {
+    if is_left_by(share, checked, rate, overlook) { is_plausible(share, rate, overlook) }
+  } by {
+    left_is_plausible(share, checked, rate, overlook)
+  }
+}
+
+pub spec fn is_plausible(share: Fraction, rate: Chance, overlook: Chance) -> Bool {
+  is_no_more(share, rate)
+    and rate.top.value() * overlook.top.value() * share.bottom.value()
+      <= share.top.value() * (rate.bottom.value() * overlook.bottom.value())
+}
+
 // Outgoing quality is no better with more defects, or with less checking.
 pub proof fn outgoing_rises(
   low: Fraction,

@@ -2,7 +2,7 @@
 import big { Nat }
 import ./fraction { Chance, Fraction, is_share, sum_bottom, sum_of, sum_top, total, whole }
 import ./interval { Interval }
-import ./long_run { is_long_run, solution_is_long_run }
+import ./long_run { is_checked, is_long_run, long_run_is_checked, solution_is_long_run }
 import ./switching { Ladder, checks_by_level }
 import ./tally { Tally, chance_of_finding, is_for, is_within }
 
@@ -97,6 +97,10 @@ pub spec fn is_weighted(outcome: Outcome, weight: Chance) -> Bool {
   )
 }
 
+pub spec fn checked_in(outcome: Outcome) -> Chance {
+  Fraction { top: outcome.tally.checked, bottom: outcome.tally.produced }
+}
+
 pub spec fn workload_parts(assessment: Assessment) -> [Fraction] {
   assessment.outcomes.map(outcome => outcome.weighted_workload)
 }
@@ -105,6 +109,7 @@ pub fn outcome_at(plan: Plan, rate: Rate, overlook: Chance) -> Outcome {
   claim is_for(result.tally, rate.defective, overlook)
   claim is_weighted(result, rate.weight)
   claim is_long_run(result, plan, rate.defective, overlook)
+  claim is_checked(checked_in(result), plan, rate.defective, overlook)
 
   checks = checks_at(plan.ladder, rate.defective, overlook)
   checked = share_checked(checks, plan.sampling)
@@ -121,6 +126,13 @@ pub fn outcome_at(plan: Plan, rate: Rate, overlook: Chance) -> Outcome {
     overlook,
     chance_of_finding(rate.defective, overlook),
     checks,
+  )
+  proof long_run_is_checked(
+    outcome,
+    plan,
+    rate.defective,
+    overlook,
+    chance_of_finding(rate.defective, overlook),
   )
   outcome
 }

@@ -1,54 +1,59 @@
 // Finds the lightest acceptable plan in a range.
-import ./fraction { is_no_more }
+import ./fraction { in_order, is_no_more }
 import ./plan { Conditions, Plan, assess }
 import ./range { Range }
-import ./shortlist { shortlist }
+import ./shortlist { can_replace, is_represented, shortlist }
 import ./ties { thin_out }
-import ./verdict { Verdict, judge }
+import ./verdict { Verdict, is_acceptable, is_verdict_on, judge }
 
 pub data Choice { plan: Plan, verdict: Verdict }
 
 // Returns none if no plan in the range is acceptable. A tie goes to the plan that comes first.
 pub fn lightest(range: Range, conditions: Conditions) -> Choice? {
   // The plan is from the range, and is acceptable by the figures that come with it.
-  claim if result is some(choice) {
-    range.has(choice.plan)
-      and choice.verdict.is_accepted
-      and choice.verdict == judge(choice.plan, assess(choice.plan, conditions), conditions)
-  }
+  claim if result is some(choice) { range.has(choice.plan) and is_accepted(choice, conditions) }
 
   // No acceptable plan in the range is lighter, and the result is none only if there's none.
   claim every plan: Plan {
-    if range.has(plan) {
-      if judge(plan, assess(plan, conditions), conditions) returns other {
-        is_no_better(other, result)
-      }
-    }
+    if range.has(plan) { is_no_better(plan, result, conditions) }
   }
 
-  var plans = shortlist(range, conditions)
-  if conditions.cover is not none and plans.size > 1 { plans = thin_out(plans, conditions) }
-  lightest_of(plans, conditions)
+  shortlisted = shortlist(range, conditions)
+  spec all = shortlisted
+  has_ties = conditions.cover is not none and shortlisted.size > 1
+  plans = if has_ties { thin_out(shortlisted, conditions) } else { shortlisted }
+  best = lightest_of(plans, conditions)
+  prove every plan in all { is_no_better(plan, best, conditions) } by {
+    rivals_stand_in(plan, plans, best, conditions)
+  }
+
+  prove every plan: Plan {
+    if range.has(plan) { is_no_better(plan, best, conditions) }
+  } by {
+    rivals_stand_in(plan, all, best, conditions)
+  }
+
+  best
+}
+
+spec fn is_accepted(choice: Choice, conditions: Conditions) -> Bool {
+  choice.verdict.is_accepted
+    and is_acceptable(choice.plan, conditions)
+    and is_verdict_on(choice.verdict, choice.plan, conditions)
 }
 
 // Says whether passing over this plan in favor of `best` loses nothing.
-spec fn is_no_better(other: Verdict, best: Choice?) -> Bool {
-  not other.is_accepted
-    or (best is some(choice)
-      and is_no_more(choice.verdict.assessment.workload, other.assessment.workload))
+spec fn is_no_better(plan: Plan, best: Choice?, conditions: Conditions) -> Bool {
+  if is_acceptable(plan, conditions) {
+    best is some(choice)
+      and is_no_more(choice.verdict.assessment.workload, assess(plan, conditions).workload)
+  }
 }
 
 fn lightest_of(plans: [Plan], conditions: Conditions) -> Choice? {
-  claim if result is some(choice) {
-    plans.has(choice.plan)
-      and choice.verdict.is_accepted
-      and choice.verdict == judge(choice.plan, assess(choice.plan, conditions), conditions)
-  }
-
-  claim every plan in plans { judge(plan, assess(plan, conditions), conditions) returns _ }
-  claim every plan in plans {
-    is_no_better(judge(plan, assess(plan, conditions), conditions), result)
-  }
+  claim if result is some(choice) { plans.has(choice.plan) and is_accepted(choice, conditions) }
+  claim every plan in plans { assess(plan, conditions) returns _ }
+  claim every plan in plans { is_no_better(plan, result, conditions) }
 
   var best: Choice? = none
   for plan in plans {
@@ -62,4 +67,29 @@ fn lightest_of(plans: [Plan], conditions: Conditions) -> Choice? {
   }
 
   best
+}
+
+proof fn rivals_stand_in(plan: Plan, rivals: [Plan], best: Choice?, conditions: Conditions) {
+  require is_represented(plan, rivals, conditions)
+  require every rival in rivals {
+    is_no_better(rival, best, conditions)
+      and (conditions.cover is not none or assess(rival, conditions) returns _)
+  }
+
+  claim is_no_better(plan, best, conditions)
+
+  prove every rival in rivals {
+    if can_replace(rival, plan, conditions) and is_acceptable(plan, conditions) {
+      is_no_better(plan, best, conditions)
+    }
+  } by {
+    prove is_acceptable(rival, conditions)
+    if best is some(choice) {
+      in_order(
+        choice.verdict.assessment.workload,
+        assess(rival, conditions).workload,
+        assess(plan, conditions).workload,
+      )
+    }
+  }
 }

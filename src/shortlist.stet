@@ -1,22 +1,17 @@
 // Narrows a range to the few plans that may be the lightest acceptable one.
 import parallel
-import ./cover { worst_point }
 import ./estimate { estimate_each, is_as_good, is_estimate, lower_estimate_wins }
 import ./fraction { Chance }
-import ./plan { Conditions, Plan, Sampling, assess, checks_at, share_checked }
+import ./plan { Conditions, Plan, Sampling, assess, checks_at }
 import ./range { Range }
 import ./switching { Ladder }
-import ./tally { Tally }
+import ./verdict { is_acceptable, is_covered_rate, is_over, judge }
 
 // Returns plans in the range's order, including every acceptable one that's lightest.
 pub fn shortlist(range: Range, conditions: Conditions) -> List<Plan> {
   claim every plan in result { range.has(plan) }
   claim every plan: Plan {
-    if range.has(plan) {
-      result.has(plan)
-        or is_rejected(plan, conditions)
-        or any rival in result { is_as_good(rival, plan, conditions) }
-    }
+    if range.has(plan) { is_represented(plan, result, conditions) }
   }
 
   var estimates =
@@ -36,7 +31,7 @@ pub fn shortlist(range: Range, conditions: Conditions) -> List<Plan> {
   prove plans.has(rival) and is_estimate(least.units, rival, conditions)
   prove every row in 0..estimates.size, column in 0..range.samplings.size {
     if estimates[row][column] is some(units) and units > cutoff {
-      is_as_good(rival, range.plan(row, column), conditions)
+      can_replace(rival, range.plan(row, column), conditions)
     }
   } by {
     lower_estimate_wins(
@@ -51,8 +46,40 @@ pub fn shortlist(range: Range, conditions: Conditions) -> List<Plan> {
   plans
 }
 
-pub spec fn is_rejected(plan: Plan, conditions: Conditions) -> Bool {
-  if assess(plan, conditions) returns assessment { not assessment.meets_listed_rates }
+// Says whether a search of just these plans can't miss this one, or one that's as good.
+pub spec fn is_represented(plan: Plan, plans: [Plan], conditions: Conditions) -> Bool {
+  if is_acceptable(plan, conditions) {
+    plans.has(plan) or any rival in plans { can_replace(rival, plan, conditions) }
+  }
+}
+
+// Says whether the rival is acceptable and no heavier. With no span, it may not have been assessed.
+pub spec fn can_replace(rival: Plan, plan: Plan, conditions: Conditions) -> Bool {
+  is_as_good(rival, plan, conditions)
+    and (conditions.cover is none or is_acceptable(rival, conditions))
+}
+
+// Says whether each of the ladder's plans has its estimate, unless it isn't acceptable.
+spec fn are_estimates(
+  estimates: [Int?],
+  ladder: Ladder,
+  samplings: [List<Sampling>],
+  conditions: Conditions,
+) -> Bool {
+  estimates.size == samplings.size and every column, sampling in samplings {
+    sampling.size == ladder.size
+      and if estimates[column] is none {
+        not is_acceptable(Plan { ladder, sampling }, conditions)
+      } else {
+        is_estimate(estimates[column], Plan { ladder, sampling }, conditions)
+      }
+  }
+}
+
+spec fn is_table(estimates: [List<Int?>], range: Range, conditions: Conditions) -> Bool {
+  estimates.size == range.ladders.size and every row, ladder in range.ladders {
+    are_estimates(estimates[row], ladder, range.samplings, conditions)
+  }
 }
 
 fn plans_up_to(cutoff: Int, estimates: [List<Int?>], range: Range) -> List<Plan> {
@@ -90,14 +117,25 @@ fn least_acceptable(
   range: Range,
   conditions: Conditions,
 ) -> Least? {
-  loop {
-    least = try least_of(estimates)
-    span = conditions.cover else return least
-    worst = worst_point(range.plan(least.row, least.column), span, conditions)
-    if worst.outgoing.is_at_most(conditions.limit) { return least }
+  proved require is_table(estimates, range, conditions)
+  claim is_table(estimates, range, conditions) and is_entry(result, estimates)
+  claim if result is some(least) and conditions.cover is not none {
+    is_acceptable(range.plan(least.row, least.column), conditions)
+  }
 
+  if conditions.cover is none { return least_of(estimates) }
+
+  loop {
+    invariant is_table(estimates, range, conditions)
+
+    least = try least_of(estimates)
+    plan = range.plan(least.row, least.column)
+    verdict = judge(plan, assess(plan, conditions), conditions)
+    if verdict.is_accepted { return least }
+
+    rate = verdict.worst?.rate else panic("a span has a worst rate")
     estimates = parallel.filled_by(estimates.size, row => {
-      rule_out(estimates[row], range.ladders[row], range.samplings, worst.rate, conditions)
+      rule_out(estimates[row], range.ladders[row], range.samplings, rate, conditions)
     })
   }
 }
@@ -110,22 +148,29 @@ fn rule_out(
   rate: Chance,
   conditions: Conditions,
 ) -> List<Int?> {
+  proved require are_estimates(estimates, ladder, samplings, conditions),
+    is_covered_rate(rate, conditions)
+  claim are_estimates(result, ladder, samplings, conditions)
+
   var kept = copy estimates
   if kept.all(estimate => estimate is none) { return kept }
 
   checks = checks_at(ladder, rate, conditions.overlook)
   for at, sampling in samplings {
-    if kept[at] is none { continue }
+    invariant are_estimates(kept, ladder, samplings, conditions)
 
-    tally = Tally(share_checked(checks, sampling), rate, conditions.overlook)
-    if not tally.meets(conditions.limit) { kept[at] = none }
+    if kept[at] is not none
+        and is_over(Plan { ladder: copy ladder, sampling }, checks, rate, conditions) {
+      kept[at] = none
+    }
   }
 
   kept
 }
 
-fn least_of(estimates: [List<Int?>]) -> Least? {
-  claim match result {
+// Says whether this is one of the estimates, or none just if there are none.
+spec fn is_entry(found: Least?, estimates: [List<Int?>]) -> Bool {
+  match found {
     some(least) => least.row < estimates.size
       and least.column < estimates[least.row].size
       and estimates[least.row][least.column] == least.units
@@ -133,6 +178,10 @@ fn least_of(estimates: [List<Int?>]) -> Least? {
       every estimate in row { estimate is none }
     }
   }
+}
+
+fn least_of(estimates: [List<Int?>]) -> Least? {
+  claim is_entry(result, estimates)
 
   var least: Least? = none
   for row, estimates_in_row in estimates {

@@ -96,3 +96,49 @@ proof fn outgoing_is_unique(
     outgoing_rises(other, its_checked, same, share, checked, rate, overlook)
   }
 }
+
+proof fn left_is_plausible(share: Fraction, checked: Chance, rate: Chance, overlook: Chance) {
+  require is_left_by(share, checked, rate, overlook)
+  claim is_plausible(share, rate, overlook)
+
+  all = checked.bottom.value() * overlook.bottom.value()
+  escaped = rate.top.value() * missed(checked, overlook)
+  shipped = escaped + (rate.bottom.value() - rate.top.value()) * all
+  prove checked.bottom.value() * overlook.top.value() <= missed(checked, overlook) <= all
+  mul_monotonic(missed(checked, overlook), all, rate.top.value())
+  mul_monotonic(
+    checked.bottom.value() * overlook.top.value(),
+    missed(checked, overlook),
+    rate.top.value(),
+  )
+  if escaped != 0 {
+    prove escaped > 0 and shipped > 0
+    mul_monotonic(escaped, rate.top.value() * all, rate.bottom.value() - rate.top.value())
+    at_most_is_transitive(
+      share.top.value(),
+      share.bottom.value(),
+      escaped,
+      shipped,
+      rate.top.value(),
+      rate.bottom.value(),
+    )
+    products_in_order(
+      rate.top.value() * overlook.top.value() * checked.bottom.value(),
+      escaped,
+      shipped,
+      rate.bottom.value() * all,
+    )
+    prove rate.top.value() * overlook.top.value() * shipped
+      <= escaped * (rate.bottom.value() * overlook.bottom.value())
+    at_most_is_transitive(
+      rate.top.value() * overlook.top.value(),
+      rate.bottom.value() * overlook.bottom.value(),
+      escaped,
+      shipped,
+      share.top.value(),
+      share.bottom.value(),
+    )
+  } else {
+    prove rate.top.value() * overlook.top.value() == 0
+  }
+}
