@@ -1,6 +1,6 @@
 # spotcheck
 
-When can inspectors stop checking every piece? `spotcheck` takes an inspection plan for an unbroken flow, which moves between checking everything and spot checks, and works out its exact long-run workload and outgoing quality. Then it searches a range of plans for the lightest one that meets your outgoing limit at every defect rate you list.
+When can inspectors stop checking every piece? `spotcheck` takes an inspection plan for an unbroken flow, which moves between checking everything and spot checks, and works out its exact long-run workload and outgoing quality. Then it searches a range of plans for the lightest one that meets your outgoing limit at every defect rate you list, and across a whole span of rates if you give one.
 
     stet build                                # writes tmp/main
     tmp/main examples/connectors.txt          # two levels
@@ -14,6 +14,7 @@ When can inspectors stop checking every piece? `spotcheck` takes an inspection p
     limit    1%                     # the most of the shipped pieces that may be defective
     rates    0.2% 0.5% 1% 2% 4%     # the limit has to hold at each of these
     weights  60   25   10 4  1      # optional: how much each rate counts in the mean workload
+    cover    0%..5%                 # optional: the limit has to hold across this span too
 
     level screening  check all   passes 100
     level spot       check 1/10
@@ -24,6 +25,8 @@ When can inspectors stop checking every piece? `spotcheck` takes an inspection p
 Write a share as `0.5%`, `5000ppm` or `1/200`. A bare number is refused, and so is a decimal comma.
 
 A figure such as `5.000ppm` is refused too, since its point may group thousands. That's any ppm figure with one to three digits, the first of them not 0, then a point and exactly three digits. Write `5000ppm` or `5ppm`. For a decimal that needs three places, add a 0, as in `1.2340ppm`.
+
+A file may have one **`cover`** line. Its ends are shares, the lower first, with `..` and no spaces between them. They may be equal, and no span is too wide. The *covered rates* are both ends, every whole number of ppm between them, and every listed rate between them. A plan is accepted only if it meets the limit at all of those, and at every listed rate, inside the span or not. **Rates between whole ppm aren't tested, unless they're listed or are an end.** The tables and the mean workload use the listed rates alone.
 
 List the **levels** from the tightest, which checks all, to the most relaxed. Each has a one-word name, and then:
 
@@ -52,18 +55,26 @@ For the file above, the plan as described is rejected:
              1%  22.3969%  0.2128%  99.7872%  0.7873%   0.7890%  met
              2%  43.0713%  0.8184%  99.1816%  1.1817%   1.1914%  OVER
              4%  84.2488%  3.2015%  96.7985%  0.7986%   0.8250%  met
+    ...
+    Mean workload: 15.7062% of pieces checked
+    Worst outgoing from 0% to 5%: 1.2144% at a defect rate of 2.3085%
+    REJECTED: it's over the limit when the defect rate is from 1.3826% to 3.4312%.
 
-The search then finds that 161 passes in a row and one check in 20 meets the limit, and takes the mean workload from 15.7% of pieces down to 11.6%.
+The search then finds that 166 passes in a row and one check in 20 meets the limit, and takes the mean workload from 15.7% of pieces down to 11.9%.
+
+"Worst outgoing" is the plan's AOQL over the span: its highest Outgoing figure at any covered rate. If several rates are exactly as bad, it names the lowest, and a rate at which nothing ships counts as 0%. REJECTED names the failing listed rates that are outside the span, and then each unbroken stretch of failing covered rates.
+
+Outgoing quality rises again at high rates if defects are overlooked. So a span may be too wide for any plan, and the output then says how far checking every piece would meet the limit. With the figures above, that's a rate of 16.8067%.
 
 Outgoing is the share of shipped pieces that are defective, and the other figures are shares of all production. Escaped and Outgoing are rounded up, and the rest to the nearest. The verdict uses the exact values.
 
-The figures assume that defects occur independently, at a steady rate. **Only the listed rates are tested.** Outgoing quality is usually worst at a middling rate, so list rates closely around that peak. The plan that's found here meets the limit at 1% and at 2%, but ships 1.03% at a rate of 1.7%, which isn't listed.
+The figures assume that defects occur independently, at a steady rate. **With no `cover` line, only the listed rates are tested,** and the search exploits the gaps between them. Without it, this file gives a plan of 161 passes, which meets the limit at 1% and at 2%, but ships 1.03% at a rate of 1.7%, which isn't listed.
 
-Time and memory grow with the number of plans, the number of rates and the counts of passes. On four cores, with two levels and eight rates, 100,000 plans of up to 2,000 passes take under a second, and a million plans of up to 5,000 take about 15 seconds. One plan at 1,000 rates takes under two seconds. Some studies that are within the limits cost far more:
-- Plans that tie for lightest, to about 16 decimal places, take about a millisecond each. That happens if every acceptable plan checks practically everything, or if you vary a level that nothing leads to.
+Time and memory grow with the number of plans, the number of rates and the counts of passes. On four cores, with two levels and eight rates, 100,000 plans of up to 2,000 passes take under a second, and a million plans of up to 5,000 take about 15 seconds. One plan at 1,000 rates takes under two seconds. With `cover 0%..100%`, one two-level plan of 2,000 passes takes under a tenth of a second. With `cover 0%..10%`, 100,000 such plans take from one to six seconds, and 10,000,000 took 70 seconds. Some studies that are within the limits cost far more:
+- Plans that tie for lightest, to about 16 decimal places, take about a millisecond each. That happens if every acceptable plan checks practically everything, or if you vary a level that nothing leads to. A search with a `cover` line sorts out the first kind faster: 100,000 took 25 seconds at worst, when the only listed rate was 99.9999%.
 - `--exact` takes time in proportion to the square of its fractions' length. That's 12 seconds for 100 rates and 2,000 passes.
 - The whole range is held in memory before anything is printed. With five rates, 10,000,000 plans take 25 seconds and 2.9 GB from one `vary check` line, and three minutes and 1.9 GB from three `vary passes` lines of up to 250 passes. More levels take more.
-- One plan of 1,000,000 passes takes a second and 200 MB at five rates. A search pays about that for each such count that it tries, so a long `vary passes` line of high counts can take days.
+- One plan of 1,000,000 passes takes a second and 200 MB at five rates, or about seven seconds with `cover 0%..100%`. A search pays about that for each such count that it tries, so a long `vary passes` line of high counts can take days.
 
 A study that's over a limit is refused before any of its plans are listed, so that costs no more than reading the file. Even a 20 MB file with ten million values written out takes about a second, though it needs 500 MB.
 
@@ -72,12 +83,14 @@ A study that's over a limit is refused before any of its plans are listed, so th
 **Proved,** for every plan and every defect rate:
 - Pieces shipped and pieces removed are exactly all production.
 - Just the defects that are checked and not overlooked are removed. Every other defect counts against the customer.
-- A plan is accepted if, and only if, its exact outgoing quality is within the limit at every listed rate. So no plan is accepted if the overlooked defects alone would break the limit.
+- A plan is accepted if, and only if, its exact outgoing quality is within the limit at every listed rate and every covered rate. So no plan is accepted if the overlooked defects alone would break the limit at one of them.
+- The worst outgoing figure is the exact one at a covered rate. No covered rate is worse, and no lower one is as bad.
+- A covered rate is in one of the failing stretches if, and only if, it's over the limit.
 - The mean workload is the sum of each rate's exact Checked figure, times that rate's share of the weights.
 - The search returns an accepted plan from the range, and no accepted plan in the range has a lower mean workload. It returns none only if the range has none.
 
 **Proved,** of every file that's accepted, once it has been split into lines and words:
-- The limit, the chance of overlooking, the rates and the weights are the ones written.
+- The limit, the chance of overlooking, the rates, the weights and the span to cover are the ones written.
 - No share is read from a ppm figure whose point could be grouping thousands.
 - Each level has the settings on its line, and the defaults above for those left out.
 - The range has every combination of the values on the `vary` lines, and no other plan. Whatever isn't varied stays as it was described.
@@ -87,12 +100,16 @@ A study that's over a limit is refused before any of its plans are listed, so th
 
 The check is that the solver's answer enters each level exactly as often as it leaves it. It's proved that only the right answer can pass, and the program stops if one doesn't. That the steady state is also the average of a very long run is the standard result for Markov chains, and isn't proved here.
 
+Most covered rates aren't worked out one by one. The span is halved until each part is settled by bounds, which are proved to hold for every steady state at every rate in that part. So rounding in the bounds can cost time, but can't change a result.
+
 The proofs stop at the exact figures, before they're printed. They're about runs that finish, and they rely on what Stet's libraries claim, such as that their big integers multiply correctly.
 
 **Only tested:**
 - That the solver always has an answer, on generated plans of up to 14 levels. Its answers are also compared exactly with a separate piece-by-piece model, for up to six levels, and with the published formulas for CSP-1 and CSP-2.
 - Everything that's printed, and the exit code. On generated plans, the table of levels is read back and compared with the file, and each rounded figure and the verdict are compared with the model. So are the fractions of `--exact`, and the plan that a search of four plans prints. Larger searches are tested on examples, one of them with 100,000 plans.
-- How ties are settled.
-- That the time is about in proportion to the passes, the checks to try and the rates.
+- That the bounds are always found, on generated plans of up to six levels. The worst rate and the stretches are also compared with trying every covered rate, on short spans of generated plans and on two plans from 0% to 100%. The search with a span is compared with judging every plan.
+- That the failing stretches are in order, start and end at covered rates, and are as long as they can be. Also the rate up to which checking every piece meets the limit.
+- How ties between plans are settled.
+- That the time is about in proportion to the passes, the checks to try and the rates. Also that one plan with `cover 0%..100%` takes under 5 seconds, and 100,000 with `cover 0%..10%` under 30.
 - That a study within both limits is never refused for its size, and that one over them is refused quickly. The memory that it takes was measured by hand.
 - Splitting the file into lines and words, with each of Unicode's line breaks. Also that a valid file is accepted, and which mistakes are refused and in what words.

@@ -16,8 +16,8 @@ spec fn is_about(top: Int, bottom: Int, units: Int, slack: Int) -> Bool {
   units * bottom <= top * units_in_one <= (units + slack) * bottom
 }
 
-// An estimate is none just for a plan that's rejected. Otherwise it's too low by at most one unit
-// for each rate.
+// An estimate is none just for a plan that's over the limit at a listed rate. Otherwise it's too
+// low by at most one unit for each rate.
 pub spec fn is_estimate(estimate: Int?, plan: Plan, conditions: Conditions) -> Bool {
   if assess(plan, conditions) returns assessment {
     workload = assessment.workload
@@ -51,7 +51,7 @@ pub fn estimate_each(
   estimates
 }
 
-// Returns the workload in units, or none if the plan isn't acceptable.
+// Returns the workload in units, or none if the plan is over the limit at a listed rate.
 fn estimate(plan: Plan, solved: [List<Nat>], conditions: Conditions) -> Int? {
   proved require solved.size == conditions.rates.size
   proved require every at, rate in conditions.rates {
@@ -99,7 +99,7 @@ fn whole_units(share: Fraction) -> Int {
   Int(division.quotient.to_u64() else panic("a share is at most 1"))
 }
 
-// Says whether the rival is acceptable, and no heavier than the plan.
+// Says whether the rival meets the limit at the listed rates, and is no heavier than the plan.
 pub spec fn is_as_good(rival: Plan, plan: Plan, conditions: Conditions) -> Bool {
   if assess(rival, conditions) returns ours {
     ours.meets_listed_rates

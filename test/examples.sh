@@ -7,11 +7,17 @@ has() { grep -qF -- "$1" out || { echo "the output lacks '$1'" >&2; exit 1; }; }
 
 "$PROGRAM" "$examples/connectors.txt" > out
 has '2%  43.0713%  0.8184%  99.1816%  1.1817%   1.1914%  OVER'
+has 'Worst outgoing from 0% to 5%: 1.2144% at a defect rate of 2.3085%'
+has 'to spot after 166 passes in a row'
+has 'spot       1/20 '
+has 'Mean workload: 11.8891% '
+
+grep -v '^cover' "$examples/connectors.txt" | "$PROGRAM" - > out
 has 'to spot after 161 passes in a row'
 has 'spot       1/20 '
 has 'Mean workload: 11.6209% '
 
-# The plan that's found is over the limit between two of the listed rates.
+# The plan that's found with no cover line is over the limit between two of the listed rates.
 "$PROGRAM" - > out <<'STUDY' || [ $? = 1 ]
 overlook 5%
 limit 1%
