@@ -8,9 +8,7 @@ part proofs/bounds
 
 import big { Integer, power }
 import ./flow { Flow, entries, has_size, is_conserved, odds_are_positive, relax_odds, tighten_odds }
-import ./fraction {
-  Chance, Fraction, at_most_is_transitive, complement, is_no_more, is_share, products_in_order,
-}
+import ./fraction { Chance, Fraction, complement, is_no_more, is_share, products_in_order }
 import ./interval { Interval }
 import ./long_run {
   Stretch, all_checks, checks_share, is_chance_of_catching, is_checked, is_flow_of, is_steady,

@@ -62,10 +62,7 @@ fn add_part(edit parts: Heap<Part>, plan: Plan, rates: Interval, conditions: Con
     }
   }
 
-  part = Part(plan, rates, conditions)
-  spec added = part
-  parts.push(part, has_worse_bound)
-  prove parts.items().has(added) and every other in (old parts).items() { parts.items().has(other) }
+  parts.push(Part(plan, rates, conditions), has_worse_bound)
 }
 
 fn take_worst_part(edit parts: Heap<Part>) -> Part {
@@ -193,9 +190,7 @@ fn joined(
     lower_part(stretch, lower, upper)
   }
 
-  prove every stretch in above { is_upper_part(stretch, lower) } by {
-    upper_part(stretch, lower, upper)
-  }
+  prove every stretch in above { is_upper_part(stretch, lower) }
 
   if below.last() is some(ending)
       and above.first() is some(starting)

@@ -108,10 +108,7 @@ fn highest_up_to(middle: Fraction, first: Chance, listed: [Chance]) -> Chance {
   prove every rate: Chance {
     if is_marked(rate, listed) and is_no_more(rate, middle) { is_no_more(rate, found) }
   } by {
-    if is_whole_ppm(rate) {
-      no_ppm_between(rate, middle, whole_rate.top.value())
-      in_order(rate, whole_rate, found)
-    }
+    if is_whole_ppm(rate) { no_ppm_between(rate, middle, whole_rate.top.value()) }
 
     prove every other in listed {
       if is_same(rate, other) { is_no_more(rate, found) }

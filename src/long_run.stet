@@ -237,8 +237,6 @@ pub proof fn steady_stretch_flows(
   } by {
     decay_keeps_odds(rule, stretch.checks[level], found)
   }
-
-  prove is_flow_of(flow, stretch, plan.ladder, found)
 }
 
 // The same as `solution_is_long_run`, for a share that's checked without the rest of an outcome.
@@ -279,7 +277,5 @@ pub proof fn solution_is_checked(
     }
   } by {
     settled_at_same_rate(plan.ladder, stretch.checks, same, rate, overlook)
-    prove is_steady(stretch, plan, rate, overlook)
-    shares_are_same(all_checks(stretch), stretch.made.sum(), other, checked)
   }
 }

@@ -2,9 +2,7 @@
 part proofs/outgoing
 
 import big { Nat }
-import ./fraction {
-  Chance, Fraction, at_most_is_transitive, is_no_more, is_same, is_share, products_in_order,
-}
+import ./fraction { Chance, Fraction, at_most_is_transitive, is_no_more, is_same, is_share }
 import ./long_run { is_checked, is_only_checked, solution_is_checked }
 import ./plan { Plan, checks_at, share_checked }
 import ./tally { Tally, chance_of_finding }
@@ -35,9 +33,6 @@ pub fn outgoing_after(checked: Chance, rate: Chance, overlook: Chance) -> Fracti
 
   tally = Tally(checked, rate, overlook)
   prove tally.escaped.value() == rate.top.value() * missed(checked, overlook)
-  prove tally.shipped.value()
-    == tally.escaped.value()
-      + (rate.bottom.value() - rate.top.value()) * checked.bottom.value() * overlook.bottom.value()
   tally.outgoing() else Fraction(0, 1)
 }
 

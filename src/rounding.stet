@@ -2,7 +2,7 @@
 part proofs/rounding
 
 import big { power }
-import ./fraction { Fraction, products_in_order, whole }
+import ./fraction { Fraction, whole }
 
 // Which side of the truth a bound is on.
 pub type Side = low | high
@@ -64,7 +64,7 @@ pub fn power_bound(base: Fraction, exponent: Size, side: Side) -> Fraction {
   short
 }
 
-pub proof fn bound_of_bound(outer: Fraction, inner: Fraction, side: Side, top: Int, bottom: Int) {
+proof fn bound_of_bound(outer: Fraction, inner: Fraction, side: Side, top: Int, bottom: Int) {
   require bottom > 0,
     is_bound(inner, side, top, bottom),
     is_bound(outer, side, inner.top.value(), inner.bottom.value())

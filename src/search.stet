@@ -1,8 +1,8 @@
 // Finds the lightest acceptable plan in a range.
-import ./fraction { in_order, is_no_more }
+import ./fraction { is_no_more }
 import ./plan { Conditions, Plan, assess }
 import ./range { Range }
-import ./shortlist { can_replace, is_represented, shortlist }
+import ./shortlist { is_represented, shortlist }
 import ./ties { thin_out }
 import ./verdict { Verdict, is_acceptable, is_verdict_on, judge }
 
@@ -25,12 +25,6 @@ pub fn lightest(range: Range, conditions: Conditions) -> Choice? {
   best = lightest_of(plans, conditions)
   prove every plan in all { is_no_better(plan, best, conditions) } by {
     rivals_stand_in(plan, plans, best, conditions)
-  }
-
-  prove every plan: Plan {
-    if range.has(plan) { is_no_better(plan, best, conditions) }
-  } by {
-    rivals_stand_in(plan, all, best, conditions)
   }
 
   best
@@ -77,19 +71,4 @@ proof fn rivals_stand_in(plan: Plan, rivals: [Plan], best: Choice?, conditions: 
   }
 
   claim is_no_better(plan, best, conditions)
-
-  prove every rival in rivals {
-    if can_replace(rival, plan, conditions) and is_acceptable(plan, conditions) {
-      is_no_better(plan, best, conditions)
-    }
-  } by {
-    prove is_acceptable(rival, conditions)
-    if best is some(choice) {
-      in_order(
-        choice.verdict.assessment.workload,
-        assess(rival, conditions).workload,
-        assess(plan, conditions).workload,
-      )
-    }
-  }
 }

@@ -16,12 +16,6 @@ pub fn shortlist(range: Range, conditions: Conditions) -> List<Plan> {
 
   var estimates =
     parallel.map(range.ladders, ladder => estimate_each(ladder, range.samplings, conditions))
-  prove every row, ladder in range.ladders {
-    estimates[row].size == range.samplings.size and every column, sampling in range.samplings {
-      is_estimate(estimates[row][column], Plan { ladder, sampling }, conditions)
-    }
-  }
-
   least = least_acceptable(edit estimates, range, conditions) else return []
 
   // An estimate is too low by at most one unit for each rate.
@@ -126,8 +120,6 @@ fn least_acceptable(
   if conditions.cover is none { return least_of(estimates) }
 
   loop {
-    invariant is_table(estimates, range, conditions)
-
     least = try least_of(estimates)
     plan = range.plan(least.row, least.column)
     verdict = judge(plan, assess(plan, conditions), conditions)
@@ -157,8 +149,6 @@ fn rule_out(
 
   checks = checks_at(ladder, rate, conditions.overlook)
   for at, sampling in samplings {
-    invariant are_estimates(kept, ladder, samplings, conditions)
-
     if kept[at] is not none
         and is_over(Plan { ladder: copy ladder, sampling }, checks, rate, conditions) {
       kept[at] = none

@@ -10,7 +10,7 @@ import ./fraction {
 }
 import ./interval { Interval }
 import ./long_run { is_checked }
-import ./plan { Conditions, Plan, Rate, assess, checked_in, checks_at, outcome_at, workload_parts }
+import ./plan { Conditions, Plan, Rate, assess, checks_at, outcome_at, workload_parts }
 import ./shortlist { can_replace, is_represented }
 import ./verdict { is_acceptable, is_covered_rate, is_over, judge, meets_covered_rates }
 

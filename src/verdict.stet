@@ -60,6 +60,5 @@ pub fn is_over(plan: Plan, checks: [Nat], rate: Chance, conditions: Conditions) 
   claim if result { not meets_covered_rates(plan, conditions) }
 
   point = Point { rate, outgoing: outgoing_at(plan, checks, rate, conditions.overlook) }
-  prove conditions.cover is some(span) and is_covered(point, plan, span, conditions)
   not point.outgoing.is_at_most(conditions.limit)
 }

@@ -96,10 +96,8 @@ proof fn values_bound(
     }
   } by {
     more_is_found(rarest, rates.first, found, rate, overlook)
-    more_is_found(found, rate, commonest, rates.last, overlook)
     prove every level, rule in plan.ladder { holds_for(values, plan, level, found, side) } by {
       relaxing_falls(least[level], most[level], rule, rarest, found, commonest)
-      odds_are_positive(rule, found)
       holds_between(
         least[level],
         most[level],
@@ -118,14 +116,7 @@ proof fn values_bound(
     } by {
       flow_is_bounded(values, plan, stretch, flow, found, side)
     }
-
-    bound_of_share(values.checked, side, all_checks(stretch), stretch.made.sum(), checked)
   }
-}
-
-proof fn bound_of_share(bound: Fraction, side: Side, part: Int, all: Int, share: Fraction) {
-  require all > 0, is_bound(bound, side, part, all), is_share(part, all, share)
-  claim is_beside(bound, side, share)
 }
 
 proof fn more_is_found(
@@ -168,22 +159,6 @@ proof fn relaxing_falls(
 
   odds_fall(rule, rarest, found)
   odds_fall(rule, found, commonest)
-  at_most_is_transitive(
-    least.top.value(),
-    least.bottom.value(),
-    relax_odds(rule, commonest),
-    all_odds(rule, commonest),
-    relax_odds(rule, found),
-    all_odds(rule, found),
-  )
-  at_most_is_transitive(
-    relax_odds(rule, found),
-    all_odds(rule, found),
-    relax_odds(rule, rarest),
-    all_odds(rule, rarest),
-    most.top.value(),
-    most.bottom.value(),
-  )
 }
 
 proof fn odds_fall(rule: Rule, rarer: Chance, commoner: Chance) {
@@ -230,24 +205,6 @@ proof fn holds_between(
   require holds_at(least.top.value(), least.bottom.value(), tightening, relaxing)
   require holds_at(most.top.value(), most.bottom.value(), tightening, relaxing)
   claim holds_at(top, bottom, tightening, relaxing)
-
-  if relaxing >= tightening {
-    mul_monotonic(top * most.bottom.value(), most.top.value() * bottom, relaxing - tightening)
-    mul_monotonic(
-      most.bottom.value() * tightening + most.top.value() * (relaxing - tightening),
-      0,
-      bottom,
-    )
-    prove (bottom * tightening + top * (relaxing - tightening)) * most.bottom.value() <= 0
-  } else {
-    mul_monotonic(least.top.value() * bottom, top * least.bottom.value(), tightening - relaxing)
-    mul_monotonic(
-      least.bottom.value() * tightening + least.top.value() * (relaxing - tightening),
-      0,
-      bottom,
-    )
-    prove (bottom * tightening + top * (relaxing - tightening)) * least.bottom.value() <= 0
-  }
 }
 
 spec fn holds_for(values: Values, plan: Plan, level: Int, found: Chance, side: Side) -> Bool {
@@ -293,12 +250,7 @@ proof fn flow_is_bounded(
 
   n = plan.ladder.size
   levels_add_up(values, plan, stretch, flow, found, side, n)
-  prove flow.relaxed[n - 1] == 0
   nothing_is_gained(values, plan.ladder, flow)
-  prove direction(side) * found.top.value() * (
-    stretch.made.sum() * values.checked.top.value()
-      - all_checks(stretch) * values.checked.bottom.value()
-  ) <= 0
 }
 
 proof fn levels_add_up(
@@ -336,7 +288,6 @@ proof fn levels_add_up(
       per_tightening(values, plan, level, side),
       per_relaxing(values, plan, level, side),
     )
-    prove is_share(stretch.checks[level].sum(), stretch.made[level], plan.sampling[level])
     one_level(
       direction(side),
       found.top.value(),
@@ -365,9 +316,6 @@ proof fn weighted_by_flow(
   require tightened >= 0, tighten > 0, relaxed * tighten == tightened * relax
   require tighten * tightening + relax * relaxing <= 0
   claim tightened * tightening + relaxed * relaxing <= 0
-
-  mul_monotonic(tighten * tightening + relax * relaxing, 0, tightened)
-  prove (tightened * tightening + relaxed * relaxing) * tighten <= 0
 }
 
 proof fn one_level(
@@ -393,8 +341,6 @@ proof fn one_level(
       + relaxed * relaxing
   ) <= 0
 
-  prove checks * check.bottom.value() * (found * sign * bound.top.value())
-    == made * check.top.value() * (found * sign * bound.top.value())
   prove sign
       * (
         found * (made * bound.top.value() - checks * bound.bottom.value())
@@ -426,11 +372,7 @@ proof fn gained_by_entering(values: Values, ladder: Ladder, flow: Flow, count: I
       - entering(values, ladder, flow, count, ladder.size)
 
   entering_from_one_more(values, ladder, flow, ladder.size, count)
-  if count > 0 {
-    gained_by_entering(values, ladder, flow, count - 1)
-    prove entries(ladder, flow, count - 1, ladder.size)
-      == flow.tightened[count - 1] + flow.relaxed[count - 1]
-  }
+  if count > 0 { gained_by_entering(values, ladder, flow, count - 1) }
 }
 
 proof fn entering_from_one_more(

@@ -37,20 +37,11 @@ pub proof fn order_carries(low: Fraction, high: Fraction) {
   } by {
     in_order(share, low, high)
   }
-
-  prove every share: Fraction {
-    if is_no_more(high, share) and not is_no_more(high, low) { not is_no_more(share, low) }
-  } by {
-    in_order(high, share, low)
-  }
 }
 
 proof fn nothing_is_worse(middle: Point, worst: Point) {
   claim every point: Point {
     if is_no_worse(point, middle) and is_no_worse(middle, worst) { is_no_worse(point, worst) }
-  } by {
-    in_order(point.outgoing, middle.outgoing, worst.outgoing)
-    in_order(worst.rate, middle.rate, point.rate)
   }
 }
 
@@ -62,8 +53,6 @@ proof fn one_rate_is_one_point(exact: Point, plan: Plan, rates: Interval, condit
     if is_covered(point, plan, rates, conditions) {
       is_same(point.outgoing, exact.outgoing) and is_no_worse(point, exact)
     }
-  } by {
-    in_order(point.rate, rates.last, rates.first)
   }
 }
 
@@ -77,24 +66,13 @@ proof fn lower_part(stretch: Interval, lower: Interval, upper: Interval) {
   require not is_no_more(upper.first, lower.last), is_within(stretch, lower)
   claim is_lower_part(stretch, upper)
 
-  in_order(upper.first, stretch.last, lower.last)
   in_order(stretch.last, upper.first, upper.last)
-  in_order(stretch.first, stretch.last, upper.first)
   order_carries(stretch.last, upper.first)
 }
 
 spec fn is_upper_part(stretch: Interval, lower: Interval) -> Bool {
   is_no_more(lower.first, stretch.first)
     and every rate: Chance { not (lower.contains(rate) and stretch.contains(rate)) }
-}
-
-proof fn upper_part(stretch: Interval, lower: Interval, upper: Interval) {
-  require not is_no_more(upper.first, lower.last), is_within(stretch, upper)
-  claim is_upper_part(stretch, lower)
-
-  in_order(upper.first, stretch.first, lower.last)
-  in_order(lower.first, lower.last, stretch.first)
-  order_carries(lower.last, stretch.first)
 }
 
 proof fn meeting_parts(
@@ -112,11 +90,7 @@ proof fn meeting_parts(
     (if lower.contains(rate) { both.contains(rate) == ending.contains(rate) })
       and if upper.contains(rate) { both.contains(rate) == starting.contains(rate) }
   } by {
-    in_order(rate, lower.last, ending.last)
-    in_order(lower.last, upper.first, starting.last)
-    in_order(rate, lower.last, starting.last)
     in_order(starting.first, upper.first, rate)
     in_order(ending.first, lower.last, upper.first)
-    in_order(ending.first, upper.first, rate)
   }
 }

@@ -10,7 +10,6 @@ proof fn middle_is_between(first: Fraction, middle: Fraction, last: Fraction) {
 
   lower = first.top.value() * last.bottom.value()
   higher = last.top.value() * first.bottom.value()
-  mul_monotonic(lower, higher, first.bottom.value())
   mul_monotonic(lower + 1, higher, last.bottom.value())
 }
 
@@ -23,9 +22,7 @@ proof fn no_ppm_between(rate: Fraction, middle: Fraction, ppm: Int) {
   }
 
   own = rate.top.value() * 1_000_000 / rate.bottom.value()
-  prove own * rate.bottom.value() == rate.top.value() * 1_000_000
   prove is_no_more(rate, middle) == (own * middle.bottom.value() <= middle.top.value() * 1_000_000)
-  prove is_no_more(rate, middle) == (own <= ppm)
 }
 
 proof fn same_is_marked(rate: Fraction, other: Fraction, listed: [Chance]) {
@@ -34,16 +31,7 @@ proof fn same_is_marked(rate: Fraction, other: Fraction, listed: [Chance]) {
   if is_same(rate, other) {
     if is_whole_ppm(other) {
       ppm = other.top.value() * 1_000_000 / other.bottom.value()
-      prove ppm * other.bottom.value() == other.top.value() * 1_000_000
       prove ppm * rate.bottom.value() == rate.top.value() * 1_000_000
-      prove is_whole_ppm(rate)
-    }
-
-    prove every third in listed {
-      if is_same(other, third) { is_same(rate, third) }
-    } by {
-      in_order(rate, other, third)
-      in_order(third, other, rate)
     }
   }
 }
@@ -61,17 +49,13 @@ proof fn halves_cover(
   claim all.covers(rate, listed) == (lower.covers(rate, listed) or upper.covers(rate, listed))
 
   same_is_marked(rate, lower.last, listed)
-  same_is_marked(rate, upper.first, listed)
   in_order(all.first, lower.last, middle)
   in_order(middle, upper.first, all.last)
   if is_no_more(rate, middle) {
-    in_order(upper.first, rate, middle)
     in_order(all.last, rate, middle)
     in_order(rate, all.first, lower.last)
   } else {
     in_order(rate, lower.last, middle)
     in_order(rate, all.first, middle)
-    in_order(all.first, middle, rate)
-    in_order(upper.first, all.last, rate)
   }
 }

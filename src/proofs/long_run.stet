@@ -467,23 +467,6 @@ proof fn proportion_gives_checked(
 
   checks_add_up(stretch.checks, solved, a, b)
   pieces_add_up(stretch.made, solved, sampling, a, b, n)
-  same_ratio(
-    checked.top.value(),
-    checked.bottom.value(),
-    all_checks(stretch),
-    stretch.made.sum(),
-    solved.sum(count => count.value()),
-    1,
-    pieces_top(solved, sampling, n),
-    pieces_bottom(sampling, n),
-    a,
-    b,
-  )
-}
-
-proof fn shares_are_same(part: Int, all: Int, a: Fraction, b: Fraction) {
-  require all > 0, is_share(part, all, a), is_share(part, all, b)
-  claim is_same(a, b)
 }
 
 // A rate such as 1/50 may also be written 20000/1000000, which scales every chance alike.
@@ -571,9 +554,4 @@ proof fn move_scales(
   require is_same(rate, same)
   claim chance_of_move(from, to, rule, rate, overlook) * same.bottom.value()
     == chance_of_move(from, to, rule, same, overlook) * rate.bottom.value()
-
-  prove every piece: Piece {
-    chance_of(piece, rate, overlook) * same.bottom.value()
-      == chance_of(piece, same, overlook) * rate.bottom.value()
-  }
 }

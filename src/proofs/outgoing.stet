@@ -40,14 +40,6 @@ proof fn odds_rise(
   claim is_no_more(low, high)
 
   if low_bad * low_missed != 0 {
-    prove low_bad > 0 and low_missed > 0
-    prove high_bad > 0 and high_missed > 0
-    products_in_order(
-      low_bad * high_good,
-      high_bad * low_good,
-      low_missed * high_all,
-      high_missed * low_all,
-    )
     shares_in_order(
       low,
       low_bad * low_missed,
@@ -65,14 +57,6 @@ proof fn shares_in_order(low: Fraction, a: Int, b: Int, high: Fraction, c: Int, 
   claim is_no_more(low, high)
 
   at_most_is_transitive(low.top.value(), low.bottom.value(), a, a + b, c, c + d)
-  at_most_is_transitive(
-    low.top.value(),
-    low.bottom.value(),
-    c,
-    c + d,
-    high.top.value(),
-    high.bottom.value(),
-  )
 }
 
 proof fn outgoing_is_unique(
@@ -105,15 +89,12 @@ proof fn left_is_plausible(share: Fraction, checked: Chance, rate: Chance, overl
   escaped = rate.top.value() * missed(checked, overlook)
   shipped = escaped + (rate.bottom.value() - rate.top.value()) * all
   prove checked.bottom.value() * overlook.top.value() <= missed(checked, overlook) <= all
-  mul_monotonic(missed(checked, overlook), all, rate.top.value())
   mul_monotonic(
     checked.bottom.value() * overlook.top.value(),
     missed(checked, overlook),
     rate.top.value(),
   )
   if escaped != 0 {
-    prove escaped > 0 and shipped > 0
-    mul_monotonic(escaped, rate.top.value() * all, rate.bottom.value() - rate.top.value())
     at_most_is_transitive(
       share.top.value(),
       share.bottom.value(),
@@ -122,14 +103,6 @@ proof fn left_is_plausible(share: Fraction, checked: Chance, rate: Chance, overl
       rate.top.value(),
       rate.bottom.value(),
     )
-    products_in_order(
-      rate.top.value() * overlook.top.value() * checked.bottom.value(),
-      escaped,
-      shipped,
-      rate.bottom.value() * all,
-    )
-    prove rate.top.value() * overlook.top.value() * shipped
-      <= escaped * (rate.bottom.value() * overlook.bottom.value())
     at_most_is_transitive(
       rate.top.value() * overlook.top.value(),
       rate.bottom.value() * overlook.bottom.value(),

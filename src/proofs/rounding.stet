@@ -5,11 +5,6 @@ proof fn dropping_bits(top: Int, bottom: Int, unit: Int) {
   require top >= 0, bottom > 0, unit > 0
   claim top / unit * bottom <= top * (bottom / unit + 1)
   claim top * (bottom / unit) <= (top / unit + 1) * bottom
-
-  mul_monotonic(bottom, (bottom / unit + 1) * unit, top / unit)
-  mul_monotonic(top / unit * unit, top, bottom / unit + 1)
-  mul_monotonic(top, (top / unit + 1) * unit, bottom / unit)
-  mul_monotonic(bottom / unit * unit, bottom, top / unit + 1)
 }
 
 proof fn power_by_halves(base: Int, exponent: Int) {
@@ -18,9 +13,6 @@ proof fn power_by_halves(base: Int, exponent: Int) {
   claim power(base, exponent)
     == power(base, exponent / 2) * power(base, exponent / 2)
       * if exponent % 2 == 0 { 1 } else { base }
-
-  big.exponents_add(base, exponent / 2, exponent / 2)
-  big.power_is_nonnegative(base, exponent / 2)
 }
 
 spec fn is_product_bound(a: Fraction, b: Fraction, side: Side, top: Int, bottom: Int) -> Bool {
@@ -41,22 +33,6 @@ proof fn bounds_multiply(
   require a_top >= 0, a_bottom > 0, is_bound(a, side, a_top, a_bottom)
   require b_top >= 0, b_bottom > 0, is_bound(b, side, b_top, b_bottom)
   claim is_product_bound(a, b, side, a_top * b_top, a_bottom * b_bottom)
-
-  if side == :low {
-    products_in_order(
-      a.top.value() * a_bottom,
-      a_top * a.bottom.value(),
-      b.top.value() * b_bottom,
-      b_top * b.bottom.value(),
-    )
-  } else {
-    products_in_order(
-      a_top * a.bottom.value(),
-      a.top.value() * a_bottom,
-      b_top * b.bottom.value(),
-      b.top.value() * b_bottom,
-    )
-  }
 }
 
 proof fn square_is_bound(

@@ -19,7 +19,6 @@ proof fn floors_add_up(floor: Fraction, parts: [Fraction], plan: Plan, condition
   claim is_floor(floor, plan, conditions)
 
   if assess(plan, conditions) returns assessment {
-    prove every at, part in parts { is_no_more(part, assessment.outcomes[at].weighted_workload) }
     sums_in_order(parts, workload_parts(assessment))
   }
 }
@@ -42,7 +41,6 @@ proof fn weighting_keeps_order(
   if outcome_at(plan, rate, overlook) returns outcome {
     (top, bottom) = (outcome.tally.checked.value(), outcome.tally.produced.value())
     (weight, exact) = (rate.weight, outcome.weighted_workload)
-    prove is_no_more(floor, checked_in(outcome))
     mul_monotonic(
       floor.top.value() * bottom,
       top * floor.bottom.value(),
