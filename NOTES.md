@@ -1,11 +1,11 @@
 # Notes
 
 ## Open questions about the spec
-None.
+- **When Removed and Shipped both end in exactly half a piece, which should go up?** The ticket for `pieces` says that a half goes up, but then 9.5 removed and 990.5 shipped would be 10 and 991, of 1,000 made. That breaks rule 2, so only Removed goes up, and they're 10 and 990. That way a tie never promises more pieces than ship.
 
 ## Rules that must always hold
 1. A plan is accepted if, and only if, it meets the outgoing limit at every listed defect rate and every covered rate, and rounding never decides that. The covered rates are both ends of the `cover` line's span, every whole number of ppm between them, and every listed rate between them.
-2. Pieces shipped and pieces removed account for exactly all production.
+2. Pieces shipped and pieces removed account for exactly all production, in whole pieces too.
 3. An overlooked defect counts as a pass for switching, and as a defect for the customer.
 4. The figures are the exact long-run ones for the levels that I described.
 5. No acceptable plan in my range is lighter than the one that I'm given, and I'm told that there's none only if there's none.
@@ -14,6 +14,8 @@ None.
 8. A study is refused for its size if, and only if, its range has more than 10,000,000 plans or a count of passes is above 1,000,000. That refusal comes at once, and in little memory.
 9. No covered rate is worse than the worst that I'm shown.
 10. A file with no `cover` line has no covered rates, and pays nothing for them in time.
+11. Every count of pieces is less than one piece from its exact value, and Escaped is never below it.
+12. A `pieces` line changes no other figure, no verdict, no search result and no exit code.
 
 ## Other rules
 - The lightest plan has the lowest weighted mean workload over the listed rates.
@@ -32,4 +34,6 @@ None.
 - Lines end with LF or CR LF. Any other line break within a line, such as a lone CR or U+2028, is refused, even in a comment.
 - A level that nothing leads to is allowed, and shows 0% of production.
 - Shipped and Removed add up to 100% as they're printed, too.
+- The number on a `pieces` line may start with zeros, and is never too large (rule 8).
+- Escaped is rounded up and Shipped isn't, so the Escaped count can be one more than the Shipped count. That takes less than one good piece among those made.
 - If the system refuses it memory, the program stops with an out-of-memory message and exit code 102.
