@@ -2,9 +2,11 @@
 part vary
 
 import big { Nat }
+import system
 import ./combinations {
   Variation, are_separate, choice_counts, product, product_never_falls, product_splits,
 }
+import ./counts { Made }
 import ./fraction {
   Chance, Fraction, is_share, is_written, parse_chance, reads_two_ways, total, whole,
 }
@@ -18,11 +20,12 @@ pub data Study {
   level_names: List<Text>,
   plan: Plan,
   range: Range?,  // none if the file asks for no search
+  pieces: Made?,  // none if it asks for no counts
 }
 
 pub data Mistake { line: Int?, message: Text }
 
-type Keyword = overlook | limit | rates | weights | level | vary | cover
+type Keyword = overlook | limit | rates | weights | level | vary | cover | pieces
 
 // A line that isn't blank, without its comment. `words` are those after the keyword.
 data Line { number: Int, keyword: Keyword, words: List<Str> }
@@ -52,8 +55,9 @@ pub fn parse(text: Str) -> Study {
   level_lines = lines.filter(line => line.keyword == :level)
   level_names = read_level_names(level_lines)
   plan = read_plan(level_lines, level_names)
+  pieces = optional_line(lines, :pieces).map(line => read_pieces(line))
   range = read_range(lines.filter(line => line.keyword == :vary), plan, level_names)
-  Study { conditions, level_names: level_names.keys(), plan, range }
+  Study { conditions, level_names: level_names.keys(), plan, range, pieces }
 }
 
 fn split_lines(text: Str) -> List<Line> {
@@ -164,6 +168,14 @@ fn read_cover(line: Line) -> Interval {
   }
 
   Interval { first, last }
+}
+
+fn read_pieces(line: Line) -> Made {
+  usage =
+    line.mistake("'pieces' takes one whole number of 1 or more, in digits alone, such as 24000")
+  [word] = line.words else fail usage
+  number = Nat.parse_decimal(word, system.no_limit) else fail usage
+  Made.of(number) else fail usage
 }
 
 fn read_chance(line: Line, word: Str) -> Chance {

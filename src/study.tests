@@ -29,6 +29,7 @@ test "a file is read, with the next level and the first as the default moves" {
       sampling: [Fraction(1, 1), Fraction(1, 5), Fraction(1, 10)],
     },
     range: none,
+    pieces: none,
   }
 }
 
@@ -99,7 +100,7 @@ fn complaint(before: Str, after: Str) -> Text {
 
 test "mistakes in the conditions" {
   expect complaint("overlook", "miss")
-    == "2: 'miss' isn't one of overlook, limit, rates, weights, level, vary, cover"
+    == "2: 'miss' isn't one of overlook, limit, rates, weights, level, vary, cover, pieces"
   expect complaint("overlook 5%", "") == "there's no 'overlook' line"
   expect complaint("overlook 5%", "overlook 5%\nlimit 1%") == "4: 'limit' is given twice"
   expect complaint("5%", "5 %") == "2: 'overlook' takes one value, such as 0.5%"
@@ -134,6 +135,28 @@ test "mistakes in a span to cover" {
   expect cover_complaint("0..5%").starts_with("5: '0' isn't a share")
   expect cover_complaint("0%..101%").starts_with("5: '101%' isn't a share")
   expect cover_complaint("0%..1%..5%").starts_with("5: '1%..5%' isn't a share")
+}
+
+test "a pieces line gives a number of any length, and changes nothing else that's read" {
+  (digits, number) =
+    each(("1", whole(1)), ("024000", whole(24_000)), ("1{"0".repeat(6000)}", whole(10).pow(6000)))
+  expect parse("pieces {digits}  # a shift\n{valid}") == Study { ..parse(valid), pieces: number }
+}
+
+test "a pieces line of any other form is refused" {
+  words =
+    each("", "0", "000", "-1", "+1", "24.000", "24,000", "24 000", "24_000", "2e4", "5%", "２４")
+  expect complaint("weights 3 1", "pieces {words}")
+    == "5: 'pieces' takes one whole number of 1 or more, in digits alone, such as 24000"
+}
+
+test "a second pieces line is refused, even if it agrees" {
+  expect complaint("weights 3 1", "pieces 8\npieces 8") == "6: 'pieces' is given twice"
+}
+
+test "a mistake in the pieces line is reported before there being too many plans" {
+  expect complaint("weights 3 1", "vary check 1/1..1/10000001 at spot\npieces 0")
+    .starts_with("6: 'pieces' takes ")
 }
 
 // Each place where a share may be written, as a change to the valid file.
