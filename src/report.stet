@@ -1,7 +1,9 @@
 // Words the results for a person.
+import big { Nat }
 import unicode { Align, format_table }
+import ./counts { counts_of, nearest_count }
 import ./cover { ceiling, failing_stretches }
-import ./fraction { Fraction }
+import ./fraction { Fraction, whole }
 import ./interval { Interval }
 import ./plan { Assessment, Conditions, Plan }
 import ./search { Choice }
@@ -36,11 +38,14 @@ pub fn plan_section(title: Str, study: Study, plan: Plan, verdict: Verdict, styl
     production_table(study.conditions, assessment, style),
     level_shares_table(study, assessment, style),
   ]
+  if study.pieces is some(made) {
+    paragraphs.push(counts_table(study.conditions, assessment, made))
+  }
+
   if style.shows_exact { paragraphs.push(exact_figures(study.conditions, verdict)) }
 
-  workload = "Mean workload: {style.nearest(assessment.workload)} of pieces checked\n"
   paragraphs.push(
-    workload
+    workload_line(assessment.workload, study.pieces, style)
       + worst_line(study.conditions, verdict, style)
       + verdict_line(plan, study.conditions, verdict)
   )
@@ -113,6 +118,25 @@ fn level_shares_table(study: Study, assessment: Assessment, style: Style) -> Tex
   format_table(rows, List.filled(rows[0].size, Align.right))
 }
 
+fn with_commas(count: Nat) -> Text { count.decimal().with_commas() }
+
+fn counts_table(conditions: Conditions, assessment: Assessment, made: counts.Made) -> Text {
+  var rows: List<List<Text>> = [["Defect rate", "Checked", "Removed", "Shipped", "Escaped"]]
+  for at, outcome in assessment.outcomes {
+    row = counts_of(outcome.tally, made)
+    rows.push([
+      conditions.rates[at].defective.exact_text(),
+      with_commas(row.checked),
+      with_commas(row.removed),
+      with_commas(row.shipped),
+      with_commas(row.escaped),
+    ])
+  }
+
+  noun = if made == whole(1) { "piece" } else { "pieces" }
+  "In {with_commas(made)} {noun} made:\n" + format_table(rows, List.filled(5, Align.right))
+}
+
 // These run to thousands of digits, so each has a line of its own.
 fn exact_figures(conditions: Conditions, verdict: Verdict) -> Text {
   var text = ""
@@ -136,6 +160,12 @@ fn exact_figures(conditions: Conditions, verdict: Verdict) -> Text {
 
 fn from_to(rates: Interval) -> Text {
   "from {rates.first.exact_text()} to {rates.last.exact_text()}"
+}
+
+fn workload_line(workload: Fraction, pieces: counts.Made?, style: Style) -> Text {
+  as_share = "Mean workload: {style.nearest(workload)} of pieces checked"
+  made = pieces else return "{as_share}\n"
+  "{as_share}, or {with_commas(nearest_count(workload, made))} in {with_commas(made)}\n"
 }
 
 fn worst_line(conditions: Conditions, verdict: Verdict, style: Style) -> Text {
