@@ -1056,3 +1056,95 @@ test "a mistake in the pieces line is bad input, and the message gives the line"
     expect run_command("study.txt") == refusal("study.txt:{message}")
   })
 }
+
+test "no more pieces are removed and shipped than are made, when both end in a half"
+    with scenarios {
+  // Exactly 9.5 are removed, and 990.5 are shipped.
+  input = "overlook 5%\nlimit 1%\nrates 1%\npieces 1000\nlevel full check all"
+  with_tool(() => {
+    expect run_command("-", input: input).stdout
+      .contains("\n         1%    1,000       10      990        1\n")
+  })
+}
+
+type Made = Int where it >= 1
+
+// Returns how far a printed count is above the true one.
+fn surplus(printed: Str, share: Ratio, made: Made) -> Ratio {
+  count = printed.replace(",", "").to_int() else panic("a count")
+  expect printed == count.with_commas()
+  ratio(count).sub(share.mul(ratio(made)))
+}
+
+// Says whether a count that's this far above the truth is the nearest, with a half going up.
+fn is_half_up(error: Ratio) -> Bool {
+  ratio(-1, 2).sub(error).is_negative() and not ratio(1, 2).sub(error).is_negative()
+}
+
+test "every printed count is that of the piece-by-piece model" (
+  drawn: TwoOrThreeLevels,
+  rates: DrawnRates,
+  overlook: Tenths,
+  made: Made,
+) with scenarios {
+  levels = model.levels_for_file(drawn)
+  input =
+    "pieces {made}\n" + conditions_lines(rates, overlook, limit: 1) + model.level_lines(levels)
+  with_tool(() => {
+    [_, _, _, _, _, counted, ending] = run_command("-", input: input).stdout
+        .split_text("\n\n")
+        .list()
+      else panic("a report has seven paragraphs")
+    expect counted.lines()[0] == "In {made.with_noun("piece")} made:"
+    expect counted.lines().size == rates.size + 2
+
+    var workload = ratio(0)
+    for at, (rate, weight) in rates {
+      truth = model.long_run(levels, ratio(rate, 10), ratio(overlook, 10))
+      workload =
+        workload.add(truth.checked.mul(ratio(weight, rates.sum(((_, each_one)) => each_one))))
+
+      [label, checked, removed, shipped, escaped] =
+        counted.lines()[at + 2].words().list() else panic("a row has five cells")
+      expect label == "{rate * 10}%"
+      expect is_half_up(surplus(checked, truth.checked, made))
+      expect is_half_up(surplus(removed, truth.removed, made))
+
+      // Shipped is out by as much the other way, so the two add up to what's made.
+      expect surplus(shipped, truth.shipped, made).add(surplus(removed, truth.removed, made))
+        == ratio(0)
+
+      extra = surplus(escaped, truth.escaped, made)
+      expect not extra.is_negative() and extra.sub(ratio(1)).is_negative()
+    }
+
+    mean = ending.lines()[0].words().list()
+    expect is_half_up(surplus(mean[7], workload, made)) and mean[8..] == ["in", made.with_commas()]
+  })
+}
+
+fn without_counts(output: Str) -> Text {
+  paragraphs = output.split_text("\n\n").filter(paragraph => not paragraph.starts_with("In "))
+  paragraphs.join("\n\n").split('\n').map(line => line.cut_text(", or ").0).join("\n")
+}
+
+test "a pieces line changes no other figure, verdict, search result or exit code" (
+  drawn: TwoOrThreeLevels,
+  rates: DrawnRates,
+  overlook: Tenths,
+  limit: Tenths,
+  places: Places,
+  has_span: Bool,
+  made: Made,
+) with scenarios {
+  input = conditions_lines(rates, overlook, limit)
+    + model.level_lines(model.levels_for_file(drawn))
+    + "vary passes 1 4 at L0\nvary check 1/1 1/3 at L1\n"
+    + if has_span { "cover 10%..10.01%\n" } else { "" }
+  command = "- --exact --places {places}"
+  with_tool(() => {
+    counted = run_command(command, input: "{input}pieces {made}")
+    expect CommandResult { ..counted, stdout: without_counts(counted.stdout) }
+      == run_command(command, input: input)
+  })
+}
