@@ -50,6 +50,10 @@ pub fn parse(text: Str) -> Study {
       and is_asked_for(result.range, lines_of(lines, :vary), result.plan, result.level_names)
   }
 
+  claim if succeeds {
+    split_lines(text) returns lines and are_pieces(result.pieces, lines)
+  }
+
   lines = split_lines(text)
   conditions = read_conditions(lines)
   level_lines = lines.filter(line => line.keyword == :level)
@@ -170,7 +174,21 @@ fn read_cover(line: Line) -> Interval {
   Interval { first, last }
 }
 
+// Says whether this is the number on the file's only `pieces` line, or none if it has no such line.
+spec fn are_pieces(pieces: Made?, lines: [Line]) -> Bool {
+  made = pieces else return lines_of(lines, :pieces).is_empty()
+  lines_of(lines, :pieces) is [line] and is_only_number(made, line)
+}
+
+spec fn is_only_number(made: Made, line: Line) -> Bool {
+  line.words is [word]
+    and (every digit in word.bytes { '0' <= digit <= '9' })
+    and made.value() == value_of_digits(word, 10)
+}
+
 fn read_pieces(line: Line) -> Made {
+  claim if succeeds { is_only_number(result, line) }
+
   usage =
     line.mistake("'pieces' takes one whole number of 1 or more, in digits alone, such as 24000")
   [word] = line.words else fail usage
