@@ -68,8 +68,6 @@ proof fn rounding_keeps_order(
   require is_half_up(low_count, share_of(low, tally), made)
   require is_half_up(high_count, share_of(high, tally), made)
   claim low_count.value() <= high_count.value()
-
-  mul_monotonic(low.value(), high.value(), made.value())
 }
 
 pub fn nearest_count(share: Fraction, made: Made) -> Nat {
