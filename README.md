@@ -15,6 +15,7 @@ When can inspectors stop checking every piece? `spotcheck` takes an inspection p
     rates    0.2% 0.5% 1% 2% 4%     # the limit has to hold at each of these
     weights  60   25   10 4  1      # optional: how much each rate counts in the mean workload
     cover    0%..5%                 # optional: the limit has to hold across this span too
+    pieces   24000                  # optional: give the figures in pieces too, for this many made
 
     level screening  check all   passes 100
     level spot       check 1/10
@@ -27,6 +28,8 @@ Write a share as `0.5%`, `5000ppm` or `1/200`. A bare number is refused, and so 
 A figure such as `5.000ppm` is refused too, since its point may group thousands. That's any ppm figure with one to three digits, the first of them not 0, then a point and exactly three digits. Write `5000ppm` or `5ppm`. For a decimal that needs three places, add a 0, as in `1.2340ppm`.
 
 A file may have one **`cover`** line. Its ends are shares, the lower first, with `..` and no spaces between them. They may be equal, and no span is too wide. The *covered rates* are both ends, every whole number of ppm between them, and every listed rate between them. A plan is accepted only if it meets the limit at all of those, and at every listed rate, inside the span or not. **Rates between whole ppm aren't tested, unless they're listed or are an end.** The tables and the mean workload use the listed rates alone.
+
+A file may have one **`pieces`** line, with the number made in a shift or any other period. It's a whole number of 1 or more, in digits alone, so `24,000` and `24.000` are refused. It adds counts of pieces to the results, and changes nothing else.
 
 List the **levels** from the tightest, which checks all, to the most relaxed. Each has a one-word name, and then:
 
@@ -56,7 +59,12 @@ For the file above, the plan as described is rejected:
              2%  43.0713%  0.8184%  99.1816%  1.1817%   1.1914%  OVER
              4%  84.2488%  3.2015%  96.7985%  0.7986%   0.8250%  met
     ...
-    Mean workload: 15.7062% of pieces checked
+    In 24,000 pieces made:
+    Defect rate  Checked  Removed  Shipped  Escaped
+           0.2%    2,843        5   23,995       43
+           0.5%    3,642       17   23,983      103
+    ...
+    Mean workload: 15.7062% of pieces checked, or 3,769 in 24,000
     Worst outgoing from 0% to 5%: 1.2144% at a defect rate of 2.3085%
     REJECTED: it's over the limit when the defect rate is from 1.3826% to 3.4312%.
 
@@ -67,6 +75,8 @@ The search then finds that 166 passes in a row and one check in 20 meets the lim
 Outgoing quality rises again at high rates if defects are overlooked. So a span may be too wide for any plan, and the output then says how far checking every piece would meet the limit. With the figures above, that's a rate of 16.8067%.
 
 Outgoing is the share of shipped pieces that are defective, and the other figures are shares of all production. Escaped and Outgoing are rounded up, and the rest to the nearest. The verdict uses the exact values.
+
+**The counts of pieces are long-run averages, and any one shift will vary around them.** Each is the figure's exact share of production, times the number on the `pieces` line. Escaped is rounded up to a whole piece. The others go to the nearest, and a half goes up, with one exception: if Removed and Shipped both end in exactly a half, Shipped goes down, so that they still add up to the pieces made. `--places` and `--exact` don't affect the counts.
 
 The figures assume that defects occur independently, at a steady rate. **With no `cover` line, only the listed rates are tested,** and the search exploits the gaps between them. Without it, this file gives a plan of 161 passes, which meets the limit at 1% and at 2%, but ships 1.03% at a rate of 1.7%, which isn't listed.
 
@@ -88,9 +98,10 @@ A study that's over a limit is refused before any of its plans are listed, so th
 - A covered rate is in one of the failing stretches if, and only if, it's over the limit.
 - The mean workload is the sum of each rate's exact Checked figure, times that rate's share of the weights.
 - The search returns an accepted plan from the range, and no accepted plan in the range has a lower mean workload. It returns none only if the range has none.
+- Each count of pieces is its share times the number made, rounded as above. So it's less than one piece from its exact value, and Escaped is never below it. The Removed and Shipped counts add up to the number made, and no more are removed than checked. Which count is printed where is only tested.
 
 **Proved,** of every file that's accepted, once it has been split into lines and words:
-- The limit, the chance of overlooking, the rates, the weights and the span to cover are the ones written.
+- The limit, the chance of overlooking, the rates, the weights, the span to cover and the number of pieces are the ones written.
 - No share is read from a ppm figure whose point could be grouping thousands.
 - Each level has the settings on its line, and the defaults above for those left out.
 - The range has every combination of the values on the `vary` lines, and no other plan. Whatever isn't varied stays as it was described.
@@ -102,13 +113,14 @@ The check is that the solver's answer enters each level exactly as often as it l
 
 Most covered rates aren't worked out one by one. The span is halved until each part is settled by bounds, which are proved to hold for every steady state at every rate in that part. So rounding in the bounds can cost time, but can't change a result.
 
-The proofs stop at the exact figures, before they're printed. They're about runs that finish, and they rely on what Stet's libraries claim, such as that their big integers multiply correctly.
+The proofs stop at the exact figures and the counts of pieces, before they're printed. They're about runs that finish, and they rely on what Stet's libraries claim, such as that their big integers multiply correctly.
 
 **Only tested:**
 - That the solver always has an answer, on generated plans of up to 14 levels. Its answers are also compared exactly with a separate piece-by-piece model, for up to six levels, and with the published formulas for CSP-1 and CSP-2.
-- Everything that's printed, and the exit code. On generated plans, the table of levels is read back and compared with the file, and each rounded figure and the verdict are compared with the model. So are the fractions of `--exact`, and the plan that a search of four plans prints. Larger searches are tested on examples, one of them with 100,000 plans.
+- Everything that's printed, and the exit code. On generated plans, the table of levels is read back and compared with the file, and each rounded figure and the verdict are compared with the model. So are the counts of pieces, the fractions of `--exact`, and the plan that a search of four plans prints. Larger searches are tested on examples, one of them with 100,000 plans.
 - That the bounds are always found, on generated plans of up to six levels. The worst rate and the stretches are also compared with trying every covered rate, on short spans of generated plans and on two plans from 0% to 100%. The search with a span is compared with judging every plan.
 - That the failing stretches are in order, start and end at covered rates, and are as long as they can be. Also the rate up to which checking every piece meets the limit.
+- That a `pieces` line changes no other figure, no verdict, no search result and no exit code, on generated studies with and without one.
 - How ties between plans are settled.
 - That the time is about in proportion to the passes, the checks to try and the rates. Also that one plan with `cover 0%..100%` takes under 5 seconds, and 100,000 with `cover 0%..10%` under 30.
 - That a study within both limits is never refused for its size, and that one over them is refused quickly. The memory that it takes was measured by hand.

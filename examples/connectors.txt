@@ -4,6 +4,7 @@ limit    1%
 rates    0.2% 0.5% 1% 2% 4%
 weights  60   25   10 4  1
 cover    0%..5%
+pieces   24000
 
 level screening  check all   passes 100
 level spot       check 1/10

@@ -7,6 +7,8 @@ has() { grep -qF -- "$1" out || { echo "the output lacks '$1'" >&2; exit 1; }; }
 
 "$PROGRAM" "$examples/connectors.txt" > out
 has '2%  43.0713%  0.8184%  99.1816%  1.1817%   1.1914%  OVER'
+has '0.5%    3,642       17   23,983      103'
+has 'Mean workload: 15.7062% of pieces checked, or 3,769 in 24,000'
 has 'Worst outgoing from 0% to 5%: 1.2144% at a defect rate of 2.3085%'
 has 'to spot after 166 passes in a row'
 has 'spot       1/20 '
