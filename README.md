@@ -95,28 +95,29 @@ A study that's over a limit is refused before any of its plans are listed, so th
 - Just the defects that are checked and not overlooked are removed. Every other defect counts against the customer.
 - A plan is accepted if, and only if, its exact outgoing quality is within the limit at every listed rate and every covered rate. So no plan is accepted if the overlooked defects alone would break the limit at one of them.
 - The worst outgoing figure is the exact one at a covered rate. No covered rate is worse, and no lower one is as bad.
-- A covered rate is in one of the failing stretches if, and only if, it's over the limit.
-- The mean workload is the sum of each rate's exact Checked figure, times that rate's share of the weights.
+- A covered rate is in one of the failing stretches if, and only if, the plan is over the limit at that rate.
+- The mean workload is the mean of the listed rates' exact Checked figures, weighted as the file says.
 - The search returns an accepted plan from the range, and no accepted plan in the range has a lower mean workload. It returns none only if the range has none.
-- Each count of pieces is its share times the number made, rounded as above. So it's less than one piece from its exact value, and Escaped is never below it. The Removed and Shipped counts add up to the number made, and no more are removed than checked. Which count is printed where is only tested.
+- Each count of pieces is its share times the number made, rounded as above. So it's less than one piece from its exact value, and Escaped is never below it.
+- The Removed and Shipped counts add up to the number made, and no more are removed than checked.
 
 **Proved,** of every file that's accepted, once it has been split into lines and words:
 - The limit, the chance of overlooking, the rates, the weights, the span to cover and the number of pieces are the ones written.
-- No share is read from a ppm figure whose point could be grouping thousands.
+- No share is read from a figure such as `5.000ppm`, whose point could be grouping thousands.
 - Each level has the settings on its line, and the defaults above for those left out.
 - The range has every combination of the values on the `vary` lines, and no other plan. Whatever isn't varied stays as it was described.
-- No count of passes is above 1,000,000, and the range has at most 10,000,000 plans. The number that's tested against that limit is exactly the number of plans in the range.
+- No count of passes is above 1,000,000, and the range has at most 10,000,000 plans. Plans are counted exactly for that limit, and a value that's listed twice counts twice.
 
-**Proved, with a check on every run:** the share checked, and the share made at each level, are the long-run ones, with an overlooked defect counting as a pass. src/long_run.stet says how one check changes the level and the count of passes. Under those rules the line has a steady state, and every steady state has just these shares.
+**Checked on every run:** the share checked, and the share made at each level, are the long-run ones, with an overlooked defect counting as a pass. The other figures, the verdict and the search all rest on these. The program works the shares out, and then checks that each level is entered exactly as often as it's left. It's proved that only the right answer can pass that check, and the program stops if its answer doesn't.
 
-The check is that the solver's answer enters each level exactly as often as it leaves it. It's proved that only the right answer can pass, and the program stops if one doesn't. That the steady state is also the average of a very long run is the standard result for Markov chains, and isn't proved here.
+"Long-run" means the steady state, in which the shares no longer change as more pieces are made. src/long_run.stet defines it, one check at a time. That it's also the average of a very long run is the standard result for Markov chains, and isn't proved here.
 
-Most covered rates aren't worked out one by one. The span is halved until each part is settled by bounds, which are proved to hold for every steady state at every rate in that part. So rounding in the bounds can cost time, but can't change a result.
+Most covered rates aren't worked out one by one. The program finds bounds on the outgoing quality over a whole part of the span, and looks closer only where those don't settle the answer. The bounds are proved to hold at every rate in that part, so this shortcut can't change a result.
 
-The proofs stop at the exact figures and the counts of pieces, before they're printed. They're about runs that finish, and they rely on what Stet's libraries claim, such as that their big integers multiply correctly.
+**Where the proofs stop:** they cover the figures, the verdict and the search, but not the code that passes the file's values to them or prints their results. They don't say that a run finishes. And they rely on what Stet's libraries claim, such as that their big integers multiply correctly.
 
 **Only tested:**
-- That the solver always has an answer, on generated plans of up to 14 levels. Its answers are also compared exactly with a separate piece-by-piece model, for up to six levels, and with the published formulas for CSP-1 and CSP-2.
+- That the long-run shares are always found and pass their check, on generated plans of up to 14 levels. They're also compared exactly with a separate piece-by-piece model, for up to six levels, and with the published formulas for CSP-1 and CSP-2.
 - Everything that's printed, and the exit code. On generated plans, the table of levels is read back and compared with the file, and each rounded figure and the verdict are compared with the model. So are the counts of pieces, the fractions of `--exact`, and the plan that a search of four plans prints. Larger searches are tested on examples, one of them with 100,000 plans.
 - That the bounds are always found, on generated plans of up to six levels. The worst rate and the stretches are also compared with trying every covered rate, on short spans of generated plans and on two plans from 0% to 100%. The search with a span is compared with judging every plan.
 - That the failing stretches are in order, start and end at covered rates, and are as long as they can be. Also the rate up to which checking every piece meets the limit.
