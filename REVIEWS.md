@@ -39,3 +39,37 @@ README.md or NOTES.md names each of these, apart from the second kind of slow st
    - *Plans that all check practically everything, with no `cover` line.* With `overlook 5%`, `limit 1%`, `rates 5% 6% 7% 8% 10%` and two levels, `vary passes 1001..2000` and `vary check 1/2..1/101` took 74 seconds. Adding `cover 0%..0%` gives the same plan in 2. With eight rates such as 5.13%, each plan took 5 ms, where README.md says about one.
 
 I also tried the two oddities in the counts that NOTES.md names: the tie between Removed and Shipped, and Escaped being one more than Shipped. Both are as it says, and neither could hurt a user.
+
+## 2027-01-09, second review, of 53be0d5
+**No bug found.** I looked where the review above didn't.
+
+### What I tried
+- 316 searches with a span, of three to seven levels and 4,864 to 48,640 plans, against a floating-point search that I wrote separately. The lightest workload, the worst rate and its figure matched. Each winner gave the same results when it was written back as the described plan. Respelling the shares, scaling the weights, and reordering the rates and lines changed no figure.
+- Very long numbers, since the proofs rely on Stet's big integers. 400 plans of up to 1,000,000 passes matched Python to 255 places, many at rates whose denominators are at or next to a power of two. For 200 of them, of up to 8,142 passes, so did the table's fractions from `--exact`.
+- 36 searches of 100,000 plans with `cover 0%..10%`, shaped to defeat the shortcuts: exact ties, a listed rate of 0% or 100%, long decimals, and passes in falling order. The slowest took 7 seconds, of the 30 allowed. 358 searches of CSP-2, CSP-3 and plans of up to five levels each took under 25. Searches with 365 listed rates took under 4. One plan with `cover 0%..100%` took up to 3 seconds with 20 levels or fewer, and 26 with 40.
+- examples/connectors.txt cut short at every byte. 317 cuts were refused, and the other 12 are valid studies in themselves.
+- One core, a small stack, too little memory, a limit on the output's size, signals, slow and non-blocking pipes, odd file names, terminal escapes in a level's name, and no-break spaces inside a number. Each gave the right results, or stopped with an exit code other than 0 or 1.
+
+### For the owner to decide
+1. **The search can recommend a plan that checks less after a defect is found.** README.md says to list the levels from the tightest to the most relaxed, but only the first is held to that. Here the search gives a probation of 1/25, so a defect found in the spot checks takes inspectors from one piece in 10 to one in 25. It's ACCEPTED with no remark.
+
+       overlook 2%
+       limit 0.25%
+       rates 0.05% 0.1% 0.2% 0.3% 0.5%
+       cover 0%..2%
+       level screening check all  passes 900 relax spot
+       level probation check 1/5  passes 900
+       level spot      check 1/10 tighten probation
+       vary check 1/2..1/25 at probation
+
+   examples/probation.txt does the same if `spot` is left off its `vary check` line. I don't count it as a bug, since the plan is in the range that was asked for, and it does meet the limit. But SPEC.md speaks of "tightening again after defects", and NOTES.md has no line on this. Should such a plan be flagged, or left out of the search?
+
+2. **With a limit of a few ppm, the default four places can't show why a rate passes.** With the file below, the limit is printed as 0.00034%. Both rows show an Outgoing of 0.0004%, and one is "met" and the other "OVER". Both verdicts are right, but a customer would read the first row as over the limit. `--places` can show more. Should the default follow the limit?
+
+       overlook 2%
+       limit 3.4ppm
+       rates 3.4ppm 3.9ppm
+       level full check all passes 100
+       level spot check 1/10
+
+I also tried two rules in NOTES.md that you've already decided, and both are as it says. `vary passes 1 200..2000` is read as 1 and 200..2000, and the search can give a heavier plan than an accepted one that was described.
