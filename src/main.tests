@@ -1148,3 +1148,40 @@ test "a pieces line changes no other figure, verdict, search result or exit code
       == run_command(command, input: input)
   })
 }
+
+test "ACCEPTED speaks only of whole ppm, since the plan may be over the limit between them"
+    with scenarios {
+  input = """
+    overlook 2%
+    limit 3.4ppm
+    rates 1ppm
+    cover 0%..50ppm
+    level full check all passes 334757
+    level spot check 1/10
+    """
+  stdout = """
+    Outgoing limit: 0.00034% of shipped pieces defective
+    Overlooked: 2% of the defects that are checked
+
+    The plan as described
+    =====================
+
+    Level  Checks  Relaxes                                If a defect is found
+    full   all     to spot after 334,757 passes in a row  starts again
+    spot   1/10    never                                  goes to full
+
+    Defect rate   Checked  Removed    Shipped  Escaped  Outgoing  Limit
+        0.0001%  13.3639%  0.0000%  100.0000%  0.0001%   0.0001%  met
+
+    Defect rate  Made in full  Made in spot
+        0.0001%       3.7376%      96.2624%
+
+    Mean workload: 13.3639% of pieces checked
+    Worst outgoing from 0% to 0.005%: 0.0004% at a defect rate of 0.0007%
+    ACCEPTED: it meets the limit at every listed defect rate, and at every whole ppm from 0% to 0.005%.
+
+    """
+  with_tool(() => {
+    expect run_command("- --places 4", input: input) == CommandResult { stdout }
+  })
+}
