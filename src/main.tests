@@ -1185,3 +1185,29 @@ test "ACCEPTED speaks only of whole ppm, since the plan may be over the limit be
     expect run_command("- --places 4", input: input) == CommandResult { stdout }
   })
 }
+
+fn word_after(words: Str, text: Str) -> Str {
+  text.cut_text(words).1?.words().first() else panic("the words are printed")
+}
+
+test "every rate that an ACCEPTED line vouches for meets the limit when it's listed" (
+  passes: Weight,
+  one_in: Weight,
+) with scenarios {
+  plan = "overlook 0%\nlevel full check all passes {passes + 1}\nlevel spot check 1/{one_in + 1}\n"
+  covered = "{plan}rates 0%\ncover 0%..100%\n"
+  with_tool(() => {
+    // The tightest limit that's accepted leaves no room for a peak between two covered rates.
+    loose = run_command("- --exact", input: "{covered}limit 100%").stdout
+    limit = "limit {word_after("Exact worst outgoing:", loose)}"
+    vouched = run_command("-", input: covered + limit).stdout.cut_text("\nACCEPTED: ").1
+      else panic("a plan that's exactly at the limit is accepted")
+
+    // Try the rates around the worst, in tenths of a ppm, as a customer who read that line might.
+    worst = word_after("% at a defect rate of", loose).trim_suffix("%").to_float()
+    peak = ((worst else panic("a percentage")) * 100_000.0).round().to_int() else panic("a rate")
+    step = if vouched.contains("at every whole ppm from") { 10 } else { 1 }
+    rates = List.filled_by(21, at => "{peak + (at - 10) * step}/10000000").join(" ")
+    expect run_command("-", input: "{plan}rates {rates}\n{limit}").exit_code == 0
+  })
+}
