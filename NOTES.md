@@ -16,6 +16,7 @@
 10. A file with no `cover` line has no covered rates, and pays nothing for them in time.
 11. Every count of pieces is less than one piece from its exact value, and Escaped is never below it.
 12. A `pieces` line changes no other figure, no verdict, no search result and no exit code.
+13. An ACCEPTED line vouches only for rates that were tested.
 
 ## Other rules
 - The lightest plan has the lowest weighted mean workload over the listed rates.

@@ -27,7 +27,7 @@ Write a share as `0.5%`, `5000ppm` or `1/200`. A bare number is refused, and so 
 
 A figure such as `5.000ppm` is refused too, since its point may group thousands. That's any ppm figure with one to three digits, the first of them not 0, then a point and exactly three digits. Write `5000ppm` or `5ppm`. For a decimal that needs three places, add a 0, as in `1.2340ppm`.
 
-A file may have one **`cover`** line. Its ends are shares, the lower first, with `..` and no spaces between them. They may be equal, and no span is too wide. The *covered rates* are both ends, every whole number of ppm between them, and every listed rate between them. A plan is accepted only if it meets the limit at all of those, and at every listed rate, inside the span or not. **Rates between whole ppm aren't tested, unless they're listed or are an end.** The tables and the mean workload use the listed rates alone.
+A file may have one **`cover`** line. Its ends are shares, the lower first, with `..` and no spaces between them. They may be equal, and no span is too wide. The *covered rates* are both ends, every whole number of ppm between them, and every listed rate between them. A plan is accepted only if it meets the limit at all of those, and at every listed rate, inside the span or not. **Rates between whole ppm aren't tested, unless they're listed or are an end.** So ACCEPTED says that the plan meets the limit "at every whole ppm" of the span. The tables and the mean workload use the listed rates alone.
 
 A file may have one **`pieces`** line, with the number made in a shift or any other period. It's a whole number of 1 or more, in digits alone, so `24,000` and `24.000` are refused. It adds counts of pieces to the results, and changes nothing else.
 

@@ -474,7 +474,7 @@ test "a span to cover decides the verdict and the search" with scenarios {
 
     Mean workload: 11.8891% of pieces checked
     Worst outgoing from 0% to 5%: 0.9979% at a defect rate of 1.6489%
-    ACCEPTED: it meets the limit at every listed defect rate, and from 0% to 5%.
+    ACCEPTED: it meets the limit at every listed defect rate, and at every whole ppm from 0% to 5%.
 
     """
   with_tool(() => {
@@ -556,7 +556,7 @@ test "a plan with two peaks fails around each, and the search clears both" with 
 
     Mean workload: 41.658532% of pieces checked
     Worst outgoing from 0% to 10%: 0.439311% at a defect rate of 1.9978%
-    ACCEPTED: it meets the limit at every listed defect rate, and from 0% to 10%.
+    ACCEPTED: it meets the limit at every listed defect rate, and at every whole ppm from 0% to 10%.
 
     """
   with_tool(() => {
@@ -690,7 +690,7 @@ test "a plan that lets nothing escape is at its worst at the lowest rate" with s
 
     Mean workload: 100.0000% of pieces checked
     Worst outgoing from 0% to 100%: 0.0000% at a defect rate of 0%
-    ACCEPTED: it meets the limit at every listed defect rate, and from 0% to 100%.
+    ACCEPTED: it meets the limit at every listed defect rate, and at every whole ppm from 0% to 100%.
 
     """
   with_tool(() => {
@@ -835,7 +835,7 @@ test "both plans are given in pieces too" with scenarios {
 
     Mean workload: 11.8891% of pieces checked, or 2,853 in 24,000
     Worst outgoing from 0% to 5%: 0.9979% at a defect rate of 1.6489%
-    ACCEPTED: it meets the limit at every listed defect rate, and from 0% to 5%.
+    ACCEPTED: it meets the limit at every listed defect rate, and at every whole ppm from 0% to 5%.
 
     """
   with_tool(() => {

@@ -57,8 +57,11 @@ pub fn search_heading(plan_count: Int) -> Text {
 }
 
 pub fn search_result(study: Study, found: Choice?, style: Style) -> Text {
-  choice =
-    found else return "NONE: no plan in the range meets the limit {everywhere(study.conditions)}.\n"
+  choice = found else {
+    covered = study.conditions.cover.map(span => ", and {from_to(span)}") else ""
+    return "NONE: no plan in the range meets the limit at every listed defect rate{covered}.\n"
+  }
+
   plan_section(
     "The lightest acceptable plan in the range",
     study,
@@ -174,15 +177,11 @@ fn worst_line(conditions: Conditions, verdict: Verdict, style: Style) -> Text {
     + "at a defect rate of {worst.rate.exact_text()}\n"
 }
 
-// Says where an acceptable plan meets the limit.
-fn everywhere(conditions: Conditions) -> Text {
-  span = conditions.cover else return "at every listed defect rate"
-  "at every listed defect rate, and {from_to(span)}"
-}
-
 fn verdict_line(plan: Plan, conditions: Conditions, verdict: Verdict) -> Text {
   if verdict.is_accepted {
-    return "ACCEPTED: it meets the limit {everywhere(conditions)}.\n"
+    // A plan may be over the limit between two whole ppm, so this says no more than was tested.
+    covered = conditions.cover.map(span => ", and at every whole ppm {from_to(span)}") else ""
+    return "ACCEPTED: it meets the limit at every listed defect rate{covered}.\n"
   }
 
   var failing = List<Text>()
