@@ -1211,3 +1211,204 @@ test "every rate that an ACCEPTED line vouches for meets the limit when it's lis
     expect run_command("-", input: "{plan}rates {rates}\n{limit}").exit_code == 0
   })
 }
+
+test "a probation isn't made lighter than the spot checks that lead to it" with scenarios {
+  input = """
+    overlook 2%
+    limit 0.25%
+    rates 0.05% 0.1% 0.2% 0.3% 0.5%
+    cover 0%..2%
+    level screening check all  passes 900 relax spot
+    level probation check 1/5  passes 900
+    level spot      check 1/10 tighten probation
+    vary check 1/2..1/25 at probation
+    """
+  stdout = """
+    Outgoing limit: 0.25% of shipped pieces defective
+    Overlooked: 2% of the defects that are checked
+
+    The plan as described
+    =====================
+
+    Level      Checks  Relaxes                            If a defect is found
+    screening  all     to spot after 900 passes in a row  starts again
+    probation  1/5     to spot after 900 passes in a row  goes to screening
+    spot       1/10    never                              goes to probation
+
+    Defect rate   Checked  Removed   Shipped  Escaped  Outgoing  Limit
+          0.05%  12.9740%  0.0064%  99.9936%  0.0437%   0.0437%  met
+           0.1%  17.5616%  0.0172%  99.9828%  0.0828%   0.0829%  met
+           0.2%  32.1879%  0.0631%  99.9369%  0.1370%   0.1370%  met
+           0.3%  52.6707%  0.1549%  99.8451%  0.1452%   0.1454%  met
+           0.5%  86.5250%  0.4240%  99.5760%  0.0761%   0.0764%  met
+
+    Defect rate  Made in screening  Made in probation  Made in spot
+          0.05%            1.6505%           14.8849%      83.4645%
+           0.1%            6.0352%           21.2992%      72.6656%
+           0.2%           22.1176%           22.8212%      55.0612%
+           0.3%           45.4904%           17.2933%      37.2163%
+           0.5%           84.4567%            5.1394%      10.4039%
+
+    Mean workload: 40.3838% of pieces checked
+    Worst outgoing from 0% to 2%: 0.1480% at a defect rate of 0.2666%
+    ACCEPTED: it meets the limit at every listed defect rate, and at every whole ppm from 0% to 2%.
+
+    Searching 24 plans.
+    Left out: 15 plans that would check less after a defect is found.
+
+    The lightest acceptable plan in the range
+    =========================================
+
+    Level      Checks  Relaxes                            If a defect is found
+    screening  all     to spot after 900 passes in a row  starts again
+    probation  1/10    to spot after 900 passes in a row  goes to screening
+    spot       1/10    never                              goes to probation
+
+    Defect rate   Checked  Removed   Shipped  Escaped  Outgoing  Limit
+          0.05%  11.2930%  0.0055%  99.9945%  0.0445%   0.0445%  met
+           0.1%  14.4779%  0.0142%  99.9858%  0.0859%   0.0859%  met
+           0.2%  26.2072%  0.0514%  99.9486%  0.1487%   0.1488%  met
+           0.3%  44.9051%  0.1320%  99.8680%  0.1680%   0.1683%  met
+           0.5%  82.2955%  0.4032%  99.5968%  0.0968%   0.0972%  met
+
+    Defect rate  Made in screening  Made in probation  Made in spot
+          0.05%            1.4367%           25.9128%      72.6506%
+           0.1%            4.9755%           35.1184%      59.9061%
+           0.2%           18.0080%           37.1616%      44.8304%
+           0.3%           38.7834%           29.4873%      31.7293%
+           0.5%           80.3283%            9.7763%       9.8953%
+
+    Mean workload: 35.8357% of pieces checked
+    Worst outgoing from 0% to 2%: 0.1686% at a defect rate of 0.2883%
+    ACCEPTED: it meets the limit at every listed defect rate, and at every whole ppm from 0% to 2%.
+
+    """
+  with_tool(() => {
+    expect run_command("-", input: input) == CommandResult { stdout }
+  })
+}
+
+test "a described plan that slackens is still judged, and those in the range are counted"
+    with scenarios {
+  input = """
+    overlook 2%
+    limit 0.25%
+    rates 0.05% 0.1% 0.3% 0.5% 1%
+    level screening check all passes 900 relax spot
+    level probation check 1/20 passes 900
+    level spot check 1/10 tighten probation
+    vary passes 600..900 by 100 at screening probation
+    vary check 1/5..1/25 by 5 at probation
+    vary check 1/5..1/20 by 5 at spot
+    """
+  stdout = """
+    Outgoing limit: 0.25% of shipped pieces defective
+    Overlooked: 2% of the defects that are checked
+
+    The plan as described
+    =====================
+
+    Level      Checks  Relaxes                            If a defect is found
+    screening  all     to spot after 900 passes in a row  starts again
+    probation  1/20    to spot after 900 passes in a row  goes to screening
+    spot       1/10    never                              goes to probation
+
+    Defect rate   Checked  Removed   Shipped  Escaped  Outgoing  Limit
+          0.05%   8.9689%  0.0044%  99.9956%  0.0457%   0.0457%  met
+           0.1%  10.7150%  0.0105%  99.9895%  0.0895%   0.0896%  met
+           0.3%  34.6791%  0.1020%  99.8980%  0.1981%   0.1983%  met
+           0.5%  74.9665%  0.3673%  99.6327%  0.1327%   0.1332%  met
+             1%  99.6055%  0.9761%  99.0239%  0.0239%   0.0242%  met
+
+    Defect rate  Made in screening  Made in probation  Made in spot
+          0.05%            1.1410%           41.1599%      57.6991%
+           0.1%            3.6823%           51.9817%      44.3360%
+           0.3%           29.9515%           45.5447%      24.5038%
+           0.5%           73.1746%           17.8114%       9.0141%
+             1%           99.5773%            0.2818%       0.1409%
+
+    Mean workload: 45.7870% of pieces checked
+    ACCEPTED: it meets the limit at every listed defect rate.
+
+    Searching 80 plans.
+    Left out: 40 plans that would check less after a defect is found.
+
+    The lightest acceptable plan in the range
+    =========================================
+
+    Level      Checks  Relaxes                            If a defect is found
+    screening  all     to spot after 700 passes in a row  starts again
+    probation  1/10    to spot after 700 passes in a row  goes to screening
+    spot       1/20    never                              goes to probation
+
+    Defect rate   Checked  Removed   Shipped  Escaped  Outgoing  Limit
+          0.05%   6.1212%  0.0030%  99.9970%  0.0471%   0.0471%  met
+           0.1%   7.8035%  0.0076%  99.9924%  0.0924%   0.0924%  met
+           0.3%  22.6289%  0.0665%  99.9335%  0.2335%   0.2337%  met
+           0.5%  52.9118%  0.2593%  99.7407%  0.2408%   0.2414%  met
+             1%  97.2400%  0.9530%  99.0470%  0.0471%   0.0476%  met
+
+    Defect rate  Made in screening  Made in probation  Made in spot
+          0.05%            0.5163%           12.6144%      86.8693%
+           0.1%            1.9243%           19.5078%      78.5680%
+           0.3%           17.2334%           25.1433%      57.6233%
+           0.5%           49.5678%           16.4469%      33.9853%
+             1%           97.0429%            0.9850%       1.9721%
+
+    Mean workload: 37.3411% of pieces checked
+    ACCEPTED: it meets the limit at every listed defect rate.
+
+    """
+  with_tool(() => {
+    expect run_command("-", input: input) == CommandResult { stdout }
+  })
+}
+
+test "if plans were left out, NONE speaks of the others" with scenarios {
+  input = """
+    overlook 2%
+    limit 0.25%
+    rates 0.05% 0.1% 0.3% 0.5% 1%
+    level screening check all passes 900 relax spot
+    level probation check 1/20 passes 900
+    level spot check 1/10 tighten probation
+    vary check 1/11 at probation
+    """
+  stdout = """
+    Outgoing limit: 0.25% of shipped pieces defective
+    Overlooked: 2% of the defects that are checked
+
+    The plan as described
+    =====================
+
+    Level      Checks  Relaxes                            If a defect is found
+    screening  all     to spot after 900 passes in a row  starts again
+    probation  1/20    to spot after 900 passes in a row  goes to screening
+    spot       1/10    never                              goes to probation
+
+    Defect rate   Checked  Removed   Shipped  Escaped  Outgoing  Limit
+          0.05%   8.9689%  0.0044%  99.9956%  0.0457%   0.0457%  met
+           0.1%  10.7150%  0.0105%  99.9895%  0.0895%   0.0896%  met
+           0.3%  34.6791%  0.1020%  99.8980%  0.1981%   0.1983%  met
+           0.5%  74.9665%  0.3673%  99.6327%  0.1327%   0.1332%  met
+             1%  99.6055%  0.9761%  99.0239%  0.0239%   0.0242%  met
+
+    Defect rate  Made in screening  Made in probation  Made in spot
+          0.05%            1.1410%           41.1599%      57.6991%
+           0.1%            3.6823%           51.9817%      44.3360%
+           0.3%           29.9515%           45.5447%      24.5038%
+           0.5%           73.1746%           17.8114%       9.0141%
+             1%           99.5773%            0.2818%       0.1409%
+
+    Mean workload: 45.7870% of pieces checked
+    ACCEPTED: it meets the limit at every listed defect rate.
+
+    Searching 1 plan.
+    Left out: 1 plan that would check less after a defect is found.
+    NONE: no other plan in the range meets the limit at every listed defect rate.
+
+    """
+  with_tool(() => {
+    expect run_command("-", input: input) == CommandResult { exit_code: 1, stdout }
+  })
+}
