@@ -1,6 +1,8 @@
 // Works out one inspection plan's figures at the listed defect rates.
 import big { Nat }
-import ./fraction { Chance, Fraction, is_share, sum_bottom, sum_of, sum_top, total, whole }
+import ./fraction {
+  Chance, Fraction, is_no_more, is_share, sum_bottom, sum_of, sum_top, total, whole,
+}
 import ./interval { Interval }
 import ./long_run { is_checked, is_long_run, long_run_is_checked, solution_is_long_run }
 import ./switching { Ladder, checks_by_level }
@@ -10,6 +12,13 @@ import ./tally { Tally, chance_of_finding, is_for, is_within }
 pub type Sampling = Chance where not it.top.is_zero()
 
 pub data Plan { ladder: Ladder, sampling: List<Sampling> } where sampling.size == ladder.size
+
+// Says whether any level, even one that nothing leads to, tightens to one that checks less.
+pub spec fn slackens(plan: Plan) -> Bool {
+  any at, rule in plan.ladder {
+    not is_no_more(plan.sampling[at], plan.sampling[rule.fallback])
+  }
+}
 
 // A defect rate, and how much the workload at that rate counts in the mean. The weights of a list
 // of rates add up to 1.

@@ -1,6 +1,6 @@
 // Finds the lightest acceptable plan in a range.
 import ./fraction { is_no_more }
-import ./plan { Conditions, Plan, assess }
+import ./plan { Conditions, Plan, assess, slackens }
 import ./range { Range }
 import ./shortlist { is_represented, shortlist }
 import ./ties { thin_out }
@@ -12,6 +12,9 @@ pub data Choice { plan: Plan, verdict: Verdict }
 pub fn lightest(range: Range, conditions: Conditions) -> Choice? {
   // The plan is from the range, and is acceptable by the figures that come with it.
   claim if result is some(choice) { range.has(choice.plan) and is_accepted(choice, conditions) }
+
+  // Finding a defect never leads to less checking.
+  claim if result is some(choice) { not slackens(choice.plan) }
 
   // No acceptable plan in the range is lighter, and the result is none only if there's none.
   claim every plan: Plan {
