@@ -8,7 +8,7 @@
 2. Pieces shipped and pieces removed account for exactly all production, in whole pieces too.
 3. An overlooked defect counts as a pass for switching, and as a defect for the customer.
 4. The figures are the exact long-run ones for the levels that I described.
-5. No acceptable plan in my range is lighter than the one that I'm given, and I'm told that there's none only if there's none.
+5. The search never gives a plan that slackens. No acceptable plan in my range that doesn't slacken is lighter than the one that I'm given, and I'm told that there's none only if there's none.
 6. A mistake in my file is refused, and never read as something else.
 7. A figure that could be thousands grouped with a point is never read as a decimal.
 8. A study is refused for its size if, and only if, its range has more than 10,000,000 plans or a count of passes is above 1,000,000. That refusal comes at once, and in little memory.
@@ -26,11 +26,11 @@
 - A span whose ends are equal is still written "from 2% to 2%" in the Worst outgoing, ACCEPTED and NONE lines.
 - A covered rate that meets the limit ends a failing stretch, even if it's a listed rate between two whole ppm.
 - `vary passes 1 200` is two values.
-- The plan as described competes in the search only if the range includes it. So the search may give a heavier plan than an accepted one that was described, or end with NONE.
+- The plan as described competes in the search only if the range includes it and it doesn't slacken. So the search may give a heavier plan than an accepted one that was described, or end with NONE.
 - A plan that's exactly at the limit meets it.
 - A rate with a weight of 0 adds nothing to the mean workload, but the limit still has to hold there. Weights are whole numbers.
 - Of equally light plans, the search takes the first. It goes through values in the order they're written, with passes changing more slowly than checks, and earlier `vary` lines more slowly than later ones.
-- A value that's listed twice on a `vary` line counts twice in the number of plans searched, and so toward the limit.
+- A value that's listed twice on a `vary` line counts twice in the number of plans searched, and so toward the limit. It counts twice among those left out, too.
 - A file that has too many plans and another mistake is refused for the other mistake.
 - Lines end with LF or CR LF. Any other line break within a line, such as a lone CR or U+2028, is refused, even in a comment.
 - A level that nothing leads to is allowed, and shows 0% of production.

@@ -44,6 +44,8 @@ Every move, and every defect that's found, starts the count of passes again. Thi
 
 A **`vary`** line gives the values to try for `passes` or `check`, in place of the level's own. It takes single values and ranges, as in `vary passes 25 50 100..1000 by 50 at screening`. Levels that are named on one line take the same value, and separate lines are tried in every combination.
 
+A plan **slackens** if any of its levels, even one that nothing leads to, tightens to a level that checks a smaller share. Equal shares are fine. The search leaves such plans out, and says how many on a "Left out" line. They still count in the "Searching" line. The plan as described is judged even if it slackens.
+
 There are two **limits,** and a study that's over either is refused:
 - A range may have up to 10,000,000 plans, as the "Searching" line counts them. A step with `by` makes it smaller.
 - A count of passes may be up to 1,000,000, on a level or among the values that a `vary` line would try.
@@ -97,7 +99,7 @@ A study that's over a limit is refused before any of its plans are listed, so th
 - The worst outgoing figure is the exact one at a covered rate. No covered rate is worse, and no lower one is as bad.
 - A covered rate is in one of the failing stretches if, and only if, the plan is over the limit at that rate.
 - The mean workload is the mean of the listed rates' exact Checked figures, weighted as the file says.
-- The search returns an accepted plan from the range, and no accepted plan in the range has a lower mean workload. It returns none only if the range has none.
+- The search returns an accepted plan from the range, and never one that slackens. Of the accepted plans in the range that don't slacken, none has a lower mean workload. It returns none only if there are none.
 - Each count of pieces is its share times the number made, rounded as above. So it's less than one piece from its exact value, and Escaped is never below it.
 - The Removed and Shipped counts add up to the number made, and no more are removed than checked.
 
@@ -105,7 +107,7 @@ A study that's over a limit is refused before any of its plans are listed, so th
 - The limit, the chance of overlooking, the rates, the weights, the span to cover and the number of pieces are the ones written.
 - No share is read from a figure such as `5.000ppm`, whose point could be grouping thousands.
 - Each level has the settings on its line, and the defaults above for those left out.
-- The range has every combination of the values on the `vary` lines, and no other plan. Whatever isn't varied stays as it was described.
+- The range has every combination of the values on the `vary` lines, less just those that slacken, and no other plan. Whatever isn't varied stays as it was described.
 - No count of passes is above 1,000,000, and the range has at most 10,000,000 plans. Plans are counted exactly for that limit, and a value that's listed twice counts twice.
 
 **Checked on every run:** the share checked, and the share made at each level, are the long-run ones, with an overlooked defect counting as a pass. The other figures, the verdict and the search all rest on these. The program works the shares out, and then checks that each level is entered exactly as often as it's left. It's proved that only the right answer can pass that check, and the program stops if its answer doesn't.
@@ -118,7 +120,7 @@ Most covered rates aren't worked out one by one. The program finds bounds on the
 
 **Only tested:**
 - That the long-run shares are always found and pass their check, on generated plans of up to 14 levels. They're also compared exactly with a separate piece-by-piece model, for up to six levels, and with the published formulas for CSP-1 and CSP-2.
-- Everything that's printed, and the exit code. On generated plans, the table of levels is read back and compared with the file, and each rounded figure and the verdict are compared with the model. So are the counts of pieces, the fractions of `--exact`, and the plan that a search of four plans prints. Larger searches are tested on examples, one of them with 100,000 plans.
+- Everything that's printed, and the exit code. On generated plans, the table of levels is read back and compared with the file, and each rounded figure and the verdict are compared with the model. So are the counts of pieces, the fractions of `--exact`, and the plan that a search of four plans prints, with how many it leaves out. Larger searches are tested on examples, one of them with 100,000 plans.
 - That the bounds are always found, on generated plans of up to six levels. The worst rate and the stretches are also compared with trying every covered rate, on short spans of generated plans and on two plans from 0% to 100%. The search with a span is compared with judging every plan.
 - That the failing stretches are in order, start and end at covered rates, and are as long as they can be. Also the rate up to which checking every piece meets the limit.
 - That a `pieces` line changes no other figure, no verdict, no search result and no exit code, on generated studies with and without one.

@@ -42,9 +42,9 @@ fn run(given: Study, style: Style) -> Bool {
   range = given.range else return verdict.is_accepted
 
   // This comes first, so that someone who asked for millions of plans can see why it's slow.
-  io.write_stdout(report.search_heading(range.size()))
+  io.write_stdout(report.search_heading(range))
   choice = search.lightest(range, given.conditions)
-  io.write_stdout(report.search_result(given, choice, style))
+  io.write_stdout(report.search_result(given, range, choice, style))
   choice is not none
 }
 

@@ -364,12 +364,17 @@ test "a search prints the model's lightest plan, just as it would if that were d
 ) with scenarios {
   levels = model.levels_for_file(drawn)
   last = levels.size - 1
-  var best: (List<model.Level>, Ratio)? = none
+  var best: (List<model.Level>, Ratio)? = none, left_out = 0
   for count in passes {
     for one_in in one_ins {
       var tried = levels
       tried[0].passes = count
       tried[last].check = ratio(1, one_in)
+      if tried.any(level => tried[level.tighten].check.sub(level.check).is_negative()) {
+        left_out += 1
+        continue
+      }
+
       workload =
         workload_if_acceptable(tried, rates, ratio(overlook, 10), ratio(limit, 20)) else continue
       if best is some((_, least)) and not workload.sub(least).is_negative() { continue }
@@ -385,13 +390,18 @@ test "a search prints the model's lightest plan, just as it would if that were d
     """
   command = "- --exact --places {places}"
   with_tool(() => {
-    before = run_command(command, input: described).stdout + "\nSearching 4 plans.\n"
+    var before = run_command(command, input: described).stdout + "\nSearching 4 plans.\n"
+    if left_out > 0 {
+      before.add("Left out: {left_out} plans that would check less after a defect is found.\n")
+    }
+
     result = run_command(command, input: described + vary_lines)
     (winner, workload) = best else {
       expect result == CommandResult {
         exit_code: 1,
         stdout: before
-          + "NONE: no plan in the range meets the limit at every listed defect rate.\n",
+          + "NONE: no {if left_out > 0 { "other " } else { "" }}plan "
+          + "in the range meets the limit at every listed defect rate.\n",
       }
 
       return

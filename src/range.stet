@@ -2,15 +2,21 @@
 import ./combinations {
   Variation, are_separate, choice_counts, combinations, is_combination, product,
 }
-import ./plan { Plan, Sampling }
+import ./plan { Plan, Sampling, slackens }
 import ./switching { Clearance, Ladder, Passes, Rule }
 
 pub const max_plans = 10_000_000
 
 // Every pairing of one of these ladders with one of these samplings is a plan.
-pub type Range { pub readonly ladders: List<Ladder>, pub readonly samplings: List<List<Sampling>> }
+pub type Range {
+  pub readonly ladders: List<Ladder>,
+  pub readonly samplings: List<List<Sampling>>,
+  pub readonly left_out: Int,  // how many more plans were asked for, which slacken
+}
   claim every ladder in @ladders {
-    every sampling in @samplings { sampling.size == ladder.size }
+    every sampling in @samplings {
+      sampling.size == ladder.size and not slackens(Plan { ladder, sampling })
+    }
   }
   claim @size() <= max_plans
 
@@ -39,7 +45,9 @@ pub fn Range.new(described: Plan, variations: Variations) -> Range {
   proved require are_separate(variations.checks, described.ladder.size)
   proved require plan_count(variations) <= max_plans
   claim result.size() == plan_count(variations)
-  claim every plan: Plan { result.has(plan) == is_variant(plan, described, variations) }
+  claim every plan: Plan {
+    result.has(plan) == (is_variant(plan, described, variations) and not slackens(plan))
+  }
 
   pass_counts = combinations(passes_of(described.ladder), variations.passes)
   ladders = pass_counts.map(passes => with_passes(described.ladder, passes))
@@ -47,7 +55,23 @@ pub fn Range.new(described: Plan, variations: Variations) -> Range {
     has_same_moves(ladder, described.ladder) and passes_of(ladder) == pass_counts[at]
   }
 
-  Range { ladders, samplings: combinations(described.sampling, variations.checks) }
+  var samplings = combinations(described.sampling, variations.checks)
+  asked_for = samplings.size
+  samplings.retain(sampling => always_tightens(described.ladder, sampling))
+
+  Range { left_out: ladders.size * (asked_for - samplings.size), ladders, samplings }
+}
+
+// The counts of passes play no part, so one answer serves for all of a range's ladders.
+fn always_tightens(ladder: Ladder, sampling: [Sampling]) -> Bool {
+  require sampling.size == ladder.size
+  claim every plan: Plan {
+    if has_same_moves(plan.ladder, ladder) and plan.sampling == sampling {
+      result != slackens(plan)
+    }
+  }
+
+  every at, rule in ladder { sampling[at].is_at_most(sampling[rule.fallback]) }
 }
 
 // Returns the count of passes at every level but the last, which has none.
@@ -82,7 +106,8 @@ pub fn Range.plan(self, row: Size, column: Size) -> Plan {
   Plan { ladder: @ladders[row], sampling: @samplings[column] }
 }
 
-pub fn Range.size(self) -> Int { @ladders.size * @samplings.size }
+// This counts the plans that are left out too.
+pub fn Range.size(self) -> Int { @ladders.size * @samplings.size + @left_out }
 
 pub fn Range.plans(self) -> List<Plan> {
   @ladders.flat_map(ladder => @samplings.map(sampling => Plan { ladder, sampling }))

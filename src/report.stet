@@ -6,6 +6,7 @@ import ./cover { ceiling, failing_stretches }
 import ./fraction { Fraction, whole }
 import ./interval { Interval }
 import ./plan { Assessment, Conditions, Plan }
+import ./range { Range }
 import ./search { Choice }
 import ./study { Study }
 import ./verdict { Verdict }
@@ -52,14 +53,18 @@ pub fn plan_section(title: Str, study: Study, plan: Plan, verdict: Verdict, styl
   paragraphs.join("\n")
 }
 
-pub fn search_heading(plan_count: Int) -> Text {
-  "\nSearching {plan_count.with_noun("plan", "plans")}.\n"
+pub fn search_heading(range: Range) -> Text {
+  searching = "\nSearching {range.size().with_noun("plan")}.\n"
+  if range.left_out == 0 { return searching }
+  "{searching}Left out: {range.left_out.with_noun("plan")} "
+    + "that would check less after a defect is found.\n"
 }
 
-pub fn search_result(study: Study, found: Choice?, style: Style) -> Text {
+pub fn search_result(study: Study, range: Range, found: Choice?, style: Style) -> Text {
   choice = found else {
     covered = study.conditions.cover.map(span => ", and {from_to(span)}") else ""
-    return "NONE: no plan in the range meets the limit at every listed defect rate{covered}.\n"
+    plan = if range.left_out == 0 { "plan" } else { "other plan" }
+    return "NONE: no {plan} in the range meets the limit at every listed defect rate{covered}.\n"
   }
 
   plan_section(

@@ -29,15 +29,15 @@ test "a tie goes to the plan that's listed first" {
 }
 
 test "in a tie, an earlier vary line changes more slowly than a later one" {
-  // Each level makes a third of the checks, so b and c can trade their checks at no cost. The limit
+  // b and c each make a quarter of the checks, so they can trade their checks at no cost. The limit
   // rules out 1/3 at both.
   text = """
     overlook 0%
-    limit 1/3
+    limit 3/10
     rates 50%
     level a check all passes 1
     level b check all passes 1
-    level c check all tighten b
+    level c check all
 
     """
   expect winner(text + "vary check 1/2 1/3 at b\nvary check 1/2 1/3 at c") == "1 1/3"

@@ -11,7 +11,7 @@ import ./fraction {
   Chance, Fraction, is_share, is_written, parse_chance, reads_two_ways, total, whole,
 }
 import ./interval { Interval }
-import ./plan { Conditions, Plan, Rate, Sampling }
+import ./plan { Conditions, Plan, Rate, Sampling, slackens }
 import ./range { Range, Variations, is_variant, max_plans, plan_count }
 import ./switching { Clearance, Passes, Rule, max_passes }
 

@@ -234,8 +234,24 @@ fn plans_after(vary_lines: Str) -> List<Text> {
 test "a range has single values and spans, and leaves the rest of the plan alone" {
   expect plans_after("vary passes 7 1..2 10..35 by 10 at screening")
     == [7, 1, 2, 10, 20, 30].map(passes => "{passes} 40 1/5 1/10")
-  expect plans_after("vary check all 30% 1/2..1/6 by 2 at spot")
-    == ["1", "3/10", "1/2", "1/4", "1/6"].map(check => "120 40 1/5 {check}")
+  expect plans_after("vary check all 30% 1/2..1/6 by 2 at probation")
+    == ["1", "3/10", "1/2", "1/4", "1/6"].map(check => "120 40 {check} 1/10")
+}
+
+test "a plan is left out for slackening at a level that nothing leads to" {
+  range = parse("""
+    overlook 0%
+    limit 1%
+    rates 1%
+    level full check all passes 5 relax spot
+    level half check 1/2 passes 5 relax spot
+    level unused check 1/4 passes 5 tighten half
+    level spot check 1/10
+    vary check all 51% 50% 1/3 all at unused
+    """).range
+    else panic("there's a range")
+  expect range.plans().map(plan => plan.sampling[2].ratio()) == ["1/2", "1/3"]
+  expect range.left_out == 3 and range.size() == 5
 }
 
 test "levels on one line vary together, and separate lines in every combination" {
@@ -278,11 +294,16 @@ test "the range is every combination of the values, in the order that settles ti
 ) {
   (pass_words, pass_counts) = written(passes.0, "")
   (check_words, one_ins) = written(checks.0, "1/")
-  var expected = List<Text>()
+  var expected = List<Text>(), left_out = 0
   for at_probation in pass_counts {
     for at_screening in [Int(passes.1), 7] {
       for at_spot in one_ins {
         for on_probation in [Int(checks.1), 7] {
+          if on_probation > at_spot {
+            left_out += 1
+            continue
+          }
+
           sampling = [on_probation, at_spot].map(one_in => Fraction(1, one_in).ratio())
           expected.push("{at_screening} {at_probation} {sampling.join(" ")}")
         }
@@ -297,7 +318,8 @@ test "the range is every combination of the values, in the order that settles ti
     vary passes {passes.1} 7 at screening
     """
   expect plans_after(vary_lines) == expected
-  expect parse("{valid}\n{vary_lines}").range?.size() == expected.size
+  range = parse("{valid}\n{vary_lines}").range else panic("there's a range")
+  expect range.left_out == left_out and range.size() == expected.size + left_out
 }
 
 fn vary_complaint(rest: Str) -> Text { complaint("# Luer connectors", "vary {rest}") }

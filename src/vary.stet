@@ -10,7 +10,7 @@ data Span { values: Str, step: Str? }
 // The counts that a span stands for, which may be far too many to list.
 data Counts { first: Count, last: Count, step: Count } where first <= last
 
-// Says whether the range has just the plans that these lines ask for.
+// Says whether the range has just the plans that these lines ask for, less those that slacken.
 spec fn is_asked_for(range: Range?, vary_lines: [Line], described: Plan, names: [Text]) -> Bool {
   searched = range else return vary_lines.size == 0
   any requests: List<Request>, variations: Variations {
@@ -18,7 +18,7 @@ spec fn is_asked_for(range: Range?, vary_lines: [Line], described: Plan, names: 
       and (every at, request in requests { is_request(request, vary_lines[at], names) })
       and are_requested(variations, requests)
       and every plan: Plan {
-        searched.has(plan) == is_variant(plan, described, variations)
+        searched.has(plan) == (is_variant(plan, described, variations) and not slackens(plan))
       }
   }
 }
