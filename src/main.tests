@@ -1422,3 +1422,39 @@ test "if plans were left out, NONE speaks of the others" with scenarios {
     expect run_command("-", input: input) == CommandResult { exit_code: 1, stdout }
   })
 }
+
+test "a row that meets a limit of a few ppm isn't printed as above it" with scenarios {
+  input = """
+    overlook 2%
+    limit 3.4ppm
+    rates 3.4ppm 3.9ppm
+    level full check all passes 100
+    level spot check 1/10
+    """
+  stdout = """
+    Outgoing limit: 0.00034% of shipped pieces defective
+    Overlooked: 2% of the defects that are checked
+
+    The plan as described
+    =====================
+
+    Level  Checks  Relaxes                            If a defect is found
+    full   all     to spot after 100 passes in a row  starts again
+    spot   1/10    never                              goes to full
+
+    Defect rate    Checked   Removed    Shipped   Escaped  Outgoing  Limit
+       0.00034%  10.00300%  0.00003%  99.99997%  0.00031%  0.00031%  met
+       0.00039%  10.00344%  0.00004%  99.99996%  0.00036%  0.00036%  OVER
+
+    Defect rate  Made in full  Made in spot
+       0.00034%      0.00333%     99.99667%
+       0.00039%      0.00382%     99.99618%
+
+    Mean workload: 10.00322% of pieces checked
+    REJECTED: it's over the limit when the defect rate is 0.00039%.
+
+    """
+  with_tool(() => {
+    expect run_command("-", input: input) == CommandResult { exit_code: 1, stdout }
+  })
+}
