@@ -1458,3 +1458,41 @@ test "a row that meets a limit of a few ppm isn't printed as above it" with scen
     expect run_command("-", input: input) == CommandResult { exit_code: 1, stdout }
   })
 }
+
+type Ppm = Int where 1 <= it <= 20_000
+type LimitPlaces = Int where 0 <= it <= 12
+
+fn printed_share(printed: Str) -> Ratio {
+  digits = printed.strip_suffix("%") else panic("a percentage")
+  units = digits.replace(".", "").to_int() else panic("digits")
+  ratio(units, 10.pow((digits.cut('.').1?.size else 0) + 2))
+}
+
+test "without --places, a printed Outgoing figure is above the limit just if its row is OVER" (
+  drawn: TwoOrThreeLevels,
+  ppm: Ppm,
+  places: LimitPlaces,
+  is_just_over: Bool,
+) with scenarios {
+  levels = model.levels_for_file(drawn)
+  truth = model.long_run(levels, ratio(ppm, 1_000_000), ratio(1, 10))
+
+  // The limit is as close to the first row's figure as its places allow, on one side or the other.
+  scale = 10.pow(places + 2)
+  scaled = truth.escaped.div(truth.shipped).mul(ratio(scale))
+  units = scaled.top.div_rounded(scaled.bottom, if is_just_over { :down } else { :up })
+    else panic("the bottom isn't 0")
+  input = "overlook 10%\nlimit {units}/{scale}\nrates {ppm}ppm {ppm - 1}ppm {ppm + 1}ppm\n"
+    + model.level_lines(levels)
+    + "vary check 1/10 at L1\n"
+  with_tool(() => {
+    output = run_command("-", input: input).stdout
+    limit = printed_share(word_after("Outgoing limit:", output))
+    rows = output.lines().filter(line => line.ends_with(" met") or line.ends_with(" OVER"))
+    expect rows.size >= 3
+    for row in rows {
+      cells = row.words().list()
+      expect limit.sub(printed_share(cells[5])).is_negative() == (cells[6] == "OVER")
+    }
+  })
+}
