@@ -17,6 +17,7 @@
 11. Every count of pieces is less than one piece from its exact value, and Escaped is never below it.
 12. A `pieces` line changes no other figure, no verdict, no search result and no exit code.
 13. An ACCEPTED line vouches only for rates that were tested.
+14. Without `--places`, and with a limit that's printed as a percentage, a printed Outgoing figure is above the limit if, and only if, its row is OVER.
 
 ## Other rules
 - The lightest plan has the lowest weighted mean workload over the listed rates.

@@ -6,7 +6,7 @@ When can inspectors stop checking every piece? `spotcheck` takes an inspection p
     tmp/main examples/connectors.txt          # two levels
     tmp/main examples/probation.txt --exact   # three levels, with the exact fractions too
 
-`--places N` sets the decimal places, and `-` in place of the file reads standard input. The exit code is 0 if the output ends with an accepted plan, 1 if it doesn't, 2 for bad input, and 3 if output was lost.
+Percentages have as many decimal places as the printed limit, and at least four. A limit that's printed as a fraction keeps four, and `--places N` overrides all this. `-` in place of the file reads standard input. The exit code is 0 if the output ends with an accepted plan, 1 if it doesn't, 2 for bad input, and 3 if output was lost.
 
 ## The file
 
@@ -76,7 +76,7 @@ The search then finds that 166 passes in a row and one check in 20 meets the lim
 
 Outgoing quality rises again at high rates if defects are overlooked. So a span may be too wide for any plan, and the output then says how far checking every piece would meet the limit. With the figures above, that's a rate of 16.8067%.
 
-Outgoing is the share of shipped pieces that are defective, and the other figures are shares of all production. Escaped and Outgoing are rounded up, and the rest to the nearest. The verdict uses the exact values.
+Outgoing is the share of shipped pieces that are defective, and the other figures are shares of all production. Escaped and Outgoing are rounded up, and the rest to the nearest. The verdict uses the exact values. Without `--places`, and with a limit that's printed as a percentage, a printed Outgoing figure is above the limit just if its row is OVER.
 
 **The counts of pieces are long-run averages, and any one shift will vary around them.** Each is the figure's exact share of production, times the number on the `pieces` line. Escaped is rounded up to a whole piece. The others go to the nearest, and a half goes up, with one exception: if Removed and Shipped both end in exactly a half, Shipped goes down, so that they still add up to the pieces made. `--places` and `--exact` don't affect the counts.
 
@@ -121,6 +121,7 @@ Most covered rates aren't worked out one by one. The program finds bounds on the
 **Only tested:**
 - That the long-run shares are always found and pass their check, on generated plans of up to 14 levels. They're also compared exactly with a separate piece-by-piece model, for up to six levels, and with the published formulas for CSP-1 and CSP-2.
 - Everything that's printed, and the exit code. On generated plans, the table of levels is read back and compared with the file, and each rounded figure and the verdict are compared with the model. So are the counts of pieces, the fractions of `--exact`, and the plan that a search of four plans prints, with how many it leaves out. Larger searches are tested on examples, one of them with 100,000 plans.
+- That a printed Outgoing figure is above the printed limit just if its row is OVER, on generated plans and limits of up to 12 places. Also that the rates that an ACCEPTED line speaks of meet the limit when they're listed.
 - That the bounds are always found, on generated plans of up to six levels. The worst rate and the stretches are also compared with trying every covered rate, on short spans of generated plans and on two plans from 0% to 100%. The search with a span is compared with judging every plan.
 - That the failing stretches are in order, start and end at covered rates, and are as long as they can be. Also the rate up to which checking every piece meets the limit.
 - That a `pieces` line changes no other figure, no verdict, no search result and no exit code, on generated studies with and without one.

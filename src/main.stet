@@ -10,9 +10,11 @@ import ./verdict { judge }
 // Works out the long-run workload and outgoing quality of the inspection plan in FILE, and then
 // searches FILE's range of plans, if it has one, for the lightest that's acceptable.
 // It exits with 0 if it ends with an accepted plan, and with 1 if it doesn't.
+// By default, percentages have as many decimal places as the printed limit, and at least four.
+// A limit that's printed as a fraction keeps four.
 data Options {
   file: cli.FileOrDash,  // the study, or - for standard input
-  places: u8 = 4,        // decimal places in each percentage
+  places: u8?,           // decimal places in each percentage, in place of the default
   exact: Bool,           // also print the figures as fractions, with nothing rounded
 }
 
@@ -54,7 +56,8 @@ fn main() -> u8 {
     return io.report(bad_input, "spotcheck: {system.unquoted_line(e.message)}")
   }
 
-  is_accepted = run(given, Style { places: options.places, shows_exact: options.exact }) catch e {
+  places: Size = options.places else report.default_places(given.conditions.limit)
+  is_accepted = run(given, Style { places, shows_exact: options.exact }) catch e {
     return io.report(lost_output, "spotcheck: the output is incomplete: {e}")
   }
 

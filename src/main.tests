@@ -1459,6 +1459,12 @@ test "a row that meets a limit of a few ppm isn't printed as above it" with scen
   })
 }
 
+test "--help gives the default places" with scenarios {
+  with_tool(() => {
+    expect run_command("--help").stdout.contains("places as the printed limit, and at least four")
+  })
+}
+
 type Ppm = Int where 1 <= it <= 20_000
 type LimitPlaces = Int where 0 <= it <= 12
 

@@ -13,6 +13,14 @@ import ./verdict { Verdict }
 
 pub data Style { places: Size, shows_exact: Bool = false }
 
+const fewest_default_places = 4
+
+// With as many places as the printed limit, a figure that meets it can't be rounded up past it.
+pub fn default_places(limit: Fraction) -> Size {
+  decimals = limit.exact_text().trim_suffix("%").cut('.').1?.size else 0
+  max(decimals, fewest_default_places)
+}
+
 // Ties go to the even digit, so that shipped and removed still add up to 100% as they're printed.
 fn Style.nearest(self, share: Fraction) -> Text { share.percent(@places, :half_even) }
 

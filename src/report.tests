@@ -1,3 +1,4 @@
+import ./fraction
 import ./model
 import ./study
 
@@ -21,6 +22,20 @@ test "shipped and removed add up to 100% as they're printed" (
 test "a tie is rounded down on one side and up on the other" {
   style = Style { places: 0 }
   expect style.nearest(Fraction(1, 8)) == "12%" and style.nearest(Fraction(7, 8)) == "88%"
+}
+
+test "the default places are those of the printed limit, and at least four" {
+  (limit, places) = each(
+    ("100%", 4),
+    ("0.25%", 4),
+    ("50ppm", 4),
+    ("3.4ppm", 5),
+    ("3.4000ppm", 5),
+    ("1/1024", 8),
+    ("1/3000000000", 4),
+    ("0.{"0".repeat(299)}1%", 300),
+  )
+  expect default_places(fraction.parse_chance(limit) else panic("a share")) == places
 }
 
 fn printed_levels(level_lines: Str) -> Text {
