@@ -6,7 +6,7 @@
 // have, and the choice that checks least or most is found by policy iteration (Howard, 1960).
 part proofs/bounds
 
-import big { Integer, power }
+import big { Integer, Nat, power }
 import ./flow { Flow, entries, has_size, is_conserved, odds_are_positive, relax_odds, tighten_odds }
 import ./fraction { Chance, Fraction, complement, is_no_more, is_share, products_in_order }
 import ./interval { Interval }
@@ -15,7 +15,7 @@ import ./long_run {
   steady_stretch_flows,
 }
 import ./outgoing { is_left_by, is_outgoing, outgoing_after, outgoing_rises }
-import ./plan { Plan, Sampling }
+import ./plan { Plan, Sampling, checks_at }
 import ./rounding { Side, is_bound, power_bound }
 import ./switching { Ladder, Rule }
 import ./tally { chance_of_finding }
@@ -53,7 +53,14 @@ pub fn outgoing_bound(plan: Plan, rates: Interval, overlook: Chance, side: Side)
 }
 
 // Returns a bound on the share of production that's checked, at any rate in the interval.
-pub fn checked_bound(plan: Plan, rates: Interval, overlook: Chance, side: Side) -> Chance {
+// `places` is as for `power_bound`.
+pub fn checked_bound(
+  plan: Plan,
+  rates: Interval,
+  overlook: Chance,
+  side: Side,
+  places: Size? = none,
+) -> Chance {
   claim every rate: Chance, checked: Chance {
     if rates.contains(rate) and is_checked(checked, plan, rate, overlook) {
       is_beside(result, side, checked)
@@ -63,8 +70,8 @@ pub fn checked_bound(plan: Plan, rates: Interval, overlook: Chance, side: Side) 
   loosest = if side == :low { Fraction(0, 1) } else { Fraction(1, 1) }
   rarest = chance_of_finding(rates.first, overlook)
   commonest = chance_of_finding(rates.last, overlook)
-  least = relaxing_bounds(plan, commonest, :low)
-  most = relaxing_bounds(plan, rarest, :high)
+  least = relaxing_bounds(plan, commonest, :low, places)
+  most = relaxing_bounds(plan, rarest, :high, places)
 
   // The solver needs every level to tighten sometimes.
   if rarest.is_zero() or most.any(chance => Fraction(1, 1).is_at_most(chance)) { return loosest }
@@ -92,6 +99,43 @@ pub fn checked_bound(plan: Plan, rates: Interval, overlook: Chance, side: Side) 
   }
 }
 
+// Bounds with this many binary places settle nearly every question about a plan.
+pub const quick_places = 120
+
+// Solves the ladder exactly for this many plans to share, or returns none if bounding each of them
+// is quicker. An exact solution grows with every pass, and a bound doesn't.
+pub fn checks_if_short(
+  ladder: Ladder,
+  plan_count: Size,
+  rate: Chance,
+  overlook: Chance,
+) -> List<Nat>? {
+  claim is_solution(result, ladder, rate, overlook)
+
+  // By measurement, this is about as long as a level's odds can be before bounds are quicker.
+  most_bits = 8000 * min(plan_count, 4)
+  bits_per_pass = rate.bottom.bit_length() + overlook.bottom.bit_length()
+  passes = ladder.sum(rule => rule.clearance?.passes else 0)
+  if passes * bits_per_pass > most_bits * (ladder.size - 1)
+      and not chance_of_finding(rate, overlook).is_zero() {
+    return none
+  }
+
+  checks_at(ladder, rate, overlook)
+}
+
+// Says whether these are the ladder's exact checks at the rate, if they've been worked out.
+pub spec fn is_solution(
+  solved: List<Nat>?,
+  ladder: Ladder,
+  rate: Chance,
+  overlook: Chance,
+) -> Bool {
+  if solved is some(checks) {
+    (checks_at(ladder, rate, overlook) returns _) and checks == checks_at(ladder, rate, overlook)
+  }
+}
+
 spec fn are_bounds(bounds: [Fraction], side: Side, ladder: [Rule], found: Chance) -> Bool {
   bounds.size == ladder.size and every level, rule in ladder {
     is_bound(
@@ -104,12 +148,12 @@ spec fn are_bounds(bounds: [Fraction], side: Side, ladder: [Rule], found: Chance
 }
 
 // Bounds each level's chance that a stay there ends by relaxing.
-fn relaxing_bounds(plan: Plan, found: Chance, side: Side) -> List<Fraction> {
+fn relaxing_bounds(plan: Plan, found: Chance, side: Side, places: Size?) -> List<Fraction> {
   claim are_bounds(result, side, plan.ladder, found)
 
   passing = complement(found)
   plan.ladder.map(rule => match rule.clearance {
-    some(clearance) => power_bound(passing, clearance.passes, side)
+    some(clearance) => power_bound(passing, clearance.passes, side, places)
     none => Fraction(0, 1)
   })
 }

@@ -1,13 +1,25 @@
 // Estimates a plan's workload closely, in a small part of the time that assessing it takes.
 //
 // Assessing a plan is slow for two reasons. Its ladder has to be solved, which is done here once
-// for all the samplings. And an exact mean multiplies very long numbers, so here each rate's part
-// of the mean is rounded down to a whole number of units. The limit is still tested exactly.
+// for all the samplings, or not at all if it's long and bounds will do. And an exact mean
+// multiplies very long numbers, so here each rate's part of the mean is rounded down to a whole
+// number of units. Whether the limit is met is still never in doubt.
+part proofs/estimate
+
 import big { Nat }
-import ./fraction { Fraction, at_most_is_transitive, is_no_more, sum_bottom, sum_top, whole }
-import ./plan { Conditions, Plan, Sampling, assess, checks_at, share_checked, workload_parts }
+import ./bounds { checked_bound, checks_if_short, is_beside, is_solution, quick_places }
+import ./fraction {
+  Chance, Fraction, at_most_is_transitive, is_no_more, is_share, sum_bottom, sum_top, whole,
+}
+import ./interval { Interval }
+import ./long_run { is_checked }
+import ./plan {
+  Assessment, Conditions, Plan, Rate, Sampling, assess, checked_in, checks_at, outcome_at,
+  share_checked, workload_parts,
+}
+import ./rounding { Side }
 import ./switching { Ladder }
-import ./tally { Tally, is_within }
+import ./tally { Tally, is_for, is_within }
 
 const units_in_one = 1 << 56
 
@@ -40,55 +52,80 @@ pub fn estimate_each(
     is_estimate(result[at], Plan { ladder, sampling }, conditions)
   }
 
-  solved = conditions.rates.map(rate => checks_at(ladder, rate.defective, conditions.overlook))
+  var solved = conditions.rates.map(
+    rate => checks_if_short(ladder, samplings.size, rate.defective, conditions.overlook)
+  )
   var estimates = List<Int?>()
   for at, sampling in samplings {
-    invariant estimates.size == at
+    invariant estimates.size == at and are_solutions(solved, ladder, conditions)
 
-    estimates.push(estimate(Plan { ladder: copy ladder, sampling }, solved, conditions))
+    estimates.push(estimate(Plan { ladder: copy ladder, sampling }, edit solved, conditions))
   }
 
   estimates
 }
 
-// Returns the workload in units, or none if the plan is over the limit at a listed rate.
-fn estimate(plan: Plan, solved: [List<Nat>], conditions: Conditions) -> Int? {
-  proved require solved.size == conditions.rates.size
-  proved require every at, rate in conditions.rates {
-    solved[at] == checks_at(plan.ladder, rate.defective, conditions.overlook)
+spec fn are_solutions(solved: [List<Nat>?], ladder: Ladder, conditions: Conditions) -> Bool {
+  solved.size == conditions.rates.size and every at, rate in conditions.rates {
+    is_solution(solved[at], ladder, rate.defective, conditions.overlook)
   }
+}
 
+// Returns the workload in units, or none if the plan is over the limit at a listed rate.
+fn estimate(plan: Plan, edit solved: [List<Nat>?], conditions: Conditions) -> Int? {
+  proved require are_solutions(solved, plan.ladder, conditions)
+  claim are_solutions(solved, plan.ladder, conditions)
   claim is_estimate(result, plan, conditions)
 
   var units = 0
-  spec var parts = List<Fraction>()
   for at, rate in conditions.rates {
-    invariant parts.size == at and is_about(sum_top(parts), sum_bottom(parts), units, at)
+    invariant are_solutions(solved, plan.ladder, conditions)
     invariant if assess(plan, conditions) returns assessment {
-      every done in 0..at {
-        parts[done] == assessment.outcomes[done].weighted_workload
-          and is_within(assessment.outcomes[done].tally, conditions.limit)
-      }
+      is_estimate_of_first(at, units, assessment, conditions.limit)
     }
 
-    checked = share_checked(solved[at], plan.sampling)
-    tally = Tally(checked, rate.defective, conditions.overlook)
-    prove if assess(plan, conditions) returns assessment { tally == assessment.outcomes[at].tally }
-    if not tally.meets(conditions.limit) { return none }
-
-    part = checked.times(rate.weight)
-    part_units = whole_units(part)
-    prove if assess(plan, conditions) returns assessment {
-      part == assessment.outcomes[at].weighted_workload
-    }
-
-    proof estimates_add_up(parts, units, part, part_units)
-    spec parts = parts + [part]
+    part_units = try estimate_part(plan, edit solved[at], rate, conditions)
+    proof estimate_goes_on(at, units, part_units, plan, conditions)
     units += part_units
   }
 
-  prove if assess(plan, conditions) returns assessment { parts == workload_parts(assessment) }
+  prove if assess(plan, conditions) returns assessment {
+    workload_parts(assessment)[..conditions.rates.size] == workload_parts(assessment)
+  }
+
   units
+}
+
+// Returns one rate's part of the estimate. It solves the ladder only if bounds leave that in doubt.
+fn estimate_part(plan: Plan, edit solved: List<Nat>?, rate: Rate, conditions: Conditions) -> Int? {
+  proved require is_solution(solved, plan.ladder, rate.defective, conditions.overlook)
+  claim is_solution(solved, plan.ladder, rate.defective, conditions.overlook)
+  claim is_part(result, plan, rate, conditions)
+
+  (defective, overlook, limit) = (rate.defective, conditions.overlook, conditions.limit)
+  if solved is some(checks) {
+    checked = share_checked(checks, plan.sampling)
+    if not Tally(checked, defective, overlook).meets(limit) { return none }
+    return whole_units(checked.times(rate.weight))
+  }
+
+  high = checked_bound(plan, Interval.only(defective), overlook, :high, quick_places)
+  (at_best, most) = (Tally(high, defective, overlook), high.times(rate.weight))
+  proof bound_carries(high, :high, at_best, most, plan, rate, conditions)
+  if not at_best.meets(limit) { return none }
+
+  low = checked_bound(plan, Interval.only(defective), overlook, :low, quick_places)
+  (at_worst, least) = (Tally(low, defective, overlook), low.times(rate.weight))
+  proof bound_carries(low, :low, at_worst, least, plan, rate, conditions)
+  units = whole_units(least)
+  next_unit = Fraction { top: whole(units).add(whole(1)), bottom: whole(units_in_one) }
+  if at_worst.meets(limit) and most.is_at_most(next_unit) {
+    proof between_is_about(least, most, units)
+    return units
+  }
+
+  solved = checks_at(plan.ladder, defective, overlook)
+  estimate_part(plan, edit solved, rate, conditions)
 }
 
 fn whole_units(share: Fraction) -> Int {
@@ -133,30 +170,4 @@ pub proof fn lower_estimate_wins(
       }
     }
   }
-}
-
-proof fn estimates_add_up(parts: [Fraction], units: Int, part: Fraction, more: Int) {
-  require is_about(sum_top(parts), sum_bottom(parts), units, parts.size)
-  require is_about(part.top.value(), part.bottom.value(), more, 1)
-  claim is_about(sum_top(parts + [part]), sum_bottom(parts + [part]), units + more, parts.size + 1)
-
-  top = sum_top(parts)
-  bottom = sum_bottom(parts)
-  part_top = part.top.value()
-  part_bottom = part.bottom.value()
-
-  // Put both over the common bottom.
-  prove sum_top(parts + [part]) == top * part_bottom + part_top * bottom
-
-  // Scale the lower bound of the sum so far.
-  mul_monotonic(units * bottom, top * units_in_one, part_bottom)
-
-  // And its upper bound.
-  mul_monotonic(top * units_in_one, (units + parts.size) * bottom, part_bottom)
-
-  // Scale the lower bound of the new part.
-  mul_monotonic(more * part_bottom, part_top * units_in_one, bottom)
-
-  // And its upper bound. Each pair then adds up to a bound on the whole.
-  mul_monotonic(part_top * units_in_one, (more + 1) * part_bottom, bottom)
 }

@@ -22,12 +22,15 @@ pub spec fn is_bound(bound: Fraction, side: Side, top: Int, bottom: Int) -> Bool
 // A looser bound is still a bound, so this only affects speed.
 const kept_bits = 120
 
-// Drops the same number of low bits above and below the line. So however small a fraction is, its
-// bounds are close in proportion to it.
-fn shortened(share: Fraction, side: Side) -> Fraction {
+// Drops the same number of low bits above and below the line.
+fn shortened(share: Fraction, side: Side, places: Size?) -> Fraction {
   claim is_bound(result, side, share.top.value(), share.bottom.value())
 
-  excess = min(share.top.bit_length(), share.bottom.bit_length()) - kept_bits
+  excess = match places {
+    some(bits) => share.bottom.bit_length() - bits
+    none => min(share.top.bit_length(), share.bottom.bit_length()) - kept_bits
+  }
+
   if excess <= 0 { return share }
 
   top = share.top.shr(excess)
@@ -39,7 +42,9 @@ fn shortened(share: Fraction, side: Side) -> Fraction {
   }
 }
 
-pub fn power_bound(base: Fraction, exponent: Size, side: Side) -> Fraction {
+// With `places`, the bound is good to about that many binary places, and is no longer than that.
+// Without, it's close in proportion to the power, and so is long if the power is tiny.
+pub fn power_bound(base: Fraction, exponent: Size, side: Side, places: Size? = none) -> Fraction {
   claim is_bound(
     result,
     side,
@@ -49,11 +54,11 @@ pub fn power_bound(base: Fraction, exponent: Size, side: Side) -> Fraction {
 
   if exponent == 0 { return Fraction(1, 1) }
 
-  root = power_bound(base, exponent / 2, side)
+  root = power_bound(base, exponent / 2, side, places)
   square = root.times(root)
   proof square_is_bound(square, root, base, exponent, side)
   long = if exponent % 2 == 0 { square } else { square.times(base) }
-  short = shortened(long, side)
+  short = shortened(long, side, places)
   proof bound_of_bound(
     short,
     long,

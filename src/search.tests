@@ -142,6 +142,10 @@ test "with a span to cover, the search gives the same plan as judging every one"
     vary check {spaced(one_in.0, "1/")} at b
     vary check {spaced(one_in.1, "1/")} at c
     """)
+  expect_lightest_of_all(given)
+}
+
+fn expect_lightest_of_all(given: study.Study) {
   range = given.range else panic("the file has a range")
   conditions = given.conditions
   var expected: Choice? = none
@@ -156,4 +160,33 @@ test "with a span to cover, the search gives the same plan as judging every one"
   }
 
   expect lightest(range, conditions) == expected
+}
+
+type Hundreds = Int where 3 <= it <= 9
+
+test "with counts high enough for bounds, the search gives the same plan as judging every one" (
+  ppms: [u16; 2],
+  overlook: Small,
+  limit: Small,
+  passes: [Hundreds; 3],
+  one_in: Small,
+  has_span: Bool,
+) {
+  // These shares have long bottoms, so that a few hundred passes make a long solution.
+  expect_lightest_of_all(study.parse("""
+    overlook {overlook - 1}/1001
+    limit {limit}/10000
+    rates {ppms[0]}/10000019 {ppms[1]}/10000019
+    {if has_span { "cover 0.1%..0.6%" } else { "" }}
+    {two_levels}
+    vary passes {passes[0]}00 {passes[1]}01 {passes[2]}02 at full
+    vary check 1/{one_in} at spot
+    """))
+}
+
+test "a plan that's over the limit by less than bounds can show is still ruled out" {
+  // Checking every piece is exactly at the limit, and the spot checks almost never start.
+  text = "{two_levels}overlook 50%\nlimit 1/3\nrates 50%\nvary passes 9000 9001 at full\n"
+  expect winner(text + "vary check 1/2 all at spot") == "9000 1"
+  expect winner(text + "vary check 1/2 at spot") is none
 }
