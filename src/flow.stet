@@ -1,6 +1,6 @@
 // Describes, for proofs, how often inspection moves between the levels in the long run, and shows
-// that there's only one answer, up to scale.
-part proofs/flow
+// that there's just one answer, up to scale.
+part proofs/balance, proofs/flow
 
 import big { Nat, power }
 import ./fraction { Chance }
@@ -134,11 +134,17 @@ pub spec fn is_solved(ladder: [Rule], found: Chance, checks: [Nat]) -> Bool {
     }
 }
 
+// Says whether there are some stays, and they make a conserved flow.
+pub spec fn are_conserved(stays: [Int], ladder: [Rule], found: Chance) -> Bool {
+  stays.size == ladder.size
+    and (every count in stays { count >= 0 })
+    and (any count in stays { count > 0 })
+    and is_conserved(ladder, flow_of(ladder, found, stays))
+}
+
 pub spec fn is_solved_by(ladder: [Rule], found: Chance, checks: [Nat], stays: Stays) -> Bool {
-  checks.size == ladder.size == stays.counts.size
-    and (every count in stays.counts { count >= 0 })
-    and (any count in stays.counts { count > 0 })
-    and is_conserved(ladder, flow_of(ladder, found, stays.counts))
+  checks.size == ladder.size
+    and are_conserved(stays.counts, ladder, found)
     and every at, count in checks {
       count.value() == stays.counts[at] * tighten_odds(ladder[at], found)
     }

@@ -4,8 +4,9 @@ part proofs/long_run, proofs/steady_stretch
 
 import big { Nat, power }
 import ./flow {
-  Flow, Stays, entries, first_level_decides, flow_is_unique, flow_of, is_conserved, is_solved,
-  is_solved_by, keeps_odds, multiple_is_conserved, odds_are_positive, relax_odds, tighten_odds,
+  Flow, Stays, are_conserved, entries, first_level_decides, flow_exists, flow_is_unique, flow_of,
+  is_conserved, is_solved, is_solved_by, keeps_odds, multiple_is_conserved, odds_are_positive,
+  relax_odds, tighten_odds,
 }
 import ./fraction { Chance, Fraction, is_same, is_share }
 import ./plan {
@@ -179,7 +180,7 @@ pub proof fn solution_is_long_run(
   require follows_from(outcome, solved, plan.sampling)
   claim is_long_run(outcome, plan, rate, overlook)
 
-  stretch_exists(plan, rate, overlook, found, solved)
+  stretch_exists(plan, rate, overlook, found)
   prove every stretch: Stretch {
     if is_steady(stretch, plan, rate, overlook) { has_figures_of(outcome, stretch) }
   } by {
@@ -252,7 +253,7 @@ pub proof fn solution_is_checked(
   require is_share_checked(checked, solved, plan.sampling)
   claim is_only_checked(checked, plan, rate, overlook)
 
-  stretch_exists(plan, rate, overlook, found, solved)
+  stretch_exists(plan, rate, overlook, found)
   prove every stretch: Stretch {
     if is_steady(stretch, plan, rate, overlook) { checks_share(stretch, checked) }
   } by {

@@ -1,16 +1,19 @@
-// Builds a steady stretch from the solver's answer. Without one, a claim about every steady stretch
-// would say nothing.
+// Builds a steady stretch for any plan. Without one, a claim about every steady stretch would say
+// nothing.
 part of long_run
 
-proof fn stretch_exists(plan: Plan, rate: Chance, overlook: Chance, found: Chance, solved: [Nat]) {
-  require is_chance_of_catching(found, rate, overlook), is_solved(plan.ladder, found, solved)
+pub proof fn stretch_exists(plan: Plan, rate: Chance, overlook: Chance, found: Chance) {
+  require is_chance_of_catching(found, rate, overlook)
   claim any stretch: Stretch { is_steady(stretch, plan, rate, overlook) }
 
   if found.top.value() == 0 {
-    stretch_from_stays(plan, rate, overlook, found, solved.map(count => count.value()))
+    last = plan.ladder.size - 1
+    stays = range_list(0, last + 1).map(level => if level == last { 1 } else { 0 })
+    stretch_from_stays(plan, rate, overlook, found, stays)
   } else {
+    flow_exists(plan.ladder, found)
     prove every stays: Stays {
-      if is_solved_by(plan.ladder, found, solved, stays) {
+      if are_conserved(stays.counts, plan.ladder, found) {
         any stretch: Stretch { is_steady(stretch, plan, rate, overlook) }
       }
     } by {
