@@ -11,10 +11,10 @@ import ./flow { Flow, entries, has_size, is_conserved, odds_are_positive, relax_
 import ./fraction { Chance, Fraction, complement, is_no_more, is_share, products_in_order }
 import ./interval { Interval }
 import ./long_run {
-  Stretch, all_checks, checks_share, is_chance_of_catching, is_checked, is_flow_of, is_steady,
-  steady_stretch_flows,
+  Stretch, all_checks, checks_at_most, checks_share, is_chance_of_catching, is_checked, is_flow_of,
+  is_steady, steady_stretch_flows, stretch_exists,
 }
-import ./outgoing { is_left_by, is_outgoing, outgoing_after, outgoing_rises }
+import ./outgoing { is_left_by, is_outgoing, outgoing_after, outgoing_rises, ships_at_least }
 import ./plan { Plan, Sampling, checks_at }
 import ./rounding { Side, is_bound, power_bound }
 import ./switching { Ladder, Rule }
@@ -32,12 +32,20 @@ pub fn outgoing_bound(plan: Plan, rates: Interval, overlook: Chance, side: Side)
     }
   }
 
+  claim if side == :low { ships_at_least(result, plan, rates.first, overlook) }
+  claim every rate: Chance, share: Fraction {
+    if side == :high and rates.contains(rate) and ships_at_least(share, plan, rate, overlook) {
+      is_no_more(share, result)
+    }
+  }
+
   end = if side == :low { rates.first } else { rates.last }
   checked = checked_bound(plan, rates, overlook, side.opposite())
   bound = outgoing_after(checked, end, overlook)
   prove every rate: Chance, share: Fraction, true_checked: Chance {
     if rates.contains(rate)
-        and is_checked(true_checked, plan, rate, overlook)
+        and (is_checked(true_checked, plan, rate, overlook)
+          or (side == :high and checks_at_most(true_checked, plan, rate, overlook)))
         and is_left_by(share, true_checked, rate, overlook) {
       is_beside(bound, side, share)
     }
@@ -52,6 +60,23 @@ pub fn outgoing_bound(plan: Plan, rates: Interval, overlook: Chance, side: Side)
   bound
 }
 
+pub spec fn is_checked_bound(
+  bound: Chance,
+  side: Side,
+  plan: Plan,
+  rates: Interval,
+  overlook: Chance,
+) -> Bool {
+  (side == :low or checks_at_most(bound, plan, rates.first, overlook))
+    and every rate: Chance, checked: Chance {
+      if rates.contains(rate)
+          and (is_checked(checked, plan, rate, overlook)
+            or (side == :low and checks_at_most(checked, plan, rate, overlook))) {
+        is_beside(bound, side, checked)
+      }
+    }
+}
+
 // Returns a bound on the share of production that's checked, at any rate in the interval.
 // `places` is as for `power_bound`.
 pub fn checked_bound(
@@ -61,11 +86,7 @@ pub fn checked_bound(
   side: Side,
   places: Size? = none,
 ) -> Chance {
-  claim every rate: Chance, checked: Chance {
-    if rates.contains(rate) and is_checked(checked, plan, rate, overlook) {
-      is_beside(result, side, checked)
-    }
-  }
+  claim is_checked_bound(result, side, plan, rates, overlook)
 
   loosest = if side == :low { Fraction(0, 1) } else { Fraction(1, 1) }
   rarest = chance_of_finding(rates.first, overlook)
@@ -74,7 +95,11 @@ pub fn checked_bound(
   most = relaxing_bounds(plan, rarest, :high, places)
 
   // The solver needs every level to tighten sometimes.
-  if rarest.is_zero() or most.any(chance => Fraction(1, 1).is_at_most(chance)) { return loosest }
+  if rarest.is_zero() or most.any(chance => Fraction(1, 1).is_at_most(chance)) {
+    proof loosest_bounds(loosest, side, plan, rates, overlook)
+    proof stretches_bound(loosest, side, plan, rates, overlook, rarest)
+    return loosest
+  }
 
   var chosen = if side == :low { copy most } else { copy least }
   loop {
@@ -94,6 +119,7 @@ pub fn checked_bound(
 
     if is_settled {
       proof values_bound(values, plan, rates, overlook, rarest, commonest, least, most, side)
+      proof stretches_bound(values.checked, side, plan, rates, overlook, rarest)
       return values.checked
     }
   }

@@ -5,7 +5,7 @@ part proofs/cover
 import ./bounds { outgoing_bound }
 import ./fraction { Chance, Fraction, complement, in_order, is_no_more, is_same }
 import ./interval { Interval, from_ppm, whole_ppm }
-import ./outgoing { is_only_outgoing, is_outgoing, outgoing_at }
+import ./outgoing { is_only_outgoing, is_outgoing, outgoing_at, ships_at_least }
 import ./plan { Conditions, Plan, checks_at, listed_in }
 import ./tally { Tally }
 
@@ -16,6 +16,14 @@ pub data Point { rate: Chance, outgoing: Fraction }
 pub spec fn is_covered(point: Point, plan: Plan, span: Interval, conditions: Conditions) -> Bool {
   span.covers(point.rate, listed_in(conditions))
     and is_outgoing(point.outgoing, plan, point.rate, conditions.overlook)
+}
+
+// The same, for an outgoing quality that's the point's or worse.
+pub spec fn is_reached(point: Point, plan: Plan, span: Interval, conditions: Conditions) -> Bool {
+  claim if is_covered(point, plan, span, conditions) { result }
+
+  span.covers(point.rate, listed_in(conditions))
+    and ships_at_least(point.outgoing, plan, point.rate, conditions.overlook)
 }
 
 // Of two rates that are exactly as bad, the lower counts as worse.
@@ -75,7 +83,7 @@ fn take_worst_part(edit parts: Heap<Part>) -> Part {
 
 pub spec fn is_worst(worst: Point, plan: Plan, span: Interval, conditions: Conditions) -> Bool {
   is_covered(worst, plan, span, conditions) and every point: Point {
-    if is_covered(point, plan, span, conditions) { is_no_worse(point, worst) }
+    if is_reached(point, plan, span, conditions) { is_no_worse(point, worst) }
   }
 }
 
@@ -95,7 +103,7 @@ pub fn worst_point(plan: Plan, span: Interval, conditions: Conditions) -> Point 
     }
 
     invariant every point: Point {
-      if is_covered(point, plan, span, conditions) {
+      if is_reached(point, plan, span, conditions) {
         is_no_worse(point, worst) or is_pending(point.rate, parts.items(), listed)
       }
     }

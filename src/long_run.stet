@@ -8,7 +8,7 @@ import ./flow {
   is_conserved, is_solved, is_solved_by, keeps_odds, multiple_is_conserved, odds_are_positive,
   relax_odds, tighten_odds,
 }
-import ./fraction { Chance, Fraction, is_same, is_share }
+import ./fraction { Chance, Fraction, is_no_more, is_same, is_share }
 import ./plan {
   Outcome, Plan, Sampling, checked_in, follows_from, is_share_checked, pieces_bottom, pieces_top,
 }
@@ -153,10 +153,23 @@ pub spec fn checks_share(stretch: Stretch, checked: Fraction) -> Bool {
   is_share(all_checks(stretch), stretch.made.sum(), checked)
 }
 
+// Says whether a steady stretch checks this share of production, or less.
+pub spec fn checks_at_most(most: Chance, plan: Plan, rate: Chance, overlook: Chance) -> Bool {
+  opaque
+  any found: Chance, stretch: Stretch {
+    is_chance_of_catching(found, rate, overlook)
+      and is_steady(stretch, plan, rate, overlook)
+      and all_checks(stretch) * most.bottom.value() <= most.top.value() * stretch.made.sum()
+  }
+}
+
 // Says whether no other share is checked in any steady stretch, however the rate is written.
 pub spec fn is_only_checked(checked: Chance, plan: Plan, rate: Chance, overlook: Chance) -> Bool {
   is_checked(checked, plan, rate, overlook) and every same: Chance, other: Chance {
-    if is_same(same, rate) and is_checked(other, plan, same, overlook) { is_same(other, checked) }
+    (if is_same(same, rate) and is_checked(other, plan, same, overlook) { is_same(other, checked) })
+      and if is_same(same, rate) and checks_at_most(other, plan, same, overlook) {
+        is_no_more(checked, other)
+      }
   }
 }
 
@@ -271,12 +284,15 @@ pub proof fn solution_is_checked(
   }
 
   prove every same: Chance, other: Chance, stretch: Stretch {
-    if is_same(same, rate)
-        and is_steady(stretch, plan, same, overlook)
-        and checks_share(stretch, other) {
-      is_same(other, checked)
+    if is_same(same, rate) and is_steady(stretch, plan, same, overlook) {
+      (if checks_share(stretch, other) { is_same(other, checked) })
+        and if all_checks(stretch) * other.bottom.value()
+            <= other.top.value() * stretch.made.sum() {
+              is_no_more(checked, other)
+            }
     }
   } by {
     settled_at_same_rate(plan.ladder, stretch.checks, same, rate, overlook)
+    prove checks_share(stretch, checked)
   }
 }

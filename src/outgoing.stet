@@ -3,7 +3,7 @@ part proofs/outgoing
 
 import big { Nat }
 import ./fraction { Chance, Fraction, at_most_is_transitive, is_no_more, is_same, is_share }
-import ./long_run { is_checked, is_only_checked, solution_is_checked }
+import ./long_run { checks_at_most, is_checked, is_only_checked, solution_is_checked }
 import ./plan { Plan, checks_at, share_checked }
 import ./tally { Tally, chance_of_finding }
 
@@ -12,6 +12,14 @@ pub spec fn is_outgoing(share: Fraction, plan: Plan, rate: Chance, overlook: Cha
   opaque
   any checked: Chance {
     is_checked(checked, plan, rate, overlook) and is_left_by(share, checked, rate, overlook)
+  }
+}
+
+// The same, for `share` or more. A bound can show this without the exact figure.
+pub spec fn ships_at_least(share: Fraction, plan: Plan, rate: Chance, overlook: Chance) -> Bool {
+  opaque
+  is_outgoing(share, plan, rate, overlook) or any most: Chance {
+    checks_at_most(most, plan, rate, overlook) and is_left_by(share, most, rate, overlook)
   }
 }
 
@@ -39,7 +47,10 @@ pub fn outgoing_after(checked: Chance, rate: Chance, overlook: Chance) -> Fracti
 // Says whether this is the plan's one outgoing figure at the rate, however that's written.
 pub spec fn is_only_outgoing(share: Fraction, plan: Plan, rate: Chance, overlook: Chance) -> Bool {
   is_outgoing(share, plan, rate, overlook) and every same: Chance, other: Fraction {
-    if is_same(same, rate) and is_outgoing(other, plan, same, overlook) { is_same(other, share) }
+    (if is_same(same, rate) and is_outgoing(other, plan, same, overlook) { is_same(other, share) })
+      and if is_same(same, rate) and ships_at_least(other, plan, same, overlook) {
+        is_no_more(other, share)
+      }
   }
 }
 

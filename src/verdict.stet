@@ -1,6 +1,6 @@
 // Decides whether a plan is accepted, from the listed rates and the covered ones together.
 import big { Nat }
-import ./cover { Point, is_covered, is_worst, order_carries, worst_point }
+import ./cover { Point, is_reached, is_worst, order_carries, worst_point }
 import ./fraction { Chance, is_no_more }
 import ./outgoing { outgoing_at }
 import ./plan { Assessment, Conditions, Plan, assess, checks_at, listed_in }
@@ -21,7 +21,7 @@ pub spec fn is_acceptable(plan: Plan, conditions: Conditions) -> Bool {
 pub spec fn meets_covered_rates(plan: Plan, conditions: Conditions) -> Bool {
   span = conditions.cover else return true
   every point: Point {
-    if is_covered(point, plan, span, conditions) { is_no_more(point.outgoing, conditions.limit) }
+    if is_reached(point, plan, span, conditions) { is_no_more(point.outgoing, conditions.limit) }
   }
 }
 

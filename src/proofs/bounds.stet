@@ -65,6 +65,75 @@ spec fn are_allowed(
   }
 }
 
+spec fn bounds_every_stretch(
+  bound: Chance,
+  side: Side,
+  plan: Plan,
+  rates: Interval,
+  overlook: Chance,
+) -> Bool {
+  every rate: Chance, found: Chance, stretch: Stretch {
+    if rates.contains(rate)
+        and is_chance_of_catching(found, rate, overlook)
+        and is_steady(stretch, plan, rate, overlook) {
+      is_bound(bound, side, all_checks(stretch), stretch.made.sum())
+    }
+  }
+}
+
+proof fn stretches_bound(
+  bound: Chance,
+  side: Side,
+  plan: Plan,
+  rates: Interval,
+  overlook: Chance,
+  rarest: Chance,
+) {
+  require bounds_every_stretch(bound, side, plan, rates, overlook),
+    is_chance_of_catching(rarest, rates.first, overlook)
+  claim is_checked_bound(bound, side, plan, rates, overlook)
+
+  stretch_exists(plan, rates.first, overlook, rarest)
+  prove every rate: Chance, checked: Chance, found: Chance, stretch: Stretch {
+    if rates.contains(rate)
+        and is_chance_of_catching(found, rate, overlook)
+        and is_steady(stretch, plan, rate, overlook)
+        and is_bound(checked, side.opposite(), all_checks(stretch), stretch.made.sum()) {
+      is_beside(bound, side, checked)
+    }
+  } by {
+    prove is_bound(bound, side, all_checks(stretch), stretch.made.sum())
+  }
+}
+
+// No stretch checks less than nothing, or more than everything.
+proof fn loosest_bounds(bound: Chance, side: Side, plan: Plan, rates: Interval, overlook: Chance) {
+  require bound.top.value() == if side == :low { 0 } else { 1 }, bound.bottom.value() == 1
+  claim bounds_every_stretch(bound, side, plan, rates, overlook)
+
+  prove every rate: Chance, stretch: Stretch {
+    if is_steady(stretch, plan, rate, overlook) { 0 <= all_checks(stretch) <= stretch.made.sum() }
+  } by {
+    prove every level, row in stretch.checks { 0 <= row.sum() <= stretch.made[level] } by {
+      share_is_part(row.sum(), stretch.made[level], plan.sampling[level])
+    }
+
+    parts_add_up(stretch.checks, stretch.made)
+  }
+}
+
+proof fn share_is_part(part: Int, all: Int, share: Sampling) {
+  require part >= 0, is_share(part, all, share)
+  claim part <= all
+}
+
+proof fn parts_add_up(checks: [List<Int>], made: [Int]) {
+  require checks.size == made.size, every level, row in checks { 0 <= row.sum() <= made[level] }
+  claim 0 <= checks.sum(row => row.sum()) <= made.sum()
+
+  if made.size > 0 { parts_add_up(checks[..made.size - 1], made[..made.size - 1]) }
+}
+
 proof fn values_bound(
   values: Values,
   plan: Plan,
@@ -81,18 +150,13 @@ proof fn values_bound(
   require is_chance_of_catching(commonest, rates.last, overlook),
     are_bounds(least, :low, plan.ladder, commonest)
   require rarest.top.value() > 0, are_allowed(values, plan, least, most, side, plan.ladder.size)
-  claim every rate: Chance, checked: Chance {
-    if rates.contains(rate) and is_checked(checked, plan, rate, overlook) {
-      is_beside(values.checked, side, checked)
-    }
-  }
+  claim bounds_every_stretch(values.checked, side, plan, rates, overlook)
 
-  prove every rate: Chance, checked: Chance, found: Chance, stretch: Stretch {
+  prove every rate: Chance, found: Chance, stretch: Stretch {
     if rates.contains(rate)
         and is_chance_of_catching(found, rate, overlook)
-        and is_steady(stretch, plan, rate, overlook)
-        and checks_share(stretch, checked) {
-      is_beside(values.checked, side, checked)
+        and is_steady(stretch, plan, rate, overlook) {
+      is_bound(values.checked, side, all_checks(stretch), stretch.made.sum())
     }
   } by {
     more_is_found(rarest, rates.first, found, rate, overlook)

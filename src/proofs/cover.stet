@@ -3,7 +3,7 @@ part of cover
 
 spec fn is_bounded(part: Part, plan: Plan, conditions: Conditions) -> Bool {
   every point: Point {
-    if is_covered(point, plan, part.rates, conditions) { is_no_worse(point, part.bound) }
+    if is_reached(point, plan, part.rates, conditions) { is_no_worse(point, part.bound) }
   }
 }
 
@@ -50,9 +50,11 @@ proof fn one_rate_is_one_point(exact: Point, plan: Plan, rates: Interval, condit
   require is_only_outgoing(exact.outgoing, plan, exact.rate, conditions.overlook)
   claim is_covered(exact, plan, rates, conditions)
   claim every point: Point {
-    if is_covered(point, plan, rates, conditions) {
-      is_same(point.outgoing, exact.outgoing) and is_no_worse(point, exact)
-    }
+    if is_covered(point, plan, rates, conditions) { is_same(point.outgoing, exact.outgoing) }
+  }
+
+  claim every point: Point {
+    if is_reached(point, plan, rates, conditions) { is_no_worse(point, exact) }
   }
 }
 

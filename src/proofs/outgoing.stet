@@ -79,6 +79,16 @@ proof fn outgoing_is_unique(
     outgoing_rises(share, checked, rate, other, its_checked, same, overlook)
     outgoing_rises(other, its_checked, same, share, checked, rate, overlook)
   }
+
+  prove every same: Chance, other: Fraction, most: Chance {
+    if is_same(same, rate)
+        and checks_at_most(most, plan, same, overlook)
+        and is_left_by(other, most, same, overlook) {
+      is_no_more(other, share)
+    }
+  } by {
+    outgoing_rises(other, most, same, share, checked, rate, overlook)
+  }
 }
 
 proof fn left_is_plausible(share: Fraction, checked: Chance, rate: Chance, overlook: Chance) {
