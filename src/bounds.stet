@@ -25,7 +25,13 @@ pub spec fn is_beside(bound: Fraction, side: Side, share: Fraction) -> Bool {
 }
 
 // Returns a bound on the share of shipped pieces that are defective, at any rate in the interval.
-pub fn outgoing_bound(plan: Plan, rates: Interval, overlook: Chance, side: Side) -> Fraction {
+pub fn outgoing_bound(
+  plan: Plan,
+  rates: Interval,
+  overlook: Chance,
+  side: Side,
+  places: Size? = none,
+) -> Fraction {
   claim every rate: Chance, share: Fraction {
     if rates.contains(rate) and is_outgoing(share, plan, rate, overlook) {
       is_beside(result, side, share)
@@ -40,7 +46,7 @@ pub fn outgoing_bound(plan: Plan, rates: Interval, overlook: Chance, side: Side)
   }
 
   end = if side == :low { rates.first } else { rates.last }
-  checked = checked_bound(plan, rates, overlook, side.opposite())
+  checked = checked_bound(plan, rates, overlook, side.opposite(), places)
   bound = outgoing_after(checked, end, overlook)
   prove every rate: Chance, share: Fraction, true_checked: Chance {
     if rates.contains(rate)

@@ -1571,3 +1571,75 @@ test "a search of high counts of passes finds the exact winner" with scenarios {
     expect run_command("-", input: input) == CommandResult { stdout }
   })
 }
+
+test "a search of high counts of passes finds the exact winner across a span" with scenarios {
+  input = """
+    overlook 2%
+    limit 50ppm
+    rates 5ppm 10ppm 20ppm 50ppm 100ppm
+    level full check all passes 10000
+    level spot check 1/10
+    vary passes 20000..30000 at full
+    cover 0%..0.1%
+    """
+  stdout = """
+    Outgoing limit: 0.005% of shipped pieces defective
+    Overlooked: 2% of the defects that are checked
+
+    The plan as described
+    =====================
+
+    Level  Checks  Relaxes                               If a defect is found
+    full   all     to spot after 10,000 passes in a row  starts again
+    spot   1/10    never                                 goes to full
+
+    Defect rate   Checked  Removed   Shipped  Escaped  Outgoing  Limit
+        0.0005%  10.4497%  0.0001%  99.9999%  0.0005%   0.0005%  met
+         0.001%  10.9172%  0.0001%  99.9999%  0.0009%   0.0009%  met
+         0.002%  11.9075%  0.0002%  99.9998%  0.0018%   0.0018%  met
+         0.005%  15.3526%  0.0008%  99.9992%  0.0043%   0.0043%  met
+          0.01%  22.8434%  0.0022%  99.9978%  0.0078%   0.0078%  OVER
+
+    Defect rate  Made in full  Made in spot
+        0.0005%       0.4997%      99.5003%
+         0.001%       1.0191%      98.9809%
+         0.002%       2.1194%      97.8806%
+         0.005%       5.9473%      94.0527%
+          0.01%      14.2704%      85.7296%
+
+    Mean workload: 14.2941% of pieces checked
+    Worst outgoing from 0% to 0.1%: 0.0115% at a defect rate of 0.0218%
+    REJECTED: it's over the limit when the defect rate is from 0.006% to 0.0459%.
+
+    Searching 10,001 plans.
+
+    The lightest acceptable plan in the range
+    =========================================
+
+    Level  Checks  Relaxes                               If a defect is found
+    full   all     to spot after 22,886 passes in a row  starts again
+    spot   1/10    never                                 goes to full
+
+    Defect rate   Checked  Removed   Shipped  Escaped  Outgoing  Limit
+        0.0005%  11.0555%  0.0001%  99.9999%  0.0005%   0.0005%  met
+         0.001%  12.2073%  0.0001%  99.9999%  0.0009%   0.0009%  met
+         0.002%  14.8217%  0.0003%  99.9997%  0.0018%   0.0018%  met
+         0.005%  25.4305%  0.0012%  99.9988%  0.0038%   0.0038%  met
+          0.01%  51.1426%  0.0050%  99.9950%  0.0050%   0.0050%  met
+
+    Defect rate  Made in full  Made in spot
+        0.0005%       1.1728%      98.8272%
+         0.001%       2.4526%      97.5474%
+         0.002%       5.3574%      94.6426%
+         0.005%      17.1450%      82.8550%
+          0.01%      45.7140%      54.2860%
+
+    Mean workload: 22.9315% of pieces checked
+    Worst outgoing from 0% to 0.1%: 0.0050% at a defect rate of 0.0095%
+    ACCEPTED: it meets the limit at every listed defect rate, and at every whole ppm from 0% to 0.1%.
+
+    """
+  with_tool(() => {
+    expect run_command("-", input: input) == CommandResult { stdout }
+  })
+}

@@ -186,7 +186,8 @@ test "with counts high enough for bounds, the search gives the same plan as judg
 
 test "a plan that's over the limit by less than bounds can show is still ruled out" {
   // Checking every piece is exactly at the limit, and the spot checks almost never start.
-  text = "{two_levels}overlook 50%\nlimit 1/3\nrates 50%\nvary passes 9000 9001 at full\n"
+  rates = each("rates 50%", "rates 0%\ncover 50%..50%")
+  text = "{two_levels}overlook 50%\nlimit 1/3\n{rates}\nvary passes 9000 9001 at full\n"
   expect winner(text + "vary check 1/2 all at spot") == "9000 1"
   expect winner(text + "vary check 1/2 at spot") is none
 }

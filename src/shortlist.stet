@@ -1,8 +1,9 @@
 // Narrows a range to the few plans that may be the lightest acceptable one.
 import parallel
+import ./bounds { checks_if_short }
 import ./estimate { estimate_each, is_as_good, is_estimate, lower_estimate_wins }
 import ./fraction { Chance }
-import ./plan { Conditions, Plan, Sampling, assess, checks_at }
+import ./plan { Conditions, Plan, Sampling, assess }
 import ./range { Range }
 import ./switching { Ladder }
 import ./verdict { is_acceptable, is_covered_rate, is_over, judge }
@@ -145,12 +146,13 @@ fn rule_out(
   claim are_estimates(result, ladder, samplings, conditions)
 
   var kept = copy estimates
-  if kept.all(estimate => estimate is none) { return kept }
+  plan_count = kept.count(estimate => estimate is not none)
+  if plan_count == 0 { return kept }
 
-  checks = checks_at(ladder, rate, conditions.overlook)
+  var solved = checks_if_short(ladder, plan_count, rate, conditions.overlook)
   for at, sampling in samplings {
     if kept[at] is not none
-        and is_over(Plan { ladder: copy ladder, sampling }, checks, rate, conditions) {
+        and is_over(Plan { ladder: copy ladder, sampling }, edit solved, rate, conditions) {
       kept[at] = none
     }
   }

@@ -3,14 +3,14 @@
 part proofs/ties
 
 import parallel
-import ./bounds { checked_bound, outgoing_bound }
+import ./bounds { checked_bound, checks_if_short }
 import ./fraction {
   Chance, Fraction, at_most_is_transitive, in_order, is_no_more, sum_bottom, sum_of, sum_top,
   sums_in_order,
 }
 import ./interval { Interval }
 import ./long_run { is_checked }
-import ./plan { Conditions, Plan, Rate, assess, checks_at, outcome_at, workload_parts }
+import ./plan { Conditions, Plan, Rate, assess, outcome_at, workload_parts }
 import ./shortlist { can_replace, is_represented }
 import ./verdict { is_acceptable, is_covered_rate, is_over, judge, meets_covered_rates }
 
@@ -130,11 +130,10 @@ fn those_meeting(rate: Chance, contenders: [Contender], conditions: Conditions) 
   kept
 }
 
-// A bound is much quicker than the exact figure, which is then only needed to rule a plan out.
 fn meets_at(plan: Plan, rate: Chance, conditions: Conditions) -> Bool {
   proved require is_covered_rate(rate, conditions)
   claim result or not meets_covered_rates(plan, conditions)
 
-  outgoing_bound(plan, Interval.only(rate), conditions.overlook, :high).is_at_most(conditions.limit)
-    or not is_over(plan, checks_at(plan.ladder, rate, conditions.overlook), rate, conditions)
+  var solved = checks_if_short(plan.ladder, 1, rate, conditions.overlook)
+  not is_over(plan, edit solved, rate, conditions)
 }

@@ -1,7 +1,9 @@
 // Decides whether a plan is accepted, from the listed rates and the covered ones together.
 import big { Nat }
+import ./bounds { is_solution, outgoing_bound, quick_places }
 import ./cover { Point, is_reached, is_worst, order_carries, worst_point }
 import ./fraction { Chance, is_no_more }
+import ./interval { Interval }
 import ./outgoing { outgoing_at }
 import ./plan { Assessment, Conditions, Plan, assess, checks_at, listed_in }
 
@@ -53,12 +55,30 @@ pub spec fn is_covered_rate(rate: Chance, conditions: Conditions) -> Bool {
   conditions.cover is some(span) and span.covers(rate, listed_in(conditions))
 }
 
-// Says whether the plan is over the limit at one covered rate, whose `checks` are from `checks_at`.
-pub fn is_over(plan: Plan, checks: [Nat], rate: Chance, conditions: Conditions) -> Bool {
-  proved require checks == checks_at(plan.ladder, rate, conditions.overlook),
+// Says whether the plan is over the limit at one covered rate. If its ladder isn't `solved` at that
+// rate yet, this solves it only if bounds leave the answer in doubt.
+pub fn is_over(plan: Plan, edit solved: List<Nat>?, rate: Chance, conditions: Conditions) -> Bool {
+  proved require is_solution(solved, plan.ladder, rate, conditions.overlook),
     is_covered_rate(rate, conditions)
+  claim is_solution(solved, plan.ladder, rate, conditions.overlook)
   claim if result { not meets_covered_rates(plan, conditions) }
 
-  point = Point { rate, outgoing: outgoing_at(plan, checks, rate, conditions.overlook) }
-  not point.outgoing.is_at_most(conditions.limit)
+  (overlook, limit) = (conditions.overlook, conditions.limit)
+  if solved is some(checks) {
+    point = Point { rate: copy rate, outgoing: outgoing_at(plan, checks, rate, overlook) }
+    return not point.outgoing.is_at_most(limit)
+  }
+
+  rates = Interval.only(rate)
+  if outgoing_bound(plan, rates, overlook, :high, quick_places).is_at_most(limit) { return false }
+
+  at_best = Point {
+    rate: copy rate,
+    outgoing: outgoing_bound(plan, rates, overlook, :low, quick_places),
+  }
+
+  if not at_best.outgoing.is_at_most(limit) { return true }
+
+  solved = checks_at(plan.ladder, rate, overlook)
+  is_over(plan, edit solved, rate, conditions)
 }
