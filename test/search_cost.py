@@ -51,3 +51,20 @@ for seed in range(12):
         + levels(draw, passes),
         f"vary passes {passes - 12 * (PLANS - 1)}..{passes} by 12 at full\n",
     )
+
+# Defects so common that the plans differ only far down in their figures, or not at all.
+for seed in range(24):
+    draw = random.Random(seed)
+    passes = draw.randrange(20_000, 30_000)
+    tenths = [draw.randrange(21, 100, 2) / 10 for _ in range(3)] + draw.choice([[], [0]])
+    plan = levels(draw, passes)
+    varied = "half" if "level half" in plan else "full"
+    if varied == "half" and draw.choice([False, True]):
+        plan = plan.replace(f"all passes {passes}", "all passes 50")
+    expect_cheap(
+        f"overlook 5%\nlimit 50%\nrates {shares(tenths, '%')}\n"
+        + draw.choice(["", "cover 0%..0%\n"])
+        + plan,
+        f"vary passes {passes - 8 * (PLANS - 1)}..{passes} by 8 at {varied}\n"
+        + draw.choice(["", "", f"vary check all at {varied.replace('full', '')} spot\n"]),
+    )
