@@ -145,7 +145,7 @@ pub fn checks_if_short(
   claim is_solution(result, ladder, rate, overlook)
 
   // By measurement, this is about as long as a level's odds can be before bounds are quicker.
-  most_bits = 8000 * min(plan_count, 4)
+  most_bits = 8000 * min(plan_count, 8)
   bits_per_pass = rate.bottom.bit_length() + overlook.bottom.bit_length()
   passes = ladder.sum(rule => rule.clearance?.passes else 0)
   if passes * bits_per_pass > most_bits * (ladder.size - 1)

@@ -1643,3 +1643,74 @@ test "a search of high counts of passes finds the exact winner across a span" wi
     expect run_command("-", input: input) == CommandResult { stdout }
   })
 }
+
+test "a search of plans that all check practically everything finds the exact winner"
+    with scenarios {
+  input = """
+    overlook 5%
+    limit 1%
+    rates 5% 6% 7% 8% 10%
+    level full check all passes 100
+    level spot check 1/10
+    vary passes 1001..1200 at full
+    vary check 1/2..1/101 at spot
+    """
+  stdout = """
+    Outgoing limit: 1% of shipped pieces defective
+    Overlooked: 5% of the defects that are checked
+
+    The plan as described
+    =====================
+
+    Level  Checks  Relaxes                            If a defect is found
+    full   all     to spot after 100 passes in a row  starts again
+    spot   1/10    never                              goes to full
+
+    Defect rate   Checked  Removed   Shipped  Escaped  Outgoing  Limit
+             5%  93.5190%  4.4422%  95.5578%  0.5579%   0.5838%  met
+             6%  97.5197%  5.5586%  94.4414%  0.4414%   0.4674%  met
+             7%  99.0845%  6.5891%  93.4109%  0.4109%   0.4399%  met
+             8%  99.6689%  7.5748%  92.4252%  0.4252%   0.4601%  met
+            10%  99.9584%  9.4960%  90.5040%  0.5040%   0.5569%  met
+
+    Defect rate  Made in full  Made in spot
+             5%      92.7989%       7.2011%
+             6%      97.2441%       2.7559%
+             7%      98.9827%       1.0173%
+             8%      99.6321%       0.3679%
+            10%      99.9538%       0.0462%
+
+    Mean workload: 97.9501% of pieces checked
+    ACCEPTED: it meets the limit at every listed defect rate.
+
+    Searching 20,000 plans.
+
+    The lightest acceptable plan in the range
+    =========================================
+
+    Level  Checks  Relaxes                              If a defect is found
+    full   all     to spot after 1,001 passes in a row  starts again
+    spot   1/101   never                                goes to full
+
+    Defect rate    Checked  Removed   Shipped  Escaped  Outgoing  Limit
+             5%  100.0000%  4.7500%  95.2500%  0.2501%   0.2625%  met
+             6%  100.0000%  5.7000%  94.3000%  0.3001%   0.3182%  met
+             7%  100.0000%  6.6500%  93.3500%  0.3501%   0.3750%  met
+             8%  100.0000%  7.6000%  92.4000%  0.4001%   0.4330%  met
+            10%  100.0000%  9.5000%  90.5000%  0.5001%   0.5525%  met
+
+    Defect rate  Made in full  Made in spot
+             5%     100.0000%       0.0000%
+             6%     100.0000%       0.0000%
+             7%     100.0000%       0.0000%
+             8%     100.0000%       0.0000%
+            10%     100.0000%       0.0000%
+
+    Mean workload: 100.0000% of pieces checked
+    ACCEPTED: it meets the limit at every listed defect rate.
+
+    """
+  with_tool(() => {
+    expect run_command("-", input: input) == CommandResult { stdout }
+  })
+}

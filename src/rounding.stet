@@ -23,7 +23,7 @@ pub spec fn is_bound(bound: Fraction, side: Side, top: Int, bottom: Int) -> Bool
 const kept_bits = 120
 
 // Drops the same number of low bits above and below the line.
-fn shortened(share: Fraction, side: Side, places: Size?) -> Fraction {
+pub fn shortened(share: Fraction, side: Side, places: Size?) -> Fraction {
   claim is_bound(result, side, share.top.value(), share.bottom.value())
 
   excess = match places {

@@ -3,7 +3,6 @@ import ./fraction { is_no_more }
 import ./plan { Conditions, Plan, assess, slackens }
 import ./range { Range }
 import ./shortlist { is_represented, shortlist }
-import ./ties { thin_out }
 import ./verdict { Verdict, is_acceptable, is_verdict_on, judge }
 
 pub data Choice { plan: Plan, verdict: Verdict }
@@ -21,12 +20,11 @@ pub fn lightest(range: Range, conditions: Conditions) -> Choice? {
     if range.has(plan) { is_no_better(plan, result, conditions) }
   }
 
-  shortlisted = shortlist(range, conditions)
-  spec all = shortlisted
-  has_ties = conditions.cover is not none and shortlisted.size > 1
-  plans = if has_ties { thin_out(shortlisted, conditions) } else { shortlisted }
+  plans = shortlist(range, conditions)
   best = lightest_of(plans, conditions)
-  prove every plan in all { is_no_better(plan, best, conditions) } by {
+  prove every plan: Plan {
+    if range.has(plan) { is_no_better(plan, best, conditions) }
+  } by {
     rivals_stand_in(plan, plans, best, conditions)
   }
 

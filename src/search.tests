@@ -191,3 +191,29 @@ test "a plan that's over the limit by less than bounds can show is still ruled o
   expect winner(text + "vary check 1/2 all at spot") == "9000 1"
   expect winner(text + "vary check 1/2 at spot") is none
 }
+
+type Offsets = List<Small> where 2 <= it.size <= 4
+
+test "for a bad process, the search gives the same plan as judging every one" (
+  rate: Small,
+  lists_zero: Bool,
+  limit: Small,
+  passes: (Offsets, Offsets),
+  one_in: Choices,
+  skips_middle: Bool,
+  has_span: Bool,
+) {
+  // The plans differ from 30 to 600 binary places down. If nothing leads to b, many tie exactly.
+  expect_lightest_of_all(study.parse("""
+    overlook 0%
+    limit {limit}%
+    rates {rate + 59}% {if lists_zero { "0%" } else { "" }}
+    {if has_span { "cover 4%..4.01%" } else { "" }}
+    level a check all passes 1 relax {if skips_middle { "c" } else { "b" }}
+    level b check 1/2 passes 1
+    level c check all
+    vary passes {passes.0.map(more => "{more + 25}").join(" ")} at a
+    vary passes {passes.1.map(more => "{more + 50}").join(" ")} at b
+    vary check {spaced(one_in, "1/")} at c
+    """))
+}

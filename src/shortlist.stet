@@ -6,9 +6,13 @@ import ./fraction { Chance }
 import ./plan { Conditions, Plan, Sampling, assess }
 import ./range { Range }
 import ./switching { Ladder }
+import ./ties { thin_out }
 import ./verdict { is_acceptable, is_covered_rate, is_over, judge }
 
-// Returns plans in the range's order, including every acceptable one that's lightest.
+// Thinning out takes about this many exact assessments itself.
+const few_plans = 3
+
+// Returns plans in the range's order, including the first of the lightest acceptable ones.
 pub fn shortlist(range: Range, conditions: Conditions) -> List<Plan> {
   claim every plan in result { range.has(plan) }
   claim every plan: Plan {
@@ -22,7 +26,7 @@ pub fn shortlist(range: Range, conditions: Conditions) -> List<Plan> {
   // An estimate is too low by at most one unit for each rate.
   cutoff = least.units + conditions.rates.size
   plans = plans_up_to(cutoff, estimates, range)
-  spec rival = range.plan(least.row, least.column)
+  rival = range.plan(least.row, least.column)
   prove plans.has(rival) and is_estimate(least.units, rival, conditions)
   prove every row in 0..estimates.size, column in 0..range.samplings.size {
     if estimates[row][column] is some(units) and units > cutoff {
@@ -38,7 +42,12 @@ pub fn shortlist(range: Range, conditions: Conditions) -> List<Plan> {
     )
   }
 
-  plans
+  if plans.size <= few_plans { return plans }
+  thin_out(
+    plans,
+    plans.find(rival) else panic("the least estimate is within the cutoff"),
+    conditions,
+  )
 }
 
 // Says whether a search of just these plans can't miss this one, or one that's as good.
