@@ -1,7 +1,7 @@
 # Notes
 
 ## Open questions about the spec
-- **When Removed and Shipped both end in exactly half a piece, which should go up?** The ticket for `pieces` says that a half goes up, but then 9.5 removed and 990.5 shipped would be 10 and 991, of 1,000 made. That breaks rule 2, so only Removed goes up, and they're 10 and 990. That way a tie never promises more pieces than ship.
+None.
 
 ## Rules that must always hold
 1. A plan is accepted if, and only if, it meets the outgoing limit at every listed defect rate and every covered rate, and rounding never decides that. The covered rates are both ends of the `cover` line's span, every whole number of ppm between them, and every listed rate between them.
@@ -36,6 +36,7 @@
 - Lines end with LF or CR LF. Any other line break within a line, such as a lone CR or U+2028, is refused, even in a comment.
 - A level that nothing leads to is allowed, and shows 0% of production.
 - Shipped and Removed add up to 100% as they're printed, too.
+- If Removed and Shipped both end in exactly half a piece, Removed goes up and Shipped goes down. So 9.5 and 990.5 of 1,000 are 10 and 990, which keeps rule 2.
 - The number on a `pieces` line may start with zeros, and is never too large (rule 8).
 - Escaped is rounded up and Shipped isn't, so the Escaped count can be one more than the Shipped count. That takes less than one good piece among those made.
 - If the system refuses it memory, the program stops with an out-of-memory message and exit code 102.
