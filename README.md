@@ -82,11 +82,25 @@ Outgoing is the share of shipped pieces that are defective, and the other figure
 
 The figures assume that defects occur independently, at a steady rate. **With no `cover` line, only the listed rates are tested,** and the search exploits the gaps between them. Without it, this file gives a plan of 161 passes, which meets the limit at 1% and at 2%, but ships 1.03% at a rate of 1.7%, which isn't listed.
 
-Time and memory grow with the number of plans, the number of rates and the counts of passes. On four cores, with two levels and eight rates, 100,000 plans of up to 2,000 passes take under a second, and a million plans of up to 5,000 take about 15 seconds. One plan at 1,000 rates takes under two seconds. With `cover 0%..100%`, one two-level plan of 2,000 passes takes under a tenth of a second. With `cover 0%..10%`, 100,000 such plans take from one to six seconds, and 10,000,000 took 70 seconds. Some studies that are within the limits cost far more:
-- Plans that tie for lightest, to about 16 decimal places, take about a millisecond each. That happens if every acceptable plan checks practically everything, or if you vary a level that nothing leads to. A search with a `cover` line sorts out the first kind faster: 100,000 took 25 seconds at worst, when the only listed rate was 99.9999%.
-- `--exact` takes time in proportion to the square of its fractions' length. That's 12 seconds for 100 rates and 2,000 passes.
-- The whole range is held in memory before anything is printed. With five rates, 10,000,000 plans take 25 seconds and 2.9 GB from one `vary check` line, and three minutes and 1.9 GB from three `vary passes` lines of up to 250 passes. More levels take more.
-- One plan of 1,000,000 passes takes a second and 200 MB at five rates, or about seven seconds with `cover 0%..100%`. A search pays about that for each such count that it tries, so a long `vary passes` line of high counts can take days.
+Time and memory grow with the number of plans, the number of rates and the counts of passes. These times are on four cores, and a quicker machine has taken as little as half as long. They're for two levels unless they say otherwise.
+
+| Study | Time |
+|-|-|
+| One plan of 2,000 passes, with `cover 0%..100%` | under 0.1 s |
+| One plan of 2,000 passes, at 1,000 rates | 3 s |
+| 100,000 plans of up to 2,000 passes, at eight rates | 1 s |
+| The same with `cover 0%..10%` | 2 s |
+| A million plans of up to 5,000 passes, at eight rates | 20 s |
+| `vary passes 1000..100000` at five rates in ppm, with or without `cover 0%..0.1%` | 2 s |
+| `vary passes 1..1000000` at five rates | 16 s |
+| 100,000 plans that all check practically everything, with or without a `cover` line | 1 to 7 s |
+
+Some studies that are within the limits cost far more:
+- **A span up to 100% may be slow if several levels have high counts of passes.** Take four levels that relax after 1, 2,000 and 2,000 passes and tighten a step at a time, with `overlook 0%`. That one plan takes half a minute with `cover 0%..100%`, or 3 seconds with `cover 0%..99%`. With 20,000 for each 2,000, it hadn't finished after two minutes. Three levels, of which two have 1,000,000 passes, take over two minutes.
+- One plan of 1,000,000 passes takes 2 seconds and 200 MB at five rates, or 16 seconds with `cover 0%..100%`.
+- Plans that tie exactly for lightest are each worked out in full. That happens if you vary a level that nothing leads to, or list a value twice. Each takes about a millisecond at 2,000 passes, and a second at 1,000,000.
+- `--exact` takes time in proportion to the square of its fractions' length. That's 17 seconds for 100 rates and 2,000 passes.
+- The whole range is held in memory before anything is printed. With five rates, 10,000,000 plans take a minute and 2.9 GB from one `vary check` line, and five minutes and 1.9 GB from three `vary passes` lines of up to 250 passes. More levels take more. With eight rates and `cover 0%..10%`, 2,000 counts of passes by 5,000 checks take two minutes.
 
 A study that's over a limit is refused before any of its plans are listed, so that costs no more than reading the file. Even a 20 MB file with ten million values written out takes about a second, though it needs 500 MB.
 
@@ -110,11 +124,11 @@ A study that's over a limit is refused before any of its plans are listed, so th
 - The range has every combination of the values on the `vary` lines, less just those that slacken, and no other plan. Whatever isn't varied stays as it was described.
 - No count of passes is above 1,000,000, and the range has at most 10,000,000 plans. Plans are counted exactly for that limit, and a value that's listed twice counts twice.
 
-**Checked on every run:** the share checked, and the share made at each level, are the long-run ones, with an overlooked defect counting as a pass. The other figures, the verdict and the search all rest on these. The program works the shares out, and then checks that each level is entered exactly as often as it's left. It's proved that only the right answer can pass that check, and the program stops if its answer doesn't.
+**Checked on every run:** the exact share checked, and the share made at each level, are the long-run ones, with an overlooked defect counting as a pass. The other figures, the verdict and the search all rest on these. The program works the shares out, and then checks that each level is entered exactly as often as it's left. It's proved that only the right answer can pass that check, and the program stops if its answer doesn't.
 
 "Long-run" means the steady state, in which the shares no longer change as more pieces are made. src/long_run.stet defines it, one check at a time. That it's also the average of a very long run is the standard result for Markov chains, and isn't proved here.
 
-Most covered rates aren't worked out one by one. The program finds bounds on the outgoing quality over a whole part of the span, and looks closer only where those don't settle the answer. The bounds are proved to hold at every rate in that part, so this shortcut can't change a result.
+Most covered rates aren't worked out one by one. The program finds bounds on the outgoing quality over a whole part of the span, and looks closer only where those don't settle the answer. The bounds are proved to hold at every rate in that part, so this shortcut can't change a result. A search uses the same bounds to pass over plans that have high counts of passes or that nearly tie. It works a plan out exactly wherever they leave its verdict or its place in doubt, and what's proved of the search includes this.
 
 **Where the proofs stop:** they cover the figures, the verdict and the search, but not the code that passes the file's values to them or prints their results. They don't say that a run finishes. And they rely on what Stet's libraries claim, such as that their big integers multiply correctly.
 
@@ -127,5 +141,6 @@ Most covered rates aren't worked out one by one. The program finds bounds on the
 - That a `pieces` line changes no other figure, no verdict, no search result and no exit code, on generated studies with and without one.
 - How ties between plans are settled.
 - That the time is about in proportion to the passes, the checks to try and the rates. Also that one plan with `cover 0%..100%` takes under 5 seconds, and 100,000 with `cover 0%..10%` under 30.
+- That a search of 99,001 counts of passes at rates in ppm takes under 30 seconds, and one of 100,000 plans for a bad process under 10. Also that drawn searches of both kinds, of 2,000 plans each, cost less than 80 single plans do.
 - That a study within both limits is never refused for its size, and that one over them is refused quickly. The memory that it takes was measured by hand.
 - Splitting the file into lines and words, with each of Unicode's line breaks. Also that a valid file is accepted, and which mistakes are refused and in what words.
