@@ -89,10 +89,6 @@ fn estimate(plan: Plan, edit solved: [List<Nat>?], conditions: Conditions) -> In
     units += part_units
   }
 
-  prove if assess(plan, conditions) returns assessment {
-    workload_parts(assessment)[..conditions.rates.size] == workload_parts(assessment)
-  }
-
   units
 }
 

@@ -293,6 +293,5 @@ pub proof fn solution_is_checked(
     }
   } by {
     settled_at_same_rate(plan.ladder, stretch.checks, same, rate, overlook)
-    prove checks_share(stretch, checked)
   }
 }

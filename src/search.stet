@@ -20,15 +20,7 @@ pub fn lightest(range: Range, conditions: Conditions) -> Choice? {
     if range.has(plan) { is_no_better(plan, result, conditions) }
   }
 
-  plans = shortlist(range, conditions)
-  best = lightest_of(plans, conditions)
-  prove every plan: Plan {
-    if range.has(plan) { is_no_better(plan, best, conditions) }
-  } by {
-    rivals_stand_in(plan, plans, best, conditions)
-  }
-
-  best
+  lightest_of(shortlist(range, conditions), conditions)
 }
 
 spec fn is_accepted(choice: Choice, conditions: Conditions) -> Bool {
@@ -62,14 +54,4 @@ fn lightest_of(plans: [Plan], conditions: Conditions) -> Choice? {
   }
 
   best
-}
-
-proof fn rivals_stand_in(plan: Plan, rivals: [Plan], best: Choice?, conditions: Conditions) {
-  require is_represented(plan, rivals, conditions)
-  require every rival in rivals {
-    is_no_better(rival, best, conditions)
-      and (conditions.cover is not none or assess(rival, conditions) returns _)
-  }
-
-  claim is_no_better(plan, best, conditions)
 }

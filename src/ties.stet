@@ -79,6 +79,8 @@ pub fn thin_out(plans: [Plan], known: Size, conditions: Conditions) -> List<Plan
 
   kept = best_and_lighter(left, best, plans, conditions)
   proof lighter_still(best.workload, first, conditions)
+
+  // The best plan is kept, and stands in for every plan that isn't.
   prove every plan: Plan {
     if is_no_lighter(plan, best.workload, conditions) {
       is_as_light(plans[best.at], plan, conditions)
@@ -137,11 +139,8 @@ fn improve(
   while not contenders.is_empty() {
     invariant identical(best, old best) and are_contenders(contenders, best, plans, conditions)
 
-    spec before = contenders
     lowest = find_lowest(contenders)
     at = contenders.remove(lowest).at
-    prove every other in contenders { before.has(other) }
-    prove every other in before { other == before[lowest] or contenders.has(other) }
     verdict = judge(plans[at], assess(plans[at], conditions), conditions)
     if verdict.is_accepted {
       exact = Contender { at, floor: verdict.assessment.workload }
@@ -173,8 +172,6 @@ fn those_ahead(
     if is_no_more(best.workload, contender.floor) {
       is_no_lighter(plans[contender.at], best.workload, conditions)
     }
-  } by {
-    floor_rules_out(contender.floor, plans[contender.at], best.workload, conditions)
   }
 
   those_marked(contenders, parallel.map(contenders, contender => best.may_lose_to(contender)))

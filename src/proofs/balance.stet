@@ -11,7 +11,6 @@ pub proof fn flow_exists(ladder: Ladder, found: Chance) {
     rule => range_list(0, size)
       .map(to => moves_to(to, rule, tighten_odds(rule, found), relax_odds(rule, found)))
   )
-  prove are_moves(moves, ladder, found)
   prove every from in 0..size {
     (from == 0 or leaving(moves, from, from) > 0)
       and every to in 0..size { weight(moves, from, to) >= 0 }
@@ -27,8 +26,6 @@ pub proof fn flow_exists(ladder: Ladder, found: Chance) {
     leaving_is_odds(moves, ladder, found, level, size)
     entering_is_entries(moves, ladder, found, stays.counts, level, size)
   }
-
-  prove are_conserved(stays.counts, ladder, found)
 }
 
 spec fn weight(moves: [List<Int>], from: Int, to: Int) -> Int {
@@ -139,33 +136,9 @@ proof fn balance_is_right(moves: [List<Int>], size: Int) {
   if last > 0 {
     fewer = without_level(moves, last)
     prove is_reduced(fewer, moves, last)
-    reduced_leads_back(fewer, moves, last)
     balance_is_right(fewer, last)
     level_goes_back_in(balance(moves, size), moves, balance(fewer, last), fewer, last)
   }
-}
-
-proof fn reduced_leads_back(fewer: [List<Int>], moves: [List<Int>], last: Int) {
-  require last > 0, leads_back(moves, last + 1), is_reduced(fewer, moves, last)
-  claim leads_back(fewer, last)
-
-  prove every from in 1..last { leaving(fewer, from, from) > 0 } by {
-    reduced_leaving(fewer, moves, last, from, from)
-    leaving_is_not_negative(moves, last, from)
-  }
-}
-
-proof fn leaving_is_not_negative(moves: [List<Int>], from: Int, count: Int) {
-  require every to in 0..count { weight(moves, from, to) >= 0 }
-  claim leaving(moves, from, count) >= 0
-}
-
-proof fn entering_is_not_negative(moves: [List<Int>], stays: [Int], to: Int, count: Int) {
-  require (every from in 0..count { weight(moves, from, to) >= 0 }),
-    every stay in stays { stay >= 0 }
-  claim entering(moves, stays, to, count) >= 0
-
-  if count > 0 { entering_is_not_negative(moves, stays, to, count - 1) }
 }
 
 spec fn is_extended(stays: [Int], others: [Int], moves: [List<Int>], last: Int) -> Bool {
@@ -186,7 +159,6 @@ proof fn level_goes_back_in(
   require is_reduced(fewer, moves, last), is_balance(others, fewer, last)
   claim is_balance(stays, moves, last + 1)
 
-  entering_is_not_negative(moves, others, last, last)
   prove every level in 0..last + 1 {
     entering(moves, stays, level, last + 1) == stays[level] * leaving(moves, level, last + 1)
   } by {

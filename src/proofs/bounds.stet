@@ -101,8 +101,6 @@ proof fn stretches_bound(
         and is_bound(checked, side.opposite(), all_checks(stretch), stretch.made.sum()) {
       is_beside(bound, side, checked)
     }
-  } by {
-    prove is_bound(bound, side, all_checks(stretch), stretch.made.sum())
   }
 }
 
@@ -117,21 +115,12 @@ proof fn loosest_bounds(bound: Chance, side: Side, plan: Plan, rates: Interval, 
     prove every level, row in stretch.checks { 0 <= row.sum() <= stretch.made[level] } by {
       share_is_part(row.sum(), stretch.made[level], plan.sampling[level])
     }
-
-    parts_add_up(stretch.checks, stretch.made)
   }
 }
 
 proof fn share_is_part(part: Int, all: Int, share: Sampling) {
   require part >= 0, is_share(part, all, share)
   claim part <= all
-}
-
-proof fn parts_add_up(checks: [List<Int>], made: [Int]) {
-  require checks.size == made.size, every level, row in checks { 0 <= row.sum() <= made[level] }
-  claim 0 <= checks.sum(row => row.sum()) <= made.sum()
-
-  if made.size > 0 { parts_add_up(checks[..made.size - 1], made[..made.size - 1]) }
 }
 
 proof fn values_bound(
@@ -404,13 +393,6 @@ proof fn one_level(
     found * (made * bound.top.value() - checks * bound.bottom.value()) + checks * found * tightening
       + relaxed * relaxing
   ) <= 0
-
-  prove sign
-      * (
-        found * (made * bound.top.value() - checks * bound.bottom.value())
-          + checks * found * tightening + relaxed * relaxing
-      ) * check.top.value()
-    <= 0
 }
 
 // Returns the surplus of each of the first `levels` levels, times its entries from the first

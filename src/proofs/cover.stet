@@ -68,7 +68,6 @@ proof fn lower_part(stretch: Interval, lower: Interval, upper: Interval) {
   require not is_no_more(upper.first, lower.last), is_within(stretch, lower)
   claim is_lower_part(stretch, upper)
 
-  in_order(stretch.last, upper.first, upper.last)
   order_carries(stretch.last, upper.first)
 }
 

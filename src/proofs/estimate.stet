@@ -37,7 +37,6 @@ proof fn estimate_goes_on(at: Size, units: Int, more: Int, plan: Plan, condition
       and is_estimate_of_first(at, units, assessment, conditions.limit) {
     parts = workload_parts(assessment)
     estimates_add_up(parts[..at], units, parts[at], more)
-    prove parts[..at] + [parts[at]] == parts[..at + 1]
   }
 }
 
@@ -96,7 +95,6 @@ proof fn bound_carries(
 
   if outcome_at(plan, rate, conditions.overlook) returns outcome {
     (checked, exact) = (checked_in(outcome), outcome.weighted_workload)
-    prove is_beside(bound, side, checked)
     if side == :low {
       weighting_keeps_order(part, bound, exact, checked, rate.weight)
       more_checking_meets(
@@ -132,11 +130,6 @@ proof fn weighting_keeps_order(
   claim is_no_more(low_part, high_part)
 
   (top, bottom) = (weight.top.value(), weight.bottom.value())
-  mul_monotonic(
-    low.top.value() * high.bottom.value(),
-    high.top.value() * low.bottom.value(),
-    top * bottom,
-  )
   at_most_is_transitive(
     low_part.top.value(),
     low_part.bottom.value(),
@@ -207,11 +200,6 @@ proof fn more_checking_meets(
     many,
     rate,
   )
-  mul_monotonic(
-    less.removed.value() * many,
-    more.removed.value() * few,
-    limit.bottom.value() - limit.top.value(),
-  )
   if is_within(less, limit) {
     mul_monotonic(
       less.escaped.value() * limit.bottom.value(),
@@ -239,9 +227,6 @@ proof fn same_share_keeps_order(
     b * bottom == of_b * top,
     of_a * many <= of_b * few
   claim a * many <= b * few
-
-  mul_monotonic(of_a * many, of_b * few, top)
-  prove a * many * bottom <= b * few * bottom
 }
 
 proof fn shares_are_equal(a: Int, few: Int, b: Int, many: Int, share: Fraction) {

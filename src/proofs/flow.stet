@@ -162,6 +162,8 @@ proof fn nothing_leaves(ladder: Ladder, flow: Flow, level: Int) {
 
   if level > 0 {
     nothing_leaves(ladder, flow, ladder[level].fallback)
+
+    // Whatever tightens from this level enters its fallback, which nothing enters.
     tightening_enters(ladder, flow, ladder[level].fallback, level, ladder.size)
   }
 }

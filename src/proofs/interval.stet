@@ -7,10 +7,6 @@ proof fn middle_is_between(first: Fraction, middle: Fraction, last: Fraction) {
   require middle.bottom.value() == first.bottom.value() * last.bottom.value() * 2,
     not is_no_more(last, first)
   claim is_no_more(first, middle) and not is_no_more(last, middle)
-
-  lower = first.top.value() * last.bottom.value()
-  higher = last.top.value() * first.bottom.value()
-  mul_monotonic(lower + 1, higher, last.bottom.value())
 }
 
 proof fn no_ppm_between(rate: Fraction, middle: Fraction, ppm: Int) {

@@ -283,7 +283,6 @@ proof fn stays_keep_odds(ladder: Ladder, found: Chance, solved: [Nat], stays: St
   claim keeps_odds(ladder, found, flow_of(ladder, found, stays.counts)) and solved[0].value() > 0
 
   theirs = flow_of(ladder, found, stays.counts)
-  prove keeps_odds(ladder, found, theirs)
   if solved[0].value() == 0 {
     first_level_decides(ladder, found, theirs)
     prove every level, count in stays.counts { count == 0 } by {

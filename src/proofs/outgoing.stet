@@ -86,8 +86,6 @@ proof fn outgoing_is_unique(
         and is_left_by(other, most, same, overlook) {
       is_no_more(other, share)
     }
-  } by {
-    outgoing_rises(other, most, same, share, checked, rate, overlook)
   }
 }
 

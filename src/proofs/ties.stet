@@ -37,20 +37,12 @@ spec fn are_contenders(
 proof fn floor_rules_out(floor: Fraction, plan: Plan, workload: Fraction, conditions: Conditions) {
   require is_floor(floor, plan, conditions)
   claim if is_no_more(workload, floor) { is_no_lighter(plan, workload, conditions) }
-
-  if is_acceptable(plan, conditions) {
-    in_order(workload, floor, assess(plan, conditions).workload)
-  }
 }
 
 proof fn lighter_still(lighter: Fraction, workload: Fraction, conditions: Conditions) {
   require is_no_more(lighter, workload)
   claim every plan: Plan {
     if is_no_lighter(plan, workload, conditions) { is_no_lighter(plan, lighter, conditions) }
-  } by {
-    if is_acceptable(plan, conditions) {
-      in_order(lighter, workload, assess(plan, conditions).workload)
-    }
   }
 }
 
