@@ -4,39 +4,32 @@
 None.
 
 ## Rules that must always hold
-1. A plan is accepted if, and only if, it meets the outgoing limit at every listed defect rate and every covered rate, and rounding never decides that. The covered rates are both ends of the `cover` line's span, every whole number of ppm between them, and every listed rate between them.
-2. Pieces shipped and pieces removed account for exactly all production, in whole pieces too.
+1. A plan is accepted if, and only if, it meets the outgoing limit at every listed defect rate and every covered rate, and rounding never decides that. An ACCEPTED line vouches for no other rate.
+2. Pieces shipped and pieces removed account for exactly all production, in the printed percentages and in whole pieces too.
 3. An overlooked defect counts as a pass for switching, and as a defect for the customer.
 4. The figures are the exact long-run ones for the levels that I described.
 5. The search never gives a plan that slackens. No acceptable plan in my range that doesn't slacken is lighter than the one that I'm given, and I'm told that there's none only if there's none.
-6. A mistake in my file is refused, and never read as something else.
-7. A figure that could be thousands grouped with a point is never read as a decimal.
-8. A study is refused for its size if, and only if, its range has more than 10,000,000 plans or a count of passes is above 1,000,000. That refusal comes at once, and in little memory.
-9. No covered rate is worse than the worst that I'm shown.
-10. A file with no `cover` line has no covered rates, and pays nothing for them in time.
-11. Every count of pieces is less than one piece from its exact value, and Escaped is never below it.
-12. A `pieces` line changes no other figure, no verdict, no search result and no exit code.
-13. An ACCEPTED line vouches only for rates that were tested.
-14. Without `--places`, and with a limit that's printed as a percentage, a printed Outgoing figure is above the limit if, and only if, its row is OVER.
+6. A mistake in my file is refused, and never read as something else. So a figure that could be thousands grouped with a point is never read as a decimal.
+7. A study is refused for its size if, and only if, its range has more than 10,000,000 plans or a count of passes is above 1,000,000. That refusal comes at once, and in little memory.
+8. No covered rate is worse than the worst that I'm shown.
+9. Every count of pieces is less than one piece from its exact value, and Escaped is never below it.
+10. Without `--places`, and with a limit that's printed as a percentage, a printed Outgoing figure is above the limit if, and only if, its row is OVER.
 
 ## Other rules
 - The lightest plan has the lowest weighted mean workload over the listed rates.
-- Removed pieces aren't replaced, and a good piece is never rejected. So outgoing quality is escaped defects over pieces shipped.
-- A plan that ships nothing meets the limit.
-- `cover 0%...5%` is refused, though `.5%` is a share elsewhere. It may mean up to 5% or up to 0.5%, so rule 6 applies.
-- A span whose ends are equal is still written "from 2% to 2%" in the Worst outgoing, ACCEPTED and NONE lines.
+- Removed pieces aren't replaced, and a good piece is never rejected.
+- A plan meets the limit if it's exactly at it, or if it ships nothing.
+- Weights are whole numbers. A rate with a weight of 0 adds nothing to the mean workload, but the limit has to hold there.
+- A level that nothing leads to is allowed, and shows 0% of production.
+- `cover 0%...5%` is refused, though `.5%` is a share elsewhere, since it may mean up to 5% or up to 0.5%.
+- A span whose ends are equal is written "from 2% to 2%" in the Worst outgoing, ACCEPTED and NONE lines.
 - A covered rate that meets the limit ends a failing stretch, even if it's a listed rate between two whole ppm.
 - `vary passes 1 200` is two values.
 - The plan as described competes in the search only if the range includes it and it doesn't slacken. So the search may give a heavier plan than an accepted one that was described, or end with NONE.
-- A plan that's exactly at the limit meets it.
-- A rate with a weight of 0 adds nothing to the mean workload, but the limit still has to hold there. Weights are whole numbers.
 - Of equally light plans, the search takes the first. It goes through values in the order they're written, with passes changing more slowly than checks, and earlier `vary` lines more slowly than later ones.
-- A value that's listed twice on a `vary` line counts twice in the number of plans searched, and so toward the limit. It counts twice among those left out, too.
+- A value that's listed twice on a `vary` line counts twice: in the plans searched, in those left out, and toward the limit.
 - A file that has too many plans and another mistake is refused for the other mistake.
 - Lines end with LF or CR LF. Any other line break within a line, such as a lone CR or U+2028, is refused, even in a comment.
-- A level that nothing leads to is allowed, and shows 0% of production.
-- Shipped and Removed add up to 100% as they're printed, too.
-- If Removed and Shipped both end in exactly half a piece, Removed goes up and Shipped goes down. So 9.5 and 990.5 of 1,000 are 10 and 990, which keeps rule 2.
-- The number on a `pieces` line may start with zeros, and is never too large (rule 8).
+- The number on a `pieces` line may start with zeros, and is never too large.
 - Escaped is rounded up and Shipped isn't, so the Escaped count can be one more than the Shipped count. That takes less than one good piece among those made.
 - If the system refuses it memory, the program stops with an out-of-memory message and exit code 102.
