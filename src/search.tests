@@ -52,6 +52,46 @@ test "in a tie, passes change more slowly than checks, whichever line comes firs
   expect winner("{two_levels}overlook 0%\nlimit 1/4\nrates 50%\n{vary_lines}") == "1 1/2"
 }
 
+// Nothing leads to `spare`, so each plan ties with two copies of itself. That makes enough ties for
+// the search to thin them out by bounds.
+const with_spare_level = """
+  level full check all passes 1 relax spot
+  level spare check 1/2 passes 10
+  level spot check 1/2
+  vary passes 10 20 30 at spare
+
+  """
+
+test "of two different plans that tie exactly, the first wins" {
+  // "1 1/2" and "4 1/3" both check 4/7 of the pieces, and the limit rules out "1 1/3".
+  text = """
+    overlook 0%
+    limit 25%
+    rates 0% 50%
+    weights 4 3
+    vary passes 1 4 at full
+    vary check 1/2 1/3 at spot
+    """
+  expect winner(with_spare_level + text) == "1 1/2"
+}
+
+test "of two different plans that tie exactly, the first wins even if bounds favor the other" {
+  // These weights make "20 1/3" and "40 1/6" tie, and the limit rules out "20 1/6".
+  weights = [
+    "116483098590951252208881589307617810937588791616479593035288414920728680254439970000000000000000000000000000000000000000",
+    "187133883068874964510683502742614762632775675196832954186172131734372975933536909240845591674517015368495083486201278001",
+  ]
+  text = """
+    overlook 0%
+    limit 2.35%
+    rates 0% 7%
+    weights {weights.join(" ")}
+    vary passes 20 40 at full
+    vary check 1/3 1/6 at spot
+    """
+  expect winner(with_spare_level + text) == "20 1/3"
+}
+
 test "no plan is acceptable if the overlooked defects alone break the limit" {
   expect winner(
     "{two_levels}overlook 30%\nlimit 1%\nrates 4%\nvary passes 1 999 at full\nvary check all 1/2 at spot"
