@@ -16,7 +16,7 @@ import ./long_run {
 }
 import ./outgoing { is_left_by, is_outgoing, outgoing_after, outgoing_rises, ships_at_least }
 import ./plan { Plan, Sampling, checks_at }
-import ./rounding { Side, is_bound, power_bound }
+import ./rounding { Precision, Side, is_bound, power_bound }
 import ./switching { Ladder, Rule }
 import ./tally { chance_of_finding }
 
@@ -30,7 +30,7 @@ pub fn outgoing_bound(
   rates: Interval,
   overlook: Chance,
   side: Side,
-  places: Size? = none,
+  precision: Precision,
 ) -> Fraction {
   claim every rate: Chance, share: Fraction {
     if rates.contains(rate) and is_outgoing(share, plan, rate, overlook) {
@@ -46,7 +46,7 @@ pub fn outgoing_bound(
   }
 
   end = if side == :low { rates.first } else { rates.last }
-  checked = checked_bound(plan, rates, overlook, side.opposite(), places)
+  checked = checked_bound(plan, rates, overlook, side.opposite(), precision)
   bound = outgoing_after(checked, end, overlook)
   prove every rate: Chance, share: Fraction, true_checked: Chance {
     if rates.contains(rate)
@@ -84,21 +84,20 @@ pub spec fn is_checked_bound(
 }
 
 // Returns a bound on the share of production that's checked, at any rate in the interval.
-// `places` is as for `power_bound`.
 pub fn checked_bound(
   plan: Plan,
   rates: Interval,
   overlook: Chance,
   side: Side,
-  places: Size? = none,
+  precision: Precision,
 ) -> Chance {
   claim is_checked_bound(result, side, plan, rates, overlook)
 
   loosest = if side == :low { Fraction(0, 1) } else { Fraction(1, 1) }
   rarest = chance_of_finding(rates.first, overlook)
   commonest = chance_of_finding(rates.last, overlook)
-  least = relaxing_bounds(plan, commonest, :low, places)
-  most = relaxing_bounds(plan, rarest, :high, places)
+  least = relaxing_bounds(plan, commonest, :low, precision)
+  most = relaxing_bounds(plan, rarest, :high, precision)
 
   // The solver needs every level to tighten sometimes.
   if rarest.is_zero() or most.any(chance => Fraction(1, 1).is_at_most(chance)) {
@@ -130,9 +129,6 @@ pub fn checked_bound(
     }
   }
 }
-
-// Bounds with this many binary places settle nearly every question about a plan.
-pub const quick_places = 120
 
 // Solves the ladder exactly for this many plans to share, or returns none if bounding each of them
 // is quicker. An exact solution grows with every pass, and a bound doesn't.
@@ -180,12 +176,12 @@ spec fn are_bounds(bounds: [Fraction], side: Side, ladder: [Rule], found: Chance
 }
 
 // Bounds each level's chance that a stay there ends by relaxing.
-fn relaxing_bounds(plan: Plan, found: Chance, side: Side, places: Size?) -> List<Fraction> {
+fn relaxing_bounds(plan: Plan, found: Chance, side: Side, precision: Precision) -> List<Fraction> {
   claim are_bounds(result, side, plan.ladder, found)
 
   passing = complement(found)
   plan.ladder.map(rule => match rule.clearance {
-    some(clearance) => power_bound(passing, clearance.passes, side, places)
+    some(clearance) => power_bound(passing, clearance.passes, side, precision)
     none => Fraction(0, 1)
   })
 }

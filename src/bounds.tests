@@ -1,10 +1,12 @@
 import ./model
+import ./rounding { quick_bits }
 import ./study
 
 type Twentieths = Int where 0 <= it <= 20
 
-fn plan_of(levels: [model.Level]) -> Plan {
-  study.parse("overlook 0%\nlimit 0%\nrates 0%\n{model.level_lines(levels)}").plan
+fn bound_for(levels: [model.Level], rates: Interval, overlook: Twentieths, side: Side) -> Fraction {
+  plan = study.parse("overlook 0%\nlimit 0%\nrates 0%\n{model.level_lines(levels)}").plan
+  outgoing_bound(plan, rates, Fraction(overlook, 20), side, :relative(quick_bits))
 }
 
 fn true_outgoing(levels: [model.Level], rate: Twentieths, overlook: Twentieths) -> Fraction {
@@ -23,8 +25,8 @@ test "the model's outgoing quality at any rate in an interval is between the bou
   [first, rate, last] = rates.sorted() else panic("three rates")
   interval = Interval { first: Fraction(first, 20), last: Fraction(last, 20) }
   truth = true_outgoing(levels, rate, overlook)
-  expect outgoing_bound(plan_of(levels), interval, Fraction(overlook, 20), :low).is_at_most(truth)
-  expect truth.is_at_most(outgoing_bound(plan_of(levels), interval, Fraction(overlook, 20), :high))
+  expect bound_for(levels, interval, overlook, :low).is_at_most(truth)
+  expect truth.is_at_most(bound_for(levels, interval, overlook, :high))
 }
 
 test "the bounds at a single rate are the model's figure, if no power has to be shortened" (
@@ -35,6 +37,6 @@ test "the bounds at a single rate are the model's figure, if no power has to be 
 ) {
   levels = model.levels_for_file(drawn)
   interval = Interval { first: Fraction(rate, 20), last: Fraction(rate, 20) }
-  expect outgoing_bound(plan_of(levels), interval, Fraction(overlook, 20), side).ratio()
+  expect bound_for(levels, interval, overlook, side).ratio()
     == true_outgoing(levels, rate, overlook).ratio()
 }

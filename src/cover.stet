@@ -7,7 +7,11 @@ import ./fraction { Chance, Fraction, complement, in_order, is_no_more, is_same 
 import ./interval { Interval, from_ppm, whole_ppm }
 import ./outgoing { is_only_outgoing, is_outgoing, outgoing_at, ships_at_least }
 import ./plan { Conditions, Plan, checks_at, listed_in }
+import ./rounding { Precision, quick_bits }
 import ./tally { Tally }
+
+// The outgoing quality may be tiny at high rates, and still has to be told from its neighbors'.
+const precision = Precision.relative(quick_bits)
 
 // The outgoing quality at one defect rate.
 pub data Point { rate: Chance, outgoing: Fraction }
@@ -52,7 +56,7 @@ data Part { rates: Interval, bound: Point }
 fn Part.new(plan: Plan, rates: Interval, conditions: Conditions) -> Part {
   claim result.rates == rates and is_bounded(result, plan, conditions)
 
-  outgoing = outgoing_bound(plan, rates, conditions.overlook, :high)
+  outgoing = outgoing_bound(plan, rates, conditions.overlook, :high, precision)
   Part { rates, bound: Point { rate: rates.first, outgoing } }
 }
 
@@ -147,11 +151,11 @@ pub fn failing_stretches(plan: Plan, span: Interval, conditions: Conditions) -> 
   }
 
   (overlook, limit) = (conditions.overlook, conditions.limit)
-  high = outgoing_bound(plan, span, overlook, :high)
+  high = outgoing_bound(plan, span, overlook, :high, precision)
   proof order_carries(high, limit)
   if high.is_at_most(limit) { return [] }
 
-  low = outgoing_bound(plan, span, overlook, :low)
+  low = outgoing_bound(plan, span, overlook, :low, precision)
   proof order_carries(limit, low)
   if not low.is_at_most(limit) { return [span] }
 

@@ -7,7 +7,7 @@
 part proofs/estimate
 
 import big { Nat }
-import ./bounds { checked_bound, checks_if_short, is_beside, is_solution, quick_places }
+import ./bounds { checked_bound, checks_if_short, is_beside, is_solution }
 import ./fraction {
   Chance, Fraction, at_most_is_transitive, is_no_more, is_share, sum_bottom, sum_top, whole,
 }
@@ -17,7 +17,7 @@ import ./plan {
   Assessment, Conditions, Plan, Rate, Sampling, assess, checked_in, checks_at, outcome_at,
   share_checked, workload_parts,
 }
-import ./rounding { Side }
+import ./rounding { Side, quick_bits }
 import ./switching { Ladder }
 import ./tally { Tally, is_for, is_within }
 
@@ -105,12 +105,12 @@ fn estimate_part(plan: Plan, edit solved: List<Nat>?, rate: Rate, conditions: Co
     return whole_units(checked.times(rate.weight))
   }
 
-  high = checked_bound(plan, Interval.only(defective), overlook, :high, quick_places)
+  high = checked_bound(plan, Interval.only(defective), overlook, :high, :absolute(quick_bits))
   (at_best, most) = (Tally(high, defective, overlook), high.times(rate.weight))
   proof bound_carries(high, :high, at_best, most, plan, rate, conditions)
   if not at_best.meets(limit) { return none }
 
-  low = checked_bound(plan, Interval.only(defective), overlook, :low, quick_places)
+  low = checked_bound(plan, Interval.only(defective), overlook, :low, :absolute(quick_bits))
   (at_worst, least) = (Tally(low, defective, overlook), low.times(rate.weight))
   proof bound_carries(low, :low, at_worst, least, plan, rate, conditions)
   units = whole_units(least)

@@ -19,16 +19,23 @@ pub spec fn is_bound(bound: Fraction, side: Side, top: Int, bottom: Int) -> Bool
   }
 }
 
-// A looser bound is still a bound, so this only affects speed.
-const kept_bits = 120
+// How close a bound has to be. A looser bound is still a bound, so this only affects speed.
+pub type Precision =
+  // Good to about this many bits after the point, and no longer than that.
+  | absolute(Size)
+  // Good to about this many bits of the figure itself, and so long if the figure is tiny.
+  | relative(Size)
+
+// Bounds of either kind start with this many bits, which settle nearly every question about a plan.
+pub const quick_bits = 120
 
 // Drops the same number of low bits above and below the line.
-pub fn shortened(share: Fraction, side: Side, places: Size?) -> Fraction {
+pub fn shortened(share: Fraction, side: Side, precision: Precision) -> Fraction {
   claim is_bound(result, side, share.top.value(), share.bottom.value())
 
-  excess = match places {
-    some(bits) => share.bottom.bit_length() - bits
-    none => min(share.top.bit_length(), share.bottom.bit_length()) - kept_bits
+  excess = match precision {
+    :absolute(bits) => share.bottom.bit_length() - bits
+    :relative(bits) => min(share.top.bit_length(), share.bottom.bit_length()) - bits
   }
 
   if excess <= 0 { return share }
@@ -42,9 +49,7 @@ pub fn shortened(share: Fraction, side: Side, places: Size?) -> Fraction {
   }
 }
 
-// With `places`, the bound is good to about that many binary places, and is no longer than that.
-// Without, it's close in proportion to the power, and so is long if the power is tiny.
-pub fn power_bound(base: Fraction, exponent: Size, side: Side, places: Size? = none) -> Fraction {
+pub fn power_bound(base: Fraction, exponent: Size, side: Side, precision: Precision) -> Fraction {
   claim is_bound(
     result,
     side,
@@ -54,11 +59,11 @@ pub fn power_bound(base: Fraction, exponent: Size, side: Side, places: Size? = n
 
   if exponent == 0 { return Fraction(1, 1) }
 
-  root = power_bound(base, exponent / 2, side, places)
+  root = power_bound(base, exponent / 2, side, precision)
   square = root.times(root)
   proof square_is_bound(square, root, base, exponent, side)
   long = if exponent % 2 == 0 { square } else { square.times(base) }
-  short = shortened(long, side, places)
+  short = shortened(long, side, precision)
   proof bound_of_bound(
     short,
     long,

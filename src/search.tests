@@ -243,7 +243,7 @@ test "for a bad process, the search gives the same plan as judging every one" (
   skips_middle: Bool,
   has_span: Bool,
 ) {
-  // The plans differ from 30 to 600 binary places down. If nothing leads to b, many tie exactly.
+  // The plans differ from 30 to 600 bits down. If nothing leads to b, many tie exactly.
   expect_lightest_of_all(study.parse("""
     overlook 0%
     limit {limit}%

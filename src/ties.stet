@@ -1,9 +1,9 @@
 // Thins out plans that the estimates can't tell apart, as happens when they all check practically
-// everything. Bounds with more places can, in far less time than assessing and judging them takes.
+// everything. Bounds with more bits can, in far less time than assessing and judging them takes.
 part proofs/ties
 
 import parallel
-import ./bounds { checked_bound, checks_if_short, quick_places }
+import ./bounds { checked_bound, checks_if_short }
 import ./fraction {
   Chance, Fraction, at_most_is_transitive, complement, in_order, is_no_more, sum_bottom, sum_of,
   sum_top, sums_in_order,
@@ -13,7 +13,7 @@ import ./long_run { is_checked, solution_is_checked }
 import ./plan {
   Conditions, Plan, Rate, assess, checks_at, outcome_at, share_checked, workload_parts,
 }
-import ./rounding { power_bound, shortened }
+import ./rounding { power_bound, quick_bits, shortened }
 import ./switching { Ladder }
 import ./tally { chance_of_finding }
 import ./verdict { is_acceptable, is_covered_rate, is_over, judge, meets_covered_rates }
@@ -60,21 +60,21 @@ pub fn thin_out(plans: [Plan], known: Size, conditions: Conditions) -> List<Plan
   var best = Best { at: known, workload: assess(plans[known], conditions).workload }
   spec first = best.workload
   var left = List.filled_by(plans.size, at => Size(at)).filter(at => at != known)
-  var places: Size = quick_places
+  var bits: Size = quick_bits
   while not left.is_empty() {
     invariant is_best(best, plans, conditions) and is_no_more(best.workload, first)
     invariant are_left(left, best, plans, conditions)
 
-    var contenders = contenders_among(left, best, plans, places, conditions)
+    var contenders = contenders_among(left, best, plans, bits, conditions)
     spec before = best.workload
     improve(edit best, edit contenders, plans, conditions)
     proof in_order(best.workload, before, first)
     left = contenders.map(contender => contender.at)
 
-    needed = places_to_tell_apart(plans[best.at].ladder, conditions)
-    if needed <= places { break }
+    needed = bits_to_tell_apart(plans[best.at].ladder, conditions)
+    if needed <= bits { break }
 
-    places = max(needed, 2 * places)
+    bits = max(needed, 2 * bits)
   }
 
   kept = best_and_lighter(left, best, plans, conditions)
@@ -95,16 +95,16 @@ fn contenders_among(
   left: [Size],
   best: Best,
   plans: [Plan],
-  places: Size,
+  bits: Size,
   conditions: Conditions,
 ) -> List<Contender> {
   proved require are_left(left, best, plans, conditions)
   claim are_contenders(result, best, plans, conditions)
 
   // This is far quicker to compare with than the exact workload.
-  ceiling = shortened(best.workload, :high, places)
+  ceiling = shortened(best.workload, :high, :absolute(bits))
   found = parallel.map(left, at => {
-    contender = Contender { at, floor: workload_floor(plans[at], places, conditions) }
+    contender = Contender { at, floor: workload_floor(plans[at], bits, conditions) }
     proof in_order(best.workload, ceiling, contender.floor)
     proof floor_rules_out(contender.floor, plans[at], best.workload, conditions)
     if contender.floor.is_at_most(ceiling) and best.may_lose_to(contender) {
@@ -235,32 +235,32 @@ fn those_marked<T: Copy + Equal>(items: [T], marks: [Bool]) -> List<T> {
   kept
 }
 
-fn workload_floor(plan: Plan, places: Size, conditions: Conditions) -> Fraction {
+fn workload_floor(plan: Plan, bits: Size, conditions: Conditions) -> Fraction {
   claim is_floor(result, plan, conditions)
 
-  parts = conditions.rates.map(rate => weighted_floor(plan, rate, conditions.overlook, places))
+  parts = conditions.rates.map(rate => weighted_floor(plan, rate, conditions.overlook, bits))
   floor = sum_of(parts)
   proof floors_add_up(floor, parts, plan, conditions)
   floor
 }
 
-fn weighted_floor(plan: Plan, rate: Rate, overlook: Chance, places: Size) -> Fraction {
+fn weighted_floor(plan: Plan, rate: Rate, overlook: Chance, bits: Size) -> Fraction {
   claim is_part_floor(result, plan, rate, overlook)
 
-  checked = checked_floor(plan, rate.defective, overlook, places)
+  checked = checked_floor(plan, rate.defective, overlook, bits)
   part = checked.times(rate.weight)
   proof weighting_keeps_order(part, checked, plan, rate, overlook)
   part
 }
 
-fn checked_floor(plan: Plan, rate: Chance, overlook: Chance, places: Size) -> Chance {
+fn checked_floor(plan: Plan, rate: Chance, overlook: Chance, bits: Size) -> Chance {
   claim every checked: Chance {
     if is_checked(checked, plan, rate, overlook) { is_no_more(result, checked) }
   }
 
   found = chance_of_finding(rate, overlook)
   if not found.is_zero() {
-    return checked_bound(plan, Interval.only(rate), overlook, :low, places)
+    return checked_bound(plan, Interval.only(rate), overlook, :low, :absolute(bits))
   }
 
   // There's no useful bound if nothing is ever found, but then the exact share is short.
@@ -287,17 +287,18 @@ fn meets_at(plan: Plan, rate: Chance, conditions: Conditions) -> Bool {
   not is_over(plan, edit solved, rate, conditions)
 }
 
-// Returns enough binary places to show what the ladder's least likely moves add to the workload.
+// Returns enough bits to show what the ladder's least likely moves add to the workload.
 // They add most at the lowest rate that counts. This only affects speed.
-fn places_to_tell_apart(ladder: Ladder, conditions: Conditions) -> Size {
+fn bits_to_tell_apart(ladder: Ladder, conditions: Conditions) -> Size {
   depths = conditions.rates.filter_map(rate => {
     found = chance_of_finding(rate.defective, conditions.overlook)
     if found.is_zero() or rate.weight.is_zero() or complement(found).is_zero() { return none }
     some(ladder.sum(rule => {
-      relaxing = power_bound(complement(found), rule.clearance?.passes else 0, :low)
+      passes = rule.clearance?.passes else 0
+      relaxing = power_bound(complement(found), passes, :low, :relative(quick_bits))
       relaxing.bottom.bit_length() - relaxing.top.bit_length()
     }))
   })
 
-  quick_places + (depths.min() else 0)
+  quick_bits + (depths.min() else 0)
 }

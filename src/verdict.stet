@@ -1,11 +1,12 @@
 // Decides whether a plan is accepted, from the listed rates and the covered ones together.
 import big { Nat }
-import ./bounds { is_solution, outgoing_bound, quick_places }
+import ./bounds { is_solution, outgoing_bound }
 import ./cover { Point, is_reached, is_worst, order_carries, worst_point }
 import ./fraction { Chance, is_no_more }
 import ./interval { Interval }
 import ./outgoing { outgoing_at }
 import ./plan { Assessment, Conditions, Plan, assess, checks_at, listed_in }
+import ./rounding { quick_bits }
 
 pub data Verdict {
   assessment: Assessment,
@@ -70,11 +71,13 @@ pub fn is_over(plan: Plan, edit solved: List<Nat>?, rate: Chance, conditions: Co
   }
 
   rates = Interval.only(rate)
-  if outgoing_bound(plan, rates, overlook, :high, quick_places).is_at_most(limit) { return false }
+  if outgoing_bound(plan, rates, overlook, :high, :absolute(quick_bits)).is_at_most(limit) {
+    return false
+  }
 
   at_best = Point {
     rate: copy rate,
-    outgoing: outgoing_bound(plan, rates, overlook, :low, quick_places),
+    outgoing: outgoing_bound(plan, rates, overlook, :low, :absolute(quick_bits)),
   }
 
   if not at_best.outgoing.is_at_most(limit) { return true }
