@@ -1,4 +1,5 @@
-// Bounds a plan's outgoing quality over a whole interval of defect rates at once.
+// Bounds the share that a plan checks, and so its outgoing quality, over a whole interval of defect
+// rates at once. The interval may be a single rate.
 //
 // A plan may check less as the rate rises, so the figures at an interval's ends aren't bounds. But
 // the rate only affects switching through each level's chance of relaxing, which falls as the rate
@@ -6,7 +7,7 @@
 // have, and the choice that checks least or most is found by policy iteration (Howard, 1960).
 part proofs/bounds
 
-import big { Integer, Nat, power }
+import big { Integer, power }
 import ./flow { Flow, entries, has_size, is_conserved, odds_are_positive, relax_odds, tighten_odds }
 import ./fraction { Chance, Fraction, complement, is_no_more, is_share, products_in_order }
 import ./interval { Interval }
@@ -15,7 +16,7 @@ import ./long_run {
   is_steady, steady_stretch_flows, stretch_exists,
 }
 import ./outgoing { is_left_by, is_outgoing, outgoing_after, outgoing_rises, ships_at_least }
-import ./plan { Plan, Sampling, checks_at }
+import ./plan { Plan, Sampling }
 import ./rounding { Precision, Side, is_bound, power_bound }
 import ./switching { Ladder, Rule }
 import ./tally { chance_of_finding }
@@ -127,40 +128,6 @@ pub fn checked_bound(
       proof stretches_bound(values.checked, side, plan, rates, overlook, rarest)
       return values.checked
     }
-  }
-}
-
-// Solves the ladder exactly for this many plans to share, or returns none if bounding each of them
-// is quicker. An exact solution grows with every pass, and a bound doesn't.
-pub fn checks_if_short(
-  ladder: Ladder,
-  plan_count: Size,
-  rate: Chance,
-  overlook: Chance,
-) -> List<Nat>? {
-  claim is_solution(result, ladder, rate, overlook)
-
-  // By measurement, this is about as long as a level's odds can be before bounds are quicker.
-  most_bits = 8000 * min(plan_count, 8)
-  bits_per_pass = rate.bottom.bit_length() + overlook.bottom.bit_length()
-  passes = ladder.sum(rule => rule.clearance?.passes else 0)
-  if passes * bits_per_pass > most_bits * (ladder.size - 1)
-      and not chance_of_finding(rate, overlook).is_zero() {
-    return none
-  }
-
-  checks_at(ladder, rate, overlook)
-}
-
-// Says whether these are the ladder's exact checks at the rate, if they've been worked out.
-pub spec fn is_solution(
-  solved: List<Nat>?,
-  ladder: Ladder,
-  rate: Chance,
-  overlook: Chance,
-) -> Bool {
-  if solved is some(checks) {
-    (checks_at(ladder, rate, overlook) returns _) and checks == checks_at(ladder, rate, overlook)
   }
 }
 

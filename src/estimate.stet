@@ -1,23 +1,21 @@
 // Estimates a plan's workload closely, in a small part of the time that assessing it takes.
 //
-// Assessing a plan is slow for two reasons. Its ladder has to be solved, which is done here once
+// Assessing a plan is slow for two reasons. Its ladder has to be solvers, which is done here once
 // for all the samplings, or not at all if it's long and bounds will do. And an exact mean
 // multiplies very long numbers, so here each rate's part of the mean is rounded down to a whole
 // number of units. Whether the limit is met is still never in doubt.
 part proofs/estimate
 
-import big { Nat }
-import ./bounds { checked_bound, checks_if_short, is_beside, is_solution }
+import ./bounds { is_beside }
 import ./fraction {
   Chance, Fraction, at_most_is_transitive, is_no_more, is_share, sum_bottom, sum_top, whole,
 }
-import ./interval { Interval }
 import ./long_run { is_checked }
 import ./plan {
-  Assessment, Conditions, Plan, Rate, Sampling, assess, checked_in, checks_at, outcome_at,
-  share_checked, workload_parts,
+  Assessment, Conditions, Plan, Rate, Sampling, assess, checked_in, outcome_at, workload_parts,
 }
-import ./rounding { Side, quick_bits }
+import ./rounding { Side }
+import ./solver { Solver }
 import ./switching { Ladder }
 import ./tally { Tally, is_for, is_within }
 
@@ -52,39 +50,39 @@ pub fn estimate_each(
     is_estimate(result[at], Plan { ladder, sampling }, conditions)
   }
 
-  var solved = conditions.rates.map(
-    rate => checks_if_short(ladder, samplings.size, rate.defective, conditions.overlook)
+  var solvers = conditions.rates.map(
+    rate => Solver.quickest(ladder, rate.defective, conditions.overlook, samplings.size)
   )
   var estimates = List<Int?>()
   for at, sampling in samplings {
-    invariant estimates.size == at and are_solutions(solved, ladder, conditions)
+    invariant estimates.size == at and are_solvers(solvers, ladder, conditions)
 
-    estimates.push(estimate(Plan { ladder: copy ladder, sampling }, edit solved, conditions))
+    estimates.push(estimate(Plan { ladder: copy ladder, sampling }, edit solvers, conditions))
   }
 
   estimates
 }
 
-spec fn are_solutions(solved: [List<Nat>?], ladder: Ladder, conditions: Conditions) -> Bool {
-  solved.size == conditions.rates.size and every at, rate in conditions.rates {
-    is_solution(solved[at], ladder, rate.defective, conditions.overlook)
+spec fn are_solvers(solvers: [Solver], ladder: Ladder, conditions: Conditions) -> Bool {
+  solvers.size == conditions.rates.size and every at, rate in conditions.rates {
+    solvers[at].serves(ladder, rate.defective, conditions.overlook)
   }
 }
 
 // Returns the workload in units, or none if the plan is over the limit at a listed rate.
-fn estimate(plan: Plan, edit solved: [List<Nat>?], conditions: Conditions) -> Int? {
-  proved require are_solutions(solved, plan.ladder, conditions)
-  claim are_solutions(solved, plan.ladder, conditions)
+fn estimate(plan: Plan, edit solvers: [Solver], conditions: Conditions) -> Int? {
+  proved require are_solvers(solvers, plan.ladder, conditions)
+  claim are_solvers(solvers, plan.ladder, conditions)
   claim is_estimate(result, plan, conditions)
 
   var units = 0
   for at, rate in conditions.rates {
-    invariant are_solutions(solved, plan.ladder, conditions)
+    invariant are_solvers(solvers, plan.ladder, conditions)
     invariant if assess(plan, conditions) returns assessment {
       is_estimate_of_first(at, units, assessment, conditions.limit)
     }
 
-    part_units = try estimate_part(plan, edit solved[at], rate, conditions)
+    part_units = try estimate_part(plan, edit solvers[at], rate, conditions)
     proof estimate_goes_on(at, units, part_units, plan, conditions)
     units += part_units
   }
@@ -92,36 +90,33 @@ fn estimate(plan: Plan, edit solved: [List<Nat>?], conditions: Conditions) -> In
   units
 }
 
-// Returns one rate's part of the estimate. It solves the ladder only if bounds leave that in doubt.
-fn estimate_part(plan: Plan, edit solved: List<Nat>?, rate: Rate, conditions: Conditions) -> Int? {
-  proved require is_solution(solved, plan.ladder, rate.defective, conditions.overlook)
-  claim is_solution(solved, plan.ladder, rate.defective, conditions.overlook)
+// Returns one rate's part of the estimate.
+fn estimate_part(plan: Plan, edit solver: Solver, rate: Rate, conditions: Conditions) -> Int? {
+  proved require solver.serves(plan.ladder, rate.defective, conditions.overlook)
+  claim solver.serves(plan.ladder, rate.defective, conditions.overlook)
   claim is_part(result, plan, rate, conditions)
 
   (defective, overlook, limit) = (rate.defective, conditions.overlook, conditions.limit)
-  if solved is some(checks) {
-    checked = share_checked(checks, plan.sampling)
-    if not Tally(checked, defective, overlook).meets(limit) { return none }
-    return whole_units(checked.times(rate.weight))
+  if solver.prefers_bounds() {
+    high = solver.bound(plan, :high)
+    (at_best, most) = (Tally(high, defective, overlook), high.times(rate.weight))
+    proof bound_carries(high, :high, at_best, most, plan, rate, conditions)
+    if not at_best.meets(limit) { return none }
+
+    low = solver.bound(plan, :low)
+    (at_worst, least) = (Tally(low, defective, overlook), low.times(rate.weight))
+    proof bound_carries(low, :low, at_worst, least, plan, rate, conditions)
+    units = whole_units(least)
+    next_unit = Fraction { top: whole(units).add(whole(1)), bottom: whole(units_in_one) }
+    if at_worst.meets(limit) and most.is_at_most(next_unit) {
+      proof between_is_about(least, most, units)
+      return units
+    }
   }
 
-  high = checked_bound(plan, Interval.only(defective), overlook, :high, :absolute(quick_bits))
-  (at_best, most) = (Tally(high, defective, overlook), high.times(rate.weight))
-  proof bound_carries(high, :high, at_best, most, plan, rate, conditions)
-  if not at_best.meets(limit) { return none }
-
-  low = checked_bound(plan, Interval.only(defective), overlook, :low, :absolute(quick_bits))
-  (at_worst, least) = (Tally(low, defective, overlook), low.times(rate.weight))
-  proof bound_carries(low, :low, at_worst, least, plan, rate, conditions)
-  units = whole_units(least)
-  next_unit = Fraction { top: whole(units).add(whole(1)), bottom: whole(units_in_one) }
-  if at_worst.meets(limit) and most.is_at_most(next_unit) {
-    proof between_is_about(least, most, units)
-    return units
-  }
-
-  solved = checks_at(plan.ladder, defective, overlook)
-  estimate_part(plan, edit solved, rate, conditions)
+  checked = solver.exact(plan)
+  if not Tally(checked, defective, overlook).meets(limit) { return none }
+  whole_units(checked.times(rate.weight))
 }
 
 fn whole_units(share: Fraction) -> Int {

@@ -1,10 +1,10 @@
 // Narrows a range to the few plans that may be the lightest acceptable one.
 import parallel
-import ./bounds { checks_if_short }
 import ./estimate { estimate_each, is_as_good, is_estimate, lower_estimate_wins }
 import ./fraction { Chance }
 import ./plan { Conditions, Plan, Sampling, assess }
 import ./range { Range }
+import ./solver { Solver }
 import ./switching { Ladder }
 import ./ties { thin_out }
 import ./verdict { is_acceptable, is_covered_rate, is_over, judge }
@@ -158,10 +158,10 @@ fn rule_out(
   plan_count = kept.count(estimate => estimate is not none)
   if plan_count == 0 { return kept }
 
-  var solved = checks_if_short(ladder, plan_count, rate, conditions.overlook)
+  var solver = Solver.quickest(ladder, rate, conditions.overlook, plan_count)
   for at, sampling in samplings {
     if kept[at] is not none
-        and is_over(Plan { ladder: copy ladder, sampling }, edit solved, rate, conditions) {
+        and is_over(Plan { ladder: copy ladder, sampling }, edit solver, conditions) {
       kept[at] = none
     }
   }

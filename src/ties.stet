@@ -3,17 +3,14 @@
 part proofs/ties
 
 import parallel
-import ./bounds { checked_bound, checks_if_short }
 import ./fraction {
   Chance, Fraction, at_most_is_transitive, complement, in_order, is_no_more, sum_bottom, sum_of,
   sum_top, sums_in_order,
 }
-import ./interval { Interval }
-import ./long_run { is_checked, solution_is_checked }
-import ./plan {
-  Conditions, Plan, Rate, assess, checks_at, outcome_at, share_checked, workload_parts,
-}
+import ./long_run { is_checked }
+import ./plan { Conditions, Plan, Rate, assess, outcome_at, workload_parts }
 import ./rounding { power_bound, quick_bits, shortened }
+import ./solver { Solver }
 import ./switching { Ladder }
 import ./tally { chance_of_finding }
 import ./verdict { is_acceptable, is_covered_rate, is_over, judge, meets_covered_rates }
@@ -247,27 +244,10 @@ fn workload_floor(plan: Plan, bits: Size, conditions: Conditions) -> Fraction {
 fn weighted_floor(plan: Plan, rate: Rate, overlook: Chance, bits: Size) -> Fraction {
   claim is_part_floor(result, plan, rate, overlook)
 
-  checked = checked_floor(plan, rate.defective, overlook, bits)
+  checked = Solver.bounding(plan.ladder, rate.defective, overlook).bound(plan, :low, bits)
   part = checked.times(rate.weight)
   proof weighting_keeps_order(part, checked, plan, rate, overlook)
   part
-}
-
-fn checked_floor(plan: Plan, rate: Chance, overlook: Chance, bits: Size) -> Chance {
-  claim every checked: Chance {
-    if is_checked(checked, plan, rate, overlook) { is_no_more(result, checked) }
-  }
-
-  found = chance_of_finding(rate, overlook)
-  if not found.is_zero() {
-    return checked_bound(plan, Interval.only(rate), overlook, :low, :absolute(bits))
-  }
-
-  // There's no useful bound if nothing is ever found, but then the exact share is short.
-  checks = checks_at(plan.ladder, rate, overlook)
-  checked = share_checked(checks, plan.sampling)
-  proof solution_is_checked(checked, plan, rate, overlook, found, checks)
-  checked
 }
 
 fn find_lowest(contenders: [Contender]) -> Size {
@@ -283,8 +263,8 @@ fn meets_at(plan: Plan, rate: Chance, conditions: Conditions) -> Bool {
   proved require is_covered_rate(rate, conditions)
   claim result or not meets_covered_rates(plan, conditions)
 
-  var solved = checks_if_short(plan.ladder, 1, rate, conditions.overlook)
-  not is_over(plan, edit solved, rate, conditions)
+  var solver = Solver.quickest(plan.ladder, rate, conditions.overlook, plan_count: 1)
+  not is_over(plan, edit solver, conditions)
 }
 
 // Returns enough bits to show what the ladder's least likely moves add to the workload.

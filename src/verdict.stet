@@ -1,12 +1,10 @@
 // Decides whether a plan is accepted, from the listed rates and the covered ones together.
-import big { Nat }
-import ./bounds { is_solution, outgoing_bound }
 import ./cover { Point, is_reached, is_worst, order_carries, worst_point }
 import ./fraction { Chance, is_no_more }
-import ./interval { Interval }
-import ./outgoing { outgoing_at }
-import ./plan { Assessment, Conditions, Plan, assess, checks_at, listed_in }
-import ./rounding { quick_bits }
+import ./long_run { checks_at_most }
+import ./outgoing { outgoing_after, ships_at_least }
+import ./plan { Assessment, Conditions, Plan, assess, listed_in }
+import ./solver { Solver }
 
 pub data Verdict {
   assessment: Assessment,
@@ -56,32 +54,38 @@ pub spec fn is_covered_rate(rate: Chance, conditions: Conditions) -> Bool {
   conditions.cover is some(span) and span.covers(rate, listed_in(conditions))
 }
 
-// Says whether the plan is over the limit at one covered rate. If its ladder isn't `solved` at that
-// rate yet, this solves it only if bounds leave the answer in doubt.
-pub fn is_over(plan: Plan, edit solved: List<Nat>?, rate: Chance, conditions: Conditions) -> Bool {
-  proved require is_solution(solved, plan.ladder, rate, conditions.overlook),
-    is_covered_rate(rate, conditions)
-  claim is_solution(solved, plan.ladder, rate, conditions.overlook)
+// Says whether the plan is over the limit at the solver's rate, which is a covered one.
+pub fn is_over(plan: Plan, edit solver: Solver, conditions: Conditions) -> Bool {
+  proved require solver.serves(plan.ladder, solver.rate, conditions.overlook),
+    is_covered_rate(solver.rate, conditions)
+  claim solver.serves(plan.ladder, old solver.rate, conditions.overlook)
   claim if result { not meets_covered_rates(plan, conditions) }
 
-  (overlook, limit) = (conditions.overlook, conditions.limit)
-  if solved is some(checks) {
-    point = Point { rate: copy rate, outgoing: outgoing_at(plan, checks, rate, overlook) }
-    return not point.outgoing.is_at_most(limit)
+  if solver.prefers_bounds() {
+    if not is_too_little(solver.bound(plan, :low), solver.rate, conditions) { return false }
+    if is_too_little(solver.bound(plan, :high), solver.rate, conditions) { return true }
   }
 
-  rates = Interval.only(rate)
-  if outgoing_bound(plan, rates, overlook, :high, :absolute(quick_bits)).is_at_most(limit) {
-    return false
+  checked = solver.exact(plan)
+  is_too_little(checked, solver.rate, conditions)
+}
+
+// Says whether checking this share of production, or less, is over the limit at a covered rate.
+fn is_too_little(checked: Chance, rate: Chance, conditions: Conditions) -> Bool {
+  proved require is_covered_rate(rate, conditions)
+  claim every plan: Plan {
+    if result and checks_at_most(checked, plan, rate, conditions.overlook) {
+      not meets_covered_rates(plan, conditions)
+    }
   }
 
-  at_best = Point {
-    rate: copy rate,
-    outgoing: outgoing_bound(plan, rates, overlook, :low, :absolute(quick_bits)),
+  outgoing = outgoing_after(checked, rate, conditions.overlook)
+  spec point = Point { rate, outgoing }
+  prove every plan: Plan {
+    if checks_at_most(checked, plan, rate, conditions.overlook) {
+      ships_at_least(point.outgoing, plan, point.rate, conditions.overlook)
+    }
   }
 
-  if not at_best.outgoing.is_at_most(limit) { return true }
-
-  solved = checks_at(plan.ladder, rate, overlook)
-  is_over(plan, edit solved, rate, conditions)
+  not outgoing.is_at_most(conditions.limit)
 }
