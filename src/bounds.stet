@@ -9,14 +9,16 @@ part proofs/bounds
 
 import big { Integer, power }
 import ./flow { Flow, entries, has_size, is_conserved, odds_are_positive, relax_odds, tighten_odds }
-import ./fraction { Chance, Fraction, complement, is_no_more, is_share, products_in_order }
+import ./fraction {
+  Chance, Fraction, complement, is_no_more, is_share, products_in_order, scaling_keeps_order,
+}
 import ./interval { Interval }
 import ./long_run {
   Stretch, all_checks, checks_at_most, checks_share, is_chance_of_catching, is_checked, is_flow_of,
   is_steady, steady_stretch_flows, stretch_exists,
 }
 import ./outgoing { is_left_by, is_outgoing, outgoing_after, outgoing_rises, ships_at_least }
-import ./plan { Plan, Sampling }
+import ./plan { Plan, Rate, Sampling, checked_in, outcome_at }
 import ./rounding { Precision, Side, is_bound, power_bound }
 import ./switching { Ladder, Rule }
 import ./tally { chance_of_finding }
@@ -127,6 +129,35 @@ pub fn checked_bound(
       proof values_bound(values, plan, rates, overlook, rarest, commonest, least, most, side)
       proof stretches_bound(values.checked, side, plan, rates, overlook, rarest)
       return values.checked
+    }
+  }
+}
+
+// A bound on the share that's checked gives one on the rate's part of the mean workload.
+pub proof fn weighting_keeps_order(
+  bound: Chance,
+  side: Side,
+  part: Fraction,
+  plan: Plan,
+  rate: Rate,
+  overlook: Chance,
+) {
+  require every checked: Chance {
+    if is_checked(checked, plan, rate.defective, overlook) { is_beside(bound, side, checked) }
+  }
+
+  require part.top.value() == bound.top.value() * rate.weight.top.value(),
+    part.bottom.value() == bound.bottom.value() * rate.weight.bottom.value()
+  claim if outcome_at(plan, rate, overlook) returns outcome {
+    is_beside(part, side, outcome.weighted_workload)
+  }
+
+  if outcome_at(plan, rate, overlook) returns outcome {
+    (checked, exact) = (checked_in(outcome), outcome.weighted_workload)
+    if side == :low {
+      scaling_keeps_order(part, bound, exact, checked, rate.weight)
+    } else {
+      scaling_keeps_order(exact, checked, part, bound, rate.weight)
     }
   }
 }

@@ -6,7 +6,7 @@
 // number of units. Whether the limit is met is still never in doubt.
 part proofs/estimate
 
-import ./bounds { is_beside }
+import ./bounds { is_beside, weighting_keeps_order }
 import ./fraction {
   Chance, Fraction, at_most_is_transitive, is_no_more, is_share, sum_bottom, sum_top, whole,
 }

@@ -135,6 +135,45 @@ pub fn Fraction.times(self, other: Fraction) -> Fraction {
   Fraction { top: @top.mul(other.top), bottom: @bottom.mul(other.bottom) }
 }
 
+pub spec fn is_product(product: Fraction, share: Fraction, factor: Fraction) -> Bool {
+  is_share(
+    factor.top.value() * share.top.value(),
+    factor.bottom.value() * share.bottom.value(),
+    product,
+  )
+}
+
+pub proof fn scaling_keeps_order(
+  low_product: Fraction,
+  low: Fraction,
+  high_product: Fraction,
+  high: Fraction,
+  factor: Fraction,
+) {
+  require is_product(low_product, low, factor),
+    is_product(high_product, high, factor),
+    is_no_more(low, high)
+  claim is_no_more(low_product, high_product)
+
+  (top, bottom) = (factor.top.value(), factor.bottom.value())
+  at_most_is_transitive(
+    low_product.top.value(),
+    low_product.bottom.value(),
+    top * low.top.value(),
+    bottom * low.bottom.value(),
+    top * high.top.value(),
+    bottom * high.bottom.value(),
+  )
+  at_most_is_transitive(
+    low_product.top.value(),
+    low_product.bottom.value(),
+    top * high.top.value(),
+    bottom * high.bottom.value(),
+    high_product.top.value(),
+    high_product.bottom.value(),
+  )
+}
+
 pub fn Fraction.reduced(self) -> Fraction {
   claim is_share(@top.value(), @bottom.value(), result)
 

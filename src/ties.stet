@@ -3,6 +3,7 @@
 part proofs/ties
 
 import parallel
+import ./bounds { weighting_keeps_order }
 import ./fraction {
   Chance, Fraction, at_most_is_transitive, complement, in_order, is_no_more, sum_bottom, sum_of,
   sum_top, sums_in_order,
@@ -246,7 +247,7 @@ fn weighted_floor(plan: Plan, rate: Rate, overlook: Chance, bits: Size) -> Fract
 
   checked = Solver.bounding(plan.ladder, rate.defective, overlook).bound(plan, :low, bits)
   part = checked.times(rate.weight)
-  proof weighting_keeps_order(part, checked, plan, rate, overlook)
+  proof weighting_keeps_order(checked, :low, part, plan, rate, overlook)
   part
 }
 

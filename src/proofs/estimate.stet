@@ -93,59 +93,19 @@ proof fn bound_carries(
       and if is_within(less, conditions.limit) { is_within(more, conditions.limit) }
   }
 
+  weighting_keeps_order(bound, side, part, plan, rate, conditions.overlook)
   if outcome_at(plan, rate, conditions.overlook) returns outcome {
-    (checked, exact) = (checked_in(outcome), outcome.weighted_workload)
+    checked = checked_in(outcome)
     if side == :low {
-      weighting_keeps_order(part, bound, exact, checked, rate.weight)
       more_checking_meets(
         tally, bound, outcome.tally, checked, rate.defective, conditions.overlook, conditions.limit,
       )
     } else {
-      weighting_keeps_order(exact, checked, part, bound, rate.weight)
       more_checking_meets(
         outcome.tally, checked, tally, bound, rate.defective, conditions.overlook, conditions.limit,
       )
     }
   }
-}
-
-spec fn is_product(part: Fraction, share: Fraction, weight: Chance) -> Bool {
-  is_share(
-    weight.top.value() * share.top.value(),
-    weight.bottom.value() * share.bottom.value(),
-    part,
-  )
-}
-
-proof fn weighting_keeps_order(
-  low_part: Fraction,
-  low: Fraction,
-  high_part: Fraction,
-  high: Fraction,
-  weight: Chance,
-) {
-  require is_product(low_part, low, weight),
-    is_product(high_part, high, weight),
-    is_no_more(low, high)
-  claim is_no_more(low_part, high_part)
-
-  (top, bottom) = (weight.top.value(), weight.bottom.value())
-  at_most_is_transitive(
-    low_part.top.value(),
-    low_part.bottom.value(),
-    top * low.top.value(),
-    bottom * low.bottom.value(),
-    top * high.top.value(),
-    bottom * high.bottom.value(),
-  )
-  at_most_is_transitive(
-    low_part.top.value(),
-    low_part.bottom.value(),
-    top * high.top.value(),
-    bottom * high.bottom.value(),
-    high_part.top.value(),
-    high_part.bottom.value(),
-  )
 }
 
 proof fn more_checking_meets(
