@@ -6,6 +6,7 @@
 // number of units. Whether the limit is met is still never in doubt.
 part proofs/estimate
 
+import ./best { is_no_lighter }
 import ./bounds { is_beside, weighting_keeps_order }
 import ./fraction {
   Chance, Fraction, at_most_is_transitive, is_no_more, is_share, sum_bottom, sum_top, whole,
@@ -127,38 +128,33 @@ fn whole_units(share: Fraction) -> Int {
   Int(division.quotient.to_u64() else panic("a share is at most 1"))
 }
 
-// Says whether the rival meets the limit at the listed rates, and is no heavier than the plan.
-pub spec fn is_as_good(rival: Plan, plan: Plan, conditions: Conditions) -> Bool {
-  if assess(rival, conditions) returns ours {
-    ours.meets_listed_rates
-      and if assess(plan, conditions) returns theirs { is_no_more(ours.workload, theirs.workload) }
-  }
-}
-
-pub proof fn lower_estimate_wins(
-  rival: Plan,
-  low: Int,
-  plan: Plan,
-  estimate: Int?,
-  conditions: Conditions,
-) {
-  require is_estimate(low, rival, conditions), is_estimate(estimate, plan, conditions)
-  claim if estimate is some(high) and high > low + conditions.rates.size {
-    is_as_good(rival, plan, conditions)
+// Returns the highest estimate that a plan can have if it's as light as this workload, or lighter.
+pub fn cutoff_for(workload: Fraction, conditions: Conditions) -> Int {
+  claim every plan: Plan, units: Int {
+    if is_estimate(units, plan, conditions) and units > result {
+      is_no_lighter(plan, workload, conditions)
+    }
   }
 
-  if estimate is some(high) and high > low + conditions.rates.size {
-    if assess(rival, conditions) returns ours {
-      if assess(plan, conditions) returns theirs {
+  cutoff = whole_units(workload)
+  prove every plan: Plan, units: Int {
+    if is_estimate(units, plan, conditions) and units > cutoff {
+      is_no_lighter(plan, workload, conditions)
+    }
+  } by {
+    if is_estimate(units, plan, conditions) and units > cutoff {
+      if assess(plan, conditions) returns assessment {
         at_most_is_transitive(
-          ours.workload.top.value(),
-          ours.workload.bottom.value(),
-          high,
+          workload.top.value(),
+          workload.bottom.value(),
+          units,
           units_in_one,
-          theirs.workload.top.value(),
-          theirs.workload.bottom.value(),
+          assessment.workload.top.value(),
+          assessment.workload.bottom.value(),
         )
       }
     }
   }
+
+  cutoff
 }

@@ -100,10 +100,32 @@ pub spec fn Range.has(self, plan: Plan) -> Bool {
   @ladders.has(plan.ladder) and @samplings.has(plan.sampling)
 }
 
-pub fn Range.plan(self, row: Size, column: Size) -> Plan {
-  require row < @ladders.size, column < @samplings.size
+// Where a plan is in its range. The plans' order is that of their positions.
+pub data Position { row: Size, column: Size }
 
-  Plan { ladder: @ladders[row], sampling: @samplings[column] }
+pub Position is Ordered
+
+pub spec fn Range.has_position(self, at: Position) -> Bool {
+  at.row < @ladders.size and at.column < @samplings.size
+}
+
+pub fn Range.plan(self, at: Position) -> Plan {
+  require at.row < @ladders.size, at.column < @samplings.size
+
+  Plan { ladder: @ladders[at.row], sampling: @samplings[at.column] }
+}
+
+pub proof fn plans_have_positions(range: Range) {
+  claim every plan: Plan {
+    if range.has(plan) {
+      any at: Position { range.has_position(at) and range.plan(at) == plan }
+    }
+  } by {
+    if range.ladders.find(plan.ladder) is some(row)
+        and range.samplings.find(plan.sampling) is some(column) {
+      prove range.plan(Position { row, column }) == plan
+    }
+  }
 }
 
 // This counts the plans that are left out too.

@@ -1,57 +1,69 @@
-// Finds the lightest acceptable plan in a range.
-import ./fraction { is_no_more }
+// Finds the lightest acceptable plan in a range. Working out every plan exactly would be slow, so a
+// search goes in stages, each of which spends longer on fewer plans.
+//
+// 1. Every plan's workload is estimated, and those that are over the limit at a listed rate are
+//    dropped (estimate.stet).
+// 2. Plans are judged from the lowest estimate up. The first that's acceptable is the best so far,
+//    and only those whose estimates come close to it are left (shortlist.stet).
+// 3. If more than a few are left, finer bounds thin them out (ties.stet).
+// 4. Each plan that's still left is worked out exactly, and takes the best one's place if it wins.
+import ./best { Best, are_left, is_accepted, is_best, is_no_lighter, lighter_still }
 import ./plan { Conditions, Plan, assess, slackens }
-import ./range { Range }
-import ./shortlist { is_represented, shortlist }
-import ./verdict { Verdict, is_acceptable, is_verdict_on, judge }
+import ./range { Position, Range, plans_have_positions }
+import ./shortlist { Shortlist, shortlist }
+import ./ties { thin_out }
+import ./verdict { Verdict, is_acceptable, judge }
 
 pub data Choice { plan: Plan, verdict: Verdict }
+
+// Thinning out takes about as long as working out this many plans exactly.
+const few_plans = 2
 
 // Returns none if no plan in the range is acceptable. A tie goes to the plan that comes first.
 pub fn lightest(range: Range, conditions: Conditions) -> Choice? {
   // The plan is from the range, and is acceptable by the figures that come with it.
-  claim if result is some(choice) { range.has(choice.plan) and is_accepted(choice, conditions) }
+  claim if result is some(choice) {
+    range.has(choice.plan) and is_accepted(choice.plan, choice.verdict, conditions)
+  }
 
   // Finding a defect never leads to less checking.
   claim if result is some(choice) { not slackens(choice.plan) }
 
   // No acceptable plan in the range is lighter, and the result is none only if there's none.
   claim every plan: Plan {
-    if range.has(plan) { is_no_better(plan, result, conditions) }
-  }
-
-  lightest_of(shortlist(range, conditions), conditions)
-}
-
-spec fn is_accepted(choice: Choice, conditions: Conditions) -> Bool {
-  choice.verdict.is_accepted
-    and is_acceptable(choice.plan, conditions)
-    and is_verdict_on(choice.verdict, choice.plan, conditions)
-}
-
-// Says whether passing over this plan in favor of `best` loses nothing.
-spec fn is_no_better(plan: Plan, best: Choice?, conditions: Conditions) -> Bool {
-  if is_acceptable(plan, conditions) {
-    best is some(choice)
-      and is_no_more(choice.verdict.assessment.workload, assess(plan, conditions).workload)
-  }
-}
-
-fn lightest_of(plans: [Plan], conditions: Conditions) -> Choice? {
-  claim if result is some(choice) { plans.has(choice.plan) and is_accepted(choice, conditions) }
-  claim every plan in plans { assess(plan, conditions) returns _ }
-  claim every plan in plans { is_no_better(plan, result, conditions) }
-
-  var best: Choice? = none
-  for plan in plans {
-    assessment = assess(plan, conditions)
-    if best is some(choice) and choice.verdict.assessment.workload.is_at_most(assessment.workload) {
-      continue
+    if range.has(plan) {
+      match result {
+        some(choice) => is_no_lighter(plan, choice.verdict.assessment.workload, conditions)
+        none => not is_acceptable(plan, conditions)
+      }
     }
+  }
+
+  proof plans_have_positions(range)
+  var found = try shortlist(range, conditions)
+  if found.left.size > few_plans {
+    thin_out(edit found.best, edit found.left, range, conditions)
+  }
+
+  settle(edit found.best, found.left, range, conditions)
+  Choice { plan: range.plan(found.best.at), verdict: take found.best.verdict }
+}
+
+fn settle(edit best: Best, left: [Position], range: Range, conditions: Conditions) {
+  proved require is_best(best, range, conditions), are_left(left, best, range, conditions)
+  claim is_best(best, range, conditions) and are_left([], best, range, conditions)
+
+  for done, at in left {
+    invariant is_best(best, range, conditions) and are_left(left[done..], best, range, conditions)
+
+    plan = range.plan(at)
+    assessment = assess(plan, conditions)
+    if not best.loses_to(at, assessment.workload) { continue }
 
     verdict = judge(plan, assessment, conditions)
-    if verdict.is_accepted { best = Choice { plan, verdict } }
+    if verdict.is_accepted {
+      proof lighter_still(verdict.assessment.workload, best.workload(), conditions)
+      best = Best { at, verdict }
+    }
   }
-
-  best
 }

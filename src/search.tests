@@ -141,8 +141,7 @@ test "the search gives the same plan as assessing every one" (
     vary check {spaced(one_in.0, "1/")} at b
     vary check {spaced(one_in.1, "1/")} at c
     """)
-  range = given.range else panic("the file has a range")
-  expect lightest(range, given.conditions) == lightest_of(range.plans(), given.conditions)
+  expect_lightest_of_all(given)
 }
 
 test "with a span to cover, plans that check practically everything are still told apart" {

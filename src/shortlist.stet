@@ -1,66 +1,32 @@
 // Narrows a range to the few plans that may be the lightest acceptable one.
 import parallel
-import ./estimate { estimate_each, is_as_good, is_estimate, lower_estimate_wins }
+import ./best { Best, are_left, is_best }
+import ./estimate { cutoff_for, estimate_each, is_estimate }
 import ./fraction { Chance }
 import ./plan { Conditions, Plan, Sampling, assess }
-import ./range { Range }
+import ./range { Position, Range }
 import ./solver { Solver }
 import ./switching { Ladder }
-import ./ties { thin_out }
 import ./verdict { is_acceptable, is_covered_rate, is_over, judge }
 
-// Thinning out takes about this many exact assessments itself.
-const few_plans = 3
+// An acceptable plan, and the others that may be as light.
+pub data Shortlist { best: Best, left: List<Position> }
 
-// Returns plans in the range's order, including the first of the lightest acceptable ones.
-pub fn shortlist(range: Range, conditions: Conditions) -> List<Plan> {
-  claim every plan in result { range.has(plan) }
-  claim every plan: Plan {
-    if range.has(plan) { is_represented(plan, result, conditions) }
+// Returns none if no plan in the range is acceptable.
+pub fn shortlist(range: Range, conditions: Conditions) -> Shortlist? {
+  claim match result {
+    some(found) =>
+      is_best(found.best, range, conditions) and are_left(found.left, found.best, range, conditions)
+    none => every at: Position {
+      if range.has_position(at) { not is_acceptable(range.plan(at), conditions) }
+    }
   }
 
   var estimates =
     parallel.map(range.ladders, ladder => estimate_each(ladder, range.samplings, conditions))
-  least = least_acceptable(edit estimates, range, conditions) else return []
-
-  // An estimate is too low by at most one unit for each rate.
-  cutoff = least.units + conditions.rates.size
-  plans = plans_up_to(cutoff, estimates, range)
-  rival = range.plan(least.row, least.column)
-  prove plans.has(rival) and is_estimate(least.units, rival, conditions)
-  prove every row in 0..estimates.size, column in 0..range.samplings.size {
-    if estimates[row][column] is some(units) and units > cutoff {
-      can_replace(rival, range.plan(row, column), conditions)
-    }
-  } by {
-    lower_estimate_wins(
-      rival,
-      least.units,
-      range.plan(row, column),
-      estimates[row][column],
-      conditions,
-    )
-  }
-
-  if plans.size <= few_plans { return plans }
-  thin_out(
-    plans,
-    plans.find(rival) else panic("the least estimate is within the cutoff"),
-    conditions,
-  )
-}
-
-// Says whether a search of just these plans can't miss this one, or one that's as good.
-pub spec fn is_represented(plan: Plan, plans: [Plan], conditions: Conditions) -> Bool {
-  if is_acceptable(plan, conditions) {
-    plans.has(plan) or any rival in plans { can_replace(rival, plan, conditions) }
-  }
-}
-
-// Says whether the rival is acceptable and no heavier. With no span, it may not have been assessed.
-pub spec fn can_replace(rival: Plan, plan: Plan, conditions: Conditions) -> Bool {
-  is_as_good(rival, plan, conditions)
-    and (conditions.cover is none or is_acceptable(rival, conditions))
+  best = try least_acceptable(edit estimates, range, conditions)
+  left = positions_up_to(cutoff_for(best.workload(), conditions), estimates, range)
+  Shortlist { left: left.filter(at => at != best.at), best }
 }
 
 // Says whether each of the ladder's plans has its estimate, unless it isn't acceptable.
@@ -86,33 +52,31 @@ spec fn is_table(estimates: [List<Int?>], range: Range, conditions: Conditions) 
   }
 }
 
-fn plans_up_to(cutoff: Int, estimates: [List<Int?>], range: Range) -> List<Plan> {
+fn positions_up_to(cutoff: Int, estimates: [List<Int?>], range: Range) -> List<Position> {
   require estimates.size == range.ladders.size,
     every row in estimates { row.size == range.samplings.size }
-  claim every plan in result { range.has(plan) }
-  claim every row, ladder in range.ladders {
-    every column, sampling in range.samplings {
+  claim every at in result { range.has_position(at) }
+  claim every at: Position {
+    if range.has_position(at) and estimates[at.row][at.column] is some(units) and units <= cutoff {
+      result.has(at)
+    }
+  }
+
+  var positions = List<Position>()
+  for row in 0..range.ladders.size {
+    for column in 0..range.samplings.size {
       if estimates[row][column] is some(units) and units <= cutoff {
-        result.has(Plan { ladder, sampling })
+        positions.push(Position { row, column })
       }
     }
   }
 
-  var plans = List<Plan>()
-  for row, ladder in range.ladders {
-    for column, sampling in range.samplings {
-      if estimates[row][column] is some(units) and units <= cutoff {
-        plans.push(Plan { ladder, sampling })
-      }
-    }
-  }
-
-  plans
+  positions
 }
 
 data Least { units: Int, row: Size, column: Size }
 
-// Returns the least estimate of a plan that meets the limit at every covered rate too.
+// Returns the acceptable plan with the least estimate.
 //
 // Finding each plan's worst rate would be slow. But the rate at which the lightest plan fails also
 // rules out most of the plans like it, so this takes few rounds.
@@ -120,22 +84,22 @@ fn least_acceptable(
   edit estimates: List<List<Int?>>,
   range: Range,
   conditions: Conditions,
-) -> Least? {
+) -> Best? {
   proved require is_table(estimates, range, conditions)
-  claim is_table(estimates, range, conditions) and is_entry(result, estimates)
-  claim if result is some(least) and conditions.cover is not none {
-    is_acceptable(range.plan(least.row, least.column), conditions)
+  claim is_table(estimates, range, conditions)
+  claim match result {
+    some(best) => is_best(best, range, conditions)
+    none => is_entry(none, estimates)
   }
-
-  if conditions.cover is none { return least_of(estimates) }
 
   loop {
     least = try least_of(estimates)
-    plan = range.plan(least.row, least.column)
+    at = Position { row: least.row, column: least.column }
+    plan = range.plan(at)
     verdict = judge(plan, assess(plan, conditions), conditions)
-    if verdict.is_accepted { return least }
+    if verdict.is_accepted { return Best { at, verdict } }
 
-    rate = verdict.worst?.rate else panic("a span has a worst rate")
+    rate = verdict.worst?.rate else panic("a plan with an estimate meets the listed rates")
     estimates = parallel.filled_by(estimates.size, row => {
       rule_out(estimates[row], range.ladders[row], range.samplings, rate, conditions)
     })

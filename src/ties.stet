@@ -3,119 +3,75 @@
 part proofs/ties
 
 import parallel
+import ./best { Best, are_left, is_best, is_no_lighter, lighter_still }
 import ./bounds { weighting_keeps_order }
 import ./fraction {
-  Chance, Fraction, at_most_is_transitive, complement, in_order, is_no_more, sum_bottom, sum_of,
-  sum_top, sums_in_order,
+  Chance, Fraction, complement, in_order, is_no_more, sum_bottom, sum_of, sum_top, sums_in_order,
 }
-import ./long_run { is_checked }
 import ./plan { Conditions, Plan, Rate, assess, outcome_at, workload_parts }
+import ./range { Position, Range }
 import ./rounding { power_bound, quick_bits, shortened }
 import ./solver { Solver }
 import ./switching { Ladder }
 import ./tally { chance_of_finding }
-import ./verdict { is_acceptable, is_covered_rate, is_over, judge, meets_covered_rates }
-
-// The lightest acceptable plan so far, by its position.
-data Best { at: Size, workload: Fraction }
+import ./verdict { is_covered_rate, is_over, judge, meets_covered_rates }
 
 // `floor` is at most the workload of the plan at this position.
-data Contender { at: Size, floor: Fraction }
+data Contender { at: Position, floor: Fraction }
 
-// A tie goes to the plan that comes first.
-fn Best.may_lose_to(self, other: Contender) -> Bool {
-  claim if result { is_no_more(other.floor, @workload) } else { is_no_more(@workload, other.floor) }
+// Each round gives every plan that's left a floor, and looks for a new best among the lowest. How
+// many bits those floors need depends on the best plan, and the first one may be a poor guide. So
+// it goes round again, with more bits, for as long as the best plan needs more than were used.
+pub fn thin_out(edit best: Best, edit left: List<Position>, range: Range, conditions: Conditions) {
+  proved require is_best(best, range, conditions), are_left(left, best, range, conditions)
+  claim is_best(best, range, conditions) and are_left(left, best, range, conditions)
 
-  if other.at < @at {
-    other.floor.is_at_most(@workload)
-  } else {
-    not @workload.is_at_most(other.floor)
-  }
-}
-
-// Says whether the rival is acceptable, and no heavier than the plan if that is too.
-pub spec fn is_as_light(rival: Plan, plan: Plan, conditions: Conditions) -> Bool {
-  is_acceptable(rival, conditions)
-    and is_no_lighter(plan, assess(rival, conditions).workload, conditions)
-}
-
-// Keeps the plans' order, and the first of the lightest acceptable ones. `known` is the position
-// of any acceptable one.
-pub fn thin_out(plans: [Plan], known: Size, conditions: Conditions) -> List<Plan> {
-  proved require known < plans.size
-  proved require if assess(plans[known], conditions) returns _ {
-    is_acceptable(plans[known], conditions)
-  }
-
-  claim is_acceptable(plans[known], conditions)
-  claim every plan in result { plans.has(plan) }
-  claim every plan: Plan {
-    if plans.has(plan) or is_as_light(plans[known], plan, conditions) {
-      result.has(plan) or any rival in result { is_as_light(rival, plan, conditions) }
-    }
-  }
-
-  var best = Best { at: known, workload: assess(plans[known], conditions).workload }
-  spec first = best.workload
-  var left = List.filled_by(plans.size, at => Size(at)).filter(at => at != known)
   var bits: Size = quick_bits
   while not left.is_empty() {
-    invariant is_best(best, plans, conditions) and is_no_more(best.workload, first)
-    invariant are_left(left, best, plans, conditions)
+    invariant is_best(best, range, conditions) and are_left(left, best, range, conditions)
 
-    var contenders = contenders_among(left, best, plans, bits, conditions)
-    spec before = best.workload
-    improve(edit best, edit contenders, plans, conditions)
-    proof in_order(best.workload, before, first)
+    var contenders = contenders_among(left, best, range, bits, conditions)
+    improve(edit best, edit contenders, range, conditions)
     left = contenders.map(contender => contender.at)
 
-    needed = bits_to_tell_apart(plans[best.at].ladder, conditions)
+    needed = bits_to_tell_apart(range.ladders[best.at.row], conditions)
     if needed <= bits { break }
 
     bits = max(needed, 2 * bits)
   }
 
-  kept = best_and_lighter(left, best, plans, conditions)
-  proof lighter_still(best.workload, first, conditions)
-
-  // The best plan is kept, and stands in for every plan that isn't.
-  prove every plan: Plan {
-    if is_no_lighter(plan, best.workload, conditions) {
-      is_as_light(plans[best.at], plan, conditions)
-    }
-  }
-
-  kept
+  left = exactly_ahead(left, best, range, conditions)
 }
 
 // Returns those of the plans that are left whose floors don't rule them out.
 fn contenders_among(
-  left: [Size],
+  left: [Position],
   best: Best,
-  plans: [Plan],
+  range: Range,
   bits: Size,
   conditions: Conditions,
 ) -> List<Contender> {
-  proved require are_left(left, best, plans, conditions)
-  claim are_contenders(result, best, plans, conditions)
+  proved require are_left(left, best, range, conditions)
+  claim are_contenders(result, best, range, conditions)
 
   // This is far quicker to compare with than the exact workload.
-  ceiling = shortened(best.workload, :high, :absolute(bits))
+  ceiling = shortened(best.workload(), :high, :absolute(bits))
   found = parallel.map(left, at => {
-    contender = Contender { at, floor: workload_floor(plans[at], bits, conditions) }
-    proof in_order(best.workload, ceiling, contender.floor)
-    proof floor_rules_out(contender.floor, plans[at], best.workload, conditions)
-    if contender.floor.is_at_most(ceiling) and best.may_lose_to(contender) {
-      some(contender)
+    floor = workload_floor(range.plan(at), bits, conditions)
+    proof in_order(best.workload(), ceiling, floor)
+    proof floor_rules_out(floor, range.plan(at), best.workload(), conditions)
+    if floor.is_at_most(ceiling) and best.loses_to(at, floor) {
+      some(Contender { at, floor })
     } else {
       none
     }
   })
 
-  prove every place, at in left {
-    match found[place] {
-      some(contender) => contender.at == at and is_floor(contender.floor, plans[at], conditions)
-      none => is_no_lighter(plans[at], best.workload, conditions)
+  prove every index, at in left {
+    match found[index] {
+      some(contender) =>
+        contender.at == at and is_floor(contender.floor, range.plan(at), conditions)
+      none => is_no_lighter(range.plan(at), best.workload(), conditions)
     }
   }
 
@@ -126,33 +82,32 @@ fn contenders_among(
 fn improve(
   edit best: Best,
   edit contenders: List<Contender>,
-  plans: [Plan],
+  range: Range,
   conditions: Conditions,
 ) {
-  proved require is_best(best, plans, conditions),
-    are_contenders(contenders, best, plans, conditions)
-  claim is_best(best, plans, conditions) and are_contenders(contenders, best, plans, conditions)
-  claim is_no_more(best.workload, old best.workload)
+  proved require is_best(best, range, conditions),
+    are_contenders(contenders, best, range, conditions)
+  claim is_best(best, range, conditions) and are_contenders(contenders, best, range, conditions)
 
   while not contenders.is_empty() {
-    invariant identical(best, old best) and are_contenders(contenders, best, plans, conditions)
+    invariant identical(best, old best) and are_contenders(contenders, best, range, conditions)
 
     lowest = find_lowest(contenders)
     at = contenders.remove(lowest).at
-    verdict = judge(plans[at], assess(plans[at], conditions), conditions)
+    plan = range.plan(at)
+    verdict = judge(plan, assess(plan, conditions), conditions)
     if verdict.is_accepted {
-      exact = Contender { at, floor: verdict.assessment.workload }
-      if best.may_lose_to(exact) {
-        proof lighter_still(exact.floor, best.workload, conditions)
-        best = Best { at, workload: exact.floor }
-        contenders = those_ahead(contenders, best, plans, conditions)
+      if best.loses_to(at, verdict.assessment.workload) {
+        proof lighter_still(verdict.assessment.workload, best.workload(), conditions)
+        best = Best { at, verdict }
+        contenders = those_ahead(contenders, best, range, conditions)
       }
 
       return
     }
 
     if verdict.worst is some(worst) {
-      contenders = those_meeting(worst.rate, contenders, best, plans, conditions)
+      contenders = those_meeting(worst.rate, contenders, best, range, conditions)
     }
   }
 }
@@ -160,61 +115,58 @@ fn improve(
 fn those_ahead(
   contenders: [Contender],
   best: Best,
-  plans: [Plan],
+  range: Range,
   conditions: Conditions,
 ) -> List<Contender> {
-  proved require are_contenders(contenders, best, plans, conditions)
-  claim are_contenders(result, best, plans, conditions)
+  proved require are_contenders(contenders, best, range, conditions)
+  claim are_contenders(result, best, range, conditions)
 
   prove every contender in contenders {
-    if is_no_more(best.workload, contender.floor) {
-      is_no_lighter(plans[contender.at], best.workload, conditions)
+    if is_no_more(best.workload(), contender.floor) {
+      is_no_lighter(range.plan(contender.at), best.workload(), conditions)
     }
   }
 
-  those_marked(contenders, parallel.map(contenders, contender => best.may_lose_to(contender)))
+  those_marked(
+    contenders,
+    parallel.map(contenders, contender => best.loses_to(contender.at, contender.floor)),
+  )
 }
 
 fn those_meeting(
   rate: Chance,
   contenders: [Contender],
   best: Best,
-  plans: [Plan],
+  range: Range,
   conditions: Conditions,
 ) -> List<Contender> {
   proved require is_covered_rate(rate, conditions),
-    are_contenders(contenders, best, plans, conditions)
-  claim are_contenders(result, best, plans, conditions)
+    are_contenders(contenders, best, range, conditions)
+  claim are_contenders(result, best, range, conditions)
 
   those_marked(
     contenders,
-    parallel.map(contenders, contender => meets_at(plans[contender.at], rate, conditions)),
+    parallel.map(contenders, contender => meets_at(range.plan(contender.at), rate, conditions)),
   )
 }
 
-// What bounds can't separate nearly always ties exactly, so this leaves few but the best.
-fn best_and_lighter(left: [Size], best: Best, plans: [Plan], conditions: Conditions) -> List<Plan> {
-  proved require best.at < plans.size, are_left(left, best, plans, conditions)
-  claim result.has(plans[best.at]) and every plan in result { plans.has(plan) }
-  claim every plan in plans {
-    result.has(plan) or is_no_lighter(plan, best.workload, conditions)
+// What bounds can't separate nearly always ties exactly, so this leaves few plans, if any.
+fn exactly_ahead(
+  left: [Position],
+  best: Best,
+  range: Range,
+  conditions: Conditions,
+) -> List<Position> {
+  proved require are_left(left, best, range, conditions)
+  claim are_left(result, best, range, conditions)
+
+  are_ahead =
+    parallel.map(left, at => best.loses_to(at, assess(range.plan(at), conditions).workload))
+  prove every index, at in left {
+    are_ahead[index] or is_no_lighter(range.plan(at), best.workload(), conditions)
   }
 
-  are_ahead = parallel.map(left, at => best.may_lose_to(Contender {
-    at,
-    floor: assess(plans[at], conditions).workload,
-  }))
-
-  prove every place, at in left {
-    are_ahead[place] or is_no_lighter(plans[at], best.workload, conditions)
-  }
-
-  kept = (those_marked(left, are_ahead) + [best.at]).sorted()
-  prove every at, plan in plans {
-    is_no_lighter(plan, best.workload, conditions) or kept.has(at)
-  }
-
-  kept.map(at => plans[at])
+  those_marked(left, are_ahead)
 }
 
 // Unlike `parallel.filter`, `parallel.map` and this use every core for a short list of slow tests.

@@ -2,48 +2,27 @@
 // than the best.
 part of ties
 
-spec fn is_no_lighter(plan: Plan, workload: Fraction, conditions: Conditions) -> Bool {
-  if is_acceptable(plan, conditions) { is_no_more(workload, assess(plan, conditions).workload) }
-}
-
-spec fn is_best(best: Best, plans: [Plan], conditions: Conditions) -> Bool {
-  best.at < plans.size
-    and is_acceptable(plans[best.at], conditions)
-    and best.workload == assess(plans[best.at], conditions).workload
-}
-
-// Says whether these positions include every acceptable plan that's lighter than the best.
-spec fn are_left(left: [Size], best: Best, plans: [Plan], conditions: Conditions) -> Bool {
-  (every at in left { at < plans.size }) and every at, plan in plans {
-    is_no_lighter(plan, best.workload, conditions) or any other in left { other == at }
-  }
-}
-
 spec fn are_contenders(
   contenders: [Contender],
   best: Best,
-  plans: [Plan],
+  range: Range,
   conditions: Conditions,
 ) -> Bool {
   (every contender in contenders {
-    contender.at < plans.size and is_floor(contender.floor, plans[contender.at], conditions)
+    range.has_position(contender.at)
+      and is_floor(contender.floor, range.plan(contender.at), conditions)
   })
-    and every at, plan in plans {
-      is_no_lighter(plan, best.workload, conditions)
-        or any contender in contenders { contender.at == at }
+    and every at: Position {
+      if range.has_position(at) {
+        is_no_lighter(range.plan(at), best.workload(), conditions)
+          or any contender in contenders { contender.at == at }
+      }
     }
 }
 
 proof fn floor_rules_out(floor: Fraction, plan: Plan, workload: Fraction, conditions: Conditions) {
   require is_floor(floor, plan, conditions)
   claim if is_no_more(workload, floor) { is_no_lighter(plan, workload, conditions) }
-}
-
-proof fn lighter_still(lighter: Fraction, workload: Fraction, conditions: Conditions) {
-  require is_no_more(lighter, workload)
-  claim every plan: Plan {
-    if is_no_lighter(plan, workload, conditions) { is_no_lighter(plan, lighter, conditions) }
-  }
 }
 
 spec fn is_floor(floor: Fraction, plan: Plan, conditions: Conditions) -> Bool {
