@@ -3,8 +3,8 @@
 //
 // 1. Every plan's workload is estimated, and those that are over the limit at a listed rate are
 //    dropped (estimate.stet).
-// 2. Plans are judged from the lowest estimate up. The first that's acceptable is the best so far,
-//    and only those whose estimates come close to it are left (shortlist.stet).
+// 2. Plans are judged from the lowest estimate up. The first that's acceptable is the best so far
+//    (contenders.stet), and only those whose estimates come close to it are left (shortlist.stet).
 // 3. If more than a few are left, finer bounds thin them out (ties.stet).
 // 4. Each plan that's still left is worked out exactly, and takes the best one's place if it wins.
 import ./best { Best, are_left, is_accepted, is_best, is_no_lighter, lighter_still }

@@ -5,6 +5,7 @@ part proofs/ties
 import parallel
 import ./best { Best, are_left, is_best, is_no_lighter, lighter_still }
 import ./bounds { weighting_keeps_order }
+import ./contenders { Batch, Contender, positions_in, take_acceptable, without_empty }
 import ./fraction {
   Chance, Fraction, complement, in_order, is_no_more, sum_bottom, sum_of, sum_top, sums_in_order,
 }
@@ -14,10 +15,6 @@ import ./rounding { power_bound, quick_bits, shortened }
 import ./solver { Solver }
 import ./switching { Ladder }
 import ./tally { chance_of_finding }
-import ./verdict { is_covered_rate, is_over, judge, meets_covered_rates }
-
-// `floor` is at most the workload of the plan at this position.
-data Contender { at: Position, floor: Fraction }
 
 // Each round gives every plan that's left a floor, and looks for a new best among the lowest. How
 // many bits those floors need depends on the best plan, and the first one may be a poor guide. So
@@ -30,9 +27,8 @@ pub fn thin_out(edit best: Best, edit left: List<Position>, range: Range, condit
   while not left.is_empty() {
     invariant is_best(best, range, conditions) and are_left(left, best, range, conditions)
 
-    var contenders = contenders_among(left, best, range, bits, conditions)
-    improve(edit best, edit contenders, range, conditions)
-    left = contenders.map(contender => contender.at)
+    batches = contenders_among(left, best, range, bits, conditions)
+    left = improve(edit best, batches, range, conditions)
 
     needed = bits_to_tell_apart(range.ladders[best.at.row], conditions)
     if needed <= bits { break }
@@ -43,14 +39,15 @@ pub fn thin_out(edit best: Best, edit left: List<Position>, range: Range, condit
   left = exactly_ahead(left, best, range, conditions)
 }
 
-// Returns those of the plans that are left whose floors don't rule them out.
+// Returns those of the plans that are left whose floors don't rule them out. Each is in a batch
+// of its own, since there may be too few ladders to keep every core busy.
 fn contenders_among(
   left: [Position],
   best: Best,
   range: Range,
   bits: Size,
   conditions: Conditions,
-) -> List<Contender> {
+) -> List<Batch<Fraction>> {
   proved require are_left(left, best, range, conditions)
   claim are_contenders(result, best, range, conditions)
 
@@ -60,94 +57,72 @@ fn contenders_among(
     floor = workload_floor(range.plan(at), bits, conditions)
     proof in_order(best.workload(), ceiling, floor)
     proof floor_rules_out(floor, range.plan(at), best.workload(), conditions)
+    var batch = Batch<Fraction>()
     if floor.is_at_most(ceiling) and best.loses_to(at, floor) {
-      some(Contender { at, floor })
-    } else {
-      none
+      batch.push(Contender { at, floor })
     }
+
+    batch
   })
 
   prove every index, at in left {
-    match found[index] {
-      some(contender) =>
-        contender.at == at and is_floor(contender.floor, range.plan(at), conditions)
-      none => is_no_lighter(range.plan(at), best.workload(), conditions)
-    }
+    (every contender in found[index] {
+      contender.at == at and is_floor(contender.floor, range.plan(at), conditions)
+    }) and (found[index].size > 0 or is_no_lighter(range.plan(at), best.workload(), conditions))
   }
 
-  found.filter_map(contender => contender)
+  without_empty(found)
 }
 
-// Judges the contenders from the lowest floor up, until one is acceptable.
+// Lets the acceptable contender with the lowest floor challenge the best plan, and returns the
+// plans that are left after that.
 fn improve(
   edit best: Best,
-  edit contenders: List<Contender>,
+  take batches: List<Batch<Fraction>>,
   range: Range,
   conditions: Conditions,
-) {
-  proved require is_best(best, range, conditions),
-    are_contenders(contenders, best, range, conditions)
-  claim is_best(best, range, conditions) and are_contenders(contenders, best, range, conditions)
+) -> List<Position> {
+  proved require is_best(best, range, conditions), are_contenders(batches, best, range, conditions)
+  claim is_best(best, range, conditions) and are_left(result, best, range, conditions)
 
-  while not contenders.is_empty() {
-    invariant identical(best, old best) and are_contenders(contenders, best, range, conditions)
-
-    lowest = find_lowest(contenders)
-    at = contenders.remove(lowest).at
-    plan = range.plan(at)
-    verdict = judge(plan, assess(plan, conditions), conditions)
-    if verdict.is_accepted {
-      if best.loses_to(at, verdict.assessment.workload) {
-        proof lighter_still(verdict.assessment.workload, best.workload(), conditions)
-        best = Best { at, verdict }
-        contenders = those_ahead(contenders, best, range, conditions)
-      }
-
-      return
-    }
-
-    if verdict.worst is some(worst) {
-      contenders = those_meeting(worst.rate, contenders, best, range, conditions)
-    }
+  found =
+    take_acceptable(edit batches, (floor, other) => not other.is_at_most(floor), range, conditions)
+  if take found is some(rival) and best.loses_to(rival.at, rival.workload()) {
+    proof lighter_still(rival.workload(), best.workload(), conditions)
+    best = rival
+    batches = those_ahead(batches, best, range, conditions)
   }
+
+  prove are_contenders(batches, best, range, conditions)
+  positions_in(batches)
 }
 
 fn those_ahead(
-  contenders: [Contender],
+  batches: [Batch<Fraction>],
   best: Best,
   range: Range,
   conditions: Conditions,
-) -> List<Contender> {
-  proved require are_contenders(contenders, best, range, conditions)
+) -> List<Batch<Fraction>> {
+  proved require are_contenders(batches, best, range, conditions)
   claim are_contenders(result, best, range, conditions)
 
-  prove every contender in contenders {
+  prove every batch in batches, contender in batch {
     if is_no_more(best.workload(), contender.floor) {
       is_no_lighter(range.plan(contender.at), best.workload(), conditions)
     }
   }
 
-  those_marked(
-    contenders,
-    parallel.map(contenders, contender => best.loses_to(contender.at, contender.floor)),
+  ahead = parallel.map(
+    batches,
+    batch => batch.filter(contender => best.loses_to(contender.at, contender.floor)),
   )
-}
+  prove every index, batch in batches {
+    every contender in batch {
+      ahead[index].has(contender) or is_no_more(best.workload(), contender.floor)
+    }
+  }
 
-fn those_meeting(
-  rate: Chance,
-  contenders: [Contender],
-  best: Best,
-  range: Range,
-  conditions: Conditions,
-) -> List<Contender> {
-  proved require is_covered_rate(rate, conditions),
-    are_contenders(contenders, best, range, conditions)
-  claim are_contenders(result, best, range, conditions)
-
-  those_marked(
-    contenders,
-    parallel.map(contenders, contender => meets_at(range.plan(contender.at), rate, conditions)),
-  )
+  ahead
 }
 
 // What bounds can't separate nearly always ties exactly, so this leaves few plans, if any.
@@ -160,29 +135,24 @@ fn exactly_ahead(
   proved require are_left(left, best, range, conditions)
   claim are_left(result, best, range, conditions)
 
+  // Unlike `parallel.filter`, this uses every core for a short list of slow tests.
   are_ahead =
     parallel.map(left, at => best.loses_to(at, assess(range.plan(at), conditions).workload))
   prove every index, at in left {
     are_ahead[index] or is_no_lighter(range.plan(at), best.workload(), conditions)
   }
 
-  those_marked(left, are_ahead)
-}
+  var ahead = List<Position>()
+  for index, at in left {
+    invariant every other in ahead { left.has(other) }
+    invariant every done in 0..index {
+      if are_ahead[done] { ahead.has(left[done]) }
+    }
 
-// Unlike `parallel.filter`, `parallel.map` and this use every core for a short list of slow tests.
-fn those_marked<T: Copy + Equal>(items: [T], marks: [Bool]) -> List<T> {
-  require marks.size == items.size
-  claim every item in result { items.has(item) }
-  claim every at, item in items {
-    if marks[at] { result.has(item) }
+    if are_ahead[index] { ahead.push(at) }
   }
 
-  var kept = List<T>()
-  for at, item in items {
-    if marks[at] { kept.push(item) }
-  }
-
-  kept
+  ahead
 }
 
 fn workload_floor(plan: Plan, bits: Size, conditions: Conditions) -> Fraction {
@@ -201,23 +171,6 @@ fn weighted_floor(plan: Plan, rate: Rate, overlook: Chance, bits: Size) -> Fract
   part = checked.times(rate.weight)
   proof weighting_keeps_order(checked, :low, part, plan, rate, overlook)
   part
-}
-
-fn find_lowest(contenders: [Contender]) -> Size {
-  var lowest = 0
-  for at, contender in contenders {
-    if not contenders[lowest].floor.is_at_most(contender.floor) { lowest = at }
-  }
-
-  lowest
-}
-
-fn meets_at(plan: Plan, rate: Chance, conditions: Conditions) -> Bool {
-  proved require is_covered_rate(rate, conditions)
-  claim result or not meets_covered_rates(plan, conditions)
-
-  var solver = Solver.quickest(plan.ladder, rate, conditions.overlook, plan_count: 1)
-  not is_over(plan, edit solver, conditions)
 }
 
 // Returns enough bits to show what the ladder's least likely moves add to the workload.

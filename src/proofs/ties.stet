@@ -3,19 +3,19 @@
 part of ties
 
 spec fn are_contenders(
-  contenders: [Contender],
+  batches: [Batch<Fraction>],
   best: Best,
   range: Range,
   conditions: Conditions,
 ) -> Bool {
-  (every contender in contenders {
+  (every batch in batches, contender in batch {
     range.has_position(contender.at)
       and is_floor(contender.floor, range.plan(contender.at), conditions)
   })
     and every at: Position {
       if range.has_position(at) {
         is_no_lighter(range.plan(at), best.workload(), conditions)
-          or any contender in contenders { contender.at == at }
+          or any batch in batches, contender in batch { contender.at == at }
       }
     }
 }
