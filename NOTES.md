@@ -23,7 +23,7 @@ None.
 - A level that nothing leads to is allowed, and shows 0% of production.
 - `cover 0%...5%` is refused, though `.5%` is a share elsewhere, since it may mean up to 5% or up to 0.5%.
 - A span whose ends are equal is written "from 2% to 2%" in the Worst outgoing, ACCEPTED and NONE lines.
-- A covered rate that meets the limit ends a failing stretch, even if it's a listed rate between two whole ppm.
+- A covered rate that meets the limit ends a failing interval, even if it's a listed rate between two whole ppm.
 - `vary passes 1 200` is two values.
 - The plan as described competes in the search only if the range includes it and it doesn't slacken. So the search may give a heavier plan than an accepted one that was described, or end with NONE.
 - Of equally light plans, the search takes the first. It goes through values in the order they're written, with passes changing more slowly than checks, and earlier `vary` lines more slowly than later ones.

@@ -72,7 +72,7 @@ For the file above, the plan as described is rejected:
 
 The search then finds that 166 passes in a row and one check in 20 meets the limit, and takes the mean workload from 15.7% of pieces down to 11.9%.
 
-"Worst outgoing" is the plan's AOQL over the span: its highest Outgoing figure at any covered rate. If several rates are exactly as bad, it names the lowest, and a rate at which nothing ships counts as 0%. REJECTED names the failing listed rates that are outside the span, and then each unbroken stretch of failing covered rates.
+"Worst outgoing" is the plan's AOQL over the span: its highest Outgoing figure at any covered rate. If several rates are exactly as bad, it names the lowest, and a rate at which nothing ships counts as 0%. REJECTED names the failing listed rates that are outside the span, and then each unbroken interval of failing covered rates.
 
 Outgoing quality rises again at high rates if defects are overlooked. So a span may be too wide for any plan, and the output then says how far checking every piece would meet the limit. With the figures above, that's a rate of 16.8067%.
 
@@ -111,7 +111,7 @@ A study that's over a limit is refused before any of its plans are listed, so th
 - Just the defects that are checked and not overlooked are removed. Every other defect counts against the customer.
 - A plan is accepted if, and only if, its exact outgoing quality is within the limit at every listed rate and every covered rate. So no plan is accepted if the overlooked defects alone would break the limit at one of them.
 - The worst outgoing figure is the exact one at a covered rate. No covered rate is worse, and no lower one is as bad.
-- A covered rate is in one of the failing stretches if, and only if, the plan is over the limit at that rate.
+- A covered rate is in one of the failing intervals if, and only if, the plan is over the limit at that rate.
 - The mean workload is the mean of the listed rates' exact Checked figures, weighted as the file says.
 - The search returns an accepted plan from the range, and never one that slackens. Of the accepted plans in the range that don't slacken, none has a lower mean workload. It returns none only if there are none.
 - Each count of pieces is its share times the number made, rounded as above. So it's less than one piece from its exact value, and Escaped is never below it.
@@ -136,8 +136,8 @@ Most covered rates aren't worked out one by one. The program finds bounds on the
 - That the long-run shares are always found and pass their check, on generated plans of up to 14 levels. They're also compared exactly with a separate piece-by-piece model, for up to six levels, and with the published formulas for CSP-1 and CSP-2.
 - Everything that's printed, and the exit code. On generated plans, the table of levels is read back and compared with the file, and each rounded figure and the verdict are compared with the model. So are the counts of pieces, the fractions of `--exact`, and the plan that a search of four plans prints, with how many it leaves out. Larger searches are tested on examples, one of them with 100,000 plans.
 - That a printed Outgoing figure is above the printed limit just if its row is OVER, on generated plans and limits of up to 12 places. Also that the rates that an ACCEPTED line speaks of meet the limit when they're listed.
-- That the bounds are always found, on generated plans of up to six levels. The worst rate and the stretches are also compared with trying every covered rate, on short spans of generated plans and on two plans from 0% to 100%. The search with a span is compared with judging every plan.
-- That the failing stretches are in order, start and end at covered rates, and are as long as they can be. Also the rate up to which checking every piece meets the limit.
+- That the bounds are always found, on generated plans of up to six levels. The worst rate and the intervals are also compared with trying every covered rate, on short spans of generated plans and on two plans from 0% to 100%. The search with a span is compared with judging every plan.
+- That the failing intervals are in order, start and end at covered rates, and are as long as they can be. Also the rate up to which checking every piece meets the limit.
 - That a `pieces` line changes no other figure, no verdict, no search result and no exit code, on generated studies with and without one.
 - How ties between plans are settled.
 - That the time is about in proportion to the passes, the checks to try and the rates. Also that one plan with `cover 0%..100%` takes under 5 seconds, and 100,000 with `cover 0%..10%` under 30.

@@ -141,9 +141,10 @@ pub fn worst_point(plan: Plan, span: Interval, conditions: Conditions) -> Point 
   worst
 }
 
-// Returns each unbroken stretch of covered rates at which the plan is over the limit, lowest first.
-pub fn failing_stretches(plan: Plan, span: Interval, conditions: Conditions) -> List<Interval> {
-  claim every stretch in result { is_within(stretch, span) }
+// Returns each unbroken interval of covered rates at which the plan is over the limit, lowest
+// first.
+pub fn failing_intervals(plan: Plan, span: Interval, conditions: Conditions) -> List<Interval> {
+  claim every interval in result { has_ends_in(interval, span) }
   claim every point: Point {
     if is_covered(point, plan, span, conditions) {
       is_no_more(point.outgoing, conditions.limit) == not is_named(point.rate, result)
@@ -167,16 +168,16 @@ pub fn failing_stretches(plan: Plan, span: Interval, conditions: Conditions) -> 
     return if point.outgoing.is_at_most(limit) { [] } else { [span] }
   }
 
-  below = failing_stretches(plan, lower, conditions)
-  above = failing_stretches(plan, upper, conditions)
+  below = failing_intervals(plan, lower, conditions)
+  above = failing_intervals(plan, upper, conditions)
   joined(below, lower, above, upper)
 }
 
-spec fn is_named(rate: Chance, stretches: [Interval]) -> Bool {
-  any stretch in stretches { stretch.contains(rate) }
+spec fn is_named(rate: Chance, intervals: [Interval]) -> Bool {
+  any interval in intervals { interval.contains(rate) }
 }
 
-// Puts the stretches of two halves together, and makes one of any two that meet between them.
+// Puts the intervals of two halves together, and makes one of any two that meet between them.
 fn joined(
   below: [Interval],
   lower: Interval,
@@ -184,10 +185,10 @@ fn joined(
   upper: Interval,
 ) -> List<Interval> {
   proved require not is_no_more(upper.first, lower.last)
-  proved require (every stretch in below { is_within(stretch, lower) })
-    and every stretch in above { is_within(stretch, upper) }
-  claim every stretch in result {
-    is_no_more(lower.first, stretch.first) and is_no_more(stretch.last, upper.last)
+  proved require (every interval in below { has_ends_in(interval, lower) })
+    and every interval in above { has_ends_in(interval, upper) }
+  claim every interval in result {
+    is_no_more(lower.first, interval.first) and is_no_more(interval.last, upper.last)
   }
 
   claim every rate: Chance {
@@ -198,11 +199,11 @@ fn joined(
     if upper.contains(rate) { is_named(rate, result) == is_named(rate, above) }
   }
 
-  prove every stretch in below { is_lower_part(stretch, upper) } by {
-    lower_part(stretch, lower, upper)
+  prove every interval in below { is_lower_part(interval, upper) } by {
+    lower_part(interval, lower, upper)
   }
 
-  prove every stretch in above { is_upper_part(stretch, lower) }
+  prove every interval in above { is_upper_part(interval, lower) }
 
   if below.last() is some(ending)
       and above.first() is some(starting)

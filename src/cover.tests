@@ -46,12 +46,12 @@ test "a rate at which nothing ships counts as 0%" {
   expect worst_of(given, "100%", "100%") == "0.0000% at 100%"
 }
 
-fn written(stretches: [Interval]) -> List<Text> {
-  stretches.map(stretch => "{stretch.first.exact_text()}..{stretch.last.exact_text()}")
+fn written(intervals: [Interval]) -> List<Text> {
+  intervals.map(interval => "{interval.first.exact_text()}..{interval.last.exact_text()}")
 }
 
 fn failing(given: Study, first: Str, last: Str) -> List<Text> {
-  written(failing_stretches(given.plan, span_of(first, last), given.conditions))
+  written(failing_intervals(given.plan, span_of(first, last), given.conditions))
 }
 
 test "a plan may fail around a peak, and again at high rates" {
@@ -76,7 +76,7 @@ type Halves = Int where 0 <= it <= 60
 type Tenths = Int where 0 <= it <= 10
 type FewLevels = List<model.DrawnLevel> where 1 <= it.size <= 4
 
-// Lists the covered rates from the ticket's words, and works out each one exactly.
+// Lists the covered rates as README.md defines them, and works out each one exactly.
 fn every_point(given: Study, first: Int, last: Int, listed: [Int]) -> List<Point> {
   var points = List<Point>()
   for at in first..=last {
@@ -88,7 +88,7 @@ fn every_point(given: Study, first: Int, last: Int, listed: [Int]) -> List<Point
   points
 }
 
-test "the worst and the failing stretches are those that are found by trying every covered rate" (
+test "the worst and the failing intervals are those that are found by trying every covered rate" (
   drawn: FewLevels,
   overlook: Tenths,
   ends: (Halves, Halves),
@@ -115,14 +115,14 @@ test "the worst and the failing stretches are those that are found by trying eve
 
   // One of the points is exactly at the limit.
   limit = Chance(points[at_limit % points.size].outgoing)
-  var stretches = List<Interval>()
+  var intervals = List<Interval>()
   for run in points.chunks_by(point => point.outgoing.is_at_most(limit)) {
     if run[0].outgoing.is_at_most(limit) { continue }
-    stretches.push(Interval { first: run[0].rate, last: run[run.size - 1].rate })
+    intervals.push(Interval { first: run[0].rate, last: run[run.size - 1].rate })
   }
 
-  expect written(failing_stretches(given.plan, span, Conditions { ..given.conditions, limit }))
-    == written(stretches)
+  expect written(failing_intervals(given.plan, span, Conditions { ..given.conditions, limit }))
+    == written(intervals)
 }
 
 test "checking every piece meets the limit at its ceiling, and not 1ppm above" (

@@ -1,5 +1,5 @@
-// A span of defect rates, and the rates that it covers: both ends, every whole number of ppm
-// between them, and every listed rate between them.
+// An interval of defect rates, and the rates that it covers: both ends, every whole number of ppm
+// between them, and every listed rate between them. The one on the `cover` line is called the span.
 part proofs/interval
 
 import big { Nat }

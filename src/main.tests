@@ -574,7 +574,7 @@ test "a plan with two peaks fails around each, and the search clears both" with 
   })
 }
 
-test "a listed rate between two whole ppm may be the worst, and a stretch by itself"
+test "a listed rate between two whole ppm may be the worst, and an interval by itself"
     with scenarios {
   input = """
     overlook 0%

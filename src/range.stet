@@ -18,7 +18,7 @@ pub type Range {
       sampling.size == ladder.size and not slackens(Plan { ladder, sampling })
     }
   }
-  claim @size() <= max_plans
+  claim @asked_for() <= max_plans
 
 // What the `vary` lines ask for.
 pub data Variations { passes: List<Variation<Passes>>, checks: List<Variation<Sampling>> }
@@ -44,7 +44,7 @@ pub fn Range.new(described: Plan, variations: Variations) -> Range {
   proved require are_separate(variations.passes, described.ladder.size - 1)
   proved require are_separate(variations.checks, described.ladder.size)
   proved require plan_count(variations) <= max_plans
-  claim result.size() == plan_count(variations)
+  claim result.asked_for() == plan_count(variations)
   claim every plan: Plan {
     result.has(plan) == (is_variant(plan, described, variations) and not slackens(plan))
   }
@@ -56,10 +56,10 @@ pub fn Range.new(described: Plan, variations: Variations) -> Range {
   }
 
   var samplings = combinations(described.sampling, variations.checks)
-  asked_for = samplings.size
+  sampling_count = samplings.size
   samplings.retain(sampling => always_tightens(described.ladder, sampling))
 
-  Range { left_out: ladders.size * (asked_for - samplings.size), ladders, samplings }
+  Range { left_out: ladders.size * (sampling_count - samplings.size), ladders, samplings }
 }
 
 // The counts of passes play no part, so one answer serves for all of a range's ladders.
@@ -128,9 +128,5 @@ pub proof fn plans_have_positions(range: Range) {
   }
 }
 
-// This counts the plans that are left out too.
-pub fn Range.size(self) -> Int { @ladders.size * @samplings.size + @left_out }
-
-pub fn Range.plans(self) -> List<Plan> {
-  @ladders.flat_map(ladder => @samplings.map(sampling => Plan { ladder, sampling }))
-}
+// Returns how many plans the `vary` lines ask for: those that the range has, and those left out.
+pub fn Range.asked_for(self) -> Int { @ladders.size * @samplings.size + @left_out }

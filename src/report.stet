@@ -2,7 +2,7 @@
 import big { Nat }
 import unicode { Align, format_table }
 import ./counts { counts_of, nearest_count }
-import ./cover { ceiling, failing_stretches }
+import ./cover { ceiling, failing_intervals }
 import ./fraction { Fraction, whole }
 import ./interval { Interval }
 import ./plan { Assessment, Conditions, Plan }
@@ -62,7 +62,7 @@ pub fn plan_section(title: Str, study: Study, plan: Plan, verdict: Verdict, styl
 }
 
 pub fn search_heading(range: Range) -> Text {
-  searching = "\nSearching {range.size().with_noun("plan")}.\n"
+  searching = "\nSearching {range.asked_for().with_noun("plan")}.\n"
   if range.left_out == 0 { return searching }
   "{searching}Left out: {range.left_out.with_noun("plan")} "
     + "that would check less after a defect is found.\n"
@@ -206,9 +206,9 @@ fn verdict_line(plan: Plan, conditions: Conditions, verdict: Verdict) -> Text {
   }
 
   if conditions.cover is some(span) {
-    for stretch in failing_stretches(plan, span, conditions) {
+    for interval in failing_intervals(plan, span, conditions) {
       failing.push(
-        if stretch.is_one_rate() { stretch.first.exact_text() } else { from_to(stretch) }
+        if interval.is_one_rate() { interval.first.exact_text() } else { from_to(interval) }
       )
     }
   }

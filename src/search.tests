@@ -1,3 +1,4 @@
+import ./range { plans_in }
 import ./study
 
 // Returns the lightest plan's first count of passes and last spot check.
@@ -188,7 +189,7 @@ fn expect_lightest_of_all(given: study.Study) {
   range = given.range else panic("the file has a range")
   conditions = given.conditions
   var expected: Choice? = none
-  for plan in range.plans() {
+  for plan in plans_in(range) {
     verdict = judge(plan, assess(plan, conditions), conditions)
     if not verdict.is_accepted { continue }
     if expected?.verdict.assessment.workload.is_at_most(verdict.assessment.workload) == true {

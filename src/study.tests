@@ -1,3 +1,5 @@
+import ./range { plans_in }
+
 const valid = """
   # Luer connectors
   overlook 5%
@@ -225,13 +227,13 @@ test "mistakes in the levels" {
 // Lists each plan in the range as its two counts of passes and its two spot checks.
 fn plans_after(vary_lines: Str) -> List<Text> {
   range = parse("{valid}\n{vary_lines}").range else panic("there's a range")
-  range.plans().map(plan => {
+  plans_in(range).map(plan => {
     passes = plan.ladder.filter_map(rule => rule.clearance.map(clearance => "{clearance.passes}"))
     (passes + plan.sampling[1..].map(check => check.ratio())).join(" ")
   })
 }
 
-test "a range has single values and spans, and leaves the rest of the plan alone" {
+test "a range has single values and sweeps, and leaves the rest of the plan alone" {
   expect plans_after("vary passes 7 1..2 10..35 by 10 at screening")
     == [7, 1, 2, 10, 20, 30].map(passes => "{passes} 40 1/5 1/10")
   expect plans_after("vary check all 30% 1/2..1/6 by 2 at probation")
@@ -250,8 +252,8 @@ test "a plan is left out for slackening at a level that nothing leads to" {
     vary check all 51% 50% 1/3 all at unused
     """).range
     else panic("there's a range")
-  expect range.plans().map(plan => plan.sampling[2].ratio()) == ["1/2", "1/3"]
-  expect range.left_out == 3 and range.size() == 5
+  expect plans_in(range).map(plan => plan.sampling[2].ratio()) == ["1/2", "1/3"]
+  expect range.left_out == 3 and range.asked_for() == 5
 }
 
 test "levels on one line vary together, and separate lines in every combination" {
@@ -263,25 +265,25 @@ test "levels on one line vary together, and separate lines in every combination"
 
 type Small = Int where 1 <= it <= 6
 
-// One value, or a span of them that goes on for `length` more.
-data DrawnSpan { first: Small, length: Small?, step: Small? }
-type DrawnSpans = List<DrawnSpan> where 1 <= it.size <= 2
+// One value, or a sweep of them that goes on for `length` more.
+data DrawnSweep { first: Small, length: Small?, step: Small? }
+type DrawnSweeps = List<DrawnSweep> where 1 <= it.size <= 2
 
-// Returns the words of a vary line for these spans, and the numbers that they stand for.
-fn written(spans: DrawnSpans, prefix: Str) -> (Text, List<Int>) {
+// Returns the words of a vary line for these sweeps, and the numbers that they stand for.
+fn written(sweeps: DrawnSweeps, prefix: Str) -> (Text, List<Int>) {
   var words = "", numbers = List<Int>()
-  for span in spans {
-    last = span.first + (span.length else 0)
-    words.add(" {prefix}{span.first}")
-    if span.length is not none {
+  for sweep in sweeps {
+    last = sweep.first + (sweep.length else 0)
+    words.add(" {prefix}{sweep.first}")
+    if sweep.length is not none {
       words.add("..{prefix}{last}")
-      if span.step is some(step) { words.add(" by {step}") }
+      if sweep.step is some(step) { words.add(" by {step}") }
     }
 
-    var number: Int = span.first
+    var number: Int = sweep.first
     while number <= last {
       numbers.push(number)
-      number += span.step else 1
+      number += sweep.step else 1
     }
   }
 
@@ -289,8 +291,8 @@ fn written(spans: DrawnSpans, prefix: Str) -> (Text, List<Int>) {
 }
 
 test "the range is every combination of the values, in the order that settles ties" (
-  passes: (DrawnSpans, Small),
-  checks: (DrawnSpans, Small),
+  passes: (DrawnSweeps, Small),
+  checks: (DrawnSweeps, Small),
 ) {
   (pass_words, pass_counts) = written(passes.0, "")
   (check_words, one_ins) = written(checks.0, "1/")
@@ -319,7 +321,7 @@ test "the range is every combination of the values, in the order that settles ti
     """
   expect plans_after(vary_lines) == expected
   range = parse("{valid}\n{vary_lines}").range else panic("there's a range")
-  expect range.left_out == left_out and range.size() == expected.size + left_out
+  expect range.left_out == left_out and range.asked_for() == expected.size + left_out
 }
 
 fn vary_complaint(rest: Str) -> Text { complaint("# Luer connectors", "vary {rest}") }
@@ -377,7 +379,7 @@ test "a count of more than 1,000,000 passes is refused" {
   expect vary_complaint("passes 100 1000001 at screening") == too_many_passes(1, 1_000_001)
 }
 
-// Writes this many values as one span, then a value that's repeated, and then a span that stops
+// Writes this many values as one sweep, then a value that's repeated, and then a sweep that stops
 // short.
 fn values(count: Int, step: Small, prefix: Str) -> Text {
   "{prefix}1..{prefix}{count - 3} {prefix}1 {prefix}5..{prefix}{4 + 2 * step} by {step}"
@@ -402,17 +404,17 @@ test "a range is refused just if it has too many plans, however its lines make t
   if is_over {
     expect complaint("# Luer connectors", vary_lines) == too_many_plans
   } else {
-    expect parse("{valid}\n{vary_lines}").range?.size() == others * last
+    expect parse("{valid}\n{vary_lines}").range?.asked_for() == others * last
   }
 }
 
-test "passes are refused just if a count that would be tried is too high" (drawn: DrawnSpans) {
+test "passes are refused just if a count that would be tried is too high" (drawn: DrawnSweeps) {
   var words = "", highest = List<Int>()
-  for span in drawn {
-    first = 999_995 + span.first
-    last = first + (span.length else 0)
-    step = span.step else 1
-    words.add(if span.length is none { " {first}" } else { " {first}..{last} by {step}" })
+  for sweep in drawn {
+    first = 999_995 + sweep.first
+    last = first + (sweep.length else 0)
+    step = sweep.step else 1
+    words.add(if sweep.length is none { " {first}" } else { " {first}..{last} by {step}" })
 
     var count = first
     while count + step <= last { count += step }
@@ -432,7 +434,7 @@ test "the limit on passes leaves alone a count at the limit, and numbers that ar
     == ["120 40 1/5 1/2000000", "120 40 1/5 1/4000000"]
 }
 
-test "too many passes are refused on a level that's varied, and before a span is listed" {
+test "too many passes are refused on a level that's varied, and before a sweep is listed" {
   expect complaint("passes 40 check 20%", "passes 1000001 check 20%\nvary passes 5 at probation")
     == too_many_passes(7, 1_000_001)
   expect vary_complaint("passes 1..99999999999 at screening") == too_many_passes(1, 99_999_999_999)

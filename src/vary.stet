@@ -2,13 +2,13 @@
 part of study
 
 // What one `vary` line asks for.
-data Request { line: read Line, setting: Setting, spans: List<Span>, levels: List<Size> }
+data Request { line: read Line, setting: Setting, sweeps: List<Sweep>, levels: List<Size> }
 
-// `values` is one value or "FIRST..LAST", which may be followed by "by STEP".
-data Span { values: Str, step: Str? }
+// Some values to try. `values` is one value or "FIRST..LAST", which may be followed by "by STEP".
+data Sweep { values: Str, step: Str? }
 
-// The counts that a span stands for, which may be far too many to list.
-data Counts { first: Count, last: Count, step: Count } where first <= last
+// The counts that a sweep stands for, which may be far too many to list.
+data Progression { first: Count, last: Count, step: Count } where first <= last
 
 // Says whether the range has just the plans that these lines ask for, less those that slacken.
 spec fn is_asked_for(range: Range?, vary_lines: [Line], described: Plan, names: [Text]) -> Bool {
@@ -29,15 +29,15 @@ spec fn is_request(request: Request, line: Line, names: [Text]) -> Bool {
   at >= 2
     and request.setting is :passes | :check
     and line.words[0] == request.setting.name
-    and line.words[1..at] == request.spans.flat_map(span => words_of(span))
+    and line.words[1..at] == request.sweeps.flat_map(sweep => words_of(sweep))
     and line.words[at] == "at"
     and every place, level in request.levels {
       level < names.size and names[level] == line.words[at + 1 + place]
     }
 }
 
-spec fn words_of(span: Span) -> [Str] {
-  if span.step is some(step) { [span.values, "by", step] } else { [span.values] }
+spec fn words_of(sweep: Sweep) -> [Str] {
+  if sweep.step is some(step) { [sweep.values, "by", step] } else { [sweep.values] }
 }
 
 // Says whether each request has a variation, with its levels and just its values.
@@ -52,7 +52,7 @@ spec fn are_requested(variations: Variations, requests: [Request]) -> Bool {
 
 spec fn are_passes_of(variation: Variation<Passes>, request: Request) -> Bool {
   variation.levels == request.levels and every count: Count {
-    is_among(count, variation.choices) == any span in request.spans { has_count(span, count) }
+    is_among(count, variation.choices) == any sweep in request.sweeps { has_count(sweep, count) }
   }
 }
 
@@ -63,39 +63,39 @@ spec fn is_among(count: Int, choices: [Passes]) -> Bool {
 spec fn are_checks_of(variation: Variation<Sampling>, request: Request) -> Bool {
   variation.levels == request.levels
     and (every check in variation.choices {
-      any span in request.spans { has_check(span, check) }
+      any sweep in request.sweeps { has_check(sweep, check) }
     })
-    and every span in request.spans { is_covered(span, variation.choices) }
+    and every sweep in request.sweeps { has_every_check(sweep, variation.choices) }
 }
 
-spec fn has_count(span: Span, count: Int) -> Bool {
-  (first, last) = span.values.cut_text("..")
-  is_between(count, first, last else first, span.step)
+spec fn has_count(sweep: Sweep, count: Int) -> Bool {
+  (first, last) = sweep.values.cut_text("..")
+  is_between(count, first, last else first, sweep.step)
 }
 
-spec fn has_check(span: Span, check: Sampling) -> Bool {
-  if span.values.cut_text("..").1 is none { return is_sampling(check, span.values) }
-  check.top.value() == 1 and has_one_in(span, check.bottom.value())
+spec fn has_check(sweep: Sweep, check: Sampling) -> Bool {
+  if sweep.values.cut_text("..").1 is none { return is_sampling(check, sweep.values) }
+  check.top.value() == 1 and has_one_in(sweep, check.bottom.value())
 }
 
-// Says whether every value of the span is among the checks.
-spec fn is_covered(span: Span, checks: [Sampling]) -> Bool {
-  if span.values.cut_text("..").1 is none {
-    return any check in checks { is_sampling(check, span.values) }
+// Says whether every value of the sweep is among the checks.
+spec fn has_every_check(sweep: Sweep, checks: [Sampling]) -> Bool {
+  if sweep.values.cut_text("..").1 is none {
+    return any check in checks { is_sampling(check, sweep.values) }
   }
 
   every one_in: Count {
-    if has_one_in(span, one_in) {
+    if has_one_in(sweep, one_in) {
       any check in checks { check.top.value() == 1 and check.bottom.value() == one_in }
     }
   }
 }
 
-spec fn has_one_in(span: Span, one_in: Int) -> Bool {
-  (first, last) = span.values.cut_text("..")
+spec fn has_one_in(sweep: Sweep, one_in: Int) -> Bool {
+  (first, last) = sweep.values.cut_text("..")
   first.strip_prefix("1/") is some(from)
     and last?.strip_prefix("1/") is some(to)
-    and is_between(one_in, from, to, span.step)
+    and is_between(one_in, from, to, sweep.step)
 }
 
 spec fn is_between(count: Int, first: [u8], last: [u8], step: Str?) -> Bool {
@@ -125,26 +125,26 @@ fn read_request(line: Line, names: Set<Text>) -> Request {
   if setting is :relax | :tighten { fail usage }
 
   levels = line.words[at + 1..].map(name => find_level(line, name, names))
-  Request { line, setting, spans: read_spans(line, line.words[1..at]), levels }
+  Request { line, setting, sweeps: read_sweeps(line, line.words[1..at]), levels }
 }
 
-fn read_spans(line: Line, words: [Str]) -> List<Span> {
-  claim if succeeds { words == result.flat_map(span => words_of(span)) }
+fn read_sweeps(line: Line, words: [Str]) -> List<Sweep> {
+  claim if succeeds { words == result.flat_map(sweep => words_of(sweep)) }
 
-  var spans = List<Span>(), at = 0
+  var sweeps = List<Sweep>(), at = 0
   while at < words.size {
     values = words[at]
     if values.contains("..") and words.get(at + 1) == "by" {
       step = words.get(at + 2) else fail line.mistake("'by' needs a value")
-      spans.push(Span { values, step })
+      sweeps.push(Sweep { values, step })
       at += 3
     } else {
-      spans.push(Span { values, step: none })
+      sweeps.push(Sweep { values, step: none })
       at += 1
     }
   }
 
-  spans
+  sweeps
 }
 
 fn read_variations(take requests: List<Request>, names: Set<Text>) -> Variations {
@@ -175,7 +175,7 @@ fn read_variations(take requests: List<Request>, names: Set<Text>) -> Variations
   variations
 }
 
-// This moves the requests, since `filter` would copy all their spans.
+// This moves the requests, since `filter` would copy all their sweeps.
 fn by_setting(take requests: List<Request>) -> (List<Request>, List<Request>) {
   claim result.0 == (old requests).filter(request => request.setting == :passes)
   claim result.1 == (old requests).filter(request => request.setting == :check)
@@ -256,13 +256,13 @@ fn mark_as_varied(request: Request, edit varied: Set<Size>, names: Set<Text>) {
 }
 
 spec fn size_of(request: Request) -> Int {
-  request.spans.sum(span => span_size(span, request.setting))
+  request.sweeps.sum(sweep => sweep_size(sweep, request.setting))
 }
 
-spec fn span_size(span: Span, setting: Setting) -> Int {
-  (first, some(last)) = span.values.cut_text("..") else return 1
-  if setting == :passes { return size_between(first, last, span.step) }
-  size_between(first.strip_prefix("1/") else "", last.strip_prefix("1/") else "", span.step)
+spec fn sweep_size(sweep: Sweep, setting: Setting) -> Int {
+  (first, some(last)) = sweep.values.cut_text("..") else return 1
+  if setting == :passes { return size_between(first, last, sweep.step) }
+  size_between(first.strip_prefix("1/") else "", last.strip_prefix("1/") else "", sweep.step)
 }
 
 spec fn size_between(first: [u8], last: [u8], step: Str?) -> Int {
@@ -278,11 +278,11 @@ fn value_count(request: Request) -> ValueCount {
   claim if succeeds { result == size_of(request) }
 
   var count: i128 = 0
-  for span in request.spans {
+  for sweep in request.sweeps {
     count += if request.setting == :passes {
-      passes_in(request.line, span).size()
+      passes_in(request.line, sweep).size()
     } else {
-      checks_in(request.line, span).size()
+      checks_in(request.line, sweep).size()
     }
   }
 
@@ -314,8 +314,8 @@ fn passes_for(request: Request) -> Variation<Passes> {
   claim if succeeds and request.setting == :passes { result.choices.size == size_of(request) }
 
   var choices = List<Passes>()
-  for span in request.spans {
-    choices.append(passes_in(request.line, span).list().map(count => Passes(count)))
+  for sweep in request.sweeps {
+    choices.append(passes_in(request.line, sweep).list().map(count => Passes(count)))
   }
 
   Variation { levels: request.levels, choices }
@@ -326,46 +326,46 @@ fn checks_for(request: Request) -> Variation<Sampling> {
   claim if succeeds and request.setting == :check { result.choices.size == size_of(request) }
 
   var choices = List<Sampling>()
-  for span in request.spans { choices.append(checks_in(request.line, span).list()) }
+  for sweep in request.sweeps { choices.append(checks_in(request.line, sweep).list()) }
 
   Variation { levels: request.levels, choices }
 }
 
-fn passes_in(line: Line, span: Span) -> Counts {
+fn passes_in(line: Line, sweep: Sweep) -> Progression {
   claim if succeeds {
-    every count: Count { result.has(count) == has_count(span, count) }
+    every count: Count { result.has(count) == has_count(sweep, count) }
   }
 
-  claim if succeeds { result.size() == span_size(span, :passes) }
+  claim if succeeds { result.size() == sweep_size(sweep, :passes) }
   claim if succeeds {
     every count: Count {
-      if has_count(span, count) { count <= 1_000_000 }
+      if has_count(sweep, count) { count <= 1_000_000 }
     }
   }
 
-  (first, last) = span.values.cut_text("..")
-  counts = read_counts(line, first, last else first, span.step)
+  (first, last) = sweep.values.cut_text("..")
+  counts = read_progression(line, first, last else first, sweep.step)
   refuse_too_many_passes(line, counts.highest())
   counts
 }
 
 // One share, or one piece in each of some counts.
-type Checks = share(Sampling) | one_in(Counts)
+type Checks = share(Sampling) | one_in(Progression)
 
-fn checks_in(line: Line, span: Span) -> Checks {
+fn checks_in(line: Line, sweep: Sweep) -> Checks {
   claim if succeeds {
     if result.list() returns checks {
-      is_covered(span, checks) and every check in checks { has_check(span, check) }
+      has_every_check(sweep, checks) and every check in checks { has_check(sweep, check) }
     }
   }
 
-  claim if succeeds { result.size() == span_size(span, :check) }
+  claim if succeeds { result.size() == sweep_size(sweep, :check) }
 
   (first, some(last)) =
-    span.values.cut_text("..") else return :share(read_sampling(line, span.values))
+    sweep.values.cut_text("..") else return :share(read_sampling(line, sweep.values))
   (some(from), some(to)) = (first.strip_prefix("1/"), last.strip_prefix("1/"))
     else fail line.mistake("a range of checks is written like 1/2..1/20")
-  :one_in(read_counts(line, from, to, span.step))
+  :one_in(read_progression(line, from, to, sweep.step))
 }
 
 fn Checks.size(self) -> Count {
@@ -382,7 +382,7 @@ fn Checks.list(self) -> List<Sampling> {
   }
 }
 
-fn read_counts(line: Line, from: Str, to: Str, step: Str?) -> Counts {
+fn read_progression(line: Line, from: Str, to: Str, step: Str?) -> Progression {
   claim if succeeds {
     every count: Count { result.has(count) == is_between(count, from, to, step) }
   }
@@ -395,17 +395,17 @@ fn read_counts(line: Line, from: Str, to: Str, step: Str?) -> Counts {
     fail line.mistake("a range has to count upward, but {last} is below {first}")
   }
 
-  Counts { first, last, step: read_count(line, step else "1") }
+  Progression { first, last, step: read_count(line, step else "1") }
 }
 
-spec fn Counts.has(self, count: Int) -> Bool {
+spec fn Progression.has(self, count: Int) -> Bool {
   @first <= count <= @last and (count - @first) % @step == 0
 }
 
-fn Counts.size(self) -> Count { (@last - @first) / @step + 1 }
+fn Progression.size(self) -> Count { (@last - @first) / @step + 1 }
 
 // This is below `last` if the steps don't land on that.
-fn Counts.highest(self) -> Count {
+fn Progression.highest(self) -> Count {
   claim @has(result) and every count: Count {
     if @has(count) { count <= result }
   }
@@ -413,7 +413,7 @@ fn Counts.highest(self) -> Count {
   @first + (@size() - 1) * @step
 }
 
-fn Counts.list(self) -> List<Count> {
+fn Progression.list(self) -> List<Count> {
   claim every count: Count { result.has(count) == @has(count) }
   claim result.size == @size()
 

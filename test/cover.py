@@ -38,8 +38,8 @@ for overlook in [0, OVERLOOK]:
 
     over = [False] + [figure > LIMIT for figure in figures] + [False]
     edges = [ppm for ppm in range(1000002) if over[ppm] != over[ppm + 1]]
-    stretches = [f"from {percent(a)} to {percent(b - 1)}" for a, b in zip(edges[::2], edges[1::2])]
-    assert output.endswith(f"when the defect rate is {' or '.join(stretches)}.\n"), output
+    intervals = [f"from {percent(a)} to {percent(b - 1)}" for a, b in zip(edges[::2], edges[1::2])]
+    assert output.endswith(f"when the defect rate is {' or '.join(intervals)}.\n"), output
 
 
 def is_acceptable(passes, one_in):

@@ -1,4 +1,4 @@
-// The steps of the proofs about the worst rate and the failing stretches.
+// The steps of the proofs about the worst rate and the failing intervals.
 part of cover
 
 spec fn is_bounded(part: Part, plan: Plan, conditions: Conditions) -> Bool {
@@ -17,7 +17,7 @@ spec fn is_pending(rate: Chance, parts: [Part], listed: [Chance]) -> Bool {
   any part in parts { part.rates.covers(rate, listed) }
 }
 
-spec fn is_within(inner: Interval, outer: Interval) -> Bool {
+spec fn has_ends_in(inner: Interval, outer: Interval) -> Bool {
   is_no_more(outer.first, inner.first) and is_no_more(inner.last, outer.last)
 }
 
@@ -58,22 +58,22 @@ proof fn one_rate_is_one_point(exact: Point, plan: Plan, rates: Interval, condit
   }
 }
 
-spec fn is_lower_part(stretch: Interval, upper: Interval) -> Bool {
-  is_no_more(stretch.last, upper.last)
-    and is_no_more(stretch.first, upper.first)
-    and every rate: Chance { not (upper.contains(rate) and stretch.contains(rate)) }
+spec fn is_lower_part(interval: Interval, upper: Interval) -> Bool {
+  is_no_more(interval.last, upper.last)
+    and is_no_more(interval.first, upper.first)
+    and every rate: Chance { not (upper.contains(rate) and interval.contains(rate)) }
 }
 
-proof fn lower_part(stretch: Interval, lower: Interval, upper: Interval) {
-  require not is_no_more(upper.first, lower.last), is_within(stretch, lower)
-  claim is_lower_part(stretch, upper)
+proof fn lower_part(interval: Interval, lower: Interval, upper: Interval) {
+  require not is_no_more(upper.first, lower.last), has_ends_in(interval, lower)
+  claim is_lower_part(interval, upper)
 
-  order_carries(stretch.last, upper.first)
+  order_carries(interval.last, upper.first)
 }
 
-spec fn is_upper_part(stretch: Interval, lower: Interval) -> Bool {
-  is_no_more(lower.first, stretch.first)
-    and every rate: Chance { not (lower.contains(rate) and stretch.contains(rate)) }
+spec fn is_upper_part(interval: Interval, lower: Interval) -> Bool {
+  is_no_more(lower.first, interval.first)
+    and every rate: Chance { not (lower.contains(rate) and interval.contains(rate)) }
 }
 
 proof fn meeting_parts(
