@@ -1,5 +1,5 @@
-import ./fraction { parse_chance }
 import ./model
+import ./share_syntax { parse_chance }
 import ./study { Study }
 
 fn chance(text: Str) -> Chance { parse_chance(text) else panic("a share") }

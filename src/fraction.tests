@@ -1,32 +1,6 @@
+import ./share_syntax { parse_chance }
+
 type Bottom = Int where 1 <= it <= 2000
-
-test "a chance can be written in three ways" {
-  text = each("0.5%", ".5%", "0.500%", "5000ppm", "5000.0ppm", "1/200", "5/1000")
-  expect parse_chance(text) == Fraction(1, 200)
-}
-
-expect parse_chance("0%") == Fraction(0, 1)
-expect parse_chance("100%") == Fraction(1, 1)
-
-test "a chance with no unit, or outside 0 to 1, is refused" {
-  text = each(
-    "",
-    "0.5",
-    "1",
-    "%",
-    ".%",
-    "0,5%",
-    "1.2.3%",
-    "-1%",
-    "1e2ppm",
-    "100.01%",
-    "3/2",
-    "0/0",
-    "1/",
-    "1/2/3",
-  )
-  expect parse_chance(text) is none
-}
 
 test "a percentage is rounded as asked" {
   expect Fraction(1, 3).percent(4, :half_even) == "33.3333%"

@@ -1,5 +1,5 @@
-import ./fraction
 import ./model
+import ./share_syntax { parse_chance }
 import ./study
 
 type Made = Int where 1 <= it <= 400
@@ -35,7 +35,7 @@ test "the default places are those of the printed limit, and at least four" {
     ("1/3000000000", 4),
     ("0.{"0".repeat(299)}1%", 300),
   )
-  expect default_places(fraction.parse_chance(limit) else panic("a share")) == places
+  expect default_places(parse_chance(limit) else panic("a share")) == places
 }
 
 fn printed_levels(level_lines: Str) -> Text {

@@ -7,12 +7,11 @@ import ./combinations {
   Variation, are_separate, choice_counts, product, product_never_falls, product_splits,
 }
 import ./counts { Made }
-import ./fraction {
-  Chance, Fraction, is_share, is_written, parse_chance, reads_two_ways, total, whole,
-}
+import ./fraction { Chance, Fraction, is_share, total, whole }
 import ./interval { Interval }
 import ./plan { Conditions, Plan, Rate, Sampling, slackens }
 import ./range { Range, Variations, is_variant, max_plans, plan_count }
+import ./share_syntax { is_written, parse_chance, reads_two_ways }
 import ./switching { Clearance, Passes, Rule, max_passes }
 
 pub data Study {

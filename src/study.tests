@@ -192,16 +192,6 @@ test "thousands that are grouped with a point are refused anywhere, with both wa
   expect suggested.all(word => place.complaint(word) == "accepted")
 }
 
-test "a share with any other digits around its point is read as a decimal" {
-  before = each("", "0", "5", "05", "50", "005", "500", "0500", "1234")
-  after = each("", "5", "50", "500", "005", "5000", "000005")
-  (unit, parts) = each(("ppm", 1_000_000), ("%", 100))
-  digits = (before + after).to_int() else return
-  share = Fraction(digits, parts * 10.pow(after.size)).reduced()
-  is_grouped = unit == "ppm" and ["5", "50", "500"].has(before) and after.size == 3
-  expect parse_chance("{before}.{after}{unit}") == if is_grouped { none } else { Chance.of(share) }
-}
-
 test "mistakes in the levels" {
   expect complaint("level", "#") == "there's no 'level' line"
   expect complaint("level spot", "level #") == "8: a level needs a name"
