@@ -227,20 +227,47 @@ fn conditions_lines(rates: DrawnRates, overlook: Tenths, limit: Tenths) -> Text 
     """
 }
 
-// Returns how far a printed percentage is above the true share, in units of its last place.
-fn excess(printed: Str, share: Ratio, places: Places) -> Ratio {
-  expect (printed.cut('.').1 else "%").size == places + 1
-  units = printed.replace(".", "").strip_suffix("%")?.to_int() else panic("a percentage")
-  ratio(units).sub(share.mul(ratio(10.pow(places + 2))))
+// Returns the model's long run at each rate, and its mean workload.
+fn modeled(
+  levels: [model.Level],
+  rates: DrawnRates,
+  overlook: Tenths,
+) -> (List<model.LongRun>, Ratio) {
+  truths = rates.map(((rate, _)) => model.long_run(levels, ratio(rate, 10), ratio(overlook, 10)))
+  (truths, model.mean_workload(truths, rates.map(((_, weight)) => Int(weight))))
 }
 
-fn is_nearest(printed: Str, share: Ratio, places: Places) -> Bool {
-  error = excess(printed, share, places)
+// A number that's been read back from the output. `unit` is what its last digit is worth.
+data Printed { value: Ratio, unit: Ratio }
+
+// Reads a percentage such as "12.50%", or a count such as "1,005".
+fn Printed.new(text: Str) -> Printed {
+  if text.strip_suffix("%") is some(number) {
+    units = number.replace(".", "").to_int() else panic("a percentage")
+    scale = 10.pow((number.cut('.').1?.size else 0) + 2)
+    return Printed { value: ratio(units, scale), unit: ratio(1, scale) }
+  }
+
+  count = text.replace(",", "").to_int() else panic("a count")
+  expect text == count.with_commas()
+  Printed { value: ratio(count), unit: ratio(1) }
+}
+
+// Expects the number's last digit to be worth `unit`, and returns how many of those it's too high.
+fn excess(text: Str, truth: Ratio, unit: Ratio) -> Ratio {
+  printed = Printed(text)
+  expect printed.unit == unit
+  printed.value.sub(truth).div(unit)
+}
+
+// Each of these says whether a number with this excess was rounded in that way.
+fn is_nearest(error: Ratio) -> Bool {
   not error.add(ratio(1, 2)).is_negative() and not ratio(1, 2).sub(error).is_negative()
 }
 
-fn is_rounded_up(printed: Str, share: Ratio, places: Places) -> Bool {
-  error = excess(printed, share, places)
+fn is_half_up(error: Ratio) -> Bool { is_nearest(error) and error != ratio(-1, 2) }
+
+fn is_rounded_up(error: Ratio) -> Bool {
   not error.is_negative() and error.sub(ratio(1)).is_negative()
 }
 
@@ -259,34 +286,35 @@ test "every printed figure and the verdict are those of the piece-by-piece model
       result.stdout.split_text("\n\n").list() else panic("a report has six paragraphs")
     expect production.lines().size == rates.size + 1 and made.lines().size == rates.size + 1
 
-    var workload = ratio(0), failing = List<Text>()
-    for at, (rate, weight) in rates {
-      truth = model.long_run(levels, ratio(rate, 10), ratio(overlook, 10))
-      label = "{rate * 10}%"
-      is_over = truth.shipped.mul(ratio(limit, 20)).sub(truth.escaped).is_negative()
+    (truths, workload) = modeled(levels, rates, overlook)
+    unit = ratio(1, 10.pow(places + 2))
+    var failing = List<Text>()
+    for at, truth in truths {
+      label = "{rates[at].0 * 10}%"
+      is_over = truth.is_over(ratio(limit, 20))
       if is_over { failing.push(label) }
-      workload =
-        workload.add(truth.checked.mul(ratio(weight, rates.sum(((_, each_one)) => each_one))))
 
       cells = production.lines()[at + 1].words().list()
       expect cells[0] == label and cells[6..] == [if is_over { "OVER" } else { "met" }]
-      expect is_nearest(cells[1], truth.checked, places)
-      expect is_nearest(cells[2], truth.removed, places)
-      expect is_nearest(cells[3], truth.shipped, places)
-      expect is_rounded_up(cells[4], truth.escaped, places)
+      expect is_nearest(excess(cells[1], truth.checked, unit))
+      expect is_nearest(excess(cells[2], truth.removed, unit))
+      expect is_nearest(excess(cells[3], truth.shipped, unit))
+      expect is_rounded_up(excess(cells[4], truth.escaped, unit))
       if truth.shipped == ratio(0) {
         expect cells[5] == "n/a"
       } else {
-        expect is_rounded_up(cells[5], truth.escaped.div(truth.shipped), places)
+        expect is_rounded_up(excess(cells[5], truth.escaped.div(truth.shipped), unit))
       }
 
       shares = made.lines()[at + 1].words().list()
       expect shares[0] == label and shares.size == levels.size + 1
-      for level, share in truth.at_level { expect is_nearest(shares[level + 1], share, places) }
+      for level, share in truth.at_level {
+        expect is_nearest(excess(shares[level + 1], share, unit))
+      }
     }
 
     [mean, verdict] = ending.lines() else panic("a report ends with two lines")
-    expect is_nearest(mean.words().list()[2], workload, places)
+    expect is_nearest(excess(mean.words().list()[2], workload, unit))
     expect (result.exit_code, verdict)
       == if failing.is_empty() {
         (0, "ACCEPTED: it meets the limit at every listed defect rate.")
@@ -302,23 +330,6 @@ type TwoOrThreeLevels = List<model.DrawnLevel> where 2 <= it.size <= 3
 // Writes a share as --exact does.
 fn as_fraction(share: Ratio) -> Text {
   if share.bottom == ratio(1).bottom { "{share.top}" } else { "{share.top}/{share.bottom}" }
-}
-
-// Returns the model's mean workload, or none if the plan is over the limit.
-fn workload_if_acceptable(
-  levels: [model.Level],
-  rates: DrawnRates,
-  overlook: Ratio,
-  limit: Ratio,
-) -> Ratio? {
-  var sum = ratio(0)
-  for (rate, weight) in rates {
-    truth = model.long_run(levels, ratio(rate, 10), overlook)
-    if truth.shipped.mul(limit).sub(truth.escaped).is_negative() { return none }
-    sum = sum.add(truth.checked.mul(ratio(weight)))
-  }
-
-  sum.div(ratio(rates.sum(((_, weight)) => weight)))
 }
 
 test "--exact prints the model's figures, each under its own rate" (
@@ -375,8 +386,8 @@ test "a search prints the model's lightest plan, just as it would if that were d
         continue
       }
 
-      workload =
-        workload_if_acceptable(tried, rates, ratio(overlook, 10), ratio(limit, 20)) else continue
+      (truths, workload) = modeled(tried, rates, overlook)
+      if truths.any(truth => truth.is_over(ratio(limit, 20))) { continue }
       if best is some((_, least)) and not workload.sub(least).is_negative() { continue }
       best = (tried, workload)
     }
@@ -1079,16 +1090,9 @@ test "no more pieces are removed and shipped than are made, when both end in a h
 
 type Made = Int where it >= 1
 
-// Returns how far a printed count is above the true one.
-fn surplus(printed: Str, share: Ratio, made: Made) -> Ratio {
-  count = printed.replace(",", "").to_int() else panic("a count")
-  expect printed == count.with_commas()
-  ratio(count).sub(share.mul(ratio(made)))
-}
-
-// Says whether a count that's this far above the truth is the nearest, with a half going up.
-fn is_half_up(error: Ratio) -> Bool {
-  ratio(-1, 2).sub(error).is_negative() and not ratio(1, 2).sub(error).is_negative()
+// Returns how many pieces a printed count is above this share of those made.
+fn surplus(text: Str, share: Ratio, made: Made) -> Ratio {
+  excess(text, share.mul(ratio(made)), ratio(1))
 }
 
 test "every printed count is that of the piece-by-piece model" (
@@ -1108,15 +1112,11 @@ test "every printed count is that of the piece-by-piece model" (
     expect counted.lines()[0] == "In {made.with_noun("piece")} made:"
     expect counted.lines().size == rates.size + 2
 
-    var workload = ratio(0)
-    for at, (rate, weight) in rates {
-      truth = model.long_run(levels, ratio(rate, 10), ratio(overlook, 10))
-      workload =
-        workload.add(truth.checked.mul(ratio(weight, rates.sum(((_, each_one)) => each_one))))
-
+    (truths, workload) = modeled(levels, rates, overlook)
+    for at, truth in truths {
       [label, checked, removed, shipped, escaped] =
         counted.lines()[at + 2].words().list() else panic("a row has five cells")
-      expect label == "{rate * 10}%"
+      expect label == "{rates[at].0 * 10}%"
       expect is_half_up(surplus(checked, truth.checked, made))
       expect is_half_up(surplus(removed, truth.removed, made))
 
@@ -1124,8 +1124,7 @@ test "every printed count is that of the piece-by-piece model" (
       expect surplus(shipped, truth.shipped, made).add(surplus(removed, truth.removed, made))
         == ratio(0)
 
-      extra = surplus(escaped, truth.escaped, made)
-      expect not extra.is_negative() and extra.sub(ratio(1)).is_negative()
+      expect is_rounded_up(surplus(escaped, truth.escaped, made))
     }
 
     mean = ending.lines()[0].words().list()
@@ -1200,11 +1199,13 @@ fn word_after(words: Str, text: Str) -> Str {
   text.cut_text(words).1?.words().first() else panic("the words are printed")
 }
 
+type Several = Int where 2 <= it <= 10
+
 test "every rate that an ACCEPTED line vouches for meets the limit when it's listed" (
-  passes: Weight,
-  one_in: Weight,
+  passes: Several,
+  one_in: Several,
 ) with scenarios {
-  plan = "overlook 0%\nlevel full check all passes {passes + 1}\nlevel spot check 1/{one_in + 1}\n"
+  plan = "overlook 0%\nlevel full check all passes {passes}\nlevel spot check 1/{one_in}\n"
   covered = "{plan}rates 0%\ncover 0%..100%\n"
   with_tool(() => {
     // The tightest limit that's accepted leaves no room for a peak between two covered rates.
@@ -1468,12 +1469,6 @@ test "--help gives the default places" with scenarios {
 type Ppm = Int where 1 <= it <= 20_000
 type LimitPlaces = Int where 0 <= it <= 12
 
-fn printed_share(printed: Str) -> Ratio {
-  digits = printed.strip_suffix("%") else panic("a percentage")
-  units = digits.replace(".", "").to_int() else panic("digits")
-  ratio(units, 10.pow((digits.cut('.').1?.size else 0) + 2))
-}
-
 test "without --places, a printed Outgoing figure is above the limit just if its row is OVER" (
   drawn: TwoOrThreeLevels,
   ppm: Ppm,
@@ -1493,12 +1488,13 @@ test "without --places, a printed Outgoing figure is above the limit just if its
     + "vary check 1/10 at L1\n"
   with_tool(() => {
     output = run_command("-", input: input).stdout
-    limit = printed_share(word_after("Outgoing limit:", output))
+    limit = word_after("Outgoing limit:", output)
     rows = output.lines().filter(line => line.ends_with(" met") or line.ends_with(" OVER"))
     expect rows.size >= 3
     for row in rows {
       cells = row.words().list()
-      expect limit.sub(printed_share(cells[5])).is_negative() == (cells[6] == "OVER")
+      expect limit.ends_with("%") and cells[5].ends_with("%")
+      expect Printed(limit).value.sub(Printed(cells[5]).value).is_negative() == (cells[6] == "OVER")
     }
   })
 }

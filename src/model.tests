@@ -82,6 +82,17 @@ pub data LongRun {
   at_level: List<Ratio>,
 }
 
+pub fn LongRun.is_over(self, limit: Ratio) -> Bool {
+  @shipped.mul(limit).sub(@escaped).is_negative()
+}
+
+// Returns the mean share that's checked, given the long run at each rate and that rate's weight.
+pub fn mean_workload(truths: [LongRun], weights: [Int]) -> Ratio {
+  var sum = ratio(0)
+  for at, truth in truths { sum = sum.add(truth.checked.mul(ratio(weights[at]))) }
+  sum.div(ratio(weights.sum()))
+}
+
 type Fate = good | escaped | removed
 
 // One thing that can happen to the next piece, and the level and the count of passes after it.
