@@ -6,44 +6,18 @@ import ./helpers {
   DrawnRates, Places, Tenths, TwoOrThreeLevels, conditions_lines, excess, is_half_up, is_rounded_up,
   modeled,
 }
+import ./samples { connectors }
+import ./tables
 
 test "both plans are given in pieces too" with scenarios {
   input = """
-    overlook 5%
-    limit 1%
-    rates 0.2% 0.5% 1% 2% 4%
-    weights 60 25 10 4 1
-    cover 0%..5%
+    {connectors}
     pieces 24000
-    level screening check all passes 100
-    level spot check 1/10
     vary passes 150..180 at screening
     vary check 1/10..1/20 at spot
     """
   stdout = """
-    Outgoing limit: 1% of shipped pieces defective
-    Overlooked: 5% of the defects that are checked
-
-    The plan as described
-    =====================
-
-    Level      Checks  Relaxes                            If a defect is found
-    screening  all     to spot after 100 passes in a row  starts again
-    spot       1/10    never                              goes to screening
-
-    Defect rate   Checked  Removed   Shipped  Escaped  Outgoing  Limit
-           0.2%  11.8465%  0.0225%  99.9775%  0.1775%   0.1776%  met
-           0.5%  15.1730%  0.0721%  99.9279%  0.4280%   0.4283%  met
-             1%  22.3969%  0.2128%  99.7872%  0.7873%   0.7890%  met
-             2%  43.0713%  0.8184%  99.1816%  1.1817%   1.1914%  OVER
-             4%  84.2488%  3.2015%  96.7985%  0.7986%   0.8250%  met
-
-    Defect rate  Made in screening  Made in spot
-           0.2%            2.0517%      97.9483%
-           0.5%            5.7478%      94.2522%
-             1%           13.7744%      86.2256%
-             2%           36.7459%      63.2541%
-             4%           82.4987%      17.5013%
+    {tables.connectors}
 
     In 24,000 pieces made:
     Defect rate  Checked  Removed  Shipped  Escaped
@@ -59,26 +33,7 @@ test "both plans are given in pieces too" with scenarios {
 
     Searching 341 plans.
 
-    The lightest acceptable plan in the range
-    =========================================
-
-    Level      Checks  Relaxes                            If a defect is found
-    screening  all     to spot after 166 passes in a row  starts again
-    spot       1/20    never                              goes to screening
-
-    Defect rate   Checked  Removed   Shipped  Escaped  Outgoing  Limit
-           0.2%   6.7312%  0.0128%  99.9872%  0.1873%   0.1873%  met
-           0.5%  10.3952%  0.0494%  99.9506%  0.4507%   0.4509%  met
-             1%  20.4256%  0.1940%  99.8060%  0.8060%   0.8076%  met
-             2%  55.9691%  1.0634%  98.9366%  0.9366%   0.9467%  met
-             4%  97.0302%  3.6871%  96.3129%  0.3129%   0.3249%  met
-
-    Defect rate  Made in screening  Made in spot
-           0.2%            1.8223%      98.1777%
-           0.5%            5.6792%      94.3208%
-             1%           16.2375%      83.7625%
-             2%           53.6517%      46.3483%
-             4%           96.8739%       3.1261%
+    {tables.connectors_winner}
 
     In 24,000 pieces made:
     Defect rate  Checked  Removed  Shipped  Escaped
@@ -110,23 +65,7 @@ test "half a piece that's checked goes up, and so does any part of one that esca
     level spot check 1/10
     """
   stdout = """
-    Outgoing limit: 1% of shipped pieces defective
-    Overlooked: 5% of the defects that are checked
-
-    The plan as described
-    =====================
-
-    Level      Checks  Relaxes                            If a defect is found
-    screening  all     to spot after 100 passes in a row  starts again
-    spot       1/10    never                              goes to screening
-
-    Defect rate   Checked  Removed    Shipped  Escaped  Outgoing  Limit
-             0%  10.0000%  0.0000%  100.0000%  0.0000%   0.0000%  met
-          0.01%  10.0858%  0.0010%   99.9990%  0.0091%   0.0091%  met
-
-    Defect rate  Made in screening  Made in spot
-             0%            0.0000%     100.0000%
-          0.01%            0.0954%      99.9046%
+    {tables.rare_defects}
 
     In 1,005 pieces made:
     Defect rate  Checked  Removed  Shipped  Escaped
@@ -163,25 +102,7 @@ test "counts may run to billions, and --places doesn't affect them" with scenari
     pieces 5000000000  # a year, at every plant
     """
   stdout = """
-    Outgoing limit: 1% of shipped pieces defective
-    Overlooked: 5% of the defects that are checked
-
-    The plan as described
-    =====================
-
-    Level      Checks  Relaxes                            If a defect is found
-    screening  all     to spot after 100 passes in a row  starts again
-    spot       1/10    never                              goes to screening
-
-    Defect rate  Checked  Removed  Shipped  Escaped  Outgoing  Limit
-           0.5%    15.2%     0.1%    99.9%     0.5%      0.5%  met
-             1%    22.4%     0.2%    99.8%     0.8%      0.8%  met
-             4%    84.2%     3.2%    96.8%     0.8%      0.9%  met
-
-    Defect rate  Made in screening  Made in spot
-           0.5%               5.7%         94.3%
-             1%              13.8%         86.2%
-             4%              82.5%         17.5%
+    {tables.one_place}
 
     In 5,000,000,000 pieces made:
     Defect rate        Checked      Removed        Shipped     Escaped
@@ -210,23 +131,7 @@ test "the counts for one piece come before the exact figures, and add none of th
     level spot check 1/4
     """
   stdout = """
-    Outgoing limit: 10% of shipped pieces defective
-    Overlooked: 0% of the defects that are checked
-
-    The plan as described
-    =====================
-
-    Level  Checks  Relaxes                          If a defect is found
-    full   all     to spot after 2 passes in a row  starts again
-    spot   1/4     never                            goes to full
-
-    Defect rate    Checked    Removed   Shipped  Escaped  Outgoing  Limit
-            10%   29.1545%    2.9155%  97.0845%  7.0846%   7.2973%  met
-           100%  100.0000%  100.0000%   0.0000%  0.0000%       n/a  met
-
-    Defect rate  Made in full  Made in spot
-            10%       5.5394%      94.4606%
-           100%     100.0000%       0.0000%
+    {tables.one_piece}
 
     In 1 piece made:
     Defect rate  Checked  Removed  Shipped  Escaped
@@ -268,22 +173,7 @@ test "only the plan as described is counted if the search finds none" with scena
     vary passes 50 500 at full half
     """
   stdout = """
-    Outgoing limit: 0.1% of shipped pieces defective
-    Overlooked: 10% of the defects that are checked
-
-    The plan as described
-    =====================
-
-    Level  Checks  Relaxes                           If a defect is found
-    full   all     to half after 50 passes in a row  starts again
-    half   1/2     to spot after 50 passes in a row  goes to full
-    spot   1/8     never                             goes to full
-
-    Defect rate   Checked  Removed   Shipped  Escaped  Outgoing  Limit
-             2%  42.0360%  0.7566%  99.2434%  1.2434%   1.2529%  OVER
-
-    Defect rate  Made in full  Made in half  Made in spot
-             2%      25.0850%      20.2310%      54.6840%
+    {tables.three_levels}
 
     In 8,000 pieces made:
     Defect rate  Checked  Removed  Shipped  Escaped

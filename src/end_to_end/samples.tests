@@ -1,4 +1,4 @@
-// Studies that several tests run, and the tables that are printed for them.
+// Studies that several tests run.
 
 // Small enough to work out by hand. At a rate of 50%, a check finds a defect 40% of the time, so
 // 60% of the checks are spot checks, and 100 checks cover 40 + 60 * 2 pieces.
@@ -32,4 +32,15 @@ pub const small_report = """
   Mean workload: 56.2500% of pieces checked
   ACCEPTED: it meets the limit at every listed defect rate.
 
+  """
+
+// The study in examples/connectors.txt, without its `pieces` and `vary` lines.
+pub const connectors = """
+  overlook 5%
+  limit 1%
+  rates 0.2% 0.5% 1% 2% 4%
+  weights 60 25 10 4 1
+  cover 0%..5%
+  level screening check all passes 100
+  level spot check 1/10
   """

@@ -2,44 +2,17 @@
 import server/scenarios { CommandResult, run_command }
 import /src/main { with_tool }
 import ./helpers { word_after }
-import ./samples { small }
+import ./samples { connectors, small }
+import ./tables
 
 test "a span to cover decides the verdict and the search" with scenarios {
   input = """
-    overlook 5%
-    limit 1%
-    rates 0.2% 0.5% 1% 2% 4%
-    weights 60 25 10 4 1
-    cover 0%..5%
-    level screening check all passes 100
-    level spot check 1/10
+    {connectors}
     vary passes 10..500 at screening
     vary check 1/2..1/20 at spot
     """
   stdout = """
-    Outgoing limit: 1% of shipped pieces defective
-    Overlooked: 5% of the defects that are checked
-
-    The plan as described
-    =====================
-
-    Level      Checks  Relaxes                            If a defect is found
-    screening  all     to spot after 100 passes in a row  starts again
-    spot       1/10    never                              goes to screening
-
-    Defect rate   Checked  Removed   Shipped  Escaped  Outgoing  Limit
-           0.2%  11.8465%  0.0225%  99.9775%  0.1775%   0.1776%  met
-           0.5%  15.1730%  0.0721%  99.9279%  0.4280%   0.4283%  met
-             1%  22.3969%  0.2128%  99.7872%  0.7873%   0.7890%  met
-             2%  43.0713%  0.8184%  99.1816%  1.1817%   1.1914%  OVER
-             4%  84.2488%  3.2015%  96.7985%  0.7986%   0.8250%  met
-
-    Defect rate  Made in screening  Made in spot
-           0.2%            2.0517%      97.9483%
-           0.5%            5.7478%      94.2522%
-             1%           13.7744%      86.2256%
-             2%           36.7459%      63.2541%
-             4%           82.4987%      17.5013%
+    {tables.connectors}
 
     Mean workload: 15.7062% of pieces checked
     Worst outgoing from 0% to 5%: 1.2144% at a defect rate of 2.3085%
@@ -47,26 +20,7 @@ test "a span to cover decides the verdict and the search" with scenarios {
 
     Searching 9,329 plans.
 
-    The lightest acceptable plan in the range
-    =========================================
-
-    Level      Checks  Relaxes                            If a defect is found
-    screening  all     to spot after 166 passes in a row  starts again
-    spot       1/20    never                              goes to screening
-
-    Defect rate   Checked  Removed   Shipped  Escaped  Outgoing  Limit
-           0.2%   6.7312%  0.0128%  99.9872%  0.1873%   0.1873%  met
-           0.5%  10.3952%  0.0494%  99.9506%  0.4507%   0.4509%  met
-             1%  20.4256%  0.1940%  99.8060%  0.8060%   0.8076%  met
-             2%  55.9691%  1.0634%  98.9366%  0.9366%   0.9467%  met
-             4%  97.0302%  3.6871%  96.3129%  0.3129%   0.3249%  met
-
-    Defect rate  Made in screening  Made in spot
-           0.2%            1.8223%      98.1777%
-           0.5%            5.6792%      94.3208%
-             1%           16.2375%      83.7625%
-             2%           53.6517%      46.3483%
-             4%           96.8739%       3.1261%
+    {tables.connectors_winner}
 
     Mean workload: 11.8891% of pieces checked
     Worst outgoing from 0% to 5%: 0.9979% at a defect rate of 1.6489%
@@ -91,28 +45,7 @@ test "a plan with two peaks fails around each, and the search clears both" with 
     vary passes 500..700 by 25 at half
     """
   stdout = """
-    Outgoing limit: 0.44% of shipped pieces defective
-    Overlooked: 2% of the defects that are checked
-
-    The plan as described
-    =====================
-
-    Level  Checks  Relaxes                            If a defect is found
-    full   all     to half after 60 passes in a row   starts again
-    half   1/2     to spot after 600 passes in a row  goes to full
-    spot   1/100   never                              goes to full
-
-    Defect rate     Checked    Removed     Shipped    Escaped   Outgoing  Limit
-           0.1%   1.877897%  0.001840%  99.998160%  0.098160%  0.098162%  met
-           0.3%   6.299116%  0.018519%  99.981481%  0.281481%  0.281533%  met
-             1%  58.782726%  0.576071%  99.423929%  0.423930%  0.426386%  met
-             5%  95.322370%  4.670796%  95.329204%  0.329204%  0.345334%  met
-
-    Defect rate  Made in full  Made in half  Made in spot
-           0.1%     0.107288%     1.574862%    98.317851%
-           0.3%     1.020048%     8.753608%    90.226344%
-             1%    26.227176%    64.934331%     8.838493%
-             5%    90.644740%     9.355260%     0.000000%
+    {tables.two_peaks}
 
     Mean workload: 40.570527% of pieces checked
     Worst outgoing from 0% to 10%: 0.512823% at a defect rate of 2.3402%
@@ -120,25 +53,7 @@ test "a plan with two peaks fails around each, and the search clears both" with 
 
     Searching 81 plans.
 
-    The lightest acceptable plan in the range
-    =========================================
-
-    Level  Checks  Relaxes                            If a defect is found
-    full   all     to half after 70 passes in a row   starts again
-    half   1/2     to spot after 600 passes in a row  goes to full
-    spot   1/100   never                              goes to full
-
-    Defect rate     Checked    Removed     Shipped    Escaped   Outgoing  Limit
-           0.1%   1.896049%  0.001858%  99.998142%  0.098142%  0.098144%  met
-           0.3%   6.475152%  0.019037%  99.980963%  0.280964%  0.281017%  met
-             1%  61.146488%  0.599236%  99.400764%  0.400765%  0.403181%  met
-             5%  97.116440%  4.758706%  95.241294%  0.241295%  0.253351%  met
-
-    Defect rate  Made in full  Made in half  Made in spot
-           0.1%     0.125767%     1.574570%    98.299662%
-           0.3%     1.206003%     8.737162%    90.056835%
-             1%    30.457960%    61.210424%     8.331616%
-             5%    94.232881%     5.767119%     0.000000%
+    {tables.two_peaks_winner}
 
     Mean workload: 41.658532% of pieces checked
     Worst outgoing from 0% to 10%: 0.439311% at a defect rate of 1.9978%
@@ -161,23 +76,7 @@ test "a listed rate between two whole ppm may be the worst, and an interval by i
     level spot check 1/2
     """
   stdout = """
-    Outgoing limit: 60660190551/353553500000 of shipped pieces defective
-    Overlooked: 0% of the defects that are checked
-
-    The plan as described
-    =====================
-
-    Level  Checks  Relaxes                          If a defect is found
-    full   all     to spot after 2 passes in a row  starts again
-    spot   1/2     never                            goes to full
-
-    Defect rate   Checked   Removed   Shipped  Escaped  Outgoing  Limit
-            10%  55.2486%   5.5249%  94.4751%  4.4752%   4.7369%  met
-      58.57864%  85.3553%  50.0000%  50.0000%  8.5787%  17.1573%  OVER
-
-    Defect rate  Made in full  Made in spot
-            10%      10.4972%      89.5028%
-      58.57864%      70.7107%      29.2893%
+    {tables.peak_between_ppm}
 
     Exactly, at a defect rate of 10%:
       checked   100/181
@@ -215,28 +114,7 @@ test "a rejection names the listed rates outside the span first" with scenarios 
     level steady check 1/5 tighten light
     """
   stdout = """
-    Outgoing limit: 1% of shipped pieces defective
-    Overlooked: 5% of the defects that are checked
-
-    The plan as described
-    =====================
-
-    Level   Checks  Relaxes                             If a defect is found
-    full    all     to light after 100 passes in a row  starts again
-    light   1/20    to steady after 30 passes in a row  goes to full
-    steady  1/5     never                               goes to light
-
-    Defect rate  Checked  Removed  Shipped  Escaped  Outgoing  Limit
-            30%  100.00%   28.50%   71.50%    1.51%     2.10%  OVER
-             2%   25.11%    0.48%   99.52%    1.53%     1.54%  OVER
-           0.5%   15.28%    0.07%   99.93%    0.43%     0.43%  met
-           1.3%   16.93%    0.21%   99.79%    1.10%     1.10%  OVER
-
-    Defect rate  Made in full  Made in light  Made in steady
-            30%       100.00%          0.00%           0.00%
-             2%        18.02%         62.04%          19.94%
-           0.5%         1.15%         37.61%          61.24%
-           1.3%         7.35%         59.65%          33.00%
+    {tables.narrow_span}
 
     Mean workload: 39.33% of pieces checked
     Worst outgoing from 1/70 to 1/45: 1.63% at a defect rate of 1/45
@@ -257,22 +135,7 @@ test "a plan that lets nothing escape is at its worst at the lowest rate" with s
     level full check all
     """
   stdout = """
-    Outgoing limit: 0% of shipped pieces defective
-    Overlooked: 0% of the defects that are checked
-
-    The plan as described
-    =====================
-
-    Level  Checks  Relaxes  If a defect is found
-    full   all     never    starts again
-
-    Defect rate    Checked    Removed   Shipped  Escaped  Outgoing  Limit
-             1%  100.0000%    1.0000%  99.0000%  0.0000%   0.0000%  met
-           100%  100.0000%  100.0000%   0.0000%  0.0000%       n/a  met
-
-    Defect rate  Made in full
-             1%     100.0000%
-           100%     100.0000%
+    {tables.checking_all}
 
     Mean workload: 100.0000% of pieces checked
     Worst outgoing from 0% to 100%: 0.0000% at a defect rate of 0%
@@ -299,20 +162,7 @@ test "it says when even checking every piece can't cover the span, and carries o
     Overlooked: 5% of the defects that are checked
     Even checking every piece meets the limit only up to a defect rate of 16.8067%.
 
-    The plan as described
-    =====================
-
-    Level  Checks  Relaxes                            If a defect is found
-    full   all     to spot after 100 passes in a row  starts again
-    spot   1/10    never                              goes to full
-
-    Defect rate   Checked  Removed   Shipped  Escaped  Outgoing  Limit
-           0.5%  15.1730%  0.0721%  99.9279%  0.4280%   0.4283%  met
-             1%  22.3969%  0.2128%  99.7872%  0.7873%   0.7890%  met
-
-    Defect rate  Made in full  Made in spot
-           0.5%       5.7478%      94.2522%
-             1%      13.7744%      86.2256%
+    {tables.too_wide}
 
     Mean workload: 18.7850% of pieces checked
     Worst outgoing from 0% to 100%: 100.0000% at a defect rate of 100%
@@ -349,21 +199,7 @@ test "ACCEPTED speaks only of whole ppm, since the plan may be over the limit be
     level spot check 1/10
     """
   stdout = """
-    Outgoing limit: 0.00034% of shipped pieces defective
-    Overlooked: 2% of the defects that are checked
-
-    The plan as described
-    =====================
-
-    Level  Checks  Relaxes                                If a defect is found
-    full   all     to spot after 334,757 passes in a row  starts again
-    spot   1/10    never                                  goes to full
-
-    Defect rate   Checked  Removed    Shipped  Escaped  Outgoing  Limit
-        0.0001%  13.3639%  0.0000%  100.0000%  0.0001%   0.0001%  met
-
-    Defect rate  Made in full  Made in spot
-        0.0001%       3.7376%      96.2624%
+    {tables.in_whole_ppm}
 
     Mean workload: 13.3639% of pieces checked
     Worst outgoing from 0% to 0.005%: 0.0004% at a defect rate of 0.0007%
