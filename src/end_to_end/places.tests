@@ -61,6 +61,30 @@ test "a row that meets a limit of a few ppm isn't printed as above it" with scen
   })
 }
 
+test "a limit that's written as a fraction gives its places if it's printed as a percentage"
+    with scenarios {
+  input = "\u{feff}# From a Windows editor\r\noverlook 2%\r\nlimit 1/1024\r\nrates 1/2048 500ppm  # the usual\r\n"
+    + "level full check all passes 100\r\nlevel spot check 1/10\r\n"
+  production = """
+    0.048828125%  10.43908978%  0.00499527%  99.99500473%  0.04383286%  0.04383505%  met
+           0.05%  10.44983700%  0.00512042%  99.99487958%  0.04487958%  0.04488188%  met
+    """
+  with_tool(() => {
+    result = run_command("-", input: input)
+    expect result.exit_code == 0 and result.stdout.starts_with("Outgoing limit: 0.09765625% ")
+    expect result.stdout.contains(production)
+  })
+}
+
+test "Removed and Shipped add up to 100% when both end in a half" with scenarios {
+  // Exactly 0.95% is removed, and 99.05% is shipped.
+  input = "overlook 5%\nlimit 1%\nrates 1%\npieces 1000\nlevel full check all"
+  with_tool(() => {
+    expect run_command("- --places 1", input: input).stdout
+      .contains("1%   100.0%     1.0%    99.0%     0.1%      0.1%  met\n")
+  })
+}
+
 type Ppm = Int where 1 <= it <= 20_000
 type LimitPlaces = Int where 0 <= it <= 12
 

@@ -304,3 +304,25 @@ test "a search of plans that all check practically everything finds the exact wi
     expect run_command("-", input: input) == CommandResult { stdout }
   })
 }
+
+test "the search may give a heavier plan than an accepted one that isn't in the range"
+    with scenarios {
+  input = """
+    overlook 5%
+    limit 1%
+    rates 0.2% 0.5% 1% 2% 4%
+    weights 60 25 10 4 1
+    level full check all passes 161
+    level spot check 1/20
+    vary passes 200..500 by 100 at full
+    """
+  with_tool(() => {
+    result = run_command("-", input: input)
+    (described, some(found)) =
+      result.stdout.cut_text("Searching 4 plans.") else panic("it searches")
+    expect described.contains("Mean workload: 11.6209% of pieces checked\nACCEPTED: ")
+    expect found.contains("to spot after 200 passes in a row")
+    expect found.contains("Mean workload: 13.7395% of pieces checked\nACCEPTED: ")
+    expect result.exit_code == 0
+  })
+}
