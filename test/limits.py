@@ -1,23 +1,15 @@
 #!/usr/bin/env python3
 """Runs studies that are exactly at each limit, and others that are far over it."""
-import os
-import subprocess
+from program import run
 
 CONDITIONS = "overlook 5%\nlimit 1%\nrates 0.2% 0.5% 1% 2% 4%\n"
 TWO_LEVELS = CONDITIONS + "level full check all passes 100\nlevel spot check 1/10\n"
 TOO_MANY_PLANS = "more than 10,000,000 plans"
 
 
-def run(study, seconds):
-    return subprocess.run(
-        [os.environ["PROGRAM"], "-"], input=study, capture_output=True, text=True, timeout=seconds
-    )
-
-
 def expect_refusal(study, message):
-    result = run(study, seconds=10)
-    assert (result.returncode, result.stdout) == (2, ""), result.stderr
-    assert message in result.stderr, result.stderr
+    result = run(study, exit_codes=(2,), seconds=10)
+    assert result.stdout == "" and message in result.stderr, result.stderr
 
 
 def ladder(count):
@@ -56,9 +48,9 @@ most_plans = run(
     vary passes 1..100 at full
     vary check 1/100..1/100099 at spot
     """,
+    exit_codes=(1,),
     seconds=120,
 )
-assert most_plans.returncode == 1, most_plans.stderr
 assert most_plans.stdout.endswith(
     "Mean workload: 99.9685% of pieces checked\n"
     "ACCEPTED: it meets the limit at every listed defect rate.\n\n"
@@ -76,7 +68,6 @@ most_passes = run(
     """,
     seconds=120,
 )
-assert most_passes.returncode == 0, most_passes.stderr
 assert "to spot after 1,000,000 passes in a row" in most_passes.stdout, most_passes.stdout
 assert "50%  100.0000%  50.0000%   50.0000%  0.0001%   0.0001%  met" in most_passes.stdout
 assert "Mean workload: 55.0000% " in most_passes.stdout, most_passes.stdout
