@@ -30,8 +30,8 @@ pub fn shortlist(range: Range, conditions: Conditions) -> Shortlist? {
 
   best = try take_acceptable(edit batches, (units, other) => units < other, range, conditions)
   cutoff = cutoff_for(best.workload(), conditions)
-  close = batches.map(batch => batch.filter(contender => contender.floor <= cutoff))
-  Shortlist { best, left: positions_in(close) }
+  for edit batch in batches { batch.retain(contender => contender.floor <= cutoff) }
+  Shortlist { best, left: positions_in(batches) }
 }
 
 spec fn is_estimated(contender: Contender<Int>, range: Range, conditions: Conditions) -> Bool {
@@ -49,8 +49,12 @@ fn estimated(row: Size, range: Range, conditions: Conditions) -> Batch<Int> {
     }
   }
 
+  estimates = estimate_each(range.ladders[row], range.samplings, conditions)
+
+  // There may be millions of batches, so none has room to spare.
   var batch = Batch<Int>()
-  for column, estimate in estimate_each(range.ladders[row], range.samplings, conditions) {
+  batch.reserve_exact(estimates.count(estimate => estimate is not none))
+  for column, estimate in estimates {
     if estimate is some(floor) {
       batch.push(Contender { at: Position { row, column }, floor })
     }
