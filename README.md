@@ -1,58 +1,41 @@
 # spotcheck
 
-When can inspectors stop checking every piece? `spotcheck` takes an inspection plan for an unbroken flow, which moves between checking everything and spot checks, and works out its exact long-run workload and outgoing quality. Then it searches a range of plans for the lightest one that meets your outgoing limit at every defect rate you list, and across a whole span of rates if you give one.
+`spotcheck` tells a quality engineer when inspectors can stop checking every piece. It's for an unbroken flow of production, where inspectors check everything until enough pieces pass in a row, then relax to spot checks, and tighten again when they find a defect. It works out exactly how much such a plan checks in the long run, and how many defects reach the customer. Then it searches a range of plans for the lightest one that meets your outgoing limit.
 
-    stet build                                # writes tmp/main
-    tmp/main examples/connectors.txt          # two levels
-    tmp/main examples/probation.txt --exact   # three levels, with the exact fractions too
+## Finding the lightest plan
 
-Percentages have as many decimal places as the printed limit, and at least four. A limit that's printed as a fraction keeps four, and `--places N` overrides all this. `-` in place of the file reads standard input. The exit code is 0 if the output ends with an accepted plan, 1 if it doesn't, 2 for bad input, and 3 if output was lost.
+You describe a study in a text file. This one is examples/connectors.txt:
 
-## The file
-
-    overlook 5%                     # the chance that a check misses a defect
-    limit    1%                     # the most of the shipped pieces that may be defective
-    rates    0.2% 0.5% 1% 2% 4%     # the limit has to hold at each of these
-    weights  60   25   10 4  1      # optional: how much each rate counts in the mean workload
-    cover    0%..5%                 # optional: the limit has to hold across this span too
-    pieces   24000                  # optional: give the figures in pieces too, for this many made
+    # Tubing connectors: check every piece until 100 pass in a row, then one in ten.
+    overlook 5%
+    limit    1%
+    rates    0.2% 0.5% 1% 2% 4%
+    weights  60   25   10 4  1
+    cover    0%..5%
+    pieces   24000
 
     level screening  check all   passes 100
     level spot       check 1/10
 
-    vary passes 10..500    at screening     # optional: the range to search
+    vary passes 10..500    at screening
     vary check  1/2..1/20  at spot
 
-Write a share as `0.5%`, `5000ppm` or `1/200`. A bare number is refused, and so is a decimal comma.
+Inspectors overlook 5% of the defects that they check, and at most 1% of the shipped pieces may be defective. That has to hold at five listed defect rates, and across the span from 0% to 5%. The `level` lines describe today's plan, and the `vary` lines give the plans to try. Build the program, and run it on the file:
 
-A figure such as `5.000ppm` is refused too, since its point may group thousands. That's any ppm figure with one to three digits, the first of them not 0, then a point and exactly three digits. Write `5000ppm` or `5ppm`. For a decimal that needs three places, add a 0, as in `1.2340ppm`.
+    stet build
+    tmp/main examples/connectors.txt
 
-A file may have one **`cover`** line. Its ends are shares, the lower first, with `..` and no spaces between them. They may be equal, and no span is too wide. The *covered rates* are both ends, every whole number of ppm between them, and every listed rate between them. A plan is accepted only if it meets the limit at all of those, and at every listed rate, inside the span or not. **Rates between whole ppm aren't tested, unless they're listed or are an end.** So ACCEPTED says that the plan meets the limit "at every whole ppm" of the span. The tables and the mean workload use the listed rates alone.
+It prints this report:
 
-A file may have one **`pieces`** line, with the number made in a shift or any other period. It's a whole number of 1 or more, in digits alone, so `24,000` and `24.000` are refused. It adds counts of pieces to the results, and changes nothing else.
+    Outgoing limit: 1% of shipped pieces defective
+    Overlooked: 5% of the defects that are checked
 
-List the **levels** from the tightest, which checks all, to the most relaxed. Each has a one-word name, and then:
+    The plan as described
+    =====================
 
-| Setting | Meaning |
-|-|-|
-| `check SHARE` | How much of production the level checks: `all`, or a share. |
-| `passes N` | It relaxes after N checked pieces pass in a row. Every level but the last has this. |
-| `relax LEVEL` | The later level that it relaxes to. By default that's the next one. |
-| `tighten LEVEL` | The earlier level that it goes to when a defect is found. By default that's the first. |
-
-Every move, and every defect that's found, starts the count of passes again. This covers Dodge's CSP-1, CSP-2 (examples/probation.txt) and CSP-3, and plans with many levels that step back or start over.
-
-A **`vary`** line gives the values to try for `passes` or `check`, in place of the level's own. It takes single values and ranges, as in `vary passes 25 50 100..1000 by 50 at screening`. Levels that are named on one line take the same value, and separate lines are tried in every combination.
-
-A plan **slackens** if any of its levels, even one that nothing leads to, tightens to a level that checks a smaller share. Equal shares are fine. The search leaves such plans out, and says how many on a "Left out" line. They still count in the "Searching" line. The plan as described is judged even if it slackens.
-
-There are two **limits,** and a study that's over either is refused:
-- A range may have up to 10,000,000 plans, as the "Searching" line counts them. A step with `by` makes it smaller.
-- A count of passes may be up to 1,000,000, on a level or among the values that a `vary` line would try.
-
-## The results
-
-For the file above, the plan as described is rejected:
+    Level      Checks  Relaxes                            If a defect is found
+    screening  all     to spot after 100 passes in a row  starts again
+    spot       1/10    never                              goes to screening
 
     Defect rate   Checked  Removed   Shipped  Escaped  Outgoing  Limit
            0.2%  11.8465%  0.0225%  99.9775%  0.1775%   0.1776%  met
@@ -60,87 +43,136 @@ For the file above, the plan as described is rejected:
              1%  22.3969%  0.2128%  99.7872%  0.7873%   0.7890%  met
              2%  43.0713%  0.8184%  99.1816%  1.1817%   1.1914%  OVER
              4%  84.2488%  3.2015%  96.7985%  0.7986%   0.8250%  met
-    ...
+
+    Defect rate  Made in screening  Made in spot
+           0.2%            2.0517%      97.9483%
+           0.5%            5.7478%      94.2522%
+             1%           13.7744%      86.2256%
+             2%           36.7459%      63.2541%
+             4%           82.4987%      17.5013%
+
     In 24,000 pieces made:
     Defect rate  Checked  Removed  Shipped  Escaped
            0.2%    2,843        5   23,995       43
            0.5%    3,642       17   23,983      103
-    ...
+             1%    5,375       51   23,949      189
+             2%   10,337      196   23,804      284
+             4%   20,220      768   23,232      192
+
     Mean workload: 15.7062% of pieces checked, or 3,769 in 24,000
     Worst outgoing from 0% to 5%: 1.2144% at a defect rate of 2.3085%
     REJECTED: it's over the limit when the defect rate is from 1.3826% to 3.4312%.
 
-The search then finds that 166 passes in a row and one check in 20 meets the limit, and takes the mean workload from 15.7% of pieces down to 11.9%.
+    Searching 9,329 plans.
 
-"Worst outgoing" is the plan's AOQL over the span: its highest Outgoing figure at any covered rate. If several rates are exactly as bad, it names the lowest, and a rate at which nothing ships counts as 0%. REJECTED names the failing listed rates that are outside the span, and then each unbroken interval of failing covered rates.
+    The lightest acceptable plan in the range
+    =========================================
 
-Outgoing quality rises again at high rates if defects are overlooked. So a span may be too wide for any plan, and the output then says how far checking every piece would meet the limit. With the figures above, that's a rate of 16.8067%.
+    Level      Checks  Relaxes                            If a defect is found
+    screening  all     to spot after 166 passes in a row  starts again
+    spot       1/20    never                              goes to screening
 
-Outgoing is the share of shipped pieces that are defective, and the other figures are shares of all production. Escaped and Outgoing are rounded up, and the rest to the nearest. The verdict uses the exact values. Without `--places`, and with a limit that's printed as a percentage, a printed Outgoing figure is above the limit just if its row is OVER.
+    Defect rate   Checked  Removed   Shipped  Escaped  Outgoing  Limit
+           0.2%   6.7312%  0.0128%  99.9872%  0.1873%   0.1873%  met
+           0.5%  10.3952%  0.0494%  99.9506%  0.4507%   0.4509%  met
+             1%  20.4256%  0.1940%  99.8060%  0.8060%   0.8076%  met
+             2%  55.9691%  1.0634%  98.9366%  0.9366%   0.9467%  met
+             4%  97.0302%  3.6871%  96.3129%  0.3129%   0.3249%  met
 
-**The counts of pieces are long-run averages, and any one shift will vary around them.** Each is the figure's exact share of production, times the number on the `pieces` line. Escaped is rounded up to a whole piece. The others go to the nearest, and a half goes up, with one exception: if Removed and Shipped both end in exactly a half, Shipped goes down, so that they still add up to the pieces made. `--places` and `--exact` don't affect the counts.
+    Defect rate  Made in screening  Made in spot
+           0.2%            1.8223%      98.1777%
+           0.5%            5.6792%      94.3208%
+             1%           16.2375%      83.7625%
+             2%           53.6517%      46.3483%
+             4%           96.8739%       3.1261%
 
-The figures assume that defects occur independently, at a steady rate. **With no `cover` line, only the listed rates are tested,** and the search exploits the gaps between them. Without it, this file gives a plan of 161 passes, which meets the limit at 1% and at 2%, but ships 1.03% at a rate of 1.7%, which isn't listed.
+    In 24,000 pieces made:
+    Defect rate  Checked  Removed  Shipped  Escaped
+           0.2%    1,615        3   23,997       45
+           0.5%    2,495       12   23,988      109
+             1%    4,902       47   23,953      194
+             2%   13,433      255   23,745      225
+             4%   23,287      885   23,115       76
 
-Time and memory grow with the number of plans, the number of rates and the counts of passes. These times are on four cores, and a quicker machine has taken as little as half as long. They're for two levels unless they say otherwise.
+    Mean workload: 11.8891% of pieces checked, or 2,853 in 24,000
+    Worst outgoing from 0% to 5%: 0.9979% at a defect rate of 1.6489%
+    ACCEPTED: it meets the limit at every listed defect rate, and at every whole ppm from 0% to 5%.
 
-| Study | Time |
+Today's plan is rejected, since it ships too many defects at rates around 2%. The search finds that 166 passes in a row and one check in 20 meets the limit, and cuts the mean workload from 15.7% of pieces to 11.9%.
+
+Outgoing is the share of shipped pieces that are defective, and the other percentages are shares of all production. "Worst outgoing" is the highest Outgoing figure in the span, which is the plan's AOQL. Escaped and Outgoing are rounded up and the rest to the nearest, but the verdict uses the exact values. The figures assume that defects occur independently, at a steady rate. **They're long-run averages, and any one shift will vary around them.**
+
+Percentages have as many decimal places as the printed limit, and at least four, unless you give `--places N`. `--exact` adds the figures as fractions, and `-` in place of the file reads standard input. The exit code is 0 if the output ends with an accepted plan, 1 if it doesn't, 2 for bad input, and 3 if output was lost.
+
+### Which rates are tested
+
+**With no `cover` line, only the listed rates are tested,** and the search exploits the gaps between them. Without that line, the file above gives a plan of 161 passes, which meets the limit at 1% and at 2%, but ships 1.03% at a rate of 1.7%.
+
+With a `cover` line, the limit also has to hold at the *covered rates*. Those are both ends of the span, every whole number of ppm between them, and every listed rate between them. **Other rates between whole ppm aren't tested.** If defects are overlooked, a span may be too wide for any plan, and the report then says how far checking every piece would meet the limit.
+
+## The file
+
+| Line | What it gives |
 |-|-|
-| One plan of 2,000 passes, with `cover 0%..100%` | under 0.1 s |
-| One plan of 2,000 passes, at 1,000 rates | 3 s |
-| 100,000 plans of up to 2,000 passes, at eight rates | 1 s |
-| The same with `cover 0%..10%` | 2 s |
-| A million plans of up to 5,000 passes, at eight rates | 20 s |
-| `vary passes 1000..100000` at five rates in ppm, with or without `cover 0%..0.1%` | 2 s |
-| `vary passes 1..1000000` at five rates | 16 s |
-| 100,000 plans that all check practically everything, with or without a `cover` line | 1 to 7 s |
+| `overlook SHARE` | This is the chance that a check misses a defect. |
+| `limit SHARE` | At most this share of the shipped pieces may be defective. |
+| `rates SHARE...` | The limit has to hold at each of these defect rates, and the tables have a row for each. |
+| `weights N...` | These say how much each rate counts in the mean workload, which the search makes as low as it can. By default the rates count equally. |
+| `cover SHARE..SHARE` | This optional line gives a span of rates, with the lower end first and no spaces. |
+| `pieces N` | This optional line adds counts of pieces for this many made, and changes nothing else. Write 1 or more in digits alone, and not as `24,000`. |
+| `level NAME SETTINGS` | Each of these describes a level, which has a one-word name. |
+| `vary SETTING VALUES at LEVELS` | Each of these optional lines gives values of `passes` or `check` to try. |
 
-Some studies that are within the limits cost far more:
-- **A span up to 100% may be slow if several levels have high counts of passes.** Take four levels that relax after 1, 2,000 and 2,000 passes and tighten a step at a time, with `overlook 0%`. That one plan takes half a minute with `cover 0%..100%`, or 3 seconds with `cover 0%..99%`. With 20,000 for each 2,000, it hadn't finished after two minutes. Three levels, of which two have 1,000,000 passes, take over two minutes.
+Only `level` and `vary` may be repeated, and `#` starts a comment.
+
+Write a **share** as `0.5%`, `5000ppm` or `1/200`. A bare number is refused, and so is a decimal comma. A figure such as `5.000ppm` is refused too, since its point may group thousands. Write `5000ppm` or `5ppm`, or add a 0 to a decimal that needs three places, as in `1.2340ppm`.
+
+List the **levels** from the tightest, which checks all, to the most relaxed. These are their settings:
+
+| Setting | Meaning |
+|-|-|
+| `check SHARE` | The level checks this share of production, or `all`. |
+| `passes N` | It relaxes after N checked pieces pass in a row. Every level but the last has this. |
+| `relax LEVEL` | It relaxes to this later level. By default that's the next one. |
+| `tighten LEVEL` | It goes to this earlier level when a defect is found. By default that's the first. |
+
+Every move, and every defect that's found, starts the count of passes again. This covers Dodge's CSP-1, CSP-2 (examples/probation.txt) and CSP-3, and plans with many levels.
+
+A **`vary`** line takes single values and runs of them, as in `vary passes 25 50 100..1000 by 50 at screening`. Levels that are named on one line take the same value, and separate lines are tried in every combination. A plan *slackens* if any of its levels tightens to one that checks a smaller share. The search leaves such plans out, and says how many there were.
+
+## Limits and slow studies
+
+A study is refused at once if it's over either of these limits:
+- A range may have up to 10,000,000 plans, including those that slacken. A step with `by` makes it smaller.
+- A count of passes may be up to 1,000,000, on a level or among the values that a `vary` line would try.
+
+On four cores, a search of 100,000 two-level plans usually takes a few seconds, and one of a million takes about 20. **Some studies that are within the limits take minutes or longer:**
+- A span up to 100% may be slow if several levels have high counts of passes. One plan of four levels, with 1, 2,000 and 2,000 passes, took half a minute with `cover 0%..100%`, and 3 seconds with `cover 0%..99%`. With 20,000 for each 2,000, it hadn't finished after two minutes.
 - One plan of 1,000,000 passes takes 2 seconds and 200 MB at five rates, or 16 seconds with `cover 0%..100%`.
-- Plans that tie exactly for lightest are each worked out in full. That happens if you vary a level that nothing leads to, or list a value twice. Each takes about a millisecond at 2,000 passes, and a second at 1,000,000.
-- `--exact` takes time in proportion to the square of its fractions' length. That's 17 seconds for 100 rates and 2,000 passes.
-- The whole range is held in memory before anything is printed. With five rates, 10,000,000 plans take a minute and 2.9 GB from one `vary check` line, and five minutes and 1.9 GB from three `vary passes` lines of up to 250 passes. More levels take more. With eight rates and `cover 0%..10%`, 2,000 counts of passes by 5,000 checks take two minutes.
+- Plans that tie exactly for lightest are each worked out in full, which takes a second at 1,000,000 passes. That happens if you vary a level that nothing leads to, or list a value twice.
+- `--exact` is slow for long fractions. It takes 17 seconds for 100 rates and 2,000 passes.
+- The whole range is held in memory. With five rates, 10,000,000 plans take one to five minutes and 2 to 3 GB, and more levels take more.
 
-A study that's over a limit is refused before any of its plans are listed, so that costs no more than reading the file. Even a 20 MB file with ten million values written out takes about a second, though it needs 500 MB.
+## What's proved, and what's only tested
 
-## How far you can rely on it
+**These are proved** for every plan and every defect rate:
+- Pieces shipped and pieces removed are exactly all production. Just the defects that are checked and not overlooked are removed, and every other defect counts against the customer.
+- A plan is accepted if, and only if, its exact outgoing quality is within the limit at every listed rate and every covered rate.
+- The worst outgoing figure is the exact one at a covered rate, and no covered rate is worse. A covered rate is in one of a rejection's intervals just if the plan is over the limit there.
+- The mean workload is the weighted mean of the listed rates' exact Checked figures.
+- The search gives an accepted plan from the range that doesn't slacken, and no other such plan is lighter. It gives none only if there are none. This includes the shortcuts that it takes.
+- Each count of pieces is less than one piece from its exact value, and Escaped is never below it. The Removed and Shipped counts add up to the number made.
+- Once an accepted file has been split into words, its values, levels and range are the ones written, and are within both limits. No share is read from a figure such as `5.000ppm`.
 
-**Proved,** for every plan and every defect rate:
-- Pieces shipped and pieces removed are exactly all production.
-- Just the defects that are checked and not overlooked are removed. Every other defect counts against the customer.
-- A plan is accepted if, and only if, its exact outgoing quality is within the limit at every listed rate and every covered rate. So no plan is accepted if the overlooked defects alone would break the limit at one of them.
-- The worst outgoing figure is the exact one at a covered rate. No covered rate is worse, and no lower one is as bad.
-- A covered rate is in one of the failing intervals if, and only if, the plan is over the limit at that rate.
-- The mean workload is the mean of the listed rates' exact Checked figures, weighted as the file says.
-- The search returns an accepted plan from the range, and never one that slackens. Of the accepted plans in the range that don't slacken, none has a lower mean workload. It returns none only if there are none.
-- Each count of pieces is its share times the number made, rounded as above. So it's less than one piece from its exact value, and Escaped is never below it.
-- The Removed and Shipped counts add up to the number made, and no more are removed than checked.
+**One thing is checked on every run.** The program works out the long-run share of production at each level, on which all the figures rest, and stops unless each level is entered exactly as often as it's left. It's proved that only the right answer can pass that check. "Long-run" means the steady state that src/long_run.stet defines. That this is also the average of a very long run is the standard result for Markov chains, and isn't proved here.
 
-**Proved,** of every file that's accepted, once it has been split into lines and words:
-- The limit, the chance of overlooking, the rates, the weights, the span to cover and the number of pieces are the ones written.
-- No share is read from a figure such as `5.000ppm`, whose point could be grouping thousands.
-- Each level has the settings on its line, and the defaults above for those left out.
-- The range has every combination of the values on the `vary` lines, less just those that slacken, and no other plan. Whatever isn't varied stays as it was described.
-- No count of passes is above 1,000,000, and the range has at most 10,000,000 plans. Plans are counted exactly for that limit, and a value that's listed twice counts twice.
+The proofs don't cover the code that passes the file's values to these calculations or prints their results. They don't say that a run finishes, and they rely on what Stet's libraries claim.
 
-**Checked on every run:** the exact share checked, and the share made at each level, are the long-run ones, with an overlooked defect counting as a pass. The other figures, the verdict and the search all rest on these. The program works the shares out, and then checks that each level is entered exactly as often as it's left. It's proved that only the right answer can pass that check, and the program stops if its answer doesn't.
+**These are only tested:**
+- The long-run shares and the search's bounds are always found. The figures agree with a separate piece-by-piece model, and with the published formulas for CSP-1 and CSP-2.
+- The report and the exit code are right, including the rounding, the count of plans that are left out, and where a rejection's intervals start and end. A `pieces` line changes no other result.
+- Of equally light plans, the search takes the first.
+- A file is split into words correctly, a valid one is accepted, and each mistake is refused in the right words.
+- Large studies finish in time, and those that are over a limit are refused quickly. Memory was measured by hand.
 
-"Long-run" means the steady state, in which the shares no longer change as more pieces are made. src/long_run.stet defines it, one check at a time. That it's also the average of a very long run is the standard result for Markov chains, and isn't proved here.
-
-Most covered rates aren't worked out one by one. The program finds bounds on the outgoing quality over a whole part of the span, and looks closer only where those don't settle the answer. The bounds are proved to hold at every rate in that part, so this shortcut can't change a result. A search uses the same bounds to pass over plans that have high counts of passes or that nearly tie. It works a plan out exactly wherever they leave its verdict or its place in doubt, and what's proved of the search includes this.
-
-**Where the proofs stop:** they cover the figures, the verdict and the search, but not the code that passes the file's values to them or prints their results. They don't say that a run finishes. And they rely on what Stet's libraries claim, such as that their big integers multiply correctly.
-
-**Only tested:**
-- That the long-run shares are always found and pass their check, on generated plans of up to 14 levels. They're also compared exactly with a separate piece-by-piece model, for up to six levels, and with the published formulas for CSP-1 and CSP-2.
-- Everything that's printed, and the exit code. On generated plans, the table of levels is read back and compared with the file, and each rounded figure and the verdict are compared with the model. So are the counts of pieces, the fractions of `--exact`, and the plan that a search of four plans prints, with how many it leaves out. Larger searches are tested on examples, one of them with 100,000 plans.
-- That a printed Outgoing figure is above the printed limit just if its row is OVER, on generated plans and limits of up to 12 places. Also that the rates that an ACCEPTED line speaks of meet the limit when they're listed.
-- That the bounds are always found, on generated plans of up to six levels. The worst rate and the intervals are also compared with trying every covered rate, on short spans of generated plans and on two plans from 0% to 100%. The search with a span is compared with judging every plan.
-- That the failing intervals are in order, start and end at covered rates, and are as long as they can be. Also the rate up to which checking every piece meets the limit.
-- That a `pieces` line changes no other figure, no verdict, no search result and no exit code, on generated studies with and without one.
-- How ties between plans are settled.
-- That the time is about in proportion to the passes, the checks to try and the rates. Also that one plan with `cover 0%..100%` takes under 5 seconds, and 100,000 with `cover 0%..10%` under 30.
-- That a search of 99,001 counts of passes at rates in ppm takes under 30 seconds, and one of 100,000 plans for a bad process under 10. Also that drawn searches of both kinds, of 2,000 plans each, cost less than 80 single plans do.
-- That a study within both limits is never refused for its size, and that one over them is refused quickly. The memory that it takes was measured by hand.
-- Splitting the file into lines and words, with each of Unicode's line breaks. Also that a valid file is accepted, and which mistakes are refused and in what words.
+`stet prove` checks the proofs, and `stet test --thorough --scripts` runs the tests. To read the code, start with src/main.stet and src/search.stet. NOTES.md has the finer rules.

@@ -5,7 +5,14 @@ examples=$(dirname "$0")/../examples
 
 has() { grep -qF -- "$1" out || { echo "the output lacks '$1'" >&2; exit 1; }; }
 
+# Expects README.md to show the whole of this file, indented, after the line that ends like this.
+is_shown() {
+  sed -n "/$2\$/,/^[^ ]/p" "$examples/../README.md" | sed '1,2d; $d' | sed '$d; s/^    //' | diff - "$1"
+}
+
 "$PROGRAM" "$examples/connectors.txt" > out
+is_shown "$examples/connectors.txt" 'This one is examples.connectors.txt:'
+is_shown out 'It prints this report:'
 has '2%  43.0713%  0.8184%  99.1816%  1.1817%   1.1914%  OVER'
 has '0.5%    3,642       17   23,983      103'
 has 'Mean workload: 15.7062% of pieces checked, or 3,769 in 24,000'
