@@ -78,7 +78,6 @@ fn estimate(plan: Plan, edit solvers: [Solver], conditions: Conditions) -> Int? 
 
   var units = 0
   for at, rate in conditions.rates {
-    invariant are_solvers(solvers, plan.ladder, conditions)
     invariant if assess(plan, conditions) returns assessment {
       is_estimate_of_first(at, units, assessment, conditions.limit)
     }

@@ -25,6 +25,7 @@ pub fn thin_out(edit best: Best, edit left: List<Position>, range: Range, condit
 
   var bits: Size = quick_bits
   while not left.is_empty() {
+    // Each round is sound by itself, so the number of rounds only affects speed.
     invariant is_best(best, range, conditions) and are_left(left, best, range, conditions)
 
     batches = contenders_among(left, best, range, bits, conditions)
